@@ -1,0 +1,135 @@
+// The types that have no parts, and the sample that stands for each in an example.
+import time
+import uuid
+import ./values { Atom }
+
+// Each range includes both ends. An end that's none is open.
+pub data IntRange { low: Int? = none, high: Int? = none }
+  where if low is some(from) and high is some(to) { from <= to }
+
+pub type Finite = F64 where it.is_finite()
+
+pub data NumberRange { low: Finite? = none, high: Finite? = none }
+  where if low is some(from) and high is some(to) { from <= to }
+
+// How many characters a text may have, or how many items a list may.
+pub data Length { low: Size = 0, high: Size? = none } where if high is some(to) { low <= to }
+
+pub fn IntRange.has(self, number: Int) -> Bool {
+  (@low else number) <= number <= (@high else number)
+}
+
+pub fn NumberRange.has(self, number: F64) -> Bool {
+  number.is_finite() and (@low else number) <= number <= (@high else number)
+}
+
+pub fn Length.has(self, count: Int) -> Bool { @low <= count <= (@high else count) }
+
+pub table Format | sample: Str {
+  date           | "2024-05-17"
+  timestamp      | "2024-05-17T09:30:00Z"
+  uuid           | "3f2b8c1e-7a4d-4e9b-9c56-0d1e2f3a4b5c"
+  email          | "ada@example.com"
+  url            | "https://example.com/page"
+}
+
+pub fn Format.has(self, text: Str) -> Bool {
+  match self {
+    :date => time.Date.parse(text) is not none
+    :timestamp => time.parse(text) is not none
+    :uuid => uuid.parse(text) is not none
+    :email => is_email(text)
+    :url => is_web_address(text)
+  }
+}
+
+fn is_email(text: Str) -> Bool {
+  (user, some(host)) = text.cut('@') else return false
+  not user.is_empty() and not host.is_empty() and not host.has('@') and not text.has(' ')
+}
+
+fn is_web_address(text: Str) -> Bool {
+  rest = (text.strip_prefix("https://") else text.strip_prefix("http://")) else return false
+  not rest.cut('/').0.is_empty() and not text.has(' ')
+}
+
+const formats_with_valid_samples = Format.all.filter(format => format.has(format.sample))
+
+pub type Kind =
+  | boolean
+  | integer(IntRange)
+  | number(NumberRange)
+  | text(Length)
+  | formatted(Format)
+  | exactly(Text)
+
+pub fn Kind.allows(self, atom: Atom) -> Bool {
+  match self {
+    :boolean => atom is :boolean(_)
+    :integer(range) => atom is :integer(number) and range.has(number)
+    :number(range) => atom is :number(number) and range.has(number)
+    :text(length) => atom is :text(text) and length.has(text.char_count())
+    :formatted(format) => atom is :text(text) and format.has(text)
+    :exactly(wanted) => atom is :text(text) and text == wanted
+  }
+}
+
+pub type Scalar { pub readonly kind: Kind, pub readonly sample: Atom }
+  claim @kind.allows(@sample)
+
+// Uses the author's own sample. Returns none if it isn't valid.
+pub fn Scalar.with_sample(kind: Kind, sample: Atom) -> Scalar? {
+  if kind.allows(sample) { Scalar { kind, sample } } else { none }
+}
+
+// Invents a sample. `label` names what the scalar is for, and goes into a sample text.
+pub fn Scalar.new(kind: Kind, label: Str) -> Scalar {
+  sample: Atom = match kind {
+    :boolean => :boolean(true)
+    :integer(range) => :integer(sample_integer(range))
+    :number(range) => :number(sample_number(range))
+    :text(length) => :text(sample_text(length, label))
+    :formatted(format) => :text(sample_formatted(format))
+    :exactly(text) => :text(text)
+  }
+
+  Scalar { kind, sample }
+}
+
+// A 1 suits a count, a page and an id better than a 0 does, so this is the valid number nearest 1.
+fn sample_integer(range: IntRange) -> Int {
+  claim range.has(result)
+
+  if range.low is some(low) and low > 1 { return low }
+  if range.high is some(high) and high < 1 { return high }
+  1
+}
+
+// Prefers a number with a fraction, which tells the reader that it needn't be whole.
+fn sample_number(range: NumberRange) -> F64 {
+  claim range.has(result)
+
+  if range.has(1.5) { return 1.5 }
+  if range.has(0.5) { return 0.5 }
+  range.low else range.high else panic("a range with no ends has 1.5")
+}
+
+fn sample_text(length: Length, label: Str) -> Text {
+  claim length.has(result.char_count())
+
+  phrase = "example {label}"
+  words: Str = if length.high is some(high) and phrase.char_count() > high {
+    label.first_chars(high)
+  } else {
+    phrase
+  }
+
+  words.pad_end(length.low, 'x')
+}
+
+fn sample_formatted(format: Format) -> Text {
+  claim format.has(result)
+
+  prove formats_with_valid_samples.has(format)
+  format.sample
+}
