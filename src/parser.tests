@@ -1,0 +1,87 @@
+fn problems_in(source: Str) -> Text {
+  _ = parse(source) catch invalid { return invalid.lines(source).join("\n") }
+  ""
+}
+
+fn body_of(source: Str) -> Body { parse(source).value_at(0).body }
+
+fn scalar(kind: Kind, label: Str = "") -> Shape { :scalar(Scalar(kind, label)) }
+
+test "a record's fields keep their marks and documentation" {
+  source = `
+    type A = {
+      # Only for the authors.
+      /// The id.
+      ///
+      /// It's unique.
+      server id: uuid
+      server?: bool, "next one"?: list(..2) of A
+    }
+    `
+  expect body_of(source) == :plain(:record([
+    Field {
+      name: "id",
+      shape: scalar(:formatted(:uuid)),
+      is_server_set: true,
+      doc: "The id.\n\nIt's unique.",
+    },
+    Field { name: "server", shape: scalar(:boolean), is_optional: true },
+    Field { name: "next one", shape: :list(Length { high: 2 }, :named("A")), is_optional: true },
+  ]))
+}
+
+test "ranges and samples" {
+  expect body_of("type A = int(-5..5)") == :plain(scalar(:integer(IntRange { low: -5, high: 5 })))
+  expect body_of("type A = number(0..2.5)")
+    == :plain(scalar(:number(NumberRange { low: 0.0, high: 2.5 })))
+  expect body_of("type A = text(3..)") == :plain(scalar(:text(Length { low: 3 }), "a"))
+  expect body_of(`type A = text e.g. "a\"\\#"`) is :plain(:scalar(own))
+    and own.sample == :text(`a"\#`)
+  expect body_of("type A = bool e.g. false") is :plain(:scalar(flag))
+    and flag.sample == :boolean(false)
+}
+
+test "an alternative's shape includes its tag" {
+  flag = Field { name: "b", shape: scalar(:boolean) }
+  expect body_of(`variant V { a, b: bool }`) == :variant([
+    Alternative { name: "a", shape: constant("a") },
+    Alternative { name: "b", shape: :record([flag]) },
+  ])
+  expect body_of(`variant V by kind { a, c: { b: bool } }`) == :variant([
+    Alternative { name: "a", shape: :record([Field { name: "kind", shape: constant("a") }]) },
+    Alternative { name: "c", shape: :record([Field { name: "kind", shape: constant("c") }, flag]) },
+  ])
+}
+
+test "each mistake in a type is reported where it is" {
+  expect problems_in("type A = B") == "1:10: there's no type named B"
+  expect problems_in("type A = int(2..1)") == "1:13: this range is empty"
+  expect problems_in("type A = int(1..2) e.g. 3") == "1:25: this sample isn't a value of its type"
+  expect problems_in("type A = int(0.5..)") == "1:14: expected a whole number of at most 64 bits"
+  expect problems_in("type A = text(-1..)") == "1:15: expected a length from 0 to 2^56"
+  expect problems_in("type A = list int") == "1:15: expected of, as in list of text"
+  expect problems_in("type A = int type a = int")
+    == "1:19: another type is named a, if case is ignored"
+  expect problems_in("type url = text") == "1:6: url is the name of a built-in type"
+  expect problems_in("type ../a = int")
+    == "1:6: expected the type's name, which starts with a letter"
+  expect problems_in("type A = \"a\nb\"") == `1:12: expected a closing quote, \" or \\`
+  expect problems_in(`type A = { a: int, server a: int }`) == "1:27: a is given twice"
+  expect problems_in(`type A = { a: int`) == "1:18: expected a name"
+  expect problems_in(`variant V {}`) == "1:9: V needs an alternative"
+  expect problems_in(`variant V { a, a }`) == "1:16: a is given twice"
+  expect problems_in(`variant V by k { a: int }`)
+    == "1:18: a needs fields in braces, to go beside the tag k"
+  expect problems_in(`variant V by k { a: { k: int } }`)
+    == "1:18: a can't have a field k, which is its variant's tag"
+}
+
+test "one run reports several mistakes, in order" {
+  expect problems_in("type A = C\r\ntype B = int(2..1)")
+    == "1:10: there's no type named C\n2:13: this range is empty"
+}
+
+test "nesting that would overflow the stack is refused" {
+  expect problems_in("type A = " + `{ a: `.repeat(100_000))
+    .ends_with("this nests too deeply to read")
+}

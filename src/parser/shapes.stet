@@ -1,0 +1,123 @@
+// Scalars, ranges, lists and records.
+part of parser
+
+type BuiltIn = bool | int | number | text | list
+
+fn is_built_in(name: Str) -> Bool {
+  BuiltIn.from_name(name) is not none or Format.from_name(name) is not none
+}
+
+fn constant(text: Str) -> Shape { :scalar(Scalar(:exactly(text), text)) }
+
+// `label` is the name of the field or the type that the shape belongs to.
+fn Parser.shape(edit self, label: Str) -> Shape {
+  max_depth max_nesting
+
+  offset = @next_offset()
+  if @input.peek_byte() == '{' { return :record(@fields()) }
+  if @input.peek_byte() == '"' { return constant(@quoted()) }
+
+  word: Text = @input.eat_word(name_bytes)
+  if word.is_empty() { fail Problem { offset, message: "expected a type" } }
+  if Format.from_name(word) is some(format) { return @scalar(:formatted(format), label) }
+  built_in = BuiltIn.from_name(word) else {
+    @mentions.push(Name { text: word, offset })
+    return :named(word)
+  }
+
+  kind: Kind = match built_in {
+    :bool => :boolean
+    :int => {
+      (low, high) = @range(parser => parser.integer())
+      :integer(IntRange { low, high })
+    }
+    :number => {
+      (low, high) = @range(parser => parser.number())
+      :number(NumberRange { low, high })
+    }
+    :text => :text(@length())
+    :list => {
+      length = @length()
+      if not @eat_keyword("of") { fail @problem_here("expected of, as in list of text") }
+      return :list(length, @shape(label))
+    }
+  }
+
+  @scalar(kind, label)
+}
+
+// Reads the author's own sample, if there is one.
+fn Parser.scalar(edit self, kind: Kind, label: Str) -> Shape {
+  if not @input.eat_token("e.g.") { return :scalar(Scalar(kind, label)) }
+
+  offset = @next_offset()
+  sample: Atom = match kind {
+    :boolean => :boolean(@boolean())
+    :integer(_) => :integer(@integer())
+    :number(_) => :number(@number())
+    :text(_) | :formatted(_) | :exactly(_) => :text(@quoted())
+  }
+
+  if Scalar.with_sample(kind, sample) is some(scalar) { return :scalar(scalar) }
+  @report(offset, "this sample isn't a value of its type")
+  :scalar(Scalar(kind, label))
+}
+
+fn Parser.boolean(edit self) -> Bool {
+  if @eat_keyword("true") { return true }
+  if @eat_keyword("false") { return false }
+  fail @problem_here("expected true or false")
+}
+
+// Reads (low..high). Either end may be left out, and so may all of it.
+fn Parser.range<T: Ordered + Plain>(
+  edit self,
+  read_end: fn(edit Parser) -> T fails Problem,
+) -> (T?, T?) {
+  offset = @next_offset()
+  if not @input.eat_token("(") { return (none, none) }
+
+  low: T? = if @input.skip_to_token() == '.' { none } else { read_end(edit self) }
+  @expect_token("..")
+  high: T? = if @input.skip_to_token() == ')' { none } else { read_end(edit self) }
+  @expect_token(")")
+  if low is some(from) and high is some(to) and from > to {
+    @report(offset, "this range is empty")
+    return (none, none)
+  }
+
+  (low, high)
+}
+
+fn Parser.length(edit self) -> Length {
+  (low, high) = @range(parser => parser.count())
+  Length { low: low else 0, high }
+}
+
+fn Parser.fields(edit self) -> List<Field> {
+  @expect_token("\{")
+  var fields = List<Field>(), names = Set<Text>()
+  while not @input.eat_token("}") {
+    doc = @doc()
+    is_server_set = @eat_server_mark()
+    name = @new_member_name(edit names).text
+    is_optional = @input.eat_token("?")
+    @expect_token(":")
+    shape = @shape(name)
+    fields.push(Field { name, shape, is_optional, is_server_set, doc })
+    _ = @input.eat_token(",")
+  }
+
+  fields
+}
+
+// A field may itself be named server.
+fn Parser.eat_server_mark(edit self) -> Bool {
+  var ahead = copy @input
+  if not ahead.eat_keyword("server", name_bytes) or ahead.skip_to_token() is some(':' | '?') {
+    return false
+  }
+
+  @input = ahead
+  true
+}

@@ -1,0 +1,84 @@
+// Names, numbers, quoted texts and documentation.
+part of parser
+
+const name_bytes = ascii_set_where(c => c is 'a'..='z' | 'A'..='Z' | '0'..='9' | '_' | '-')
+const digits = ascii_set("0123456789")
+const special_in_quotes = ascii_set_where(c => c is '"' | '\\' | 0..=31 | 127)
+
+fn Parser.next_offset(edit self) -> Size {
+  _ = @input.skip_to_token()
+  @input.offset()
+}
+
+fn Parser.problem_here(edit self, take message: Text) -> Problem {
+  Problem { offset: @next_offset(), message }
+}
+
+fn Parser.expect_token(edit self, token: Str) {
+  if not @input.eat_token(token) { fail @problem_here("expected {token}") }
+}
+
+fn Parser.eat_keyword(edit self, keyword: Str) -> Bool { @input.eat_keyword(keyword, name_bytes) }
+
+// Reads any lines that begin with ///.
+fn Parser.doc(edit self) -> Text {
+  var lines = List<Text>()
+  while @input.eat_token("///") { lines.push(@input.eat_until('\n').trim()) }
+  lines.join("\n")
+}
+
+// Control characters are refused, since a quoted text may end up in a header or a shell command.
+fn Parser.quoted(edit self) -> Text {
+  if not @input.eat_token("\"") { fail @problem_here("expected a text in quotes") }
+  var text = ""
+  loop {
+    text.add(@input.eat_until_one_of(special_in_quotes))
+    if @input.eat("\"") { return text }
+    if @input.eat(`\"`) {
+      text.push('"')
+    } else if @input.eat(`\\`) {
+      text.push('\\')
+    } else {
+      fail Problem { offset: @input.offset(), message: `expected a closing quote, \" or \\` }
+    }
+  }
+}
+
+// Reads the name of a field or an alternative, which may be in quotes.
+fn Parser.member_name(edit self) -> Name {
+  offset = @next_offset()
+  text: Text = if @input.peek_byte() == '"' { @quoted() } else { @input.eat_word(name_bytes) }
+  if text.is_empty() { fail Problem { offset, message: "expected a name" } }
+  Name { text, offset }
+}
+
+fn Parser.new_member_name(edit self, edit taken: Set<Text>) -> Name {
+  name = @member_name()
+  if not taken.add(name.text) { @report(name.offset, "{name.text} is given twice") }
+  name
+}
+
+// Reads the text of a number, which may be empty. It stops at the dots of a range.
+fn Parser.numeral(edit self) -> Text {
+  start = @next_offset()
+  _ = @input.eat("-")
+  @input.skip_while(digits)
+  if not @input.rest.starts_with("..") and @input.eat(".") { @input.skip_while(digits) }
+  @input.text_since(start)
+}
+
+fn Parser.integer(edit self) -> Int {
+  offset = @next_offset()
+  @numeral().to_int()
+    else fail Problem { offset, message: "expected a whole number of at most 64 bits" }
+}
+
+fn Parser.count(edit self) -> Size {
+  offset = @next_offset()
+  Size.of(@integer()) else fail Problem { offset, message: "expected a length from 0 to 2^56" }
+}
+
+fn Parser.number(edit self) -> Finite {
+  offset = @next_offset()
+  @numeral().to_float() else fail Problem { offset, message: "expected a number" }
+}

@@ -1,0 +1,35 @@
+// The data types that a description declares.
+import ./scalars { Length, Scalar }
+
+// Who sends a value: the client in a request, or the server in a response.
+pub type Side = request | response
+
+pub type Shape = scalar(Scalar) | list(Length, Shape) | record(List<Field>) | named(Text)
+
+pub data Field {
+  name: Text,
+  shape: Shape,
+  is_optional: Bool = false,
+  is_server_set: Bool = false,
+  doc: Text = "",
+}
+
+pub fn Field.is_allowed(self, side: Side) -> Bool { side == :response or not @is_server_set }
+
+pub fn Field.is_required(self, side: Side) -> Bool { @is_allowed(side) and not @is_optional }
+
+// `shape` is the alternative as it's sent, so it includes the tag that tells it from the others.
+pub data Alternative { name: Text, shape: Shape, doc: Text = "" }
+
+// A variant isn't a Shape, so that each has a name, and with it a page to show its alternatives on.
+pub type Body = plain(Shape) | variant(List<Alternative>)
+
+// `offset` is where the type's name stands in the description.
+pub data Definition { body: Body, doc: Text = "", offset: Size = 0 }
+
+// By name, in the order of the description.
+pub type Types = Map<Text, Definition>
+
+// Shapes and examples are walked by recursion. Past this many levels the program reports that they
+// nest too deeply, where it would otherwise run out of stack.
+pub const max_nesting = 4096
