@@ -4,7 +4,7 @@ part parser/tokens, parser/shapes
 import scan
 import ./problems { Invalid, Problem, fail_if_any }
 import ./scalars { Finite, Format, IntRange, Kind, Length, NumberRange, Scalar }
-import ./types { Alternative, Body, Definition, Field, Shape, Types, max_nesting }
+import ./types { Alternative, Body, Definition, Field, Shape, Types }
 import ./values { Atom }
 
 type Name { text: Text, offset: Size }

@@ -29,7 +29,3 @@ pub data Definition { body: Body, doc: Text = "", offset: Size = 0 }
 
 // By name, in the order of the description.
 pub type Types = Map<Text, Definition>
-
-// Shapes and examples are walked by recursion. Past this many levels the program reports that they
-// nest too deeply, where it would otherwise run out of stack.
-pub const max_nesting = 4096

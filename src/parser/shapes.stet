@@ -11,7 +11,7 @@ fn constant(text: Str) -> Shape { :scalar(Scalar(:exactly(text), text)) }
 
 // `label` is the name of the field or the type that the shape belongs to.
 fn Parser.shape(edit self, label: Str) -> Shape {
-  max_depth max_nesting
+  max_depth 1999  // The most that the stack is proved to hold.
 
   offset = @next_offset()
   if @input.peek_byte() == '{' { return :record(@fields()) }

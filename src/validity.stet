@@ -1,0 +1,62 @@
+// What it means for a value to be valid. Only claims use this, and it shares no code with the
+// builders of examples, apart from the test of a scalar.
+import ./types { Field, Shape, Side, Types }
+import ./values { Member, Value }
+
+// Whether `side` may send `value` as a `shape`. `depth` only makes the recursion end: a value is
+// valid if it fits at some depth.
+pub spec fn fits(types: Types, side: Side, shape: Shape, value: Value, depth: Int) -> Bool {
+  decreases (max(depth, 0), 0)
+
+  if depth <= 0 { return false }
+  match shape {
+    :scalar(scalar) => value is :atom(atom) and scalar.kind.allows(atom)
+    :list(length, item_shape) => value is :list(items)
+      and length.low <= items.size <= (length.high else items.size)
+      and every item in items { fits(types, side, item_shape, item, depth - 1) }
+    :record(fields) =>
+      value is :object(members) and members_fit(types, side, fields, members, depth - 1)
+    :named(name) => types.get(name) is some(definition) and match definition.body {
+      :plain(inner) => fits(types, side, inner, value, depth - 1)
+      :variant(alternatives) => any alternative in alternatives {
+        fits(types, side, alternative.shape, value, depth - 1)
+      }
+    }
+  }
+}
+
+// The members are the fields, in order, with nothing extra. An optional field may be missing. One
+// that the server sets has to be missing from a request.
+pub spec fn members_fit(
+  types: Types,
+  side: Side,
+  fields: [Field],
+  members: [Member],
+  depth: Int,
+) -> Bool {
+  decreases (max(depth, 0), fields.size + 1)
+
+  field = fields.last() else return members.is_empty()
+  earlier = fields[..fields.size - 1]
+  if field.is_server_set and side == :request {
+    return members_fit(types, side, earlier, members, depth)
+  }
+
+  if field.is_optional and members_fit(types, side, earlier, members, depth) { return true }
+
+  member = members.last() else return false
+  member.name == field.name
+    and fits(types, side, field.shape, member.value, depth)
+    and members_fit(types, side, earlier, members[..members.size - 1], depth)
+}
+
+// The measure by which an example is smallest: how many JSON values it has, counting itself.
+pub spec fn value_count(value: Value) -> Int {
+  claim result >= 1
+
+  match value {
+    :atom(_) => 1
+    :list(items) => 1 + items.sum(item => value_count(item))
+    :object(members) => 1 + members.sum(member => value_count(member.value))
+  }
+}
