@@ -1,0 +1,42 @@
+import ./parser
+
+fn report(source: Str) -> List<Text> {
+  endless_types(Sizes(parser.parse(source), :response)).map(problem => problem.message)
+}
+
+test "a loop with a way out isn't reported" {
+  expect report(`type A = { a?: A, b: list of A, c: V } variant V { a: A, end }`) == []
+}
+
+test "a type that needs itself" {
+  expect report(`type A = A`) == ["A has no finite value, because of the loop A -> A"]
+  expect report(`type A = { server a: { b: list(1..) of A } }`)
+    == ["A has no finite value, because of the loop A.a.b[] -> A"]
+}
+
+test "a loop is spelled out once, by its required fields" {
+  expect report(`type C = { a: A } type A = { spare?: A, b: B } type B = { a: A }`) == [
+    "C has no finite value, because C.a leads into the loop that's shown for A",
+    "A has no finite value, because of the loop A.b -> B.a -> A",
+    "B has no finite value, because B.a leads into the loop that's shown for A",
+  ]
+}
+
+test "a variant whose alternatives all lead back" {
+  expect report(`variant V { a: V, b: list(1..) of V }`)
+    == ["V has no finite value, because of the loop V.a -> V, and no other alternative ends"]
+}
+
+test "a variant isn't blamed for the loop that blocks its way out" {
+  expect report(`variant V { again: V, out: B } type B = { b: B }`) == [
+    "V has no finite value, because V.out leads into the loop that's shown for B, and no other alternative ends",
+    "B has no finite value, because of the loop B.b -> B",
+  ]
+}
+
+test "a loop is reported even if it leads to another" {
+  expect report(`type A = { b: B, a: A } type B = { b: B }`) == [
+    "A has no finite value, because of the loop A.a -> A",
+    "B has no finite value, because of the loop B.b -> B",
+  ]
+}
