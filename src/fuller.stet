@@ -1,0 +1,129 @@
+// Builds a shape's fuller value, which has its optional fields and some items in its lists.
+//
+// Filling in everything would never end for a recursive type, and would put a whole service on
+// each page for a well-connected one. So a named type is filled in once, or a variant once for each
+// alternative, and only near the top. Anywhere else it gets its smallest value.
+import ./scalars { Length }
+import ./sizes { Sizes }
+import ./smallest { check_writable, smallest }
+import ./types { Body, Field, Shape, Side }
+import ./validity { fits, members_fit }
+import ./values { Member, Value }
+
+// How many levels of records and lists are filled in.
+const filled_levels = 5
+
+// `visits` counts the times that each type has been filled in, and `open` has those under way.
+type Progress { visits: Map<Text, Size> = Map(), open: Set<Text> = Set() }
+
+// `depth` is how many more levels the recursion may go down.
+pub fn fuller(sizes: Sizes, shape: Shape, depth: Int) -> Value {
+  claim if succeeds { fits(sizes.types, sizes.side, shape, result, depth) }
+
+  var progress = Progress {}
+  progress.fill(sizes, shape, filled_levels, depth)
+}
+
+fn Progress.fill(edit self, sizes: Sizes, shape: Shape, levels: Int, depth: Int) -> Value {
+  claim if succeeds { fits(sizes.types, sizes.side, shape, result, depth) }
+
+  if levels <= 0 { return smallest(sizes, shape, depth) }
+  check_writable(sizes, shape, depth)
+  match shape {
+    :scalar(scalar) => :atom(scalar.sample)
+    :list(length, item) => :list(@fill_items(sizes, length, item, levels - 1, depth - 1))
+    :record(fields) => :object(@fill_members(sizes, fields, levels - 1, depth - 1))
+    :named(name) => {
+      if @open.has(name) { return smallest(sizes, shape, depth) }
+      definition = sizes.types.get(name) else panic("the parser checks each name")
+      visit = @visits.get(name) else 0
+      inner = shape_for_visit(sizes.side, definition.body, visit)
+        else return smallest(sizes, shape, depth)
+
+      @visits[name] = visit + 1
+      @open.add(name)
+      value = @fill(sizes, inner, levels, depth - 1)
+      _ = @open.swap_remove(name)
+      value
+    }
+  }
+}
+
+// A list gets one item, and a second if that shows something new, as far as its length allows.
+fn Progress.fill_items(
+  edit self,
+  sizes: Sizes,
+  length: Length,
+  shape: Shape,
+  levels: Int,
+  depth: Int,
+) -> List<Value> {
+  claim if succeeds { length.has(result.size) }
+  claim if succeeds {
+    every item in result { fits(sizes.types, sizes.side, shape, item, depth) }
+  }
+
+  if length.high == 0 { return [] }
+  var items: List<Value> = [@fill(sizes, shape, levels, depth)]
+  if length.high == 1 { return items }
+
+  second = @fill(sizes, shape, levels, depth)
+  if second != items[0] { items.push(second) }
+  if items.size < length.low { items.grow_to(length.low, smallest(sizes, shape, depth)) }
+  items
+}
+
+fn Progress.fill_members(
+  edit self,
+  sizes: Sizes,
+  fields: [Field],
+  levels: Int,
+  depth: Int,
+) -> List<Member> {
+  claim if succeeds { members_fit(sizes.types, sizes.side, fields, result, depth) }
+
+  var members = List<Member>()
+  for at, field in fields {
+    invariant members_fit(sizes.types, sizes.side, fields[..at], members, depth)
+
+    if field.is_allowed(sizes.side) {
+      members.push(Member { name: field.name, value: @fill(sizes, field.shape, levels, depth) })
+    }
+  }
+
+  members
+}
+
+// Returns what to fill in on this visit to a type, or none if all of it has been shown. A variant
+// begins with the alternative that has most to show.
+fn shape_for_visit(side: Side, body: Body, visit: Size) -> Shape? {
+  claim if result is some(shape) {
+    match body {
+      :plain(inner) => identical(shape, inner)
+      :variant(alternatives) => any alternative in alternatives {
+        identical(shape, alternative.shape)
+      }
+    }
+  }
+
+  match body {
+    :plain(shape) => if visit == 0 { shape } else { none }
+    :variant(alternatives) => {
+      if visit >= alternatives.size { return none }
+      var order = List.filled_by(alternatives.size, at => at)
+      order.sort_by(at => -breadth(side, alternatives[at].shape))
+      alternatives[order[visit]].shape
+    }
+  }
+}
+
+// A rough measure of how much a shape has to show. A named type is likely to have some parts.
+fn breadth(side: Side, shape: Shape) -> Int {
+  match shape {
+    :scalar(_) => 1
+    :list(_, item) => 1 + breadth(side, item)
+    :record(fields) =>
+      1 + fields.sum(field => if field.is_allowed(side) { breadth(side, field.shape) } else { 0 })
+    :named(_) => 3
+  }
+}

@@ -1,0 +1,37 @@
+import ./parser
+
+fn fuller_a(source: Str, side: Side = :response) -> Text {
+  fuller(Sizes(parser.parse(source), side), :named("A"), 100).json()
+}
+
+test "it has the optional fields, and an item in each list that may have one" {
+  expect fuller_a(`type A = { a?: int, b: list of bool, c: list(..0) of int, d: list(3..) of int }`)
+    == `{"a":1,"b":[true],"c":[],"d":[1,1,1]}`
+}
+
+test "a request leaves out what the server sets, even if it's optional" {
+  source = `type A = { server id?: int, b?: B } type B = { server id: int, n?: int }`
+  expect fuller_a(source, :response) == `{"id":1,"b":{"id":1,"n":1}}`
+  expect fuller_a(source, :request) == `{"b":{"n":1}}`
+}
+
+test "a recursion is shown once, and then ended by the shortest way out" {
+  expect fuller_a(`type A = { n: int, next?: A }`) == `{"n":1,"next":{"n":1}}`
+  expect fuller_a(`variant A { n: int, sum: list(2..) of A, zero }`) == `{"sum":["zero","zero"]}`
+}
+
+test "a second item shows something new" {
+  expect fuller_a(`type A = list of B type B = { n?: int }`) == `[{"n":1},{}]`
+  expect fuller_a(`type A = list of B variant B { a, b, c }`) == `["a","b"]`
+  expect fuller_a(`type A = list(..1) of B variant B { a, b, c }`) == `["a"]`
+}
+
+test "only five levels are filled in" {
+  expect fuller_a("type A = {"list of ".repeat(50)} int") == "[[[[[[]]]]]]"
+}
+
+test "types that all name each other don't make it explode" {
+  names = ["A"] + List.filled_by(29, n => "T{n}")
+  fields = names.map(name => "{name}?: {name}").join(" ")
+  expect fuller_a(names.map(name => "type {name} = \{ {fields} }").join("\n")).size < 10_000
+}
