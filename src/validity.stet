@@ -60,3 +60,38 @@ pub spec fn value_count(value: Value) -> Int {
     :object(members) => 1 + members.sum(member => value_count(member.value))
   }
 }
+
+// What a reader must never be handed, at any record inside a valid value: a request with a field
+// that isn't the client's to set, or a record that lacks a field that has to be there.
+pub proof fn no_field_is_wrong_or_missing(
+  types: Types,
+  side: Side,
+  fields: [Field],
+  members: [Member],
+  depth: Int,
+) {
+  require members_fit(types, side, fields, members, depth)
+  claim every member in members {
+    any field in fields {
+      field.name == member.name and not (side == :request and field.is_server_set)
+    }
+  }
+
+  claim every field in fields {
+    if field.is_required(side) {
+      any member in members { member.name == field.name }
+    }
+  }
+
+  if not fields.is_empty() {
+    earlier = fields[..fields.size - 1]
+    if members_fit(types, side, earlier, members, depth) {
+      no_field_is_wrong_or_missing(types, side, earlier, members, depth)
+    }
+
+    if not members.is_empty()
+        and members_fit(types, side, earlier, members[..members.size - 1], depth) {
+      no_field_is_wrong_or_missing(types, side, earlier, members[..members.size - 1], depth)
+    }
+  }
+}

@@ -1,0 +1,70 @@
+// The examples that a page shows for a shape.
+import ./fuller { fuller }
+import ./sizes { Sizes, nothing_is_smaller }
+import ./smallest { smallest }
+import ./types { Alternative, Shape, Types }
+import ./validity { fits, value_count }
+import ./values { Value }
+
+// Examples are built by recursion, which is stopped here so that it can't overflow the stack.
+const max_depth_of_example = 4096
+
+// If the shape names a variant, `alternatives` has a value for each of its alternatives, in order.
+pub data Examples { smallest: Value, fuller: Value, alternatives: List<AlternativeExample> }
+pub data AlternativeExample { name: Text, value: Value }
+
+pub fn examples_of(sizes: Sizes, shape: Shape) -> Examples {
+  claim if succeeds {
+    is_valid(sizes, shape, result.smallest)
+      and is_valid(sizes, shape, result.fuller)
+      and every example in result.alternatives { is_valid(sizes, shape, example.value) }
+  }
+
+  claim if succeeds
+      and shape is :named(name)
+      and sizes.types.get(name) is some(definition)
+      and definition.body is :variant(alternatives) {
+    result.alternatives.size == alternatives.size and every at, alternative in alternatives {
+      shows(sizes, result.alternatives[at], alternative)
+    }
+  }
+
+  Examples {
+    smallest: smallest(sizes, shape, max_depth_of_example),
+    fuller: fuller(sizes, shape, max_depth_of_example),
+    alternatives: alternatives_of(sizes.types, shape).map(alternative => AlternativeExample {
+      name: alternative.name,
+      value: fuller(sizes, alternative.shape, max_depth_of_example - 1),
+    }),
+  }
+}
+
+pub proof fn no_valid_value_is_smaller(sizes: Sizes, shape: Shape, value: Value, depth: Int) {
+  require fits(sizes.types, sizes.side, shape, value, depth)
+  claim if examples_of(sizes, shape) returns examples {
+    value_count(examples.smallest) <= value_count(value)
+  }
+
+  nothing_is_smaller(sizes, shape, value, depth)
+}
+
+fn alternatives_of(types: Types, shape: Shape) -> [Alternative] {
+  from types
+
+  if shape is :named(name)
+      and types.get(name) is some(definition)
+      and definition.body is :variant(alternatives) {
+    return alternatives
+  }
+
+  []
+}
+
+pub spec fn is_valid(sizes: Sizes, shape: Shape, value: Value) -> Bool {
+  fits(sizes.types, sizes.side, shape, value, max_depth_of_example)
+}
+
+pub spec fn shows(sizes: Sizes, example: AlternativeExample, alternative: Alternative) -> Bool {
+  example.name == alternative.name
+    and fits(sizes.types, sizes.side, alternative.shape, example.value, max_depth_of_example - 1)
+}

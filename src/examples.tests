@@ -1,0 +1,109 @@
+import ./loops { endless_types }
+import ./parser
+import ./types { Side }
+
+test "each alternative has an example, even a recursive one" {
+  sizes = Sizes(parser.parse(`variant A { n: int, minus: A, zero }`), :request)
+  shown = examples_of(sizes, :named("A")).alternatives
+    .map(example => "{example.name} {example.value.json()}")
+  expect shown == [`n {"n":1}`, `minus {"minus":{"minus":"zero"}}`, `zero "zero"`]
+}
+
+// A small generated description of the types T0 to T3, and a slow model of it.
+type Target = Int where 0 <= it <= 3
+
+type Part =
+  | leaf
+  | one(Target)
+  | two(Target)
+  | any_number(Target)
+  | optional(Target)
+  | server_set(Target)
+
+type Sketch { is_variant: Bool, parts: [Part; 2] }
+
+fn Part.source(self) -> Text {
+  match self {
+    :leaf => "int"
+    :one(target) => "T{target}"
+    :two(target) => "list(2..) of T{target}"
+    :any_number(target) => "list of T{target}"
+    :optional(target) => "\{ x?: T{target} }"
+    :server_set(target) => "\{ server x: T{target} }"
+  }
+}
+
+fn source_of(sketches: [Sketch]) -> Text {
+  var source = ""
+  for at, sketch in sketches {
+    source.add(if sketch.is_variant { "variant T{at}" } else { "type T{at} =" })
+    source.add(" \{ p0: {sketch.parts[0].source()}, p1: {sketch.parts[1].source()} }\n")
+  }
+
+  source
+}
+
+// Tries every value in which no type is inside itself, as none is in a smallest one.
+fn model_size(sketches: [Sketch], side: Side, at: Int, outer: [Int]) -> Int? {
+  if outer.has(at) { return none }
+  sizes = sketches[at].parts.filter_map(part => model_part_size(sketches, side, part, outer + [at]))
+  if sketches[at].is_variant { return 1 + (try sizes.min()) }
+  if sizes.size == 2 { 1 + sizes.sum() } else { none }
+}
+
+fn model_part_size(sketches: [Sketch], side: Side, part: Part, outer: [Int]) -> Int? {
+  match part {
+    :leaf | :any_number(_) | :optional(_) => 1
+    :one(target) => model_size(sketches, side, target, outer)
+    :two(target) => 1 + 2 * (try model_size(sketches, side, target, outer))
+    :server_set(_) if side == :request => 1
+    :server_set(target) => 1 + (try model_size(sketches, side, target, outer))
+  }
+}
+
+fn counted(value: Value) -> Int {
+  match value {
+    :atom(_) => 1
+    :list(items) => 1 + items.sum(item => counted(item))
+    :object(members) => 1 + members.sum(member => counted(member.value))
+  }
+}
+
+// Follows a loop such as "T0.p1 -> T2.p0[] -> T0" through the description.
+fn is_real_loop(sketches: [Sketch], shown: Str) -> Bool {
+  steps = shown.split_text(" -> ").list()
+  for at in 1..steps.size {
+    part = sketches[steps[at - 1][1] - '0'].parts[steps[at - 1][4] - '0']
+    :one(target) | :two(target) | :server_set(target) = part else return false
+    if target != steps[at][1] - '0' { return false }
+  }
+
+  steps.size >= 2 and steps[0][1] == steps[steps.size - 1][1]
+}
+
+test "exactly the endless types are reported, with real loops" (sketches: [Sketch; 4]) {
+  problems = endless_types(Sizes(parser.parse(source_of(sketches)), :response))
+  endless = [0, 1, 2, 3].filter(at => model_size(sketches, :response, at, []) is none)
+  expect problems.map(problem => Int(problem.message[1] - '0')) == endless
+
+  for problem in problems {
+    if problem.message.cut_text("shown for ").1 is some(head) {
+      expect problems.any(
+        other => other.message.starts_with("{head[..2]} has no finite value, because of the loop")
+      )
+    } else {
+      expect problem.message.cut_text("of the loop ").1 is some(shown)
+        and is_real_loop(sketches, shown)
+    }
+  }
+}
+
+test "every finite description gets its examples" (sketches: [Sketch; 4], side: Side) {
+  if [0, 1, 2, 3].any(at => model_size(sketches, side, at, []) is none) { return }
+  sizes = Sizes(parser.parse(source_of(sketches)), side)
+  for at, sketch in sketches {
+    examples = examples_of(sizes, :named("T{at}"))
+    expect counted(examples.smallest) == model_size(sketches, side, at, [])
+    expect examples.alternatives.size == if sketch.is_variant { 2 } else { 0 }
+  }
+}
