@@ -3,7 +3,7 @@ import ./parser
 import ./types { Side }
 
 test "each alternative has an example, even a recursive one" {
-  sizes = Sizes(parser.parse(`variant A { n: int, minus: A, zero }`), :request)
+  sizes = Sizes(parser.parse(`variant A { n: int, minus: A, zero }`).types, :request)
   shown = examples_of(sizes, :named("A")).alternatives
     .map(example => "{example.name} {example.value.json()}")
   expect shown == [`n {"n":1}`, `minus {"minus":{"minus":"zero"}}`, `zero "zero"`]
@@ -82,7 +82,7 @@ fn is_real_loop(sketches: [Sketch], shown: Str) -> Bool {
 }
 
 test "exactly the endless types are reported, with real loops" (sketches: [Sketch; 4]) {
-  problems = endless_types(Sizes(parser.parse(source_of(sketches)), :response))
+  problems = endless_types(Sizes(parser.parse(source_of(sketches)).types, :response))
   endless = [0, 1, 2, 3].filter(at => model_size(sketches, :response, at, []) is none)
   expect problems.map(problem => Int(problem.message[1] - '0')) == endless
 
@@ -100,7 +100,7 @@ test "exactly the endless types are reported, with real loops" (sketches: [Sketc
 
 test "every finite description gets its examples" (sketches: [Sketch; 4], side: Side) {
   if [0, 1, 2, 3].any(at => model_size(sketches, side, at, []) is none) { return }
-  sizes = Sizes(parser.parse(source_of(sketches)), side)
+  sizes = Sizes(parser.parse(source_of(sketches)).types, side)
   for at, sketch in sketches {
     examples = examples_of(sizes, :named("T{at}"))
     expect counted(examples.smallest) == model_size(sketches, side, at, [])

@@ -1,7 +1,7 @@
 import ./parser
 
 fn report(source: Str) -> List<Text> {
-  endless_types(Sizes(parser.parse(source), :response)).map(problem => problem.message)
+  endless_types(Sizes(parser.parse(source).types, :response)).map(problem => problem.message)
 }
 
 test "a loop with a way out isn't reported" {

@@ -1,10 +1,13 @@
 // Reads a description. README.md gives its language.
-part parser/tokens, parser/shapes
+part parser/tokens, parser/shapes, parser/operations
 
 import scan
 import ./problems { Invalid, Problem, fail_if_any }
 import ./scalars { Finite, Format, IntRange, Kind, Length, NumberRange, Scalar }
-import ./types { Alternative, Body, Definition, Field, Shape, Types }
+import ./service {
+  Location, Method, Operation, Parameter, RequestBody, Response, Service, Status, placeholder,
+}
+import ./types { Alternative, Body, Definition, Field, Shape }
 import ./values { Atom }
 
 type Name { text: Text, offset: Size }
@@ -13,13 +16,14 @@ type Name { text: Text, offset: Size }
 // run reports them all. `mentions` has each use of a type's name, which may precede its definition.
 type Parser {
   input: scan.Scanner,
-  types: Types = Map(),
+  service: Service = Service {},
+  has_heading: Bool = false,
   mentions: List<Name> = [],
   page_names: Set<Text> = Set(),
   problems: List<Problem> = [],
 }
 
-pub fn parse(source: Str) -> Types {
+pub fn parse(source: Str) -> Service {
   var parser = Parser { input: scan.new(source, scan.Comments { line: "#" }) }
   parser.description() catch failure {
     problem = match failure {
@@ -31,14 +35,14 @@ pub fn parse(source: Str) -> Types {
   }
 
   fail_if_any(take parser.problems)
-  take parser.types
+  take parser.service
 }
 
 fn Parser.description(edit self) {
   while @input.skip_to_token() is not none { @declaration() }
 
   for mention in @mentions {
-    if not @types.has(mention.text) {
+    if not @service.types.has(mention.text) {
       @problems.push(Problem {
         offset: mention.offset,
         message: "there's no type named {mention.text}",
@@ -59,8 +63,13 @@ fn Parser.declaration(edit self) {
     alternatives = @alternatives()
     if alternatives.is_empty() { @report(name.offset, "{name.text} needs an alternative") }
     @define(name, :variant(alternatives), doc)
+  } else if @eat_keyword("operation") {
+    operation = @operation(doc)
+    @service.operations.push(operation)
+  } else if @eat_keyword("service") {
+    @heading(doc)
   } else {
-    fail @problem_here("expected type or variant")
+    fail @problem_here("expected service, operation, type or variant")
   }
 }
 
@@ -84,7 +93,7 @@ fn Parser.define(edit self, name: Name, take body: Body, take doc: Text) {
     @report(name.offset, "{name.text} is the name of a built-in type")
   }
 
-  @types[name.text] = Definition { body, doc, offset: name.offset }
+  @service.types[name.text] = Definition { body, doc, offset: name.offset }
 }
 
 fn Parser.alternatives(edit self) -> List<Alternative> {

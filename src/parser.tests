@@ -3,7 +3,7 @@ fn problems_in(source: Str) -> Text {
   ""
 }
 
-fn body_of(source: Str) -> Body { parse(source).value_at(0).body }
+fn body_of(source: Str) -> Body { parse(source).types.value_at(0).body }
 
 fn scalar(kind: Kind, label: Str = "") -> Shape { :scalar(Scalar(kind, label)) }
 
@@ -84,4 +84,60 @@ test "one run reports several mistakes, in order" {
 test "nesting that would overflow the stack is refused" {
   expect problems_in("type A = " + `{ a: `.repeat(100_000))
     .ends_with("this nests too deeply to read")
+}
+
+test "a service and an operation" {
+  service = parse(`
+    /// Sells books.
+    service "Shop" at "https://shop.example/v1/"
+    operation rename PUT "/books/{id}" {
+      path id: int
+      query id?: bool
+      /// The new name.
+      request: text
+      response 200: bool
+      response 404
+    }
+    `)
+  expect (service.title, service.address, service.doc)
+    == ("Shop", "https://shop.example/v1", "Sells books.")
+  operation = service.operations[0]
+  expect operation.name == "rename" and operation.method == :put and operation.path == `/books/{id}`
+  expect operation.fields_in(:path) == [Field { name: "id", shape: scalar(:integer(IntRange {})) }]
+  expect operation.fields_in(:query)
+    == [Field { name: "id", shape: scalar(:boolean), is_optional: true }]
+  expect operation.request?.doc == "The new name."
+  expect operation.responses == [
+    Response { status: 200, body: scalar(:boolean), doc: "" },
+    Response { status: 404, body: none, doc: "" },
+  ]
+}
+
+test "each mistake in an operation is reported where it is" {
+  expect problems_in(`service "S" at "shop.example"`)
+    == "1:16: expected an http or https address that a path can follow"
+  expect problems_in(`service "S" at "http://a" service "S" at "http://a"`)
+    == "1:35: the service is given twice"
+  expect problems_in(`operation a get "/" {}`) == "1:13: expected a method, such as GET"
+  expect problems_in(`operation a GET "a" {}`) == "1:17: a path begins with /"
+  expect problems_in(`operation a GET "/a?b" {}`)
+    == "1:17: this path has a character that needs percent-encoding"
+  expect problems_in(`operation a GET "/{b}" {}`)
+    == "1:17: each name in braces needs a path parameter"
+  expect problems_in(`operation a GET "/" { path b: int }`) == `1:17: the path lacks {b}`
+  expect problems_in(`operation a GET "/{b}" { path b?: int }`)
+    == "1:17: the path parameter b can't be optional"
+  expect problems_in(`operation a GET "/" { header "a b": int }`)
+    == "1:23: a b can't be the name of a header"
+  expect problems_in(`operation a GET "/" { header A: int header a: int }`)
+    == "1:37: header a is given twice"
+  expect problems_in(`operation a GET "/" { response 200 response 200 }`)
+    == "1:36: response 200 is given twice"
+  expect problems_in(`operation a GET "/" { response 600 }`)
+    == "1:23: expected a status from 100 to 599"
+  expect problems_in(`operation a HEAD "/" { request: int }`)
+    == "1:24: a HEAD request can't have a body"
+  expect problems_in(`operation a PUT "/" { request: B }`) == "1:32: there's no type named B"
+  expect problems_in(`operation a GET "/" {} operation A GET "/" {}`)
+    == "1:34: another operation is named A, if case is ignored"
 }

@@ -1,7 +1,7 @@
 import ./parser
 
 fn size_of_a(source: Str, side: Side = :response) -> Count? {
-  Sizes(parser.parse(source), side).of(:named("A"))
+  Sizes(parser.parse(source).types, side).of(:named("A"))
 }
 
 test "a size counts required fields and items" {

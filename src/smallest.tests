@@ -2,7 +2,7 @@ import ./parser
 import ./types { Side }
 
 fn smallest_a(source: Str, side: Side = :response) -> Text {
-  smallest(Sizes(parser.parse(source), side), :named("A"), 10).json()
+  smallest(Sizes(parser.parse(source).types, side), :named("A"), 10).json()
 }
 
 test "it has only what's required" {

@@ -11,7 +11,7 @@ fn constant(text: Str) -> Shape { :scalar(Scalar(:exactly(text), text)) }
 
 // `label` is the name of the field or the type that the shape belongs to.
 fn Parser.shape(edit self, label: Str) -> Shape {
-  max_depth 1999  // The most that the stack is proved to hold.
+  max_depth 1000  // Deeper input could overflow the stack.
 
   offset = @next_offset()
   if @input.peek_byte() == '{' { return :record(@fields()) }
@@ -101,14 +101,18 @@ fn Parser.fields(edit self) -> List<Field> {
     doc = @doc()
     is_server_set = @eat_server_mark()
     name = @new_member_name(edit names).text
-    is_optional = @input.eat_token("?")
-    @expect_token(":")
-    shape = @shape(name)
-    fields.push(Field { name, shape, is_optional, is_server_set, doc })
+    fields.push(Field { ..@rest_of_field(name, doc), is_server_set })
     _ = @input.eat_token(",")
   }
 
   fields
+}
+
+// Reads what follows the name of a field or a parameter.
+fn Parser.rest_of_field(edit self, name: Str, doc: Str) -> Field {
+  is_optional = @input.eat_token("?")
+  @expect_token(":")
+  Field { name, shape: @shape(name), is_optional, doc }
 }
 
 // A field may itself be named server.

@@ -1,0 +1,100 @@
+// The service's heading, and its operations.
+part of parser
+
+// What RFC 3986 allows in a path, and RFC 9110 in a header's name.
+const path_bytes =
+  ascii_set_where(c => c.is_letter() or c.is_digit() or "-._~!$&'()*+,;=:@%/".has(c))
+
+const header_bytes = ascii_set_where(c => c.is_letter() or c.is_digit() or "!#$%&'*+-.^_`|~".has(c))
+
+fn Parser.heading(edit self, take doc: Text) {
+  if @has_heading { @report(@next_offset(), "the service is given twice") }
+  @has_heading = true
+  @service.doc = doc
+  @service.title = @quoted()
+  if not @eat_keyword("at") { fail @problem_here("expected at, and the service's address") }
+
+  offset = @next_offset()
+  address = @quoted()
+  if not Format.url.has(address) or address.has('?') or address.has('#') {
+    @report(offset, "expected an http or https address that a path can follow")
+  }
+
+  @service.address = address.trim_end_chars("/")
+}
+
+fn Parser.operation(edit self, take doc: Text) -> Operation {
+  name = @page_name("operation")
+  method = @method()
+  path_offset = @next_offset()
+  var operation = Operation { name: name.text, method, path: @quoted(), doc, offset: name.offset }
+  @expect_token("\{")
+  var taken = Set<Text>()
+  while not @input.eat_token("}") {
+    @operation_line(edit operation, edit taken)
+    _ = @input.eat_token(",")
+  }
+
+  if path_mistake(operation) is some(message) { @report(path_offset, message) }
+  operation
+}
+
+fn Parser.method(edit self) -> Method {
+  for method in Method.all {
+    if @eat_keyword(method.word) { return method }
+  }
+
+  fail @problem_here("expected a method, such as GET")
+}
+
+// `taken` describes each line so far, to catch one that's repeated.
+fn Parser.operation_line(edit self, edit operation: Operation, edit taken: Set<Text>) {
+  doc = @doc()
+  offset = @next_offset()
+  keyword: Text = @input.eat_word(name_bytes)
+  subject: Text = if keyword == "request" {
+    @expect_token(":")
+    if operation.method == :head { @report(offset, "a HEAD request can't have a body") }
+    operation.request = RequestBody { shape: @shape("text"), doc }
+    "request"
+  } else if keyword == "response" {
+    status = Status.of(@integer())
+      else fail Problem { offset, message: "expected a status from 100 to 599" }
+    body: Shape? = if @input.eat_token(":") { @shape("text") } else { none }
+    operation.responses.push(Response { status, body, doc })
+    "response {status}"
+  } else if Location.from_name(keyword) is some(location) {
+    name = @member_name().text
+    if location == :header and name.skip(0, header_bytes) < name.size {
+      @report(offset, "{name} can't be the name of a header")
+    }
+
+    operation.parameters.push(Parameter { location, field: @rest_of_field(name, doc), offset })
+    if location == :header { "header {name.lower_ascii()}" } else { "{keyword} {name}" }
+  } else {
+    fail Problem { offset, message: "expected path, query, header, request or response" }
+  }
+
+  if not taken.add(subject) { @report(offset, "{subject} is given twice") }
+}
+
+fn path_mistake(operation: Operation) -> Text? {
+  if not operation.path.starts_with("/") { return "a path begins with /" }
+
+  var filled = copy operation.path
+  for field in operation.fields_in(:path) {
+    if not filled.contains(placeholder(field.name)) {
+      return "the path lacks {placeholder(field.name)}"
+    }
+
+    if field.is_optional { return "the path parameter {field.name} can't be optional" }
+    filled = filled.replace(placeholder(field.name), "/")
+  }
+
+  if filled.has('{') { return "each name in braces needs a path parameter" }
+  if filled.skip(0, path_bytes) < filled.size {
+    return "this path has a character that needs percent-encoding"
+  }
+
+  none
+}

@@ -1,0 +1,47 @@
+// A whole description: a web service, with its operations and its types.
+import ./types { Field, Shape, Types }
+
+// `address` has no final slash, and each operation's path begins with one.
+pub data Service {
+  title: Text = "API",
+  address: Text = "https://api.example.com",
+  doc: Text = "",
+  operations: List<Operation> = [],
+  types: Types = Map(),
+}
+
+pub table Method | word: Str {
+  get            | "GET"
+  head           | "HEAD"
+  post           | "POST"
+  put            | "PUT"
+  patch          | "PATCH"
+  delete         | "DELETE"
+  options        | "OPTIONS"
+}
+
+// `path` has each path parameter's name in braces. An offset is a position in the description.
+pub data Operation {
+  name: Text,
+  method: Method,
+  path: Text,
+  doc: Text,
+  offset: Size,
+  parameters: List<Parameter> = [],
+  request: RequestBody? = none,
+  responses: List<Response> = [],
+}
+
+pub type Location = path | query | header
+pub data Parameter { location: Location, field: Field, offset: Size }
+pub data RequestBody { shape: Shape, doc: Text }
+
+pub type Status = Int where 100 <= it <= 599
+pub data Response { status: Status, body: Shape?, doc: Text }
+
+pub fn Operation.fields_in(self, location: Location) -> List<Field> {
+  @parameters.filter(parameter => parameter.location == location).map(parameter => parameter.field)
+}
+
+// How a parameter is written in a path.
+pub fn placeholder(name: Str) -> Text { "\{{name}}" }
