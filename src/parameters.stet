@@ -1,0 +1,60 @@
+// Which types a parameter may have. It's sent as plain text, so it has no room for a record.
+import ./problems { Problem }
+import ./service { Parameter, Service }
+import ./types { Body, Shape, Types }
+import ./values { Atom }
+
+// Every type has to have a finite value, or following its name may never end.
+pub fn parameter_problems(service: Service) -> List<Problem> {
+  service.operations.flat_map(operation => operation.parameters.filter_map(parameter => {
+    mistake(service.types, parameter).map(message => Problem {
+      offset: parameter.offset,
+      message: "{parameter.field.name} {message}",
+    })
+  }))
+}
+
+fn mistake(types: Types, parameter: Parameter) -> Text? {
+  var body = resolved(types, parameter.field.shape)
+  if parameter.location == :query and body is :plain(:list(length, item)) {
+    if length.low == 0 and not parameter.field.is_optional {
+      return "has to be optional or have an item, since an empty list leaves it out of the query"
+    }
+
+    body = resolved(types, item)
+  }
+
+  samples = plain_samples(body)
+    else return "has to be a scalar, a variant of bare names, or in a query a list of those"
+  if parameter.location == :path and samples.any(sample => sample is :text("" | "." | "..")) {
+    return "needs a sample that can stand in a path"
+  }
+
+  none
+}
+
+// Follows names that only stand for other names.
+fn resolved(types: Types, shape: Shape) -> Body {
+  var body = Body.plain(shape)
+  while body is :plain(:named(name)) {
+    body = (types.get(name) else panic("the parser checks each name")).body
+  }
+
+  body
+}
+
+// Returns all that an example may hold, or none if that could be a list or a record.
+fn plain_samples(body: Body) -> List<Atom>? {
+  shapes: List<Shape> = match body {
+    :plain(shape) => [shape]
+    :variant(alternatives) => alternatives.map(alternative => alternative.shape)
+  }
+
+  var samples = List<Atom>()
+  for shape in shapes {
+    :scalar(scalar) = shape else return none
+    samples.push(scalar.sample)
+  }
+
+  samples
+}

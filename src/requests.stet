@@ -1,0 +1,98 @@
+// An operation's example requests, as curl commands.
+import shlex
+import ./examples { examples_of }
+import ./reference { Reference }
+import ./samples { Sample, indented_json, samples_from }
+import ./service { Location, Operation, placeholder }
+import ./values { Value }
+
+// A parameter with one value. A list in a query is an argument for each of its items.
+type Argument { location: Location, name: Text, text: Text }
+
+// Only the fuller request has the optional parameters.
+pub fn request_samples(reference: Reference, operation: Operation) -> List<Sample> {
+  claim before examples_of(sizes, _) { sizes.side == :request }
+
+  var required = List<Argument>(), all = List<Argument>()
+  for location in Location.all {
+    examples = examples_of(reference.requests, :record(operation.fields_in(location)))
+    required += arguments_from(location, examples.smallest)
+    all += arguments_from(location, examples.fuller)
+  }
+
+  address = reference.service.address
+  request = operation.request else return [
+    Sample { purpose: :smallest, text: command(address, operation, required, none) },
+    Sample { purpose: :fuller, text: command(address, operation, all, none) },
+  ]
+
+  samples_from(examples_of(reference.requests, request.shape), (purpose, body) => {
+    command(
+      address,
+      operation,
+      if purpose is :fuller { all } else { required },
+      indented_json(body),
+    )
+  })
+}
+
+fn arguments_from(location: Location, record: Value) -> List<Argument> {
+  :object(members) = record else panic("a record's example is an object")
+  members.flat_map(member => {
+    plain_texts(member.value).map(text => Argument { location, name: member.name, text })
+  })
+}
+
+fn plain_texts(value: Value) -> List<Text> {
+  match value {
+    :atom(:text(text)) => [text]
+    :atom(_) => [value.json()]
+    :list(items) => items.flat_map(item => plain_texts(item))
+    :object(_) => panic("a parameter that could hold a record has been refused")
+  }
+}
+
+fn command(address: Str, operation: Operation, arguments: [Argument], body: Str?) -> Text {
+  // With -X HEAD, curl would wait for a body that never comes.
+  method: Text = match operation.method {
+    :head => " --head"
+    :get if body is none => ""
+    else => " -X {operation.method.word}"
+  }
+
+  var lines: List<Text> = [
+    "curl{method} {shlex.quote(address + target(operation.path, arguments))}",
+  ]
+
+  headers = arguments.filter(argument => argument.location == :header)
+  for header in headers { lines.push(header_option(header.name, header.text)) }
+  if body is some(text) {
+    if not headers.any(header => header.name.equals_no_case_ascii("Content-Type")) {
+      lines.push(header_option("Content-Type", "application/json"))
+    }
+
+    lines.push("--data {shlex.quote(text)}")
+  }
+
+  lines.join(" \\\n  ")
+}
+
+// Returns the path with its parameters filled in, and the query.
+fn target(path: Str, arguments: [Argument]) -> Text {
+  var filled: Text = path, query = List<Text>()
+  for argument in arguments {
+    encoded = argument.text.percent_encode()
+    match argument.location {
+      :path => filled = filled.replace(placeholder(argument.name), encoded)
+      :query => query.push("{argument.name.percent_encode()}={encoded}")
+      :header => {}
+    }
+  }
+
+  if query.is_empty() { filled } else { "{filled}?{query.join("&")}" }
+}
+
+// To curl, "Name:" removes a header, and "Name;" sends an empty one.
+fn header_option(name: Str, text: Str) -> Text {
+  "-H " + shlex.quote(if text.is_blank() { "{name};" } else { "{name}: {text}" })
+}

@@ -1,0 +1,41 @@
+// Returns each command's words, as a shell would read them, with any JSON on one line.
+fn commands(source: Str) -> List<Text> {
+  reference = Reference(`service "S" at "http://s" ` + source)
+  request_samples(reference, reference.service.operations[0]).map(sample => {
+    words = shlex.split(sample.text) else panic("a quote is left open")
+    words.map(word => word.lines().map(line => line.trim()).join("")).join("|")
+  })
+}
+
+test "parameters go in the path, the query and the headers" {
+  source = `
+    operation a GET "/a/{id}" {
+      path id: text e.g. "x/y z"
+      query n: int(5..), query "a&b"?: list of V
+      header Key: text e.g. "it's $(secret)", header Empty?: ""
+    }
+    variant V { p, q }
+    `
+  expect commands(source) == [
+    "curl|http://s/a/x%2Fy%20z?n=5|-H|Key: it's $(secret)",
+    "curl|http://s/a/x%2Fy%20z?n=5&a%26b=p&a%26b=q|-H|Key: it's $(secret)|-H|Empty;",
+  ]
+}
+
+test "a body lacks what the server sets, and has a request for each alternative" {
+  source = `operation a PUT "/" { request: V } variant V { p: { server id: int, n?: int }, q }`
+  start = "curl|-X|PUT|http://s/|-H|Content-Type: application/json|--data|"
+  expect commands(source)
+    == [`"q"`, `{"p": {"n": 1}}`, `{"p": {"n": 1}}`, `"q"`].map(body => start + body)
+}
+
+test "curl is told the method whenever it would guess wrong" {
+  expect commands(`operation a HEAD "/" {}`)[0] == "curl|--head|http://s/"
+  expect commands(`operation a DELETE "/" {}`)[0] == "curl|-X|DELETE|http://s/"
+  expect commands(`operation a GET "/" { request: int }`)[0].starts_with("curl|-X|GET|")
+}
+
+test "the author's own content type replaces the usual one" {
+  expect commands(`operation a PATCH "/" { header content-type: "a/b", request: int }`)[0]
+    == "curl|-X|PATCH|http://s/|-H|content-type: a/b|--data|1"
+}
