@@ -25,12 +25,12 @@ pub fn NumberRange.has(self, number: F64) -> Bool {
 
 pub fn Length.has(self, count: Int) -> Bool { @low <= count <= (@high else count) }
 
-pub table Format | sample: Str {
-  date           | "2024-05-17"
-  timestamp      | "2024-05-17T09:30:00Z"
-  uuid           | "3f2b8c1e-7a4d-4e9b-9c56-0d1e2f3a4b5c"
-  email          | "ada@example.com"
-  url            | "https://example.com/page"
+pub table Format | title: Str             | sample: Str {
+  date           | "date (YYYY-MM-DD)"    | "2024-05-17"
+  timestamp      | "timestamp (RFC 3339)" | "2024-05-17T09:30:00Z"
+  uuid           | "UUID"                 | "3f2b8c1e-7a4d-4e9b-9c56-0d1e2f3a4b5c"
+  email          | "e-mail address"       | "ada@example.com"
+  url            | "web address"          | "https://example.com/page"
 }
 
 pub fn Format.has(self, text: Str) -> Bool {

@@ -1,0 +1,116 @@
+// The pieces of HTML that pages share.
+import json
+import markup
+import ./samples { Purpose, Sample }
+import ./scalars { Kind, Length }
+import ./types { Field, Shape, Side }
+import ./usage { Subject }
+
+pub fn file_name(subject: Subject) -> Text {
+  match subject {
+    :operation(name) => "operation-{name}.html"
+    :data_type(name) => "type-{name}.html"
+  }
+}
+
+pub fn link(subject: Subject) -> Html {
+  match subject {
+    :operation(name) | :data_type(name) => "<a href='{file_name(subject)}'>{name}</a>"
+  }
+}
+
+// An empty line ends a paragraph.
+pub fn paragraphs(doc: Str) -> Html {
+  var html: Html = ""
+  for paragraph in doc.split_text("\n\n") {
+    if not paragraph.is_blank() { html.add("<p>{paragraph}</p>\n") }
+  }
+
+  html
+}
+
+// Says in words what the shape's values are, with a table for a record's fields.
+pub fn describe(shape: Shape, side: Side) -> Html {
+  match shape {
+    :scalar(scalar) => describe_scalar(scalar.kind)
+    :list(length, item) => "list{length_note(length, "item")} of {describe(item, side)}"
+    :record(fields) => "object{field_table(fields, side)}"
+    :named(name) => link(:data_type(name))
+  }
+}
+
+pub fn field_table(fields: [Field], side: Side) -> Html {
+  var rows = List<Html>()
+  for field in fields {
+    if not field.is_allowed(side) { continue }
+    note = presence(field.is_optional, field.is_server_set)
+    rows.push(
+      row(
+        "<code>{field.name}</code> <small>{note}</small>",
+        "{describe(field.shape, side)}{paragraphs(field.doc)}",
+      )
+    )
+  }
+
+  if rows.is_empty() { "" } else { "\n<table>\n{rows}</table>\n" }
+}
+
+table presence(is_optional: Bool, is_server_set: Bool) -> Str {
+  false | false => "required"
+  true  | false => "optional"
+  false | true  => "set by the server"
+  true  | true  => "optional, set by the server"
+}
+
+pub fn row(heading: Html, content: Html) -> Html {
+  "<tr><th scope='row'>{heading}</th><td>{content}</td></tr>\n"
+}
+
+fn describe_scalar(kind: Kind) -> Html {
+  match kind {
+    :boolean => "true or false"
+    :integer(range) =>
+      "whole number{range_note(range.low.map(n => "{n}"), range.high.map(n => "{n}"))}"
+    :number(range) => "number{range_note(range.low.map(n => "{n}"), range.high.map(n => "{n}"))}"
+    :text(length) => "text{length_note(length, "character")}"
+    :formatted(format) => "{format.title}"
+    :exactly(text) => "always <code>{json.quote(text)}</code>"
+  }
+}
+
+fn length_note(length: Length, noun: Str) -> Text {
+  low: Text? = if length.low == 0 { none } else { "{length.low}" }
+  unit = if (length.high else length.low) == 1 { " {noun}" } else { " {noun}s" }
+  range_note(low, length.high.map(n => "{n}"), unit)
+}
+
+fn range_note(low: Text?, high: Text?, unit: Str = "") -> Text {
+  match (low, high) {
+    (none, none) => ""
+    (some(least), none) => " (at least {least}{unit})"
+    (none, some(most)) => " (at most {most}{unit})"
+    (some(least), some(most)) if least == most => " (exactly {most}{unit})"
+    (some(least), some(most)) => " ({least} to {most}{unit})"
+  }
+}
+
+// Where there's nothing to add to the smallest example, one figure stands for both.
+pub fn figures(samples: [Sample]) -> Html {
+  if samples is [smallest, fuller, ..] and smallest.text == fuller.text {
+    return "{figure("Example", smallest.text)}{samples[2..].map(sample => figure(caption(sample.purpose), sample.text))}"
+  }
+
+  Html.join(samples.map(sample => figure(caption(sample.purpose), sample.text)))
+}
+
+fn caption(purpose: Purpose) -> Text {
+  match purpose {
+    :smallest => "Smallest example"
+    :fuller => "Fuller example"
+    :alternative(name) => "Alternative {name}"
+  }
+}
+
+fn figure(title: Str, text: Str) -> Html {
+  "<figure><figcaption>{title}</figcaption><pre>{text}</pre></figure>\n"
+}
