@@ -1,0 +1,175 @@
+// The index, and a page for each operation and each type.
+import markup
+import ./fragments { describe, field_table, figures, file_name, link, paragraphs, row }
+import ./problems { Invalid, Problem }
+import ./reference { Reference }
+import ./requests { request_samples }
+import ./samples { json_samples }
+import ./service { Location, Operation, Service }
+import ./smallest { Unwritable }
+import ./types { Body, Definition }
+import ./usage { Usage, Use }
+
+// `name` is the page's file name. All the pages go in one folder.
+pub data Page { name: Text, html: Text }
+
+// Every page begins with this, which tells it from a file that someone else wrote.
+pub const opening: Html =
+  "<!doctype html>\n<!-- Written by refpages, whose next run replaces or removes this file. -->\n"
+
+const style: Html = embed "style.html"
+
+pub fn pages_of(reference: Reference) -> List<Page> {
+  service = reference.service
+  var pages: List<Page> = [
+    Page { name: "index.html", html: document(service.title, index(service)) },
+  ]
+  for operation in service.operations {
+    content = operation_content(reference, operation) catch reason {
+      fail unwritable(operation.name, operation.offset, reason)
+    }
+
+    pages.push(Page {
+      name: file_name(:operation(operation.name)),
+      html: inner_document(service, operation.name, content),
+    })
+  }
+
+  usage = Usage(service)
+  for name, definition in service.types {
+    content = type_content(reference, name, definition, usage.of(name)) catch reason {
+      fail unwritable(name, definition.offset, reason)
+    }
+
+    pages.push(Page {
+      name: file_name(:data_type(name)),
+      html: inner_document(service, name, content),
+    })
+  }
+
+  pages
+}
+
+fn unwritable(name: Str, offset: Size, reason: Unwritable) -> Invalid {
+  Invalid { problems: [Problem { offset, message: "an example for {name} {reason.message}" }] }
+}
+
+fn document(title: Str, body: Html) -> Text {
+  html: Html = """
+    {opening}<html lang="en">
+    <head>
+    <meta charset="utf-8">
+    <meta name="viewport" content="width=device-width, initial-scale=1">
+    <title>{title}</title>
+    {style}</head>
+    <body>
+    {body}</body>
+    </html>
+
+    """
+  html.into_text()
+}
+
+fn inner_document(service: Service, name: Str, content: Html) -> Text {
+  document(
+    "{name} - {service.title}",
+    "<nav><a href='index.html'>{service.title}</a></nav>\n<h1>{name}</h1>\n{content}",
+  )
+}
+
+fn index(service: Service) -> Html {
+  var html: Html =
+    "<h1>{service.title}</h1>\n<p><code>{service.address}</code></p>\n{paragraphs(service.doc)}"
+  html.add(table_section("Operations", service.operations.map(operation => {
+    row(link(:operation(operation.name)), "{route(operation)}{summary(operation.doc)}")
+  })))
+
+  html.add(
+    table_section(
+      "Types",
+      service.types.map((name, definition) => row(link(:data_type(name)), summary(definition.doc))),
+    )
+  )
+  html
+}
+
+fn route(operation: Operation) -> Html {
+  "<code><b>{operation.method.word}</b> {operation.path}</code>"
+}
+
+fn summary(doc: Str) -> Html { paragraphs(doc.cut_text("\n\n").0) }
+
+fn table_section(title: Str, rows: [Html]) -> Html {
+  if rows.is_empty() { "" } else { "<h2>{title}</h2>\n<table>\n{rows}</table>\n" }
+}
+
+table parameters_title(location: Location) -> Str {
+  :path   => "Path parameters"
+  :query  => "Query parameters"
+  :header => "Headers"
+}
+
+fn operation_content(reference: Reference, operation: Operation) -> Html {
+  var html: Html = "<p>{route(operation)}</p>\n{paragraphs(operation.doc)}<h2>Request</h2>\n"
+  for location in Location.all {
+    fields = operation.fields_in(location)
+    if not fields.is_empty() {
+      html.add("<h3>{parameters_title(location)}</h3>{field_table(fields, :request)}")
+    }
+  }
+
+  if operation.request is some(request) {
+    html.add(
+      "<h3>Body</h3>\n{paragraphs(request.doc)}<div>{describe(request.shape, :request)}</div>\n"
+    )
+  }
+
+  html.add(figures(request_samples(reference, operation)))
+
+  for response in operation.responses {
+    html.add("<h2>Response {response.status}</h2>\n{paragraphs(response.doc)}")
+    if response.body is some(shape) {
+      html.add("<div>Body: {describe(shape, :response)}</div>\n")
+      html.add(figures(json_samples(reference.responses, shape)))
+    } else {
+      html.add("<p>No body.</p>\n")
+    }
+  }
+
+  html
+}
+
+fn type_content(reference: Reference, name: Str, definition: Definition, uses: [Use]) -> Html {
+  Html.join([
+    paragraphs(definition.doc),
+    body_section(definition.body),
+    examples_section(reference, name),
+    uses_section(uses),
+  ])
+}
+
+fn body_section(body: Body) -> Html {
+  match body {
+    :plain(:record(fields)) if not fields.is_empty() =>
+      "<h2>Fields</h2>{field_table(fields, :response)}"
+    :plain(shape) => "<h2>Definition</h2>\n<div>{describe(shape, :response)}</div>\n"
+    :variant(alternatives) => table_section("Alternatives", alternatives.map(alternative => {
+      row(
+        "<code>{alternative.name}</code>",
+        "{paragraphs(alternative.doc)}{describe(alternative.shape, :response)}",
+      )
+    }))
+  }
+}
+
+fn examples_section(reference: Reference, name: Str) -> Html {
+  sent = json_samples(reference.requests, :named(name))
+  received = json_samples(reference.responses, :named(name))
+  if sent == received { return "<h2>Examples</h2>\n{figures(sent)}" }
+  "<h2>In a request</h2>\n{figures(sent)}<h2>In a response</h2>\n{figures(received)}"
+}
+
+fn uses_section(uses: [Use]) -> Html {
+  if uses.is_empty() { return "<h2>Used by</h2>\n<p>No operation or type.</p>\n" }
+  table_section("Used by", uses.map(use => row(link(use.user), "{use.place}")))
+}

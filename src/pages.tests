@@ -1,0 +1,53 @@
+const source = `
+  operation add POST "/notes" { request: Note, response 201: Note, response 400 }
+  type Note = { server id: int, color?: Color }
+  variant Color { red, green }
+  `
+
+fn html_of(name: Str) -> Text {
+  (pages_of(Reference(source)).first_where(page => page.name == name)
+    else panic("no such page")).html
+}
+
+// Returns what's under a heading, with no white space.
+fn section(page: Str, title: Str) -> Text {
+  html = html_of(page)
+  rest = html.cut_text("<h2>{title}</h2>").1 else panic("no such heading")
+  rest.cut_text("<h2>").0.words().list().join("").replace("&quot;", "\"")
+}
+
+test "there's an index, which links to a page for each operation and type" {
+  names = pages_of(Reference(source)).map(page => page.name)
+  expect names == ["index.html", "operation-add.html", "type-Note.html", "type-Color.html"]
+  expect names[1..].all(name => html_of("index.html").contains("href='{name}'"))
+  expect names.all(name => html_of(name).starts_with(opening.text()))
+}
+
+test "only a response has what the server sets" {
+  request =
+    each(section("operation-add.html", "Request"), section("type-Note.html", "In a request"))
+  expect request.contains(`{"color":"red"}`) and not request.contains(`"id"`)
+
+  response =
+    each(section("operation-add.html", "Response 201"), section("type-Note.html", "In a response"))
+  expect response.contains(`<pre>{"id":1}</pre>`)
+    and response.contains(`<pre>{"id":1,"color":"red"}</pre>`)
+}
+
+test "a variant's page shows each alternative" {
+  color = each("red", "green")
+  expect section("type-Color.html", "Examples")
+    .contains("{color}</figcaption><pre>\"{color}\"</pre>")
+}
+
+test "a type's page links to its users" {
+  expect section("type-Color.html", "Used by")
+    .contains("'type-Note.html'>Note</a></th><td>fieldcolor")
+  expect section("type-Note.html", "Used by").count("operation-add.html") == 2
+}
+
+test "an example that can't be written is reported at its type" {
+  expect pages_of(Reference("type A = list(99999999..) of list(99999999..) of int")) fails Invalid {
+    problems: [Problem { offset: 5, message: "an example for A is too large to write" }],
+  }
+}
