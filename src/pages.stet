@@ -50,6 +50,12 @@ pub fn pages_of(reference: Reference) -> List<Page> {
   pages
 }
 
+// Whether some description could have a page of this name.
+pub fn is_page_name(name: Str) -> Bool {
+  stem = name.strip_suffix(".html") else return false
+  stem == "index" or stem.starts_with("operation-") or stem.starts_with("type-")
+}
+
 fn unwritable(name: Str, offset: Size, reason: Unwritable) -> Invalid {
   Invalid { problems: [Problem { offset, message: "an example for {name} {reason.message}" }] }
 }
