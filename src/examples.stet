@@ -1,8 +1,8 @@
 // The examples that a page shows for a shape.
-import ./fuller { fuller }
+import ./fuller { fuller, fuller_alternative }
 import ./sizes { Sizes, nothing_is_smaller }
 import ./smallest { smallest }
-import ./types { Alternative, Shape, Types }
+import ./types { Alternative, Shape }
 import ./validity { fits, value_count }
 import ./values { Value }
 
@@ -32,10 +32,7 @@ pub fn examples_of(sizes: Sizes, shape: Shape) -> Examples {
   Examples {
     smallest: smallest(sizes, shape, max_depth_of_example),
     fuller: fuller(sizes, shape, max_depth_of_example),
-    alternatives: alternatives_of(sizes.types, shape).map(alternative => AlternativeExample {
-      name: alternative.name,
-      value: fuller(sizes, alternative.shape, max_depth_of_example - 1),
-    }),
+    alternatives: alternative_examples(sizes, shape),
   }
 }
 
@@ -48,16 +45,14 @@ pub proof fn no_valid_value_is_smaller(sizes: Sizes, shape: Shape, value: Value,
   nothing_is_smaller(sizes, shape, value, depth)
 }
 
-fn alternatives_of(types: Types, shape: Shape) -> [Alternative] {
-  from types
-
-  if shape is :named(name)
-      and types.get(name) is some(definition)
-      and definition.body is :variant(alternatives) {
-    return alternatives
-  }
-
-  []
+fn alternative_examples(sizes: Sizes, shape: Shape) -> List<AlternativeExample> {
+  :named(name) = shape else return []
+  definition = sizes.types.get(name) else panic("the parser checks each name")
+  :variant(alternatives) = definition.body else return []
+  alternatives.map(alternative => AlternativeExample {
+    name: alternative.name,
+    value: fuller_alternative(sizes, name, alternative.shape, max_depth_of_example - 1),
+  })
 }
 
 pub spec fn is_valid(sizes: Sizes, shape: Shape, value: Value) -> Bool {

@@ -6,7 +6,7 @@ test "each alternative has an example, even a recursive one" {
   sizes = Sizes(parser.parse(`variant A { n: int, minus: A, zero }`).types, :request)
   shown = examples_of(sizes, :named("A")).alternatives
     .map(example => "{example.name} {example.value.json()}")
-  expect shown == [`n {"n":1}`, `minus {"minus":{"minus":"zero"}}`, `zero "zero"`]
+  expect shown == [`n {"n":1}`, `minus {"minus":"zero"}`, `zero "zero"`]
 }
 
 // A small generated description of the types T0 to T3, and a slow model of it.

@@ -10,10 +10,12 @@ import ./types { Body, Field, Shape, Side }
 import ./validity { fits, members_fit }
 import ./values { Member, Value }
 
-// How many levels of records and lists are filled in.
+// How deep it's filled in: by levels of JSON, and by named records and variants.
 const filled_levels = 5
+const filled_types = 2
 
-// `visits` counts the times that each type has been filled in, and `open` has those under way.
+// `visits` counts the times that each type has been filled in, and `open` has the records and
+// variants that are under way.
 type Progress { visits: Map<Text, Size> = Map(), open: Set<Text> = Set() }
 
 // `depth` is how many more levels the recursion may go down.
@@ -21,6 +23,15 @@ pub fn fuller(sizes: Sizes, shape: Shape, depth: Int) -> Value {
   claim if succeeds { fits(sizes.types, sizes.side, shape, result, depth) }
 
   var progress = Progress {}
+  progress.fill(sizes, shape, filled_levels, depth)
+}
+
+// Fills in one alternative's shape. Inside it, the variant `name` takes its shortest way out.
+pub fn fuller_alternative(sizes: Sizes, name: Str, shape: Shape, depth: Int) -> Value {
+  claim if succeeds { fits(sizes.types, sizes.side, shape, result, depth) }
+
+  var progress = Progress {}
+  progress.open.add(name)
   progress.fill(sizes, shape, filled_levels, depth)
 }
 
@@ -34,14 +45,14 @@ fn Progress.fill(edit self, sizes: Sizes, shape: Shape, levels: Int, depth: Int)
     :list(length, item) => :list(@fill_items(sizes, length, item, levels - 1, depth - 1))
     :record(fields) => :object(@fill_members(sizes, fields, levels - 1, depth - 1))
     :named(name) => {
-      if @open.has(name) { return smallest(sizes, shape, depth) }
+      if @open.has(name) or @open.size >= filled_types { return smallest(sizes, shape, depth) }
       definition = sizes.types.get(name) else panic("the parser checks each name")
       visit = @visits.get(name) else 0
       inner = shape_for_visit(sizes.side, definition.body, visit)
         else return smallest(sizes, shape, depth)
 
       @visits[name] = visit + 1
-      @open.add(name)
+      if definition.body is :variant(_) | :plain(:record(_)) { @open.add(name) }
       value = @fill(sizes, inner, levels, depth - 1)
       _ = @open.swap_remove(name)
       value

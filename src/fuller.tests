@@ -30,6 +30,11 @@ test "only five levels are filled in" {
   expect fuller_a("type A = {"list of ".repeat(50)} int") == "[[[[[[]]]]]]"
 }
 
+test "only two named records are filled in, one inside the other" {
+  source = `type A = B type B = { c?: C } type C = { d?: D } type D = { n?: int }`
+  expect fuller_a(source) == `{"c":{"d":{}}}`
+}
+
 test "types that all name each other don't make it explode" {
   names = ["A"] + List.filled_by(29, n => "T{n}")
   fields = names.map(name => "{name}?: {name}").join(" ")
