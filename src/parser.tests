@@ -76,6 +76,11 @@ test "each mistake in a type is reported where it is" {
     == "1:18: a can't have a field k, which is its variant's tag"
 }
 
+test "documentation can't follow a field on its line" {
+  expect problems_in("type A = \{ a: int /// About a.\nb: int }")
+    == "1:19: /// goes on a line of its own, above what it describes"
+}
+
 test "one run reports several mistakes, in order" {
   expect problems_in("type A = C\r\ntype B = int(2..1)")
     == "1:10: there's no type named C\n2:13: this range is empty"

@@ -23,7 +23,19 @@ fn Parser.eat_keyword(edit self, keyword: Str) -> Bool { @input.eat_keyword(keyw
 // Reads any lines that begin with ///.
 fn Parser.doc(edit self) -> Text {
   var lines = List<Text>()
-  while @input.eat_token("///") { lines.push(@input.eat_until('\n').trim()) }
+  loop {
+    offset = @next_offset()
+    if not @input.eat("///") { break }
+
+    // At the end of a field's line, it would silently describe the next field.
+    (earlier, same_line) = @input.text[..offset].cut_last('\n')
+    if not (same_line else earlier).is_blank() {
+      fail Problem { offset, message: "/// goes on a line of its own, above what it describes" }
+    }
+
+    lines.push(@input.eat_until('\n').trim())
+  }
+
   lines.join("\n")
 }
 
