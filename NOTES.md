@@ -2,7 +2,12 @@
 
 ## Open questions
 - SPEC.md gives no format for a description. The program reads a small language of its own, which
-  README.md describes, and writes HTML pages with JSON examples. Should it read OpenAPI too?
+  README.md describes, and writes HTML pages with JSON examples. Should it read OpenAPI too? The
+  language has no null, maps, patterns or untagged unions, since SPEC.md names none.
+- SPEC.md sets no limit on an example's size, so there's none. A description that demands more than
+  memory holds, such as `list(100000000000..) of int`, ends the run with nothing saved. Should there
+  be a limit?
+- One type with no finite value stops the run, and no page is written. Should the others get theirs?
 
 ## Rules that must always hold
 1. An example that I copy is valid for its type.
@@ -12,3 +17,29 @@
 5. A type is reported as having no finite value exactly when it has none, and I'm shown the loop.
 6. Every link leads to a page, and a type's page lists every place that names the type.
 7. A file that the command didn't write is never replaced or removed.
+
+## Other rules
+- "Smallest" means the fewest JSON values. Texts and numbers are plausible ones, and not the shortest.
+  A tie between alternatives goes to the first.
+- A fuller example fills in five levels of JSON and two nested named records or variants. It fills in
+  each named type once, or a variant once for each alternative. Elsewhere it has smallest values.
+- Where the fuller example equals the smallest, a page shows it once, as "Example".
+- A variant's alternatives are all shown on its own page, and on that of an operation whose body is
+  declared as that variant.
+- A type's page has separate examples for requests and responses only where they differ.
+- A field that the server sets is required in a response unless it has `?`, so a loop through one
+  leaves its type with no finite value.
+- Each loop is spelled out once, and the other types that lead into it refer to it. Types that all
+  need each other may have further loops, which show once the first is mended.
+- "Used by" lists the places that name a type, and not those that reach it through another type.
+- A parameter is a scalar or a variant of bare names. In a query it may be a list of those, which
+  repeats its name, and which has to be optional if it can be empty.
+- Two types, or two operations, can't have names that differ only in case, since files are named
+  after them.
+- With no `service` line, the title is "API" and the address is https://api.example.com.
+- The ends of a `number`'s range are rounded to the nearest double.
+- So that the stack can't overflow, a type that's written over 1,000 levels deep is refused, as is an
+  example over 4,096 deep, where each name on the way counts as a level. So is one of 2^48 values.
+- The command knows its pages by their names and opening comment. It removes those whose type or
+  operation is gone. If something else has a page's name, it saves nothing.
+- Each page is replaced whole, but a run that's stopped may leave a mix of old and new pages.
