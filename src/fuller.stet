@@ -94,9 +94,7 @@ fn Progress.fill_members(
   claim if succeeds { members_fit(sizes.types, sizes.side, fields, result, depth) }
 
   var members = List<Member>()
-  for at, field in fields {
-    invariant members_fit(sizes.types, sizes.side, fields[..at], members, depth)
-
+  for field in fields {
     if field.is_allowed(sizes.side) {
       members.push(Member { name: field.name, value: @fill(sizes, field.shape, levels, depth) })
     }

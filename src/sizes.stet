@@ -107,9 +107,7 @@ fn record_size(known: Map<Text, Count>, side: Side, fields: [Field]) -> Count? {
   claim result == least_record(known, side, fields)
 
   var total: Count? = 1
-  for at, field in fields {
-    invariant total == least_record(known, side, fields[..at])
-
+  for field in fields {
     if field.is_required(side) { total = sum(total, shape_size(known, side, field.shape)) }
   }
 

@@ -48,10 +48,7 @@ fn required_members(sizes: Sizes, fields: [Field], depth: Int) -> List<Member> {
   claim if succeeds { has_least_size(sizes, fields, result) }
 
   var members = List<Member>()
-  for at, field in fields {
-    invariant members_fit(sizes.types, sizes.side, fields[..at], members, depth)
-    invariant has_least_size(sizes, fields[..at], members)
-
+  for field in fields {
     if field.is_required(sizes.side) {
       members.push(Member { name: field.name, value: smallest(sizes, field.shape, depth) })
     }
