@@ -60,8 +60,7 @@ These are proved for the types as they were parsed, and for each example that's 
 turned into text. src/validity.stet says what "valid" means.
 
 - Every example is valid for its type, and has every required field.
-- An example that's built for a request has no field that only the server sets, at any depth. An
-  operation's requests use no other kind of example.
+- An example that's built for a request has no field that only the server sets, at any depth.
 - A variant gets an example for each of its alternatives.
 - No valid value has fewer JSON values in it than the smallest example.
 - A type for which no finite value is found has none.
