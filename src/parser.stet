@@ -2,8 +2,9 @@
 part parser/tokens, parser/shapes, parser/operations
 
 import scan
+import ./formats { Format }
 import ./problems { Invalid, Problem, fail_if_any }
-import ./scalars { Finite, Format, IntRange, Kind, Length, NumberRange, Scalar }
+import ./scalars { Finite, IntRange, Kind, Length, NumberRange, Scalar }
 import ./service {
   Location, Method, Operation, Parameter, RequestBody, Response, Service, Status, placeholder,
 }

@@ -1,6 +1,5 @@
 // The types that have no parts, and the sample that stands for each in an example.
-import time
-import uuid
+import ./formats { Format }
 import ./values { Atom }
 
 // Each range includes both ends. An end that's none is open.
@@ -24,34 +23,6 @@ pub fn NumberRange.has(self, number: F64) -> Bool {
 }
 
 pub fn Length.has(self, count: Int) -> Bool { @low <= count <= (@high else count) }
-
-pub table Format | title: Str             | sample: Str {
-  date           | "date (YYYY-MM-DD)"    | "2024-05-17"
-  timestamp      | "timestamp (RFC 3339)" | "2024-05-17T09:30:00Z"
-  uuid           | "UUID"                 | "3f2b8c1e-7a4d-4e9b-9c56-0d1e2f3a4b5c"
-  email          | "e-mail address"       | "ada@example.com"
-  url            | "web address"          | "https://example.com/page"
-}
-
-pub fn Format.has(self, text: Str) -> Bool {
-  match self {
-    :date => time.Date.parse(text) is not none
-    :timestamp => time.parse(text) is not none
-    :uuid => uuid.parse(text) is not none
-    :email => is_email(text)
-    :url => is_web_address(text)
-  }
-}
-
-fn is_email(text: Str) -> Bool {
-  (user, some(host)) = text.cut('@') else return false
-  not user.is_empty() and not host.is_empty() and not host.has('@') and not text.has(' ')
-}
-
-fn is_web_address(text: Str) -> Bool {
-  rest = (text.strip_prefix("https://") else text.strip_prefix("http://")) else return false
-  not rest.cut('/').0.is_empty() and not text.has(' ')
-}
 
 const formats_with_valid_samples = Format.all.filter(format => format.has(format.sample))
 
