@@ -2,6 +2,7 @@
 import time
 import url
 import uuid
+import ./scalar_validity { has_format, is_http_url, is_mailbox, is_sub_domain, is_url_component }
 
 pub table Format | title: Str             | sample: Str {
   date           | "date (YYYY-MM-DD)"    | "2024-05-17"
@@ -12,6 +13,8 @@ pub table Format | title: Str             | sample: Str {
 }
 
 pub fn Format.has(self, text: Str) -> Bool {
+  claim result == has_format(self, text)
+
   match self {
     :date => time.Date.parse(text) is not none
     :timestamp => is_timestamp(text)
@@ -33,6 +36,8 @@ const mailbox_bytes =
 
 // RFC 5321's usual form, with no quotes before the @ and no IP address after it.
 fn is_email(text: [u8]) -> Bool {
+  claim result == is_mailbox(text)
+
   (user, some(domain)) = text.cut('@') else return false
   text.size <= 254
     and user.size <= 64
@@ -41,6 +46,8 @@ fn is_email(text: [u8]) -> Bool {
 }
 
 fn is_domain_label(label: [u8]) -> Bool {
+  claim result == is_sub_domain(label)
+
   1 <= label.size <= 63
     and label.all(c => c.is_letter() or c.is_digit() or c == '-')
     and label.first() != '-'
@@ -52,6 +59,8 @@ const address_bytes =
   ascii_set_where(c => c.is_letter() or c.is_digit() or "-._~!$&'()*+,;=:@%/?".has(c))
 
 fn is_web_address(text: Str) -> Bool {
+  claim result == is_http_url(text)
+
   if not text.starts_with("https://") and not text.starts_with("http://") { return false }
   parts = url.parse(text) else return false
   host = parts.raw_host else return false
@@ -69,5 +78,7 @@ fn is_host_name(host: [u8]) -> Bool {
 
 // url.parse lets through what browsers do, such as braces, which curl would take for a pattern.
 fn is_percent_encoded(part: [u8]) -> Bool {
+  claim result == is_url_component(part)
+
   part.all(c => address_bytes.has(c)) and part.percent_decode() is not none
 }

@@ -1,5 +1,6 @@
 // The types that have no parts, and the sample that stands for each in an example.
 import ./formats { Format }
+import ./scalar_validity { is_value_of }
 import ./values { Atom }
 
 // Each range includes both ends. An end that's none is open.
@@ -35,6 +36,8 @@ pub type Kind =
   | exactly(Text)
 
 pub fn Kind.allows(self, atom: Atom) -> Bool {
+  claim result == is_value_of(self, atom)
+
   match self {
     :boolean => atom is :boolean(_)
     :integer(range) => atom is :integer(number) and range.has(number)
@@ -46,15 +49,22 @@ pub fn Kind.allows(self, atom: Atom) -> Bool {
 }
 
 pub type Scalar { pub readonly kind: Kind, pub readonly sample: Atom }
-  claim @kind.allows(@sample)
+  claim is_value_of(@kind, @sample)
 
 // Uses the author's own sample. Returns none if it isn't valid.
 pub fn Scalar.with_sample(kind: Kind, sample: Atom) -> Scalar? {
+  claim (result is not none) == is_value_of(kind, sample)
+  claim if result is some(scalar) {
+    identical(scalar.kind, kind) and identical(scalar.sample, sample)
+  }
+
   if kind.allows(sample) { Scalar { kind, sample } } else { none }
 }
 
 // Invents a sample. `label` names what the scalar is for, and goes into a sample text.
 pub fn Scalar.new(kind: Kind, label: Str) -> Scalar {
+  claim identical(result.kind, kind)
+
   sample: Atom = match kind {
     :boolean => :boolean(true)
     :integer(range) => :integer(sample_integer(range))

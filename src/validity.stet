@@ -1,5 +1,6 @@
 // What it means for a value to be valid. Only claims use this, and it shares no code with the
-// builders of examples, apart from the test of a scalar.
+// builders of examples.
+import ./scalar_validity { is_value_of }
 import ./types { Field, Shape, Side, Types }
 import ./values { Member, Value }
 
@@ -10,7 +11,7 @@ pub spec fn fits(types: Types, side: Side, shape: Shape, value: Value, depth: In
 
   if depth <= 0 { return false }
   match shape {
-    :scalar(scalar) => value is :atom(atom) and scalar.kind.allows(atom)
+    :scalar(scalar) => value is :atom(atom) and is_value_of(scalar.kind, atom)
     :list(length, item_shape) => value is :list(items)
       and length.low <= items.size <= (length.high else items.size)
       and every item in items { fits(types, side, item_shape, item, depth - 1) }
@@ -78,7 +79,7 @@ pub proof fn no_field_is_wrong_or_missing(
   }
 
   claim every field in fields {
-    if field.is_required(side) {
+    if not field.is_optional and not (side == :request and field.is_server_set) {
       any member in members { member.name == field.name }
     }
   }
