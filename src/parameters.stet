@@ -30,6 +30,11 @@ fn mistake(types: Types, parameter: Parameter) -> Text? {
     return "needs a sample that can stand in a path"
   }
 
+  if parameter.location == :header
+      and samples.any(sample => sample is :text(text) and text.trim() != text) {
+    return "needs a sample with no space at either end, since HTTP drops those from a header"
+  }
+
   none
 }
 

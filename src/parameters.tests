@@ -1,7 +1,10 @@
 import ./parser
 
 fn problems_with(path: Str, line: Str) -> Text {
-  types = `type Id = int type Other = Id variant Bare { a, b } variant Full { a, b: int }`
+  types = `
+    type Id = int type Other = Id
+    variant Bare { a, b } variant Full { a, b: int } variant Spaced { a, "b " }
+    `
   service = parser.parse("operation a GET \"{path}\" \{ {line} } {types}")
   parameter_problems(service).map(problem => problem.message).join("\n")
 }
@@ -25,4 +28,11 @@ test "a required parameter can't vanish from the address" {
     .starts_with("p has to be optional or have an item")
   expect problems_with(`/{p}`, each("path p: text(..0)", `path p: text e.g. ".."`))
     == "p needs a sample that can stand in a path"
+}
+
+test "a header's sample can't have a space that HTTP would drop" {
+  shape = each(`text(2..2) e.g. "  "`, `text e.g. " a"`, `"a "`, "Spaced")
+  expect problems_with("/", "header p: {shape}")
+    == "p needs a sample with no space at either end, since HTTP drops those from a header"
+  expect problems_with("/", "query p: {shape}") == ""
 }

@@ -134,6 +134,10 @@ test "each mistake in an operation is reported where it is" {
     == "1:17: the path parameter b can't be optional"
   expect problems_in(`operation a GET "/" { header "a b": int }`)
     == "1:23: a b can't be the name of a header"
+  expect problems_in(`operation a PUT "/" { header Content-Length: int }`)
+    == "1:23: Content-Length can't be a parameter, since it depends on the body"
+  expect problems_in(`operation a PUT "/" { header transfer-encoding?: text }`)
+    == "1:23: transfer-encoding can't be a parameter, since it depends on the body"
   expect problems_in(`operation a GET "/" { header A: int header a: int }`)
     == "1:37: header a is given twice"
   expect problems_in(`operation a GET "/" { response 200 response 200 }`)

@@ -4,18 +4,19 @@ import ./examples { examples_of }
 import ./reference { Reference }
 import ./samples { Sample, indented_json, samples_from }
 import ./service { Location, Operation, placeholder }
+import ./types { Field }
 import ./values { Value }
 
 // A parameter with one value. A list in a query is an argument for each of its items.
 type Argument { location: Location, name: Text, text: Text }
 
-// Only the fuller request has the optional parameters.
+// Only the fuller request has the parameters that can be left out.
 pub fn request_samples(reference: Reference, operation: Operation) -> List<Sample> {
   claim before examples_of(sizes, _) { sizes.side == :request }
 
   var required = List<Argument>(), all = List<Argument>()
   for location in Location.all {
-    examples = examples_of(reference.requests, :record(operation.fields_in(location)))
+    examples = examples_of(reference.requests, :record(fields_to_send(operation, location)))
     required += arguments_from(location, examples.smallest)
     all += arguments_from(location, examples.fuller)
   }
@@ -33,6 +34,20 @@ pub fn request_samples(reference: Reference, operation: Operation) -> List<Sampl
       if purpose is :fuller { all } else { required },
       indented_json(body),
     )
+  })
+}
+
+// Some headers can't be left out, since another value would be sent, which their type may not
+// allow.
+fn fields_to_send(operation: Operation, location: Location) -> List<Field> {
+  operation.fields_in(location).map(field => {
+    has_default = location == :header and match field.name.lower_ascii() {
+      "accept" | "host" | "user-agent" => true
+      "content-type" => operation.request is not none
+      else => false
+    }
+
+    Field { ..field, is_optional: field.is_optional and not has_default }
   })
 }
 
@@ -94,5 +109,5 @@ fn target(path: Str, arguments: [Argument]) -> Text {
 
 // To curl, "Name:" removes a header, and "Name;" sends an empty one.
 fn header_option(name: Str, text: Str) -> Text {
-  "-H " + shlex.quote(if text.is_blank() { "{name};" } else { "{name}: {text}" })
+  "-H " + shlex.quote(if text.is_empty() { "{name};" } else { "{name}: {text}" })
 }

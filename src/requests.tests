@@ -39,3 +39,16 @@ test "the author's own content type replaces the usual one" {
   expect commands(`operation a PATCH "/" { header content-type: "a/b", request: int }`)[0]
     == "curl|-X|PATCH|http://s/|-H|content-type: a/b|--data|1"
 }
+
+test "a header that only looks blank is sent" {
+  expect commands("operation a GET \"/\" \{ header Y: text(1..1) e.g. \"\u{a0}\" }")[0]
+    == "curl|http://s/|-H|Y: \u{a0}"
+}
+
+test "an optional header is always given, if leaving it out would send another value" {
+  name = each("Accept", "user-agent", "Host", "Content-Type")
+  smallest = commands("operation a PUT \"/\" \{ header {name}?: \"a\", request: int }")[0]
+  expect smallest.contains("|-H|{name}: a|") and smallest.count("{name}:") == 1
+  expect commands(`operation a GET "/" { header Content-Type?: "a", query host?: int }`)[0]
+    == "curl|http://s/"
+}

@@ -69,6 +69,11 @@ fn Parser.operation_line(edit self, edit operation: Operation, edit taken: Set<T
       @report(offset, "{name} can't be the name of a header")
     }
 
+    // An invented value would cut the body short, or leave the server waiting for more.
+    if location == :header and name.lower_ascii() is "content-length" | "transfer-encoding" {
+      @report(offset, "{name} can't be a parameter, since it depends on the body")
+    }
+
     operation.parameters.push(Parameter { location, field: @rest_of_field(name, doc), offset })
     if location == :header { "header {name.lower_ascii()}" } else { "{keyword} {name}" }
   } else {
