@@ -150,3 +150,24 @@ test "each mistake in an operation is reported where it is" {
   expect problems_in(`operation a GET "/" {} operation A GET "/" {}`)
     == "1:34: another operation is named A, if case is ignored"
 }
+
+fn problems_in_path(path: Str, parameters: Str = "path b: int") -> Text {
+  problems_in("operation a GET \"{path}\" \{ {parameters} }").trim_prefix("1:17: ")
+}
+
+test "a path that wouldn't be sent as it's shown is refused" {
+  expect problems_in_path(each(`/{b}/{b}`, `/.{b}.json`, `/%2F{b}/.../`)) == ""
+  expect problems_in_path(each(`/{b}/..`, `/./{b}`, `/{b}/%2E%2e/c`))
+    == "a path can't have . or .. as a segment, since curl would send another path"
+  expect problems_in_path(each(`/%zz/{b}`, `/%{b}`, `/%2{b}`))
+    == "this path has a character that needs percent-encoding"
+  expect problems_in_path(`/{{b}}/{/}`, `path b: int, path "/": int`)
+    == "each name in braces needs a path parameter"
+  expect problems_in_path(`/{a{b}}`, `path "a{b}": int`)
+    == `the path parameter a{b} can't have a brace in its name`
+}
+
+test "a service's address can't have what curl would take for a pattern" {
+  expect problems_in("service \"S\" at \"http://a/" + each(`{v1,v2}"`, `[1-9]"`))
+    == "1:16: expected an http or https address that a path can follow"
+}

@@ -86,19 +86,30 @@ fn Parser.operation_line(edit self, edit operation: Operation, edit taken: Set<T
 fn path_mistake(operation: Operation) -> Text? {
   if not operation.path.starts_with("/") { return "a path begins with /" }
 
-  var filled = copy operation.path
+  // A line break marks where each parameter goes, since no name or path can have one.
+  var marked = copy operation.path
   for field in operation.fields_in(:path) {
-    if not filled.contains(placeholder(field.name)) {
+    if field.name.has('{') or field.name.has('}') {
+      return "the path parameter {field.name} can't have a brace in its name"
+    }
+
+    if not marked.contains(placeholder(field.name)) {
       return "the path lacks {placeholder(field.name)}"
     }
 
     if field.is_optional { return "the path parameter {field.name} can't be optional" }
-    filled = filled.replace(placeholder(field.name), "/")
+    marked = marked.replace(placeholder(field.name), "\n")
   }
 
+  // An x stands for any value here, because it neither completes an escape nor is a dot.
+  filled = marked.replace("\n", "x")
   if filled.has('{') { return "each name in braces needs a path parameter" }
-  if filled.skip(0, path_bytes) < filled.size {
+  if filled.skip(0, path_bytes) < filled.size or filled.bytes.percent_decode() is none {
     return "this path has a character that needs percent-encoding"
+  }
+
+  if filled.lower_ascii().replace("%2e", ".").split('/').any(segment => segment is "." | "..") {
+    return "a path can't have . or .. as a segment, since curl would send another path"
   }
 
   none
