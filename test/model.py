@@ -2,7 +2,46 @@
 
 A shape is a tuple whose first item is its kind. An open end of a range is None.
 """
+import datetime
+import ipaddress
 import math
+import re
+
+HEX = "[0-9a-fA-F]"
+WORD = r"[\w!#$%&'*+/=?^`{|}~-]+"
+LABEL = r"[a-zA-Z0-9](?:[a-zA-Z0-9-]{0,61}[a-zA-Z0-9])?"
+PLAIN = rf"[\w.~!$&'()*+,;=:-]|%{HEX}{HEX}"
+CLOCK = r"(?:[01]\d|2[0-3]):[0-5]\d"
+FORMATS = {
+    "date": r"(?P<date>\d{4}-\d\d-\d\d)",
+    "timestamp": rf"(?P<date>\d{{4}}-\d\d-\d\d)[Tt]{CLOCK}:[0-5]\d(\.\d+)?([Zz]|[+-]{CLOCK})",
+    "uuid": "-".join(HEX * count for count in (8, 4, 4, 4, 12)),
+    "email": rf"(?=.{{1,64}}@)(?=.{{1,254}}$){WORD}(\.{WORD})*@{LABEL}(\.{LABEL})*",
+    "url": rf"https?://(({PLAIN})*@)?(?P<host>[\w-]+(\.[\w-]+)*|\[[\w:.]+\])(:(?P<port>\d*))?"
+           rf"(/({PLAIN}|[@/])*)?(\?({PLAIN}|[@/?])*)?(#({PLAIN}|[@/?])*)?",
+}
+
+
+def has_format(name, text):
+    """Leaves out leap seconds, which no script writes."""
+    match = re.fullmatch(FORMATS[name], text, re.ASCII)
+    if not match:
+        return False
+    parts = match.groupdict("")
+    try:
+        if "date" in parts:  # Python has no year 0, and the calendar repeats every 400 years.
+            year, month, day = map(int, parts["date"].split("-"))
+            datetime.date(2000 + year % 400, month, day)
+        if re.fullmatch(r"\[.*|(.*\.)?(\d+|0[xX][0-9a-fA-F]*)", parts.get("host", "")):
+            host = parts["host"]
+            ipaddress.IPv6Address(host[1:-1]) if host[0] == "[" else ipaddress.IPv4Address(host)
+    except ValueError:
+        return False
+    return int(parts.get("port") or 0) <= 65535
+
+
+def is_between(low, number, high):
+    return (low is None or low <= number) and (high is None or number <= high)
 
 
 def alternatives(shape):
@@ -27,16 +66,20 @@ def is_valid(types, is_request, shape, value):
             return type(value) is bool
         case ("exactly", text):
             return value == text
+        case ("format", name):
+            return type(value) is str and has_format(name, value)
+        case ("sampled", inner, sample):
+            return valid(inner, value) and value == sample
         case ("int", low, high):
-            return type(value) is int and low <= value <= high
+            return type(value) is int and is_between(low, value, high)
         case ("number", low, high):
-            return type(value) in (int, float) and low <= value <= high
+            return type(value) in (int, float) and is_between(low, value, high)
         case ("text", low, high):
-            return type(value) is str and low <= len(value) <= high
+            return type(value) is str and is_between(low, len(value), high)
         case ("named", name):
             return valid(types[name], value)
         case ("list", low, high, item):
-            return (type(value) is list and low <= len(value) <= high
+            return (type(value) is list and is_between(low, len(value), high)
                     and all(valid(item, part) for part in value))
         case ("record", fields):
             allowed = {name: rest for name, (server, *rest) in fields.items()
@@ -57,7 +100,7 @@ def least_size(types, is_request, shape, outer=()):
         case ("named", name):
             return least_size(types, is_request, types[name], (*outer, name))
         case ("list", low, _, item):
-            return 1 + sum(least(item) for _ in range(low))
+            return 1 + sum(least(item) for _ in range(low or 0))
         case ("record", fields):
             return 1 + sum(least(inner) for server, optional, inner in fields.values()
                            if not optional and not (server and is_request))
@@ -67,3 +110,15 @@ def least_size(types, is_request, shape, outer=()):
 def size_of(value):
     parts = value.values() if type(value) is dict else value if type(value) is list else []
     return 1 + sum(map(size_of, parts))
+
+
+def names_in(shape):
+    """Returns the name at each place in the shape that names a type."""
+    match shape:
+        case ("named", name):
+            return [name]
+        case ("list", _, _, item):
+            return names_in(item)
+        case ("record", fields):
+            return [name for _, _, inner in fields.values() for name in names_in(inner)]
+    return [name for inner in alternatives(shape).values() for name in names_in(inner)]

@@ -9,8 +9,8 @@ import shlex
 import subprocess
 from pathlib import Path
 
-from descriptions import description_of, random_type, rng, source_of
-from model import alternatives, is_valid, least_size, size_of
+from descriptions import description_of, random_type, rng
+from model import alternatives, is_valid, least_size, names_in, size_of
 
 
 def sections_of(file_name):
@@ -40,7 +40,7 @@ def check_pages(types):
         check_examples(types, name, False, own.get("Examples") or own["In a response"])
         check_examples(types, name, True, operation["Request"])
         check_examples(types, name, False, operation["Response 200"])
-        users = [user for user in types for _ in range(source_of(types[user]).count(name))]
+        users = [user for user in types for named in names_in(types[user]) if named == name]
         assert re.findall(r">(\w+)</a>", own["Used by"]) == [f"put{name}"] * 2 + users
 
 

@@ -1,0 +1,29 @@
+#!/usr/bin/env python3
+"""Damages valid samples of each format, and expects exactly those that the model rejects to be refused."""
+import os
+import re
+import subprocess
+from pathlib import Path
+
+from descriptions import CHARACTERS, FORMATTED, literal, rng
+from model import has_format
+
+
+def damaged(text):
+    for _ in range(rng.randint(1, 2)):
+        at = rng.randint(0, len(text))
+        added = rng.choice(["", rng.choice("0123456789"), rng.choice(CHARACTERS + "-_,|^TZ")])
+        text = text[:at] + added + text[at + rng.choice([0, 1, 1, 3]):]
+    return text
+
+
+for name, valid in FORMATTED.items():
+    samples = [damaged(rng.choice(valid)) for _ in range(5000)]
+    Path("samples.api").write_text("".join(
+        f"type T{at} = {name} e.g. {literal(sample)}\n" for at, sample in enumerate(samples)), "utf-8")
+    run = subprocess.run([os.environ["PROGRAM"], "samples.api"], capture_output=True, encoding="utf-8")
+    refused = set(map(int, re.findall(r":(\d+):\d+: this sample isn't a value", run.stderr)))
+    wrong = {sample for line, sample in enumerate(samples, 1)
+             if has_format(name, sample) == (line in refused)}
+    assert not wrong, (name, sorted(wrong)[:20])
+    assert run.returncode == 1 and 200 < len(refused) < 4800, "too few of one outcome"
