@@ -78,6 +78,11 @@ def random_type(names):
                    for name in "xyz"[:rng.randint(1, 3)]})
 
 
+def random_types():
+    names = [f"T{number}" for number in range(rng.randint(1, 5))]
+    return {name: random_type(names) for name in names}
+
+
 def literal(value):
     if type(value) is float:  # The language has no exponents.
         return format(Decimal(repr(value)), "f")
@@ -102,7 +107,8 @@ def source_of(shape):
                 + ": " + source_of(inner) for name, (server, optional, inner) in fields.items())
         case ("variant" | "tagged", cases):
             return "{ %s }" % ", ".join(
-                f"{name}: {source_of(inner)}" if inner else name for name, inner in cases.items())
+                literal(name) + (f": {source_of(inner)}" if inner else "")
+                for name, inner in cases.items())
         case (kind, None, None):
             return kind
         case (kind, low, high):

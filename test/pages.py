@@ -1,6 +1,5 @@
 #!/usr/bin/env python3
 """Runs the built program on random descriptions, and checks the saved pages as a reader gets them."""
-import html
 import json
 import math
 import os
@@ -9,23 +8,15 @@ import shlex
 import subprocess
 from pathlib import Path
 
-from descriptions import description_of, random_type, rng
-from model import alternatives, is_valid, least_size, names_in, size_of
+from descriptions import description_of, random_types
+from model import least_size, names_in
+from reader import check_figures, figures_in, sections_of
 
 
-def sections_of(file_name):
-    parts = re.split(r"<h2>(.*?)</h2>", Path("site", file_name).read_text("utf-8"))
-    return dict(zip(parts[1::2], parts[2::2]))
-
-
-def check_examples(types, name, is_request, section):
-    texts = map(html.unescape, re.findall(r"<pre>(.*?)</pre>", section, re.S))
-    values = [json.loads(shlex.split(text)[-1] if text.startswith("curl") else text)
-              for text in texts]
-    assert all(is_valid(types, is_request, types[name], value) for value in values), values
-    assert size_of(values[0]) == least_size(types, is_request, ("named", name)), values
-    for shape in alternatives(types[name]).values():
-        assert any(is_valid(types, is_request, shape, value) for value in values), shape
+def check_examples(types, shape, is_request, section):
+    figures = [(caption, json.loads(shlex.split(text)[-1] if text.startswith("curl") else text))
+               for caption, text in figures_in(section)]
+    check_figures(types, shape, is_request, figures)
 
 
 def check_pages(types):
@@ -36,10 +27,10 @@ def check_pages(types):
 
     for name in types:
         own, operation = sections_of(f"type-{name}.html"), sections_of(f"operation-put{name}.html")
-        check_examples(types, name, True, own.get("Examples") or own["In a request"])
-        check_examples(types, name, False, own.get("Examples") or own["In a response"])
-        check_examples(types, name, True, operation["Request"])
-        check_examples(types, name, False, operation["Response 200"])
+        check_examples(types, ("named", name), True, own.get("Examples") or own["In a request"])
+        check_examples(types, ("named", name), False, own.get("Examples") or own["In a response"])
+        check_examples(types, ("named", name), True, operation["Request"])
+        check_examples(types, ("named", name), False, operation["Response 200"])
         users = [user for user in types for named in names_in(types[user]) if named == name]
         assert re.findall(r">(\w+)</a>", own["Used by"]) == [f"put{name}"] * 2 + users
 
@@ -59,8 +50,7 @@ def check(types):
 
 outcomes = []
 for _ in range(300):
-    type_names = [f"T{number}" for number in range(rng.randint(1, 5))]
-    generated = {name: random_type(type_names) for name in type_names}
+    generated = random_types()
     try:
         outcomes.append(check(generated))
     except Exception:

@@ -1,0 +1,30 @@
+"""Reads the pages in the folder `site`, and checks their examples against model.py."""
+import html
+import re
+from pathlib import Path
+
+from model import alternatives, is_valid, least_size, size_of
+
+
+def sections_of(file_name):
+    parts = re.split(r"<h2>(.*?)</h2>", Path("site", file_name).read_text("utf-8"))
+    return dict(zip(parts[1::2], parts[2::2]))
+
+
+def figures_in(section):
+    """Returns each example's caption and text."""
+    found = re.findall(r"<figcaption>([^<]*)</figcaption><pre>([^<]*)</pre>", section)
+    assert len(found) == section.count("<pre>"), section
+    return [tuple(map(html.unescape, figure)) for figure in found]
+
+
+def check_figures(types, shape, is_request, figures):
+    """Each figure is a caption and a value."""
+    cases = alternatives(types[shape[1]]) if shape[0] == "named" else {}
+    captions = [f"Alternative {name}" for name in cases]
+    assert [caption for caption, _ in figures] in (
+        ["Example", *captions], ["Smallest example", "Fuller example", *captions]), figures
+    assert all(is_valid(types, is_request, shape, value) for _, value in figures), figures
+    assert size_of(figures[0][1]) == least_size(types, is_request, shape), figures
+    for caption, case in zip(captions, cases.values()):
+        assert is_valid(types, is_request, case, dict(figures)[caption]), figures
