@@ -1,8 +1,8 @@
 // Finds the size of each type's smallest value, and so which types have no finite value at all.
-part proofs/sizes
+part proofs/sizes, proofs/ending
 
 import ./types { Alternative, Body, Field, Shape, Side, Types }
-import ./validity { fits, members_fit, value_count }
+import ./validity { can_end, fits, members_fit, value_count, written_size }
 import ./values { Member, Value }
 
 // Sizes can double with each type. This stands for every size that no memory could hold.
@@ -21,27 +21,38 @@ pub type Sizes {
     @by_name.get(name) == body_size(@by_name, @side, definition.body)
   }
 
+  // The claim above would also allow a size for `type A = A`.
+  claim all_can_end(@by_name, @types, @side)
+
 // Starts with no value known, and improves each type from the others until none changes.
 pub fn Sizes.new(take types: Types, side: Side) -> Sizes {
   claim identical(result.types, old types) and result.side == side
 
   var by_name = Map<Text, Count>()
   loop {
+    invariant all_can_end(by_name, types, side)
+
     if not improve(edit by_name, types, side) { return Sizes { types, side, by_name } }
   }
 }
 
 // Returns whether any size changed.
 fn improve(edit known: Map<Text, Count>, types: Types, side: Side) -> Bool {
+  proved require all_can_end(known, types, side)
+  claim all_can_end(known, types, side)
   claim result or every name, definition in types {
     known.get(name) == body_size(known, side, definition.body)
   }
 
   var has_changed = false
   for name, definition in types {
+    invariant all_can_end(known, types, side)
+
     size = body_size(known, side, definition.body)
     if size != known.get(name) {
+      spec before = known
       known[name] = size else panic("a type that has a value never loses it")
+      proof all_still_end(before, known, types, side, name)
       has_changed = true
     }
   }
@@ -62,6 +73,19 @@ pub proof fn nothing_is_smaller(sizes: Sizes, shape: Shape, value: Value, depth:
   claim sizes.of(shape) is some(size) and size <= value_count(value)
 
   value_is_no_smaller(sizes, shape, value, depth)
+}
+
+// A shape has a size exactly if it has a finite value. A value that exists at all has one in which
+// names nest no deeper than the number of types that have a size.
+pub proof fn has_size_if_finite(sizes: Sizes, shape: Shape, names: Int) {
+  claim if sizes.of(shape) is not none {
+    can_end(sizes.types, sizes.side, shape, sizes.by_name.size)
+  }
+
+  claim if can_end(sizes.types, sizes.side, shape, names) { sizes.of(shape) is not none }
+
+  sized_shape_ends(sizes.by_name, sizes.types, sizes.side, shape)
+  ending_shape_has_size(sizes, shape, names)
 }
 
 // Returns the first of the alternatives that have the smallest value.
@@ -122,6 +146,10 @@ fn counted(size: i128) -> Count {
   Int(min(size, too_large))
 }
 
+spec fn all_can_end(known: Map<Text, Count>, types: Types, side: Side) -> Bool {
+  every name, _ in known { can_end(types, side, :named(name), known.size) }
+}
+
 // The size of a shape's smallest value, given the sizes of the types that it names.
 pub spec fn least(known: Map<Text, Count>, side: Side, shape: Shape) -> Count? {
   match shape {
@@ -134,6 +162,10 @@ pub spec fn least(known: Map<Text, Count>, side: Side, shape: Shape) -> Count? {
 }
 
 pub spec fn least_record(known: Map<Text, Count>, side: Side, fields: [Field]) -> Count? {
+  claim (result is not none) == every field in fields {
+    not field.is_required(side) or least(known, side, field.shape) is not none
+  }
+
   field = fields.last() else return 1
   earlier = try least_record(known, side, fields[..fields.size - 1])
   if not field.is_required(side) { return earlier }

@@ -51,6 +51,44 @@ pub spec fn members_fit(
     and members_fit(types, side, earlier, members[..members.size - 1], depth)
 }
 
+// Whether `shape` has a finite value, in which named types nest at most `names` deep. Unlike
+// `fits`, this also covers values that are too large for any machine to hold.
+pub spec fn can_end(types: Types, side: Side, shape: Shape, names: Int) -> Bool {
+  decreases (max(names, 0), written_size(shape))
+
+  match shape {
+    :scalar(_) => true
+    :list(length, item) => length.low == 0 or can_end(types, side, item, names)
+    :record(fields) => every field in fields {
+      can_be_left_out(field, side) or can_end(types, side, field.shape, names)
+    }
+    :named(name) => names > 0 and types.get(name) is some(definition) and match definition.body {
+      :plain(inner) => can_end(types, side, inner, names - 1)
+      :variant(alternatives) => any alternative in alternatives {
+        can_end(types, side, alternative.shape, names - 1)
+      }
+    }
+  }
+}
+
+pub spec fn can_be_left_out(field: Field, side: Side) -> Bool {
+  field.is_optional or (field.is_server_set and side == :request)
+}
+
+// This only shows that a recursion over a shape ends.
+pub spec fn written_size(shape: Shape) -> Int {
+  claim result >= 1
+  claim if shape is :record(fields) {
+    every field in fields { written_size(field.shape) < result }
+  }
+
+  match shape {
+    :list(_, item) => 1 + written_size(item)
+    :record(fields) => 1 + fields.sum(field => written_size(field.shape))
+    :scalar(_) | :named(_) => 1
+  }
+}
+
 // The measure by which an example is smallest: how many JSON values it has, counting itself.
 pub spec fn value_count(value: Value) -> Int {
   claim result >= 1
@@ -79,7 +117,7 @@ pub proof fn no_field_is_wrong_or_missing(
   }
 
   claim every field in fields {
-    if not field.is_optional and not (side == :request and field.is_server_set) {
+    if not can_be_left_out(field, side) {
       any member in members { member.name == field.name }
     }
   }
