@@ -1,8 +1,9 @@
 // Explains why types have no finite value.
 import graph { Graph }
 import ./problems { Problem }
-import ./sizes { Sizes }
-import ./types { Body, Shape }
+import ./sizes { Sizes, has_size_if_finite }
+import ./types { Body, Definition, Shape, Side, Types }
+import ./validity { is_finite }
 
 // A place, such as Order.customer, that has to hold a type with no finite value. Types are numbered
 // by their position in the description.
@@ -15,8 +16,28 @@ type Search { needs: List<List<Need>>, needed_by: Graph, causes: List<Cause?> }
 
 // Returns a problem for each type that has no finite value.
 pub fn endless_types(sizes: Sizes) -> List<Problem> {
+  claim reports_endless_types(result, sizes.types, sizes.side)
+
+  prove every name, _ in sizes.types {
+    sizes.by_name.has(name) == is_finite(sizes.types, sizes.side, name)
+  } by {
+    has_size_if_finite(sizes, name)
+  }
+
   var problems = List<Problem>()
   for position, cause in causes(sizes) {
+    invariant every earlier in 0..position {
+      sizes.by_name.has(sizes.types.key_at(earlier)) or any problem in problems {
+        reports(problem, sizes.types.key_at(earlier), sizes.types.value_at(earlier))
+      }
+    }
+
+    invariant every problem in problems {
+      any name, definition in sizes.types {
+        reports(problem, name, definition) and not sizes.by_name.has(name)
+      }
+    }
+
     name = sizes.types.key_at(position)
     if sizes.by_name.has(name) { continue }
 
@@ -42,7 +63,25 @@ pub fn endless_types(sizes: Sizes) -> List<Problem> {
   problems
 }
 
+// Every type that has no finite value is reported, and nothing else is.
+pub spec fn reports_endless_types(problems: [Problem], types: Types, side: Side) -> Bool {
+  (every name, definition in types {
+    is_finite(types, side, name) or any problem in problems { reports(problem, name, definition) }
+  })
+    and every problem in problems {
+      any name, definition in types {
+        reports(problem, name, definition) and not is_finite(types, side, name)
+      }
+    }
+}
+
+pub spec fn reports(problem: Problem, name: Str, definition: Definition) -> Bool {
+  problem.offset == definition.offset and problem.message.starts_with(name + " has no finite value")
+}
+
 fn causes(sizes: Sizes) -> List<Cause?> {
+  claim result.size == sizes.types.size
+
   needs = sizes.types.map((name, definition) => needs_of(sizes, name, definition.body))
   all_needs = Graph.of_lists(needs.map(own => own.map(need => Int(need.target))))
   var search = Search {
@@ -79,6 +118,8 @@ fn shortest_cycles(needs: Graph) -> List<List<Int>> {
 
 // Makes the cycle the cause for its first type, and for all that lead there and have no cause yet.
 fn Search.blame(edit self, cycle: [Int]) {
+  claim @causes.size == old @causes.size
+
   head = cycle[0]
   @causes[head] = :own_loop(List.filled_by(cycle.size - 1, at => @place(cycle[at], cycle[at + 1])))
 

@@ -2,7 +2,7 @@
 part proofs/sizes, proofs/ending
 
 import ./types { Alternative, Body, Field, Shape, Side, Types }
-import ./validity { can_end, fits, members_fit, value_count, written_size }
+import ./validity { can_end, fits, is_finite, members_fit, value_count, written_size }
 import ./values { Member, Value }
 
 // Sizes can double with each type. This stands for every size that no memory could hold.
@@ -75,17 +75,14 @@ pub proof fn nothing_is_smaller(sizes: Sizes, shape: Shape, value: Value, depth:
   value_is_no_smaller(sizes, shape, value, depth)
 }
 
-// A shape has a size exactly if it has a finite value. A value that exists at all has one in which
-// names nest no deeper than the number of types that have a size.
-pub proof fn has_size_if_finite(sizes: Sizes, shape: Shape, names: Int) {
-  claim if sizes.of(shape) is not none {
-    can_end(sizes.types, sizes.side, shape, sizes.by_name.size)
+pub proof fn has_size_if_finite(sizes: Sizes, name: Text) {
+  claim sizes.by_name.has(name) == is_finite(sizes.types, sizes.side, name)
+
+  prove every names: Int {
+    if can_end(sizes.types, sizes.side, :named(name), names) { sizes.by_name.has(name) }
+  } by {
+    ending_shape_has_size(sizes, :named(name), names)
   }
-
-  claim if can_end(sizes.types, sizes.side, shape, names) { sizes.of(shape) is not none }
-
-  sized_shape_ends(sizes.by_name, sizes.types, sizes.side, shape)
-  ending_shape_has_size(sizes, shape, names)
 }
 
 // Returns the first of the alternatives that have the smallest value.

@@ -51,6 +51,11 @@ pub spec fn members_fit(
     and members_fit(types, side, earlier, members[..members.size - 1], depth)
 }
 
+// Whether the type has a finite value that `side` may send.
+pub spec fn is_finite(types: Types, side: Side, name: Text) -> Bool {
+  any names: Int { can_end(types, side, :named(name), names) }
+}
+
 // Whether `shape` has a finite value, in which named types nest at most `names` deep. Unlike
 // `fits`, this also covers values that are too large for any machine to hold.
 pub spec fn can_end(types: Types, side: Side, shape: Shape, names: Int) -> Bool {

@@ -122,3 +122,17 @@ def names_in(shape):
         case ("record", fields):
             return [name for _, _, inner in fields.values() for name in names_in(inner)]
     return [name for inner in alternatives(shape).values() for name in names_in(inner)]
+
+
+def needs_in(shape, place):
+    """Returns the places that a response has to fill with a named type, each with that name."""
+    match shape:
+        case ("named", name):
+            return [(place, name)]
+        case ("list", low, _, item):
+            return needs_in(item, f"{place}[]") if low else []
+        case ("record", fields):
+            return [need for name, (_, optional, inner) in fields.items() if not optional
+                    for need in needs_in(inner, f"{place}.{name}")]
+    return [(f"{place}.{name}", target) for name, inner in alternatives(shape).items()
+            for _, target in needs_in(inner, "")]

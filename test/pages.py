@@ -9,7 +9,7 @@ import subprocess
 from pathlib import Path
 
 from descriptions import description_of, random_types
-from model import least_size, names_in
+from model import least_size, names_in, needs_in
 from reader import check_figures, figures_in, sections_of
 
 
@@ -35,6 +35,26 @@ def check_pages(types):
         assert re.findall(r">(\w+)</a>", own["Used by"]) == [f"put{name}"] * 2 + users
 
 
+def check_loops(types, endless, report):
+    """Every step that a message shows has to be there, and has to need a type that's endless."""
+    reasons = dict(re.findall(r"(\w+) has no finite value, because (.*?)(?:, and no other.*)?$",
+                              report, re.M))
+    needs = {name: {(place, target) for place, target in needs_in(types[name], name)
+                    if target in endless} for name in endless}
+    for name, reason in reasons.items():
+        if reason.startswith("of the loop "):
+            steps = reason.removeprefix("of the loop ").split(" -> ")
+            owners = [step[:2] for step in steps]
+            assert len(steps) > 1 and owners[0] == steps[-1] == name, reason
+            assert all((place, target) in needs[place[:2]] for place, target in zip(steps, owners[1:]))
+        else:
+            place, head = reason.split(" leads into the loop that's shown for ")
+            reached = {target for own, target in needs[name] if own == place}
+            for _ in endless:
+                reached |= {target for source in reached for _, target in needs[source]}
+            assert head in reached and reasons[head].startswith("of the loop "), reason
+
+
 def check(types):
     """Returns whether every type was finite."""
     Path("random.api").write_text(description_of(types), "utf-8")
@@ -43,13 +63,14 @@ def check(types):
     endless = [name for name in types if least_size(types, False, ("named", name)) == math.inf]
     assert re.findall(r"(\w+) has no finite value", run.stderr) == endless, run.stderr
     assert run.returncode == (1 if endless else 0), run.stderr
+    check_loops(types, endless, run.stderr)
     if not endless:
         check_pages(types)
     return not endless
 
 
 outcomes = []
-for _ in range(300):
+for _ in range(600):
     generated = random_types()
     try:
         outcomes.append(check(generated))
@@ -57,4 +78,4 @@ for _ in range(300):
         print(description_of(generated))
         raise
 
-assert outcomes.count(True) > 100 and outcomes.count(False) > 30, "too few of one outcome"
+assert outcomes.count(True) > 200 and outcomes.count(False) > 60, "too few of one outcome"
