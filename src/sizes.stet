@@ -1,5 +1,5 @@
 // Finds the size of each type's smallest value, and so which types have no finite value at all.
-part proofs/sizes, proofs/ending
+part proofs/sizes, proofs/ending, proofs/improving
 
 import ./types { Alternative, Body, Field, Shape, Side, Types }
 import ./validity { can_end, fits, is_finite, members_fit, value_count, written_size }
@@ -27,10 +27,13 @@ pub type Sizes {
 // Starts with no value known, and improves each type from the others until none changes.
 pub fn Sizes.new(take types: Types, side: Side) -> Sizes {
   claim identical(result.types, old types) and result.side == side
+  claim never panics except ["deep recursion"]
+  claim terminates
 
   var by_name = Map<Text, Count>()
   loop {
-    invariant all_can_end(by_name, types, side)
+    invariant all_can_end(by_name, types, side) and can_only_shrink(by_name, types, side)
+    decreases room_to_improve(by_name, types)
 
     if not improve(edit by_name, types, side) { return Sizes { types, side, by_name } }
   }
@@ -38,21 +41,27 @@ pub fn Sizes.new(take types: Types, side: Side) -> Sizes {
 
 // Returns whether any size changed.
 fn improve(edit known: Map<Text, Count>, types: Types, side: Side) -> Bool {
-  proved require all_can_end(known, types, side)
-  claim all_can_end(known, types, side)
+  proved require all_can_end(known, types, side) and can_only_shrink(known, types, side)
+  claim all_can_end(known, types, side) and can_only_shrink(known, types, side)
+  claim if result {
+    room_to_improve(known, types) < room_to_improve(old known, types)
+  }
+
   claim result or every name, definition in types {
     known.get(name) == body_size(known, side, definition.body)
   }
 
   var has_changed = false
   for name, definition in types {
-    invariant all_can_end(known, types, side)
+    invariant all_can_end(known, types, side) and can_only_shrink(known, types, side)
+    invariant room_to_improve(known, types) + Int(has_changed) <= room_to_improve(old known, types)
 
     size = body_size(known, side, definition.body)
     if size != known.get(name) {
       spec before = known
       known[name] = size else panic("a type that has a value never loses it")
       proof all_still_end(before, known, types, side, name)
+      proof one_size_shrinks(before, known, types, side, name)
       has_changed = true
     }
   }
