@@ -1,5 +1,6 @@
 // The examples that a page shows for a shape.
 import ./fuller { fuller, fuller_alternative }
+import ./limits { is_within_limits }
 import ./sizes { Sizes, nothing_is_smaller }
 import ./smallest { smallest }
 import ./types { Alternative, Shape }
@@ -14,6 +15,8 @@ pub data Examples { smallest: Value, fuller: Value, alternatives: List<Alternati
 pub data AlternativeExample { name: Text, value: Value }
 
 pub fn examples_of(sizes: Sizes, shape: Shape) -> Examples {
+  claim if is_within_limits(sizes, shape) { succeeds }
+  claim terminates
   claim if succeeds {
     is_valid(sizes, shape, result.smallest)
       and is_valid(sizes, shape, result.fuller)

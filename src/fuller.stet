@@ -3,6 +3,7 @@
 // Filling in everything would never end for a recursive type, and would put a whole service on
 // each page for a well-connected one. So a named type is filled in once, or a variant once for each
 // alternative, and only near the top. Anywhere else it gets its smallest value.
+import ./limits { parts_are_writable }
 import ./scalars { Length }
 import ./sizes { Sizes }
 import ./smallest { check_writable, smallest }
@@ -21,6 +22,7 @@ type Progress { visits: Map<Text, Size> = Map(), open: Set<Text> = Set() }
 // `depth` is how many more levels the recursion may go down.
 pub fn fuller(sizes: Sizes, shape: Shape, depth: Int) -> Value {
   claim if succeeds { fits(sizes.types, sizes.side, shape, result, depth) }
+  claim if parts_are_writable(sizes, shape, filled_levels, depth) { succeeds }
 
   var progress = Progress {}
   progress.fill(sizes, shape, filled_levels, depth)
@@ -29,6 +31,7 @@ pub fn fuller(sizes: Sizes, shape: Shape, depth: Int) -> Value {
 // Fills in one alternative's shape. Inside it, the variant `name` takes its shortest way out.
 pub fn fuller_alternative(sizes: Sizes, name: Str, shape: Shape, depth: Int) -> Value {
   claim if succeeds { fits(sizes.types, sizes.side, shape, result, depth) }
+  claim if parts_are_writable(sizes, shape, filled_levels, depth) { succeeds }
 
   var progress = Progress {}
   progress.open.add(name)
@@ -37,6 +40,9 @@ pub fn fuller_alternative(sizes: Sizes, name: Str, shape: Shape, depth: Int) -> 
 
 fn Progress.fill(edit self, sizes: Sizes, shape: Shape, levels: Int, depth: Int) -> Value {
   claim if succeeds { fits(sizes.types, sizes.side, shape, result, depth) }
+  claim if parts_are_writable(sizes, shape, levels, depth) { succeeds }
+  claim terminates
+  decreases (max(depth, 0), 0)
 
   if levels <= 0 { return smallest(sizes, shape, depth) }
   check_writable(sizes, shape, depth)
@@ -74,6 +80,9 @@ fn Progress.fill_items(
     every item in result { fits(sizes.types, sizes.side, shape, item, depth) }
   }
 
+  claim if parts_are_writable(sizes, shape, levels, depth) { succeeds }
+  decreases (max(depth, 0), 1)
+
   if length.high == 0 { return [] }
   var items: List<Value> = [@fill(sizes, shape, levels, depth)]
   if length.high == 1 { return items }
@@ -92,6 +101,11 @@ fn Progress.fill_members(
   depth: Int,
 ) -> List<Member> {
   claim if succeeds { members_fit(sizes.types, sizes.side, fields, result, depth) }
+  claim succeeds or any field in fields {
+    field.is_allowed(sizes.side) and not parts_are_writable(sizes, field.shape, levels, depth)
+  }
+
+  decreases (max(depth, 0), 1)
 
   var members = List<Member>()
   for field in fields {

@@ -172,6 +172,10 @@ pub spec fn least_record(known: Map<Text, Count>, side: Side, fields: [Field]) -
     not field.is_required(side) or least(known, side, field.shape) is not none
   }
 
+  claim every field in fields {
+    if field.is_required(side) { rank(least(known, side, field.shape)) <= rank(result) }
+  }
+
   field = fields.last() else return 1
   earlier = try least_record(known, side, fields[..fields.size - 1])
   if not field.is_required(side) { return earlier }

@@ -1,7 +1,8 @@
 // Builds a shape's smallest value, which leaves every recursion by the shortest way out.
+import ./limits { is_writable, nests_within }
 import ./sizes { Sizes, least, least_record, too_large }
 import ./types { Field, Shape }
-import ./validity { fits, members_fit, value_count }
+import ./validity { can_be_left_out, fits, members_fit, value_count }
 import ./values { Member, Value }
 
 // Why a finite value can't be built.
@@ -16,6 +17,11 @@ pub fn smallest(sizes: Sizes, shape: Shape, depth: Int) -> Value {
   claim if succeeds {
     least(sizes.by_name, sizes.side, shape) is some(size) and size == value_count(result)
   }
+
+  claim succeeds == is_writable(sizes, shape, depth)
+  claim never panics except [check_writable, "deep recursion"]
+  claim terminates
+  decreases (max(depth, 0), 0)
 
   check_writable(sizes, shape, depth)
   match shape {
@@ -37,6 +43,7 @@ pub fn smallest(sizes: Sizes, shape: Shape, depth: Int) -> Value {
   }
 }
 
+// Panics if the shape has no finite value.
 pub fn check_writable(sizes: Sizes, shape: Shape, depth: Int) {
   size = sizes.of(shape) else panic("endless types are reported before any example is built")
   if size == too_large { fail Unwritable.too_large }
@@ -46,6 +53,13 @@ pub fn check_writable(sizes: Sizes, shape: Shape, depth: Int) {
 fn required_members(sizes: Sizes, fields: [Field], depth: Int) -> List<Member> {
   claim if succeeds { members_fit(sizes.types, sizes.side, fields, result, depth) }
   claim if succeeds { has_least_size(sizes, fields, result) }
+  claim succeeds == every field in fields {
+    can_be_left_out(field, sizes.side) or is_writable(sizes, field.shape, depth)
+  }
+
+  claim never panics except [check_writable, "deep recursion"]
+  claim terminates
+  decreases (max(depth, 0), 1)
 
   var members = List<Member>()
   for field in fields {

@@ -1,0 +1,78 @@
+// Which shapes are small enough to get their examples. Only claims use this. Its numbers are those
+// of NOTES.md, and not the builders' constants, so that lowering one of those breaks a proof.
+import ./sizes { Count, Sizes, least }
+import ./types { Alternative, Shape }
+import ./validity { can_be_left_out }
+
+// A fuller example fills in five levels of JSON, and has a smallest value at each part below those.
+pub spec fn is_within_limits(sizes: Sizes, shape: Shape) -> Bool {
+  parts_are_writable(sizes, shape, 5, 4096)
+}
+
+// Whether the shape is writable, and so is each part that it may have in `levels` levels of JSON.
+pub spec fn parts_are_writable(sizes: Sizes, shape: Shape, levels: Int, depth: Int) -> Bool {
+  decreases max(depth, 0)
+
+  if depth <= 0 or not is_writable(sizes, shape, depth) { return false }
+  levels <= 0 or match shape {
+    :scalar(_) => true
+    :list(_, item) => parts_are_writable(sizes, item, levels - 1, depth - 1)
+    :record(fields) => every field in fields {
+      (field.is_server_set and sizes.side == :request)
+        or parts_are_writable(sizes, field.shape, levels - 1, depth - 1)
+    }
+    :named(name) => sizes.types.get(name) is some(definition) and match definition.body {
+      :plain(inner) => parts_are_writable(sizes, inner, levels, depth - 1)
+      :variant(alternatives) => every alternative in alternatives {
+        parts_are_writable(sizes, alternative.shape, levels, depth - 1)
+      }
+    }
+  }
+}
+
+// The shape is finite, and its smallest value has under 2^48 JSON values and at most `depth`
+// levels.
+pub spec fn is_writable(sizes: Sizes, shape: Shape, depth: Int) -> Bool {
+  least(sizes.by_name, sizes.side, shape) is some(size)
+    and size < 1 << 48
+    and nests_within(sizes, shape, depth)
+}
+
+// Whether the smallest value has at most `depth` levels, where each name on the way counts as one.
+pub spec fn nests_within(sizes: Sizes, shape: Shape, depth: Int) -> Bool {
+  decreases max(depth, 0)
+
+  depth > 0 and match shape {
+    :scalar(_) => true
+    :list(length, item) => length.low == 0 or nests_within(sizes, item, depth - 1)
+    :record(fields) => every field in fields {
+      can_be_left_out(field, sizes.side) or nests_within(sizes, field.shape, depth - 1)
+    }
+    :named(name) => sizes.types.get(name) is some(definition) and match definition.body {
+      :plain(inner) => nests_within(sizes, inner, depth - 1)
+      :variant(alternatives) => first_of_size(sizes, alternatives, sizes.by_name.get(name))
+          is some(at)
+        and nests_within(sizes, alternatives[at].shape, depth - 1)
+    }
+  }
+}
+
+pub spec fn first_of_size(sizes: Sizes, alternatives: [Alternative], size: Count?) -> Int? {
+  alternatives.find_where(
+    alternative => least(sizes.by_name, sizes.side, alternative.shape) == size
+  )
+}
+
+// The limits aren't so tight that they rule out recursion: `type A = { next?: A }` is within them.
+pub proof fn a_chain_is_within_limits(sizes: Sizes, name: Text) {
+  require sizes.types.get(name) is some(definition)
+    and definition.body is :plain(:record([next]))
+    and next.is_optional
+    and next.shape is :named(inner)
+    and inner == name
+  claim is_within_limits(sizes, :named(name))
+
+  prove every levels in 0..=5 {
+    parts_are_writable(sizes, :named(name), levels, 4086 + 2 * levels)
+  }
+}
