@@ -1,6 +1,7 @@
 // Examples as text that a reader can copy.
 import json
 import ./examples { Examples, examples_of }
+import ./json_text { is_json_for }
 import ./sizes { Sizes }
 import ./types { Shape }
 import ./values { Value }
@@ -26,4 +27,8 @@ pub fn samples_from(examples: Examples, write: fn(Purpose, Value) -> Text) -> Li
   samples
 }
 
-pub fn indented_json(value: Value) -> Text { json.pretty(value.json()) }
+pub fn indented_json(value: Value) -> Text {
+  claim is_json_for(result, value)
+
+  json.pretty(value.json())
+}

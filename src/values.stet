@@ -1,5 +1,6 @@
 // The JSON values that examples are made of.
 import json
+import ./json_text { items_text, json_text, members_text }
 
 pub type Atom = boolean(Bool) | integer(Int) | number(F64) | text(Text)
 pub type Value = atom(Atom) | list(List<Value>) | object(List<Member>)
@@ -7,25 +8,38 @@ pub data Member { name: Text, value: Value }
 
 // Returns the value as JSON on one line.
 pub fn Value.json(self) -> Text {
+  claim result == json_text(self)
+
   var out = json.Encoder.new()
   @encode(edit out)
   out.finish()
 }
 
 fn Value.encode(self, edit out: json.Encoder) {
+  claim out.text == (old out).text_with_comma_if_needed() + json_text(self) and out.comma_is_due
+
   match self {
     :atom(:boolean(flag)) => out.add_bool(flag)
     :atom(:integer(number)) => out.add_int(number)
-    :atom(:number(number)) => out.add_float(number)
+    :atom(:number(number)) => out.add_value(number, (float, edit text) => text.add_f64(float))
     :atom(:text(text)) => out.add_text(text)
     :list(items) => {
       out.open_list()
-      for item in items { item.encode(edit out) }
+      spec start = out.text
+      for at, item in items {
+        invariant out.text == start + items_text(items, at) and out.comma_is_due == (at > 0)
+
+        item.encode(edit out)
+      }
+
       out.close_list()
     }
     :object(members) => {
       out.open_object()
-      for member in members {
+      spec start = out.text
+      for at, member in members {
+        invariant out.text == start + members_text(members, at) and out.comma_is_due == (at > 0)
+
         out.add_name(member.name)
         member.value.encode(edit out)
       }
