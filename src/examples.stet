@@ -1,9 +1,9 @@
 // The examples that a page shows for a shape.
 import ./fuller { fuller, fuller_alternative }
 import ./limits { is_within_limits }
-import ./sizes { Sizes, nothing_is_smaller }
+import ./sizes { Sizes, least, nothing_is_smaller }
 import ./smallest { smallest }
-import ./types { Alternative, Shape }
+import ./types { Alternative, Shape, Types }
 import ./validity { fits, value_count }
 import ./values { Value }
 
@@ -23,13 +23,16 @@ pub fn examples_of(sizes: Sizes, shape: Shape) -> Examples {
       and every example in result.alternatives { is_valid(sizes, shape, example.value) }
   }
 
-  claim if succeeds
-      and shape is :named(name)
-      and sizes.types.get(name) is some(definition)
-      and definition.body is :variant(alternatives) {
-    result.alternatives.size == alternatives.size and every at, alternative in alternatives {
-      shows(sizes, result.alternatives[at], alternative)
-    }
+  claim if succeeds {
+    least(sizes.by_name, sizes.side, shape) is some(size) and size == value_count(result.smallest)
+  }
+
+  claim if succeeds {
+    result.alternatives.size == alternatives_of(sizes.types, shape).size
+      and every at, alternative in alternatives_of(sizes.types, shape) {
+        result.alternatives[at].name == alternative.name
+          and is_valid_alternative(sizes, alternative, result.alternatives[at].value)
+      }
   }
 
   Examples {
@@ -62,7 +65,12 @@ pub spec fn is_valid(sizes: Sizes, shape: Shape, value: Value) -> Bool {
   fits(sizes.types, sizes.side, shape, value, max_depth_of_example)
 }
 
-pub spec fn shows(sizes: Sizes, example: AlternativeExample, alternative: Alternative) -> Bool {
-  example.name == alternative.name
-    and fits(sizes.types, sizes.side, alternative.shape, example.value, max_depth_of_example - 1)
+pub spec fn is_valid_alternative(sizes: Sizes, alternative: Alternative, value: Value) -> Bool {
+  fits(sizes.types, sizes.side, alternative.shape, value, max_depth_of_example - 1)
+}
+
+pub spec fn alternatives_of(types: Types, shape: Shape) -> [Alternative] {
+  :named(name) = shape else return []
+  definition = types.get(name) else return []
+  if definition.body is :variant(alternatives) { alternatives } else { [] }
 }

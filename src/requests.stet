@@ -2,9 +2,9 @@
 import shlex
 import ./examples { examples_of }
 import ./reference { Reference }
-import ./samples { Sample, indented_json, samples_from }
+import ./samples { Sample, are_samples_of, json_samples }
 import ./service { Location, Operation, placeholder }
-import ./types { Field }
+import ./types { Field, Shape }
 import ./values { Value }
 
 // A parameter with one value. A list in a query is an argument for each of its items.
@@ -13,6 +13,9 @@ type Argument { location: Location, name: Text, text: Text }
 // Only the fuller request has the parameters that can be left out.
 pub fn request_samples(reference: Reference, operation: Operation) -> List<Sample> {
   claim before examples_of(sizes, _) { sizes.side == :request }
+  claim if succeeds and operation.request is some(request) {
+    are_commands_for(reference, request.shape, result)
+  }
 
   var required = List<Argument>(), all = List<Argument>()
   for location in Location.all {
@@ -27,14 +30,33 @@ pub fn request_samples(reference: Reference, operation: Operation) -> List<Sampl
     Sample { purpose: :fuller, text: command(address, operation, all, none) },
   ]
 
-  samples_from(examples_of(reference.requests, request.shape), (purpose, body) => {
-    command(
+  bodies = json_samples(reference.requests, request.shape)
+  bodies.map(body => Sample {
+    purpose: body.purpose,
+    text: command(
       address,
       operation,
-      if purpose is :fuller { all } else { required },
-      indented_json(body),
-    )
+      if body.purpose is :fuller { all } else { required },
+      body.text,
+    ),
   })
+}
+
+// There's a command for each example of the body, which is valid in a request.
+pub spec fn are_commands_for(reference: Reference, body: Shape, commands: [Sample]) -> Bool {
+  any bodies: List<Sample> {
+    are_samples_of(reference.requests, body, bodies) and send_each(commands, bodies)
+  }
+}
+
+pub spec fn send_each(commands: [Sample], bodies: [Sample]) -> Bool {
+  commands.size == bodies.size and every at, body in bodies {
+    commands[at].purpose == body.purpose and sends(commands[at].text, body.text)
+  }
+}
+
+pub spec fn sends(command: Str, body: Str) -> Bool {
+  shlex.quote(body) returns _ and command.bytes.ends_with("--data " + shlex.quote(body))
 }
 
 // Some headers can't be left out, since another value would be sent, which their type may not
@@ -68,6 +90,8 @@ fn plain_texts(value: Value) -> List<Text> {
 }
 
 fn command(address: Str, operation: Operation, arguments: [Argument], body: Str?) -> Text {
+  claim if body is some(text) { sends(result, text) }
+
   // With -X HEAD, curl would wait for a body that never comes.
   method: Text = match operation.method {
     :head => " --head"

@@ -1,9 +1,11 @@
 // Examples as text that a reader can copy.
 import json
-import ./examples { Examples, examples_of }
+import ./examples { alternatives_of, examples_of, is_valid, is_valid_alternative }
 import ./json_text { is_json_for }
-import ./sizes { Sizes }
-import ./types { Shape }
+import ./limits { is_within_limits }
+import ./sizes { Sizes, least }
+import ./types { Alternative, Shape }
+import ./validity { value_count }
 import ./values { Value }
 
 pub type Purpose = smallest | fuller | alternative(name: Text)
@@ -11,24 +13,56 @@ pub data Sample { purpose: Purpose, text: Text }
 
 // Returns each of the shape's examples as JSON.
 pub fn json_samples(sizes: Sizes, shape: Shape) -> List<Sample> {
-  samples_from(examples_of(sizes, shape), (_, value) => indented_json(value))
-}
+  claim if succeeds { are_samples_of(sizes, shape, result) }
+  claim if is_within_limits(sizes, shape) { succeeds }
 
-pub fn samples_from(examples: Examples, write: fn(Purpose, Value) -> Text) -> List<Sample> {
+  examples = examples_of(sizes, shape)
   var samples: List<Sample> = [
-    Sample { purpose: :smallest, text: write(:smallest, examples.smallest) },
-    Sample { purpose: :fuller, text: write(:fuller, examples.fuller) },
+    Sample { purpose: :smallest, text: indented_json(examples.smallest) },
+    Sample { purpose: :fuller, text: indented_json(examples.fuller) },
   ]
   for example in examples.alternatives {
-    purpose = Purpose.alternative(example.name)
-    samples.push(Sample { purpose, text: write(purpose, example.value) })
+    samples.push(Sample { purpose: :alternative(example.name), text: indented_json(example.value) })
   }
 
   samples
 }
 
-pub fn indented_json(value: Value) -> Text {
+fn indented_json(value: Value) -> Text {
   claim is_json_for(result, value)
 
   json.pretty(value.json())
+}
+
+// The samples are the JSON of a smallest valid value, of another valid one, and then of one for
+// each alternative, in order.
+pub spec fn are_samples_of(sizes: Sizes, shape: Shape, samples: [Sample]) -> Bool {
+  alternatives = alternatives_of(sizes.types, shape)
+  samples.size == 2 + alternatives.size
+    and is_smallest_sample(sizes, shape, samples[0])
+    and is_fuller_sample(sizes, shape, samples[1])
+    and every at, alternative in alternatives {
+      is_alternative_sample(sizes, alternative, samples[2 + at])
+    }
+}
+
+pub spec fn is_smallest_sample(sizes: Sizes, shape: Shape, sample: Sample) -> Bool {
+  sample.purpose == :smallest and any value: Value {
+    is_json_for(sample.text, value)
+      and is_valid(sizes, shape, value)
+      and least(sizes.by_name, sizes.side, shape) is some(size)
+      and size == value_count(value)
+  }
+}
+
+pub spec fn is_fuller_sample(sizes: Sizes, shape: Shape, sample: Sample) -> Bool {
+  sample.purpose == :fuller and any value: Value {
+    is_json_for(sample.text, value) and is_valid(sizes, shape, value)
+  }
+}
+
+pub spec fn is_alternative_sample(sizes: Sizes, alternative: Alternative, sample: Sample) -> Bool {
+  sample.purpose is :alternative(name) and name == alternative.name and any value: Value {
+    is_json_for(sample.text, value) and is_valid_alternative(sizes, alternative, value)
+  }
 }
