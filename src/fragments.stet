@@ -1,6 +1,7 @@
 // The pieces of HTML that pages share.
 import json
 import markup
+import ./page_contents { caption_text, captioned, figure_markup, figures_markup }
 import ./samples { Purpose, Sample }
 import ./scalars { Kind, Length }
 import ./types { Field, Shape, Side }
@@ -96,14 +97,31 @@ fn range_note(low: Text?, high: Text?, unit: Str = "") -> Text {
 
 // Where there's nothing to add to the smallest example, one figure stands for both.
 pub fn figures(samples: [Sample]) -> Html {
+  claim result.text() == figures_markup(samples)
+
   if samples is [smallest, fuller, ..] and smallest.text == fuller.text {
-    return "{figure("Example", smallest.text)}{samples[2..].map(sample => figure(caption(sample.purpose), sample.text))}"
+    return "{figure("Example", smallest.text)}{captioned_figures(samples[2..])}"
   }
 
-  Html.join(samples.map(sample => figure(caption(sample.purpose), sample.text)))
+  captioned_figures(samples)
+}
+
+fn captioned_figures(samples: [Sample]) -> Html {
+  claim result.text() == captioned(samples)
+
+  var html: Html = ""
+  for at, sample in samples {
+    invariant html.text() == captioned(samples[..at])
+
+    html.add(figure(caption(sample.purpose), sample.text))
+  }
+
+  html
 }
 
 fn caption(purpose: Purpose) -> Text {
+  claim result == caption_text(purpose)
+
   match purpose {
     :smallest => "Smallest example"
     :fuller => "Fuller example"
@@ -112,5 +130,7 @@ fn caption(purpose: Purpose) -> Text {
 }
 
 fn figure(title: Str, text: Str) -> Html {
+  claim result.text() == figure_markup(title, text)
+
   "<figure><figcaption>{title}</figcaption><pre>{text}</pre></figure>\n"
 }

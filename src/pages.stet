@@ -1,6 +1,7 @@
 // The index, and a page for each operation and each type.
 import markup
 import ./fragments { describe, field_table, figures, file_name, link, paragraphs, row }
+import ./page_contents { is_examples_section, shows_type }
 import ./problems { Invalid, Problem }
 import ./reference { Reference }
 import ./requests { request_samples }
@@ -20,6 +21,14 @@ pub const opening: Html =
 const style: Html = embed "style.html"
 
 pub fn pages_of(reference: Reference) -> List<Page> {
+  claim if succeeds {
+    every name, _ in reference.service.types {
+      any page in result {
+        page.name == "type-" + name + ".html" and shows_type(reference, name, page.html)
+      }
+    }
+  }
+
   service = reference.service
   var pages: List<Page> = [
     Page { name: "index.html", html: document(service.title, index(service)) },
@@ -61,6 +70,8 @@ fn unwritable(name: Str, offset: Size, reason: Unwritable) -> Invalid {
 }
 
 fn document(title: Str, body: Html) -> Text {
+  claim result.contains(body.text()) and result.starts_with(opening.text())
+
   html: Html = """
     {opening}<html lang="en">
     <head>
@@ -77,10 +88,12 @@ fn document(title: Str, body: Html) -> Text {
 }
 
 fn inner_document(service: Service, name: Str, content: Html) -> Text {
-  document(
-    "{name} - {service.title}",
-    "<nav><a href='index.html'>{service.title}</a></nav>\n<h1>{name}</h1>\n{content}",
-  )
+  claim result.contains(content.text())
+
+  heading: Html = "<nav><a href='index.html'>{service.title}</a></nav>\n<h1>{name}</h1>\n"
+  body: Html = "{heading}{content}"
+  prove body.text().contains(content.text())
+  document("{name} - {service.title}", body)
 }
 
 fn index(service: Service) -> Html {
@@ -146,6 +159,8 @@ fn operation_content(reference: Reference, operation: Operation) -> Html {
 }
 
 fn type_content(reference: Reference, name: Str, definition: Definition, uses: [Use]) -> Html {
+  claim if succeeds { shows_type(reference, name, result.text()) }
+
   Html.join([
     paragraphs(definition.doc),
     body_section(definition.body),
@@ -169,6 +184,8 @@ fn body_section(body: Body) -> Html {
 }
 
 fn examples_section(reference: Reference, name: Str) -> Html {
+  claim if succeeds { is_examples_section(reference, name, result.text()) }
+
   sent = json_samples(reference.requests, :named(name))
   received = json_samples(reference.responses, :named(name))
   if sent == received { return "<h2>Examples</h2>\n{figures(sent)}" }
