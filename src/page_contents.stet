@@ -1,11 +1,21 @@
 // What a page has to show, down to the bytes of its HTML. Only claims use this.
 import ./examples { alternatives_of }
+import ./pages { Page }
 import ./reference { Reference }
 import ./requests { are_commands_for }
 import ./samples { Purpose, Sample, are_samples_of, is_alternative_sample }
 import ./service { Operation, Response }
 import ./sizes { Sizes }
 import ./types { Alternative, Shape }
+
+pub spec fn is_type_page(reference: Reference, name: Text, page: Page) -> Bool {
+  page.name == "type-" + name + ".html" and shows_type(reference, name, page.html)
+}
+
+pub spec fn is_operation_page(reference: Reference, operation: Operation, page: Page) -> Bool {
+  page.name == "operation-" + operation.name + ".html"
+    and shows_operation(reference, operation, page.html)
+}
 
 // Examples under "In a request" are valid in a request, and those under "Examples" are valid in a
 // response as well. A Reference's `requests` and `responses` are proved to be for those sides.
@@ -29,6 +39,39 @@ pub spec fn is_examples_section(reference: Reference, name: Text, html: [u8]) ->
 pub spec fn shows_type(reference: Reference, name: Text, page: [u8]) -> Bool {
   any section: Text {
     is_examples_section(reference, name, section) and page.contains(section)
+  }
+}
+
+pub spec fn shows_operation(reference: Reference, operation: Operation, page: [u8]) -> Bool {
+  shows_request(reference, operation, page)
+    and every response in operation.responses { shows_response(reference, response, page) }
+}
+
+pub spec fn shows_request(reference: Reference, operation: Operation, page: [u8]) -> Bool {
+  any section: Text {
+    is_request_section(reference, operation, section) and page.contains(section)
+  }
+}
+
+pub spec fn shows_response(reference: Reference, response: Response, page: [u8]) -> Bool {
+  any section: Text {
+    is_response_section(reference, response, section) and page.contains(section)
+  }
+}
+
+pub spec fn is_request_section(reference: Reference, operation: Operation, html: [u8]) -> Bool {
+  request = operation.request else return html.starts_with("<h2>Request</h2>")
+  html.starts_with("<h2>Request</h2>") and any commands: List<Sample> {
+    are_commands_for(reference, request.shape, commands)
+      and html.ends_with(figures_markup(commands))
+  }
+}
+
+pub spec fn is_response_section(reference: Reference, response: Response, html: [u8]) -> Bool {
+  heading = "<h2>Response " + signed_decimal(response.status) + "</h2>"
+  shape = response.body else return html.starts_with(heading)
+  html.starts_with(heading) and any samples: List<Sample> {
+    are_samples_of(reference.responses, shape, samples) and html.ends_with(figures_markup(samples))
   }
 }
 

@@ -1,12 +1,16 @@
 // The index, and a page for each operation and each type.
 import markup
+import ./examples { examples_of }
 import ./fragments { describe, field_table, figures, file_name, link, paragraphs, row }
-import ./page_contents { is_examples_section, shows_type }
+import ./page_contents {
+  is_examples_section, is_operation_page, is_request_section, is_response_section, is_type_page,
+  shows_operation, shows_request, shows_response, shows_type,
+}
 import ./problems { Invalid, Problem }
 import ./reference { Reference }
 import ./requests { request_samples }
 import ./samples { json_samples }
-import ./service { Location, Operation, Service }
+import ./service { Location, Operation, Response, Service }
 import ./smallest { Unwritable }
 import ./types { Body, Definition }
 import ./usage { Usage, Use }
@@ -21,11 +25,17 @@ pub const opening: Html =
 const style: Html = embed "style.html"
 
 pub fn pages_of(reference: Reference) -> List<Page> {
+  // Nothing is refused here but an example that's beyond the limits.
+  claim fails == (examples_of failed _)
+  claim if succeeds {
+    every operation in reference.service.operations {
+      any page in result { is_operation_page(reference, operation, page) }
+    }
+  }
+
   claim if succeeds {
     every name, _ in reference.service.types {
-      any page in result {
-        page.name == "type-" + name + ".html" and shows_type(reference, name, page.html)
-      }
+      any page in result { is_type_page(reference, name, page) }
     }
   }
 
@@ -33,30 +43,37 @@ pub fn pages_of(reference: Reference) -> List<Page> {
   var pages: List<Page> = [
     Page { name: "index.html", html: document(service.title, index(service)) },
   ]
-  for operation in service.operations {
-    content = operation_content(reference, operation) catch reason {
-      fail unwritable(operation.name, operation.offset, reason)
-    }
-
-    pages.push(Page {
-      name: file_name(:operation(operation.name)),
-      html: inner_document(service, operation.name, content),
-    })
-  }
+  for operation in service.operations { pages.push(operation_page(reference, operation)) }
 
   usage = Usage(service)
   for name, definition in service.types {
-    content = type_content(reference, name, definition, usage.of(name)) catch reason {
-      fail unwritable(name, definition.offset, reason)
-    }
-
-    pages.push(Page {
-      name: file_name(:data_type(name)),
-      html: inner_document(service, name, content),
-    })
+    pages.push(type_page(reference, name, definition, usage.of(name)))
   }
 
   pages
+}
+
+fn operation_page(reference: Reference, operation: Operation) -> Page {
+  claim if succeeds { is_operation_page(reference, operation, result) }
+
+  content = operation_content(reference, operation) catch reason {
+    fail unwritable(operation.name, operation.offset, reason)
+  }
+
+  Page {
+    name: file_name(:operation(operation.name)),
+    html: inner_document(reference.service, operation.name, content),
+  }
+}
+
+fn type_page(reference: Reference, name: Str, definition: Definition, uses: [Use]) -> Page {
+  claim if succeeds { is_type_page(reference, name, result) }
+
+  content = type_content(reference, name, definition, uses) catch reason {
+    fail unwritable(name, definition.offset, reason)
+  }
+
+  Page { name: file_name(:data_type(name)), html: inner_document(reference.service, name, content) }
 }
 
 // Whether some description could have a page of this name.
@@ -129,7 +146,37 @@ table parameters_title(location: Location) -> Str {
 }
 
 fn operation_content(reference: Reference, operation: Operation) -> Html {
-  var html: Html = "<p>{route(operation)}</p>\n{paragraphs(operation.doc)}<h2>Request</h2>\n"
+  claim if succeeds { shows_operation(reference, operation, result.text()) }
+
+  var html: Html = "<p>{route(operation)}</p>\n{paragraphs(operation.doc)}"
+  html.add(request_section(reference, operation))
+  for at, response in operation.responses {
+    invariant shows_request(reference, operation, html.text())
+    invariant every earlier in operation.responses[..at] {
+      shows_response(reference, earlier, html.text())
+    }
+
+    spec before = html.text()
+    section = response_section(reference, response)
+    html.add(section)
+    prove html.text().contains(section.text())
+    prove every part: Text {
+      if before.contains(part) { html.text().contains(part) }
+    }
+  }
+
+  html
+}
+
+fn request_section(reference: Reference, operation: Operation) -> Html {
+  claim before examples_of(sizes, _) { sizes.side == :request }
+  claim if succeeds { is_request_section(reference, operation, result.text()) }
+
+  "<h2>Request</h2>\n{describe_request(operation)}{figures(request_samples(reference, operation))}"
+}
+
+fn describe_request(operation: Operation) -> Html {
+  var html: Html = ""
   for location in Location.all {
     fields = operation.fields_in(location)
     if not fields.is_empty() {
@@ -143,19 +190,16 @@ fn operation_content(reference: Reference, operation: Operation) -> Html {
     )
   }
 
-  html.add(figures(request_samples(reference, operation)))
-
-  for response in operation.responses {
-    html.add("<h2>Response {response.status}</h2>\n{paragraphs(response.doc)}")
-    if response.body is some(shape) {
-      html.add("<div>Body: {describe(shape, :response)}</div>\n")
-      html.add(figures(json_samples(reference.responses, shape)))
-    } else {
-      html.add("<p>No body.</p>\n")
-    }
-  }
-
   html
+}
+
+fn response_section(reference: Reference, response: Response) -> Html {
+  claim if succeeds { is_response_section(reference, response, result.text()) }
+
+  heading: Html = "<h2>Response {response.status}</h2>\n{paragraphs(response.doc)}"
+  shape = response.body else return "{heading}<p>No body.</p>\n"
+  examples = figures(json_samples(reference.responses, shape))
+  "{heading}<div>Body: {describe(shape, :response)}</div>\n{examples}"
 }
 
 fn type_content(reference: Reference, name: Str, definition: Definition, uses: [Use]) -> Html {
