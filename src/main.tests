@@ -1,7 +1,7 @@
 // These tests run the real main on a simulated machine.
 import tasks
 import server/scenarios {
-  CommandResult, check_concurrent, read_file, run_command, set_disk_fault, write_file,
+  CommandResult, check_concurrent, main_host, read_file, run_command, set_disk_fault, write_file,
 }
 
 const notes = `
@@ -85,6 +85,27 @@ test "a page never replaces someone else's file" with scenarios {
     refused = run_command("a -o site")
     expect refused.exit_code == 3 and refused.stderr.contains("site/type-A.html")
     expect read_file("site/type-A.html") == mine and read_file("site/index.html") is none
+  })
+}
+
+test "a file is spared on a disk that takes its name for a page's" with scenarios {
+  with_tool(() => {
+    main_host().edit_disk(disk => disk.ignores_case = true)
+    write_file("site/Index.html", "mine")
+    expect run_command("a -o site").exit_code == 3
+    expect read_file("site/Index.html") == "mine" and read_file("site/type-A.html") is none
+  })
+}
+
+test "a type keeps its page when only the case of its name changes" with scenarios {
+  with_tool(() => {
+    ignores_case = each(false, true)
+    main_host().edit_disk(disk => disk.ignores_case = ignores_case)
+    expect run_command("a -o site").exit_code == 0
+    write_file("a", "type a = int")
+    expect run_command("a -o site").exit_code == 0
+    expect read_file("site/type-a.html") is some(page) and page.contains("<h1>a</h1>")
+    expect ignores_case or read_file("site/type-A.html") is none
   })
 }
 
