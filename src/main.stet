@@ -14,11 +14,19 @@ data Options {
 
 Options is cli.Cli { file as "FILE", out as "-o --out FOLDER" }
 
+// Files are only changed by save_pages, whose claims say which.
+claim never uses files except [files.read, save_pages]
+
 const invalid_description: u8 = 1
 const unreadable_description: u8 = 2
 const pages_not_saved: u8 = 3
 
 fn main() -> u8 {
+  // What's saved is the pages of the description, which the other claims are about.
+  claim before save_pages(_, saved) {
+    any pages_of(_) returned made { saved == made }
+  }
+
   options = cli.read<Options>("refpages") catch e { return cli.report(e) }
   contents = io.read_text(options.file.path()) catch e {
     return io.report(unreadable_description, "refpages: {e}")

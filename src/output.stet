@@ -7,6 +7,23 @@ pub data NameTaken { path: Text }
 
 // Each page is replaced whole. If a run stops partway, the next one finishes the work.
 pub fn save_pages(path: Path, pages: [Page]) {
+  claim never uses files except [
+    files.read,
+    io.Folder.open_or_create,
+    io.Folder.lock,
+    io.Folder.save,
+    io.Folder.remove,
+  ]
+  claim before io.Folder.save(_, saved, _, _, _) { is_taken(name: saved) returned false }
+  claim before io.Folder.remove(_, removed, _) { is_our_page(name: removed) returned true }
+  claim before io.Folder.remove(_, removed, _) {
+    every page in pages { page.name != removed }
+  }
+
+  claim if succeeds {
+    every page in pages { is_saved(page) }
+  }
+
   folder = io.Folder.open_or_create(path)
   _lock = folder.lock()
 
@@ -36,11 +53,28 @@ pub fn save_pages(path: Path, pages: [Page]) {
 }
 
 fn is_taken(folder: io.Folder, name: Str) -> Bool {
+  claim if succeeds and not result {
+    (any io.Folder.stat(_, looked_up) returned stat { looked_up == name and stat is none })
+      or is_our_page(name: name) returned true
+  }
+
   folder.stat(name) is some(stat) and not is_our_page(folder, name, stat)
 }
 
 fn is_our_page(folder: io.Folder, name: Str, stat: io.Stat) -> Bool {
+  claim if succeeds and result {
+    stat.kind == :file and any io.Folder.open(_, opened) returned file {
+      opened == name and any io.File.read_exact(source, at, _) returned start {
+        source.name == file.name and at == 0 and start is some(bytes) and bytes == opening.text()
+      }
+    }
+  }
+
   if stat.kind != :file or not is_page_name(name) { return false }
   mark = opening.text()
   folder.open(name).read_exact(0, mark.size) is some(start) and start == mark.bytes
+}
+
+spec fn is_saved(page: Page) -> Bool {
+  any io.Folder.save(_, name, html, _, _) returned _ { name == page.name and html == page.html }
 }
