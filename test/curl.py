@@ -15,7 +15,7 @@ from urllib.parse import parse_qs, unquote
 from descriptions import (description_of, literal, random_range, random_scalar, random_shape,
                           random_text, random_types, rng, source_of)
 from model import alternatives, is_valid, least_size
-from reader import check_figures, figures_in, sections_of
+from reader import check_figures, check_links, figures_in, sections_of
 
 if not shutil.which("curl"):
     Path(os.environ["SKIP_FILE"]).write_text("curl isn't installed")
@@ -142,6 +142,8 @@ def check(types):
         parameters = {key: rest for key, rest in parameters.items() if key not in refused}
     run = run_program(types, method, parameters, request, response)
     assert run.returncode == 0, run.stderr
+    shapes = [shape for _, shape in parameters.values()] + [request, response]
+    check_links(types, {"call": [shape for shape in shapes if shape]})
 
     sections, bodies = sections_of("operation-call.html"), []
     assert figures_in(sections["Request"])

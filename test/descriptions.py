@@ -119,5 +119,4 @@ def description_of(types):
     headings = {"variant": "variant %s", "tagged": "variant %s by tag"}
     return "".join(
         f"{headings.get(shape[0], 'type %s =') % name} {source_of(shape)}\n"
-        f'operation put{name} PUT "/" {{ request: {name}, response 200: {name} }}\n'
         for name, shape in types.items())

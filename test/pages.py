@@ -9,8 +9,8 @@ import subprocess
 from pathlib import Path
 
 from descriptions import description_of, random_types
-from model import least_size, names_in, needs_in
-from reader import check_figures, figures_in, sections_of
+from model import least_size, needs_in
+from reader import check_figures, check_links, figures_in, sections_of
 
 
 def check_examples(types, shape, is_request, section):
@@ -20,19 +20,13 @@ def check_examples(types, shape, is_request, section):
 
 
 def check_pages(types):
-    files = set(os.listdir("site"))
-    assert len(files) == 1 + 2 * len(types), files
-    for file_name in files:
-        assert set(re.findall(r"href='(.*?)'", Path("site", file_name).read_text("utf-8"))) <= files
-
+    check_links(types, {f"put{name}": [("named", name)] * 2 for name in types})
     for name in types:
         own, operation = sections_of(f"type-{name}.html"), sections_of(f"operation-put{name}.html")
         check_examples(types, ("named", name), True, own.get("Examples") or own["In a request"])
         check_examples(types, ("named", name), False, own.get("Examples") or own["In a response"])
         check_examples(types, ("named", name), True, operation["Request"])
         check_examples(types, ("named", name), False, operation["Response 200"])
-        users = [user for user in types for named in names_in(types[user]) if named == name]
-        assert re.findall(r">(\w+)</a>", own["Used by"]) == [f"put{name}"] * 2 + users
 
 
 def check_loops(types, endless, report):
@@ -57,7 +51,9 @@ def check_loops(types, endless, report):
 
 def check(types):
     """Returns whether every type was finite."""
-    Path("random.api").write_text(description_of(types), "utf-8")
+    operations = [f'operation put{name} PUT "/" {{ request: {name}, response 200: {name} }}\n'
+                  for name in types]
+    Path("random.api").write_text(description_of(types) + "".join(operations), "utf-8")
     run = subprocess.run([os.environ["PROGRAM"], "random.api", "-o", "site"],
                          capture_output=True, encoding="utf-8")
     endless = [name for name in types if least_size(types, False, ("named", name)) == math.inf]

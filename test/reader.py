@@ -1,9 +1,10 @@
 """Reads the pages in the folder `site`, and checks their examples against model.py."""
 import html
+import os
 import re
 from pathlib import Path
 
-from model import alternatives, is_valid, least_size, size_of
+from model import alternatives, is_valid, least_size, names_in, size_of
 
 
 def sections_of(file_name):
@@ -28,3 +29,21 @@ def check_figures(types, shape, is_request, figures):
     assert size_of(figures[0][1]) == least_size(types, is_request, shape), figures
     for caption, case in zip(captions, cases.values()):
         assert is_valid(types, is_request, case, dict(figures)[caption]), figures
+
+
+def check_links(types, operations):
+    """`operations` has the shapes of each one's parameters and bodies."""
+    def links_in(text):
+        return re.findall(r"href='(.*?)'", text)
+
+    shapes = {f"operation-{name}.html": own for name, own in operations.items()}
+    shapes |= {f"type-{name}.html": [shape] for name, shape in types.items()}
+    assert set(os.listdir("site")) == {"index.html", *shapes}
+    assert links_in(Path("site", "index.html").read_text("utf-8")) == list(shapes)
+    for page in shapes:
+        assert set(links_in(Path("site", page).read_text("utf-8"))) <= {"index.html", *shapes}, page
+
+    for name in types:
+        users = [page for page, own in shapes.items() for shape in own
+                 for named in names_in(shape) if named == name]
+        assert links_in(sections_of(f"type-{name}.html")["Used by"]) == users, name
