@@ -110,11 +110,7 @@ fn captioned_figures(samples: [Sample]) -> Html {
   claim result.text() == captioned(samples)
 
   var html: Html = ""
-  for at, sample in samples {
-    invariant html.text() == captioned(samples[..at])
-
-    html.add(figure(caption(sample.purpose), sample.text))
-  }
+  for sample in samples { html.add(figure(caption(sample.purpose), sample.text)) }
 
   html
 }

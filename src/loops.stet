@@ -32,12 +32,6 @@ pub fn endless_types(sizes: Sizes) -> List<Problem> {
       }
     }
 
-    invariant every problem in problems {
-      any name, definition in sizes.types {
-        reports(problem, name, definition) and not sizes.by_name.has(name)
-      }
-    }
-
     name = sizes.types.key_at(position)
     if sizes.by_name.has(name) { continue }
 

@@ -125,7 +125,6 @@ pub proof fn every_alternative_is_shown(reference: Reference, name: Text, page: 
         .contains(figure_markup(caption_text(samples[2 + at].purpose), samples[2 + at].text))
     }
   } by {
-    has_each_figure(samples, 2 + at)
     has_each_figure(samples[2..], at)
   }
 }

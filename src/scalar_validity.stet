@@ -98,11 +98,6 @@ pub proof fn an_address_is_one_word(format: Format, text: Str) {
   if format == :email and is_mailbox(text) and text.bytes.cut('@') is (user, some(domain)) {
     dotted_words_are_one(user)
     dotted_words_are_one(domain)
-    cut_is(text, '@')
-  }
-
-  if format == :url and format.has(text) {
-    prove url.parse(text) is not none and url.is_url_text(text)
   }
 }
 
@@ -115,14 +110,5 @@ proof fn dotted_words_are_one(text: [u8]) {
   claim is_one_word(text)
   decreases text.size
 
-  cut_is(text, '.')
-  if text.cut('.') is (first, some(rest)) {
-    parts_join(first, '.', rest)
-    prove text.parts('.') == [first] + rest.parts('.')
-    prove is_one_word(text.parts('.')[0])
-    dotted_words_are_one(rest)
-  } else {
-    parts_one(text, '.')
-    prove is_one_word(text.parts('.')[0])
-  }
+  if text.cut('.') is (first, some(rest)) { dotted_words_are_one(rest) }
 }

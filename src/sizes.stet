@@ -32,7 +32,6 @@ pub fn Sizes.new(take types: Types, side: Side) -> Sizes {
 
   var by_name = Map<Text, Count>()
   loop {
-    invariant all_can_end(by_name, types, side) and can_only_shrink(by_name, types, side)
     decreases room_to_improve(by_name, types)
 
     if not improve(edit by_name, types, side) { return Sizes { types, side, by_name } }

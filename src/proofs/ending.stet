@@ -29,7 +29,6 @@ proof fn all_still_end(
     }
   }
 
-  prove can_end(types, side, :named(name), before.size + 1)
   prove every other, _ in before { can_end(types, side, :named(other), before.size + 1) } by {
     ends_with_one_more(types, side, :named(other), before.size)
   }

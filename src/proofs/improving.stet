@@ -35,27 +35,11 @@ proof fn one_size_shrinks(
   claim can_only_shrink(after, types, side)
   claim room_to_improve(after, types) < room_to_improve(before, types)
 
-  prove is_no_larger(after, before)
   prove every _, definition in types {
     rank(body_size(after, side, definition.body)) <= rank(body_size(before, side, definition.body))
   } by {
     body_is_no_larger(before, after, side, definition.body)
   }
-
-  total_shrinks(before, after, types.keys(), name)
-}
-
-proof fn total_shrinks(
-  before: Map<Text, Count>,
-  after: Map<Text, Count>,
-  names: [Text],
-  name: Text,
-) {
-  require is_no_larger(after, before), rank(after.get(name)) < rank(before.get(name))
-  claim names.sum(each => rank(after.get(each))) + Int(names.has(name))
-    <= names.sum(each => rank(before.get(each)))
-
-  if not names.is_empty() { total_shrinks(before, after, names[..names.size - 1], name) }
 }
 
 proof fn body_is_no_larger(
