@@ -8,6 +8,9 @@
   memory holds, such as `list(100000000000..) of int`, ends the run with nothing saved. Should there
   be a limit?
 - One type with no finite value stops the run, and no page is written. Should the others get theirs?
+- An `email`, a `url` and the service's address have to be ASCII. Should `josé@example.com` be valid?
+- Content-Length and Transfer-Encoding are refused as parameters, since an invented value would
+  break the request. Should an author be able to document them?
 
 ## Rules that must always hold
 1. An example that I copy is valid for its type.
@@ -34,6 +37,15 @@
 - "Used by" lists the places that name a type, and not those that reach it through another type.
 - A parameter is a scalar or a variant of bare names. In a query it may be a list of those, which
   repeats its name, and which has to be optional if it can be empty.
+- A parameter's sample has to arrive as it's written. So in a path it can't be empty, `.` or `..`,
+  and in a header it can't begin or end with a space. A header's text is sent as UTF-8.
+- Even the smallest request has an optional Accept, Host or User-Agent, and with a body an optional
+  Content-Type, since leaving one out would send another value.
+- A path has no `.` or `..` segment, each `%` in it begins a whole escape, and its parameters' names
+  have no braces.
+- An `email` has RFC 5321's usual form and limits on length, with no quotes and no `[address]`. A
+  `url` is an RFC 3986 http or https address, whose host is an IP address or a dotted name of
+  letters, digits, `-` and `_`. A `timestamp` needs its T, and Z or an offset such as +02:00.
 - Two types, or two operations, can't have names that differ only in case, since files are named
   after them.
 - With no `service` line, the title is "API" and the address is https://api.example.com.

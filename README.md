@@ -56,20 +56,47 @@ A type that has no finite value is a mistake, and is reported with the loop resp
 
 ## What's proved, and what's tested
 
-These are proved for the types as they were parsed, and for each example that's built, before it's
-turned into text. src/validity.stet says what "valid" means.
+The proofs start from the description as it was parsed. src/validity.stet and
+src/scalar_validity.stet say what "valid" means, and src/page_contents.stet what a page has to show.
 
-- Every example is valid for its type, and has every required field.
-- An example that's built for a request has no field that only the server sets, at any depth.
-- A variant gets an example for each of its alternatives.
-- No valid value has fewer JSON values in it than the smallest example.
-- A type for which no finite value is found has none.
+### Proved
 
-These are only tested:
+- **Samples.** An `e.g.` sample is accepted exactly if it's in its range and has its format, and
+  each invented one is valid too. The definitions of a date, a timestamp, a UUID and a URL's outline
+  are those of Stet's libraries.
+- **Examples.** Every example is valid for its type, and has every required field. One that's built
+  for a request has no field that only the server sets, at any depth. No valid value has fewer JSON
+  values in it than the smallest example.
+- **Finite values.** If a description parses, the types that are reported as having no finite value
+  are exactly those that have none. The search for them ends, and doesn't panic.
+- **No needless refusal.** Making the pages is refused only if an example is. A smallest example is
+  refused exactly if it has 2^48 values or more, or over 4,096 levels. A fuller one is refused only
+  if that's so of a part in its first five levels, counting the levels above it (src/limits.stet).
+  Building an example always ends. This doesn't rule out a panic, or running out of memory.
+- **Pages.** Each type and operation has a page, whose HTML has the JSON of those same values. On a
+  type's page, the examples under "In a request" are valid in a request, and those under "Examples"
+  in both a request and a response. On an operation's page, each response's section ends with its
+  examples. If the request has a body, its section ends with commands, and each of those ends with
+  `--data` and a valid request's JSON. Where the type or the body is a variant, each alternative has
+  an example under its own caption.
+- **Files.** A run that succeeds has saved every page. A file is only removed if it was seen to begin
+  with the command's opening comment, and a name is only saved to if it was seen to be free or to
+  hold such a file. Another program could still write there between the look and the save.
 
-- The check of one number or text against its range or format, which the proofs take as given.
-- That every other type does get its examples, and that the loop in a report is real.
-- Reading the description, and writing the JSON, the curl commands and the HTML, including which
-  examples go under which heading, the links and the lists of uses. test/pages.py, which needs
-  Python 3.10, checks the saved pages of random descriptions with a validator of its own.
-- That other files in the folder are left alone, and that two runs at once take turns.
+### Only tested
+
+- Reading the description, which includes that no two fields or pages have the same name.
+- That the loop in a report is real, and that no description makes the program panic.
+- That a fuller example is any fuller than the smallest.
+- That the text which src/json_text.stet defines for a value is well-formed JSON, and that a number
+  with a fraction reads back the same. The proof about a page's JSON takes both as given.
+- A command's method, path, query and headers, its shell quoting, and which parameters are refused.
+- The rest of each page: the descriptions, the links, the lists of uses, and that it has no other
+  examples than those above.
+- That old pages are removed, that a disk which ignores case is handled, and that two runs at once
+  take turns.
+
+The scripts in test/ need Python 3.10, and compare the built program with a model of their own.
+pages.py checks the pages and the loops of random descriptions, and formats.py damaged samples.
+curl.py runs random operations' commands in a shell, and checks what arrives at a server on this
+machine. It's skipped if there's no curl.

@@ -1,5 +1,5 @@
 #!/usr/bin/env python3
-"""Pastes the commands on random operations' pages into a shell, and checks what curl really sends."""
+"""Pastes random operations' commands into a shell, and checks what curl really sends."""
 import json
 import math
 import os
@@ -114,7 +114,8 @@ def check_parameters(types, parameters, target, headers, is_fuller):
     assert given.keys() <= parameters.keys(), target
 
     for (location, name), (is_optional, shape) in parameters.items():
-        texts = headers.get(name.lower(), []) if location == "header" else given.get((location, name), [])
+        texts = (headers.get(name.lower(), []) if location == "header"
+                 else given.get((location, name), []))
         shape = resolved(types, shape)
         _, low, high, item = shape if shape[0] == "list" else ("list", 1, 1, shape)
         if texts or not is_optional or (is_fuller and high != 0):
@@ -133,7 +134,8 @@ def check(types):
                   for name in rng.sample(choices, rng.randint(0, 3))}
 
     # Exactly those that can't be sent are refused, and the others are then tried without them.
-    refused = [key for key, (_, shape) in parameters.items() if not can_be_sent(types, key[0], shape)]
+    refused = [key for key, (_, shape) in parameters.items()
+               if not can_be_sent(types, key[0], shape)]
     if refused:
         run = run_program(types, method, parameters, request, response)
         assert run.returncode == 1
@@ -150,7 +152,8 @@ def check(types):
     for caption, command in figures_in(sections["Request"]):
         sent_method, target, headers, body = sent_by(command)
         assert sent_method == method and bool(body) == bool(request), command
-        check_parameters(types, parameters, target, headers, caption in ("Example", "Fuller example"))
+        is_fuller = caption in ("Example", "Fuller example")
+        check_parameters(types, parameters, target, headers, is_fuller)
         if request:
             bodies.append((caption, json.loads(body)))
             if ("header", "content-type") not in parameters:

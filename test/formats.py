@@ -1,5 +1,5 @@
 #!/usr/bin/env python3
-"""Damages valid samples of each format, and expects exactly those that the model rejects to be refused."""
+"""Damages samples of each format. Exactly those that the model rejects have to be refused."""
 import os
 import re
 import subprocess
@@ -19,9 +19,10 @@ def damaged(text):
 
 for name, valid in FORMATTED.items():
     samples = [damaged(rng.choice(valid)) for _ in range(5000)]
-    Path("samples.api").write_text("".join(
-        f"type T{at} = {name} e.g. {literal(sample)}\n" for at, sample in enumerate(samples)), "utf-8")
-    run = subprocess.run([os.environ["PROGRAM"], "samples.api"], capture_output=True, encoding="utf-8")
+    lines = [f"type T{at} = {name} e.g. {literal(sample)}\n" for at, sample in enumerate(samples)]
+    Path("samples.api").write_text("".join(lines), "utf-8")
+    run = subprocess.run([os.environ["PROGRAM"], "samples.api"],
+                         capture_output=True, encoding="utf-8")
     refused = set(map(int, re.findall(r":(\d+):\d+: this sample isn't a value", run.stderr)))
     wrong = {sample for line, sample in enumerate(samples, 1)
              if has_format(name, sample) == (line in refused)}

@@ -1,5 +1,5 @@
 #!/usr/bin/env python3
-"""Runs the built program on random descriptions, and checks the saved pages as a reader gets them."""
+"""Runs the built program on random descriptions, and checks the saved pages and the reports."""
 import json
 import math
 import os
@@ -40,7 +40,8 @@ def check_loops(types, endless, report):
             steps = reason.removeprefix("of the loop ").split(" -> ")
             owners = [step[:2] for step in steps]
             assert len(steps) > 1 and owners[0] == steps[-1] == name, reason
-            assert all((place, target) in needs[place[:2]] for place, target in zip(steps, owners[1:]))
+            assert all((place, target) in needs[place[:2]]
+                       for place, target in zip(steps, owners[1:]))
         else:
             place, head = reason.split(" leads into the loop that's shown for ")
             reached = {target for own, target in needs[name] if own == place}
