@@ -68,7 +68,8 @@ src/scalar_validity.stet say what "valid" means, and src/page_contents.stet what
   for a request has no field that only the server sets, at any depth. No valid value has fewer JSON
   values in it than the smallest example.
 - **Finite values.** If a description parses, the types that are reported as having no finite value
-  are exactly those that have none. The search for them ends, and doesn't panic.
+  are exactly those that have none. The search for them ends, and doesn't panic unless the stack
+  runs out, which the limit on a type's depth is there to prevent.
 - **No needless refusal.** Making the pages is refused only if an example is. A smallest example is
   refused exactly if it has 2^48 values or more, or over 4,096 levels. A fuller one is refused only
   if that's so of a part in its first five levels, counting the levels above it (src/limits.stet).
