@@ -78,6 +78,16 @@ test "a removed type's page goes, and other people's files stay" with scenarios 
   })
 }
 
+test "a copy of a page is kept" with scenarios {
+  with_tool(() => {
+    expect run_command("a -o site").exit_code == 0
+    page = read_file("site/type-A.html") else panic("it was just written")
+    write_file("site/type-A-v1.html", page + "My notes on the first version")
+    expect run_command("a -o site").exit_code == 0
+    expect read_file("site/type-A-v1.html") is not none
+  })
+}
+
 test "a page never replaces someone else's file" with scenarios {
   with_tool(() => {
     mine = each("", "mine".repeat(100))
