@@ -88,6 +88,41 @@ test "a copy of a page is kept" with scenarios {
   })
 }
 
+// What people, and their file managers, add to the name of a copy.
+table Ending | text: Str {
+  copied     | " copy"
+  dashed     | " - Copy"
+  numbered   | "2"
+  backup     | ".bak"
+  version    | "-v1"
+}
+
+type Endings = List<Ending> where 1 <= it.size <= 2
+
+test "a run leaves every copy of every page as it was" (endings: Endings) with scenarios {
+  with_tool(() => {
+    expect run_command("notes -o site").exit_code == 0
+    stem = each("index", "operation-add", "type-Note", "type-Color")
+    page = read_file("site/{stem}.html") else panic("it was just written")
+    kept = "site/{stem}{endings.map(ending => ending.text).join("")}.html"
+    write_file(kept, page)
+    for description in ["notes", "b"] {
+      expect run_command("{description} -o site").exit_code == 0
+      expect read_file(kept) == page
+    }
+  })
+}
+
+test "a new page doesn't replace a copy that has its name" with scenarios {
+  with_tool(() => {
+    expect run_command("a -o site").exit_code == 0
+    page = read_file(each("site/type-A.html", "site/index.html")) else panic("it was just written")
+    write_file("site/type-B.html", page)
+    expect run_command("b -o site").exit_code == 3
+    expect read_file("site/type-B.html") == page
+  })
+}
+
 test "a page never replaces someone else's file" with scenarios {
   with_tool(() => {
     mine = each("", "mine".repeat(100))
