@@ -52,6 +52,7 @@
 - The ends of a `number`'s range are rounded to the nearest double.
 - So that the stack can't overflow, a type that's written over 1,000 levels deep is refused, as is an
   example over 4,096 deep, where each name on the way counts as a level. So is one of 2^48 values.
-- The command knows its pages by their names and opening comment. It removes those whose type or
-  operation is gone. If something else has a page's name, it saves nothing.
+- The command knows its pages by their opening comment, and by a title that has the name of the
+  file's type or operation, in any case. So a copy that's kept under another name stays. It removes
+  the pages whose type or operation is gone. If something else has a page's name, it saves nothing.
 - Each page is replaced whole, but a run that's stopped may leave a mix of old and new pages.

@@ -94,8 +94,8 @@ src/scalar_validity.stet say what "valid" means, and src/page_contents.stet what
 - A command's method, path, query and headers, its shell quoting, and which parameters are refused.
 - The rest of each page: the descriptions, the links, the lists of uses, and that it has no other
   examples than those above.
-- That old pages are removed, that a disk which ignores case is handled, and that two runs at once
-  take turns.
+- That old pages are removed and people's copies of them aren't, that a disk which ignores case is
+  handled, and that two runs at once take turns.
 
 The scripts in test/ need Python 3.10, and compare the built program with a model of their own.
 pages.py checks the pages and the loops of random descriptions, and formats.py damaged samples.

@@ -1,6 +1,6 @@
 // Brings a folder up to date with the pages, and leaves other people's files in it alone.
 import io
-import ./pages { Page, is_page_name, opening }
+import ./pages { Page, opening, page_start }
 
 // A page's name is taken by something that this program didn't write.
 pub data NameTaken { path: Text }
@@ -65,14 +65,20 @@ fn is_our_page(folder: io.Folder, name: Str, stat: io.Stat) -> Bool {
   claim if succeeds and result {
     stat.kind == :file and any io.Folder.open(_, opened) returned file {
       opened == name and any io.File.read_exact(source, at, _) returned start {
-        source.name == file.name and at == 0 and start is some(bytes) and bytes == opening.text()
+        source.name == file.name
+          and at == 0
+          and start is some(bytes)
+          and bytes.starts_with(opening.text())
       }
     }
   }
 
-  if stat.kind != :file or not is_page_name(name) { return false }
-  mark = opening.text()
-  folder.open(name).read_exact(0, mark.size) is some(start) and start == mark.bytes
+  if stat.kind != :file { return false }
+  expected = page_start(name) else return false
+  start = folder.open(name).read_exact(0, expected.size) else return false
+
+  // A disk that ignores case gives the old page of a type whose name has only changed in that.
+  start.starts_with(opening.text()) and start.equals_no_case_ascii(expected)
 }
 
 spec fn is_saved(page: Page) -> Bool {

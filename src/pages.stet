@@ -22,6 +22,15 @@ pub data Page { name: Text, html: Text }
 pub const opening: Html =
   "<!doctype html>\n<!-- Written by refpages, whose next run replaces or removes this file. -->\n"
 
+// A later run reads a page's title from just after this, so a change here disowns the old pages.
+const up_to_title: Html = """
+  {opening}<html lang="en">
+  <head>
+  <meta charset="utf-8">
+  <meta name="viewport" content="width=device-width, initial-scale=1">
+
+  """
+
 const style: Html = embed "style.html"
 
 pub fn pages_of(reference: Reference) -> List<Page> {
@@ -76,10 +85,13 @@ fn type_page(reference: Reference, name: Str, definition: Definition, uses: [Use
   Page { name: file_name(:data_type(name)), html: inner_document(reference.service, name, content) }
 }
 
-// Whether some description could have a page of this name.
-pub fn is_page_name(name: Str) -> Bool {
-  stem = name.strip_suffix(".html") else return false
-  stem == "index" or stem.starts_with("operation-") or stem.starts_with("type-")
+// How a page with this file name begins, or none if no page is named so. It goes as far as the name
+// in the title, which tells a page from someone's copy of it.
+pub fn page_start(name: Str) -> Text? {
+  stem = try name.strip_suffix(".html")
+  if stem == "index" { return "{up_to_title.text()}<title>" }
+  subject = try (stem.strip_prefix("operation-") else stem.strip_prefix("type-"))
+  "{up_to_title.text()}<title>{subject} - "
 }
 
 fn unwritable(name: Str, offset: Size, reason: Unwritable) -> Invalid {
@@ -90,11 +102,7 @@ fn document(title: Str, body: Html) -> Text {
   claim result.contains(body.text()) and result.starts_with(opening.text())
 
   html: Html = """
-    {opening}<html lang="en">
-    <head>
-    <meta charset="utf-8">
-    <meta name="viewport" content="width=device-width, initial-scale=1">
-    <title>{title}</title>
+    {up_to_title}<title>{title}</title>
     {style}</head>
     <body>
     {body}</body>
