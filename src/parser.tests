@@ -76,6 +76,12 @@ test "each mistake in a type is reported where it is" {
     == "1:18: a can't have a field k, which is its variant's tag"
 }
 
+test "a number isn't read as a shorter one and something else" {
+  expect problems_in(`type A = number(0...100)`) != ""
+  expect problems_in("variant V \{ a: number e.g. {each("1e5", "2.5e-3", "1_000", "1,000")} }")
+    != ""
+}
+
 test "documentation can't follow a field on its line" {
   expect problems_in("type A = \{ a: int /// About a.\nb: int }")
     == "1:19: /// goes on a line of its own, above what it describes"
