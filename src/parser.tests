@@ -82,6 +82,60 @@ test "a number isn't read as a shorter one and something else" {
     != ""
 }
 
+// Returns every text of one to five of the characters that numbers are written with elsewhere.
+fn spellings() -> List<Text> {
+  var all = List<Text>(), longest: List<Text> = [""]
+  for _ in 0..5 {
+    longest = longest.flat_map(start => "05.-e_".char_list().map(c => "{start}{c}"))
+    all.extend(longest)
+  }
+
+  all
+}
+
+fn body_if_accepted(source: Str) -> Body? {
+  body_of(source) catch _ { return none }
+}
+
+test "a sample is read whole, or refused" {
+  for spelling in spellings() {
+    value: F64? = if spelling.has('e') { none } else { spelling.to_float() }
+    read = body_if_accepted("variant V \{ a: number e.g. {spelling} }")
+    expect (spelling, read is none) == (spelling, value is none)
+    if read is some(body) {
+      expect body is :variant([only])
+        and only.shape is :record([field])
+        and field.shape is :scalar(own)
+        and own.sample is :number(sample)
+        and sample == value
+    }
+  }
+}
+
+// Each way to read the text as two dots, with a number or nothing on either side.
+fn ranges_in(text: Str) -> List<(F64?, F64?)> {
+  var ranges = List<(F64?, F64?)>()
+  for at in 0..text.size {
+    after = text[at..].strip_prefix("..") else continue
+    if [text[..at], after].all(end => end.is_empty() or end.to_float() is not none) {
+      ranges.push((text[..at].to_float(), after.to_float()))
+    }
+  }
+
+  ranges
+}
+
+test "a range is only accepted if there's one way to read it" {
+  for spelling in spellings() {
+    if body_if_accepted("type A = number({spelling})") is some(body) {
+      :plain(:scalar(own)) = body else panic("a number is a scalar")
+      :number(range) = own.kind else panic("it was declared as a number")
+      ends: (F64?, F64?) = (range.low, range.high)
+      expect (spelling, ranges_in(spelling)) == (spelling, [ends])
+    }
+  }
+}
+
 test "documentation can't follow a field on its line" {
   expect problems_in("type A = \{ a: int /// About a.\nb: int }")
     == "1:19: /// goes on a line of its own, above what it describes"
