@@ -50,6 +50,7 @@
   after them.
 - With no `service` line, the title is "API" and the address is https://api.example.com.
 - The ends of a `number`'s range are rounded to the nearest double.
+- A number is written in plain digits, so `1e5`, `1_000` and `1,000` are refused, as is `0...5`.
 - So that the stack can't overflow, a type that's written over 1,000 levels deep is refused, as is an
   example over 4,096 deep, where each name on the way counts as a level. So is one of 2^48 values.
 - The command knows its pages by their opening comment, and by a title that has the name of the

@@ -77,9 +77,11 @@ test "each mistake in a type is reported where it is" {
 }
 
 test "a number isn't read as a shorter one and something else" {
-  expect problems_in(`type A = number(0...100)`) != ""
+  expect problems_in("type A = number({each("0...100", "...100")})")
+    == "1:16: a range has just two dots"
   expect problems_in("variant V \{ a: number e.g. {each("1e5", "2.5e-3", "1_000", "1,000")} }")
-    != ""
+    == "1:28: expected a number in plain digits, as in -1000 or 0.25"
+  expect problems_in(`variant V { a: int e.g. 1,b: int e.g. 1, 000 }`) == ""
 }
 
 // Returns every text of one to five of the characters that numbers are written with elsewhere.

@@ -79,6 +79,10 @@ fn Parser.range<T: Ordered + Plain>(
 
   low: T? = if @input.skip_to_token() == '.' { none } else { read_end(edit self) }
   @expect_token("..")
+  if @input.peek_byte() == '.' {
+    fail Problem { offset, message: "a range has just two dots" }
+  }
+
   high: T? = if @input.skip_to_token() == ')' { none } else { read_end(edit self) }
   @expect_token(")")
   if low is some(from) and high is some(to) and from > to {

@@ -76,7 +76,24 @@ fn Parser.numeral(edit self) -> Text {
   _ = @input.eat("-")
   @input.skip_while(digits)
   if not @input.rest.starts_with("..") and @input.eat(".") { @input.skip_while(digits) }
-  @input.text_since(start)
+  text: Text = @input.text_since(start)
+  if not text.is_empty() and runs_on(@input.rest) {
+    fail Problem {
+      offset: start,
+      message: "expected a number in plain digits, as in -1000 or 0.25",
+    }
+  }
+
+  text
+}
+
+// Whether this goes on from a number, as in 1e5 or 1,000. It could be taken for the next name.
+fn runs_on(rest: [u8]) -> Bool {
+  match rest {
+    [',', next, ..] => next.is_digit()
+    [next, ..] => name_bytes.has(next)
+    [] => false
+  }
 }
 
 fn Parser.integer(edit self) -> Int {
