@@ -138,6 +138,10 @@ test "a range is only accepted if there's one way to read it" {
   }
 }
 
+test "the server's mark isn't taken for an alternative" {
+  expect problems_in(`variant Status { draft, server archived }`) != ""
+}
+
 test "documentation can't follow a field on its line" {
   expect problems_in("type A = \{ a: int /// About a.\nb: int }")
     == "1:19: /// goes on a line of its own, above what it describes"
