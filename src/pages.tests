@@ -51,3 +51,28 @@ test "an example that can't be written is reported at its type" {
     problems: [Problem { offset: 5, message: "an example for A is too large to write" }],
   }
 }
+
+// Each has a member, at @, that a request could hold.
+const places_of_members = [
+  `type T = { a: int, @ }`,
+  `type T = list(1..) of { a?: { @ } }`,
+  `variant T { a, @ }`,
+  `variant T { a: { @ } }`,
+  `variant T by kind { @, a }`,
+  `variant T by kind { a: { @ } }`,
+  `type T = int operation get GET "/" { query @ }`,
+  `type T = int operation get GET "/" { @ }`,
+]
+
+test "what's marked as the server's is in no request, or else the description is refused" {
+  name = each("secret", `"secret"`, "2-secret")
+  member = "server{each(" ", "\t ")}{name}{each("", ": int", `?: {}`, `: {}`)}"
+  description = each(places_of_members).replace("@", member)
+  pages = pages_of(Reference(description + ` operation put PUT "/" { request: T }`)) catch _ {
+    return
+  }
+
+  for page in pages.filter(page => page.name.starts_with("operation-")) {
+    expect not page.html.contains("secret") and not page.html.contains("server")
+  }
+}
