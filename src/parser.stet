@@ -103,6 +103,10 @@ fn Parser.alternatives(edit self) -> List<Alternative> {
   var alternatives = List<Alternative>(), names = Set<Text>()
   while not @input.eat_token("}") {
     doc = @doc()
+    if @is_at_marked_alternative() {
+      fail @problem_here("server only marks a field, so put a comma after it if it's a name")
+    }
+
     name = @new_member_name(edit names)
     content: Shape? = if @input.eat_token(":") { @shape(name.text) } else { none }
     shape = if tag is some(field) {
@@ -116,6 +120,14 @@ fn Parser.alternatives(edit self) -> List<Alternative> {
   }
 
   alternatives
+}
+
+// Since commas are optional, `server archived` would otherwise be read as two alternatives.
+fn Parser.is_at_marked_alternative(self) -> Bool {
+  var ahead = copy @input
+  if not ahead.eat_keyword("server", name_bytes) { return false }
+  ahead.skip_while(blanks)
+  ahead.peek_byte() is some(next) and (next == '"' or name_bytes.has(next))
 }
 
 // An alternative that's sent as "name", or as {"name": content}.

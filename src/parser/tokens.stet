@@ -3,6 +3,7 @@ part of parser
 
 const name_bytes = ascii_set_where(c => c is 'a'..='z' | 'A'..='Z' | '0'..='9' | '_' | '-')
 const digits = ascii_set("0123456789")
+const blanks = ascii_set(" \t")
 const special_in_quotes = ascii_set_where(c => c is '"' | '\\' | 0..=31 | 127)
 
 fn Parser.next_offset(edit self) -> Size {
