@@ -22,6 +22,11 @@ test "parameters go in the path, the query and the headers" {
   ]
 }
 
+test "the fuller request has each parameter, even if two have the same type" {
+  source = `operation a GET "/" { query with?: Ids, query without?: Ids } type Ids = list of int`
+  expect commands(source) == ["curl|http://s/", "curl|http://s/?with=1&without=1"]
+}
+
 test "a body lacks what the server sets, and has a request for each alternative" {
   source = `operation a PUT "/" { request: V } variant V { p: { server id: int, n?: int }, q }`
   start = "curl|-X|PUT|http://s/|-H|Content-Type: application/json|--data|"
