@@ -1,5 +1,6 @@
 #!/usr/bin/env python3
 """Pastes random operations' commands into a shell, and checks what curl really sends."""
+import itertools
 import json
 import math
 import os
@@ -132,6 +133,12 @@ def check(types):
     parameters = {(location, name): random_parameter(types, location)
                   for location, choices in NAMES.items()
                   for name in rng.sample(choices, rng.randint(0, 3))}
+
+    # Some have the type of another, since a fuller example treats a second use differently.
+    for key, other in itertools.permutations(parameters, 2):
+        if key[0] == other[0] and rng.random() < 0.2:
+            is_optional, shape = parameters[other]
+            parameters[key] = parameters[other] = (is_optional, declared(types, shape))
 
     # Exactly those that can't be sent are refused, and the others are then tried without them.
     refused = [key for key, (_, shape) in parameters.items()
