@@ -19,9 +19,12 @@ pub fn request_samples(reference: Reference, operation: Operation) -> List<Sampl
 
   var required = List<Argument>(), all = List<Argument>()
   for location in Location.all {
-    examples = examples_of(reference.requests, :record(fields_to_send(operation, location)))
-    required += arguments_from(location, examples.smallest)
-    all += arguments_from(location, examples.fuller)
+    // Each has an example of its own, since an example only fills in a named type once.
+    for field in fields_to_send(operation, location) {
+      examples = examples_of(reference.requests, :record([field]))
+      required += arguments_from(location, examples.smallest)
+      all += arguments_from(location, examples.fuller)
+    }
   }
 
   address = reference.service.address
