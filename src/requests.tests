@@ -1,6 +1,6 @@
 // Returns each command's words, as a shell would read them, with any JSON on one line.
-fn commands(source: Str) -> List<Text> {
-  reference = Reference(`service "S" at "http://s" ` + source)
+fn commands(source: Str, address: Str = "http://s") -> List<Text> {
+  reference = Reference("service \"S\" at \"{address}\" {source}")
   request_samples(reference, reference.service.operations[0]).map(sample => {
     words = shlex.split(sample.text) else panic("a quote is left open")
     words.map(word => word.lines().map(line => line.trim()).join("")).join("|")
@@ -56,4 +56,10 @@ test "an optional header is always given, if leaving it out would send another v
   expect smallest.contains("|-H|{name}: a|") and smallest.count("{name}:") == 1
   expect commands(`operation a GET "/" { header Content-Type?: "a", query host?: int }`)[0]
     == "curl|http://s/"
+}
+
+test "an optional Authorization is always given, if curl would make one from the address" {
+  source = `operation a GET "/" { header Authorization?: "key" }`
+  expect commands(source, "http://ann:pw@s")[0] == "curl|http://ann:pw@s/|-H|Authorization: key"
+  expect commands(source, "http://s/@ann")[0] == "curl|http://s/@ann/"
 }
