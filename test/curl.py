@@ -25,7 +25,8 @@ if not shutil.which("curl"):
 NAMES = {
     "path": ["id", "a b", "é"],
     "query": ["id", "a&b=c", "q[]", "é #"],
-    "header": ["Y", "x-it's", "$`a`", "Accept", "User-Agent", "Host", "content-type"],
+    "header": ["Y", "x-it's", "$`a`", "Accept", "User-Agent", "Host", "content-type",
+               "Authorization", "Connection", "Cookie", "Expect", "Accept-Encoding"],
 }
 listener = socket.create_server(("127.0.0.1", 0))
 listener.settimeout(20)
@@ -71,8 +72,9 @@ def run_program(types, method, parameters, request, response):
     lines = [f"{location} {literal(name)}{'?' * is_optional}: {source_of(shape)}"
              for (location, name), (is_optional, shape) in parameters.items()]
     lines += [f"request: {source_of(request)}"] if request else []
+    user = rng.choice(["", "", "ann@", "ann:pw@"])
     Path("random.api").write_text("\n".join([
-        f'service "S" at "http://127.0.0.1:{listener.getsockname()[1]}/v1/"',
+        f'service "S" at "http://{user}127.0.0.1:{listener.getsockname()[1]}/v1/"',
         f'operation call {method} "/a%20b{path}" {{', *lines,
         f"response 200: {source_of(response)} }}", description_of(types)]), "utf-8")
     return subprocess.run([os.environ["PROGRAM"], "random.api", "-o", "site"],
