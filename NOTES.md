@@ -45,8 +45,9 @@
   repeats its name, and which has to be optional if it can be empty.
 - A parameter's sample has to arrive as it's written. So in a path it can't be empty, `.` or `..`,
   and in a header it can't begin or end with a space. A header's text is sent as UTF-8.
-- Even the smallest request has an optional Accept, Host or User-Agent, and with a body an optional
-  Content-Type, since leaving one out would send another value.
+- Even the smallest request has an optional Accept, Host or User-Agent, since leaving one out would
+  send another value. That goes for Content-Type if there's a body, and for Authorization if the
+  service's address has a user.
 - A path has no `.` or `..` segment, each `%` in it begins a whole escape, and its parameters' names
   have no braces.
 - An `email` has RFC 5321's usual form and limits on length, with no quotes and no `[address]`. A

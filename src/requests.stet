@@ -1,5 +1,6 @@
 // An operation's example requests, as curl commands.
 import shlex
+import url
 import ./examples { examples_of }
 import ./reference { Reference }
 import ./samples { Sample, are_samples_of, json_samples }
@@ -17,17 +18,17 @@ pub fn request_samples(reference: Reference, operation: Operation) -> List<Sampl
     are_commands_for(reference, request.shape, result)
   }
 
+  address = reference.service.address
   var required = List<Argument>(), all = List<Argument>()
   for location in Location.all {
     // Each has an example of its own, since an example only fills in a named type once.
-    for field in fields_to_send(operation, location) {
+    for field in fields_to_send(address, operation, location) {
       examples = examples_of(reference.requests, :record([field]))
       required += arguments_from(location, examples.smallest)
       all += arguments_from(location, examples.fuller)
     }
   }
 
-  address = reference.service.address
   request = operation.request else return [
     Sample { purpose: :smallest, text: command(address, operation, required, none) },
     Sample { purpose: :fuller, text: command(address, operation, all, none) },
@@ -64,10 +65,11 @@ pub spec fn sends(command: Str, body: Str) -> Bool {
 
 // Some headers can't be left out, since another value would be sent, which their type may not
 // allow.
-fn fields_to_send(operation: Operation, location: Location) -> List<Field> {
+fn fields_to_send(address: Str, operation: Operation, location: Location) -> List<Field> {
   operation.fields_in(location).map(field => {
     has_default = location == :header and match field.name.lower_ascii() {
       "accept" | "host" | "user-agent" => true
+      "authorization" => url.parse(address) is some(parts) and parts.userinfo is not none
       "content-type" => operation.request is not none
       else => false
     }
