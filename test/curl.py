@@ -84,7 +84,8 @@ def run_program(types, method, parameters, request, response):
 def sent_by(command):
     """Returns the method, the target, the values of each header and the body."""
     environment = {"PATH": os.environ["PATH"], "CURL_HOME": ".", "HOME": "."}
-    with subprocess.Popen(["sh", "-c", command], env=environment, stdin=subprocess.DEVNULL,
+    Path("pasted.sh").write_text(command, "utf-8")
+    with subprocess.Popen(["sh", "pasted.sh"], env=environment, stdin=subprocess.DEVNULL,
                           stdout=subprocess.DEVNULL, stderr=subprocess.DEVNULL) as shell:
         connection, _ = listener.accept()
         connection.settimeout(20)
@@ -173,6 +174,16 @@ def check(types):
     check_figures(types, response, False, [
         (caption, json.loads(text)) for caption, text in figures_in(sections["Response 200"])])
 
+
+def check_large_body(request):
+    run = run_program({}, "POST", {}, request, ("bool",))
+    assert run.returncode == 0, run.stderr
+    figures = figures_in(sections_of("operation-call.html")["Request"])
+    check_figures({}, request, True, [
+        (caption, json.loads(sent_by(command)[3])) for caption, command in figures])
+
+
+check_large_body(("list", 5000, None, ("record", {"id": (False, False, ("format", "uuid"))})))
 
 while seen["operations"] < 300:
     generated = random_types()
