@@ -59,8 +59,12 @@ pub spec fn send_each(commands: [Sample], bodies: [Sample]) -> Bool {
   }
 }
 
+// The body is on curl's standard input, or in an argument that's short enough for Linux to pass.
 pub spec fn sends(command: Str, body: Str) -> Bool {
-  shlex.quote(body) returns _ and command.bytes.ends_with("--data " + shlex.quote(body))
+  command.bytes.ends_with("--data-binary @- <<'JSON'\n" + body.bytes + "\nJSON")
+    or (body.size < 128 * 1024
+      and shlex.quote(body) returns _
+      and command.bytes.ends_with("--data " + shlex.quote(body)))
 }
 
 // Some headers can't be left out, since another value would be sent, which their type may not

@@ -184,6 +184,10 @@ def check_large_body(request):
 
 
 check_large_body(("list", 5000, None, ("record", {"id": (False, False, ("format", "uuid"))})))
+for size in [60_000, 99_999, 100_001, 128 * 1024 - 1, 128 * 1024, 500_000]:
+    start = random_text(5000)
+    padding = size - len(literal(start).encode())
+    check_large_body(("exactly", start + "x" * padding))
 
 while seen["operations"] < 300:
     generated = random_types()
