@@ -48,6 +48,7 @@
 - Even the smallest request has an optional Accept, Host or User-Agent, since leaving one out would
   send another value. That goes for Content-Type if there's a body, and for Authorization if the
   service's address has a user.
+- A body of over 100,000 bytes is in a here-document, since it may not fit in curl's arguments.
 - A path has no `.` or `..` segment, each `%` in it begins a whole escape, and its parameters' names
   have no braces.
 - An `email` has RFC 5321's usual form and limits on length, with no quotes and no `[address]`. A

@@ -78,8 +78,8 @@ src/scalar_validity.stet say what "valid" means, and src/page_contents.stet what
   type's page, the examples under "In a request" are valid in a request, and those under "Examples"
   in both a request and a response. On an operation's page, each response's section ends with its
   examples. If the request has a body, its section ends with commands, and each of those ends with
-  `--data` and a valid request's JSON. Where the type or the body is a variant, each alternative has
-  an example under its own caption.
+  a valid request's JSON, in a here-document or, if it's under 128 KiB, after `--data`. Where the
+  type or the body is a variant, each alternative has an example under its own caption.
 - **Files.** A run that succeeds has saved every page. A file is only removed if it was seen to begin
   with the command's opening comment, and a name is only saved to if it was seen to be free or to
   hold such a file. Another program could still write there between the look and the save.

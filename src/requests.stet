@@ -8,6 +8,9 @@ import ./service { Location, Operation, placeholder }
 import ./types { Field, Shape }
 import ./values { Value }
 
+// Linux allows an argument 128 KiB.
+const max_body_argument_bytes = 100_000
+
 // A parameter with one value. A list in a query is an argument for each of its items.
 type Argument { location: Location, name: Text, text: Text }
 
@@ -119,7 +122,7 @@ fn command(address: Str, operation: Operation, arguments: [Argument], body: Str?
       lines.push(header_option("Content-Type", "application/json"))
     }
 
-    lines.push("--data {shlex.quote(text)}")
+    lines.push(body_option(text))
   }
 
   lines.join(" \\\n  ")
@@ -143,4 +146,10 @@ fn target(path: Str, arguments: [Argument]) -> Text {
 // To curl, "Name:" removes a header, and "Name;" sends an empty one.
 fn header_option(name: Str, text: Str) -> Text {
   "-H " + shlex.quote(if text.is_empty() { "{name};" } else { "{name}: {text}" })
+}
+
+// No line of JSON is a bare word in capitals, so the body can't end the here-document early.
+fn body_option(json: Str) -> Text {
+  if json.size <= max_body_argument_bytes { return "--data {shlex.quote(json)}" }
+  "--data-binary @- <<'JSON'\n{json}\nJSON"
 }
