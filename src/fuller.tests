@@ -40,3 +40,11 @@ test "types that all name each other don't make it explode" {
   fields = names.map(name => "{name}?: {name}").join(" ")
   expect fuller_a(names.map(name => "type {name} = \{ {fields} }").join("\n")).size < 10_000
 }
+
+test "there's a fuller example even if all that can be added lies deep" {
+  expect fuller_a(`type A = { b: B } type B = { c: C } type C = { n: int, e?: bool }`)
+    == `{"b":{"c":{"n":1,"e":true}}}`
+  expect fuller_a("type A = {"list(1..) of ".repeat(6)} list of int") == "[[[[[[[1]]]]]]]"
+  expect fuller_a(`type A = { v: V } variant V { a: Id, b: { n?: int } } type Id = int`)
+    == `{"v":{"b":{"n":1}}}`
+}
