@@ -83,6 +83,19 @@ def random_types():
     return {name: random_type(names) for name in names}
 
 
+def random_nest():
+    """Returns types that each hold later ones, so that what's optional tends to lie deep."""
+    names = [f"T{number}" for number in range(rng.randint(3, 6))]
+    types = {}
+    for at, name in enumerate(names[:-1]):
+        first, second = (("named", rng.choice(names[at + 1:at + 3])) for _ in range(2))
+        fields = {"a": (False, False, first), "b": (rng.random() < 0.3, False, second)}
+        types[name] = rng.choice([
+            first, ("list", rng.randint(1, 2), None, first), ("record", fields),
+            ("variant", {"x": first, "y": second}), ("variant", {"x": first, "y": ("bool",)})])
+    return types | {names[-1]: random_type(names)}
+
+
 def literal(value):
     if type(value) is float:  # The language has no exponents.
         return format(Decimal(repr(value)), "f")

@@ -107,6 +107,24 @@ def least_size(types, is_request, shape, outer=()):
     return min(map(least, alternatives(shape).values()), default=1)
 
 
+def most_size(types, is_request, shape, outer=()):
+    """Leaves out values with a list that's longer than it needs to be to show an item."""
+    def most(inner):
+        return most_size(types, is_request, inner, outer)
+
+    match shape:
+        case ("named", name) if name in outer:
+            return math.inf
+        case ("named", name):
+            return most_size(types, is_request, types[name], (*outer, name))
+        case ("list", low, high, item):
+            return 1 if high == 0 else 1 + (low or 1) * most(item)
+        case ("record", fields):
+            return 1 + sum(most(inner) for server, _, inner in fields.values()
+                           if not (server and is_request))
+    return max(map(most, alternatives(shape).values()), default=1)
+
+
 def size_of(value):
     parts = value.values() if type(value) is dict else value if type(value) is list else []
     return 1 + sum(map(size_of, parts))

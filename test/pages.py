@@ -8,7 +8,7 @@ import shlex
 import subprocess
 from pathlib import Path
 
-from descriptions import description_of, random_types
+from descriptions import description_of, random_nest, random_types
 from model import least_size, needs_in
 from reader import check_figures, check_links, figures_in, sections_of
 
@@ -67,12 +67,12 @@ def check(types):
 
 
 outcomes = []
-for _ in range(600):
-    generated = random_types()
+for generate in [random_types] * 600 + [random_nest] * 200:
+    generated = generate()
     try:
         outcomes.append(check(generated))
     except Exception:
         print(description_of(generated))
         raise
 
-assert outcomes.count(True) > 200 and outcomes.count(False) > 60, "too few of one outcome"
+assert outcomes.count(True) > 350 and outcomes.count(False) > 60, "too few of one outcome"
