@@ -30,6 +30,8 @@
   A tie between alternatives goes to the first.
 - A fuller example fills in five levels of JSON and two nested named records or variants. It fills in
   each named type once, or a variant once for each alternative. Elsewhere it has smallest values.
+  If that's no larger than the smallest example, then optional fields, an item for an empty list or
+  a larger alternative are added to the smallest, at any depth, as long as it's within the limits.
 - Where the fuller example equals the smallest, a page shows it once, as "Example".
 - A variant's alternatives are all shown on its own page, and on that of an operation whose body is
   declared as that variant.

@@ -88,7 +88,7 @@ src/scalar_validity.stet say what "valid" means, and src/page_contents.stet what
 
 - Reading the description, which includes that no two fields or pages have the same name.
 - That the loop in a report is real, and that no description makes the program panic.
-- That a fuller example is any fuller than the smallest.
+- That a fuller example is larger than the smallest whenever there's something to add.
 - That the text which src/json_text.stet defines for a value is well-formed JSON, and that a number
   with a fraction reads back the same. The proof about a page's JSON takes both as given.
 - A command's method, path, query and headers, its shell quoting, and which parameters are refused.

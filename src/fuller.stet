@@ -3,6 +3,7 @@
 // Filling in everything would never end for a recursive type, and would put a whole service on
 // each page for a well-connected one. So a named type is filled in once, or a variant once for each
 // alternative, and only near the top. Anywhere else it gets its smallest value.
+import ./extended { extended }
 import ./limits { parts_are_writable }
 import ./scalars { Length }
 import ./sizes { Sizes }
@@ -25,7 +26,11 @@ pub fn fuller(sizes: Sizes, shape: Shape, depth: Int) -> Value {
   claim if parts_are_writable(sizes, shape, filled_levels, depth) { succeeds }
 
   var progress = Progress {}
-  progress.fill(sizes, shape, filled_levels, depth)
+  filled = progress.fill(sizes, shape, filled_levels, depth)
+  if sizes.of(shape) != filled.count() { return filled }
+
+  // That's no larger than the smallest, but there may be something to add further down.
+  extended(sizes, shape, depth) else filled
 }
 
 // Fills in one alternative's shape. Inside it, the variant `name` takes its shortest way out.

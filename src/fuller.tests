@@ -48,3 +48,14 @@ test "there's a fuller example even if all that can be added lies deep" {
   expect fuller_a(`type A = { v: V } variant V { a: Id, b: { n?: int } } type Id = int`)
     == `{"v":{"b":{"n":1}}}`
 }
+
+test "the search for something to add tries each type once" {
+  variants = List.filled_by(40, n => "variant V{n} \{ a: V{n + 1}, b: V{n + 1} }").join("\n")
+  expect fuller_a("type A = V0 type V40 = int {variants}")
+    == `{"a":`.repeat(40) + "1" + "}".repeat(40)
+}
+
+test "something deep that's too large to add doesn't refuse the example" {
+  source = `type A = { b: B } type B = { c: C } type C = { d?: list(281474976710656..) of int }`
+  expect fuller_a(source) == `{"b":{"c":{}}}`
+}

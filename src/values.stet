@@ -6,6 +6,15 @@ pub type Atom = boolean(Bool) | integer(Int) | number(F64) | text(Text)
 pub type Value = atom(Atom) | list(List<Value>) | object(List<Member>)
 pub data Member { name: Text, value: Value }
 
+// How many JSON values it has, counting itself.
+pub fn Value.count(self) -> Int {
+  match self {
+    :atom(_) => 1
+    :list(items) => 1 + items.sum(item => item.count())
+    :object(members) => 1 + members.sum(member => member.value.count())
+  }
+}
+
 // Returns the value as JSON on one line.
 pub fn Value.json(self) -> Text {
   claim result == json_text(self)

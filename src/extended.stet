@@ -1,0 +1,147 @@
+// Adds to a shape's smallest value, however deep the places for that are. Each named type is only
+// searched once, and what's added is itself as small as it can be.
+import ./scalars { Length }
+import ./sizes { Count, Sizes }
+import ./smallest { check_writable, smallest }
+import ./types { Alternative, Field, Shape }
+import ./validity { fits, members_fit }
+import ./values { Member, Value }
+
+// Each of its methods returns none if it finds nothing to add.
+type Search { visited: Set<Text> = Set() }
+
+// Returns none if there's nothing to add, or if that would be too large or too deep to write.
+pub fn extended(sizes: Sizes, shape: Shape, depth: Int) -> Value? {
+  claim if result is some(value) { fits(sizes.types, sizes.side, shape, value, depth) }
+  claim terminates
+
+  var search = Search {}
+  search.extend(sizes, shape, depth) catch _ { none }
+}
+
+fn Search.extend(edit self, sizes: Sizes, shape: Shape, depth: Int) -> Value? {
+  claim if succeeds and result is some(value) { fits(sizes.types, sizes.side, shape, value, depth) }
+  claim terminates
+  decreases (max(depth, 0), 0)
+
+  check_writable(sizes, shape, depth)
+  match shape {
+    :scalar(_) => none
+    :list(length, item) => :list(try @extend_items(sizes, length, item, depth - 1))
+    :record(fields) => :object(try @extend_members(sizes, fields, depth - 1))
+    :named(name) => {
+      if not @visited.add(name) { return none }
+      definition = sizes.types.get(name) else panic("the parser checks each name")
+      match definition.body {
+        :plain(inner) => @extend(sizes, inner, depth - 1)
+        :variant(alternatives) => @extend_variant(sizes, alternatives, sizes.of(shape), depth - 1)
+      }
+    }
+  }
+}
+
+fn Search.extend_items(
+  edit self,
+  sizes: Sizes,
+  length: Length,
+  shape: Shape,
+  depth: Int,
+) -> List<Value>? {
+  claim if succeeds and result is some(items) {
+    length.has(items.size)
+      and every item in items { fits(sizes.types, sizes.side, shape, item, depth) }
+  }
+
+  decreases (max(depth, 0), 1)
+
+  if length.high == 0 { return none }
+  first = if length.low == 0 {
+    smallest(sizes, shape, depth)
+  } else {
+    try @extend(sizes, shape, depth)
+  }
+
+  var items: List<Value> = [first]
+  if length.low > 1 { items.grow_to(length.low, smallest(sizes, shape, depth)) }
+  items
+}
+
+fn Search.extend_members(edit self, sizes: Sizes, fields: [Field], depth: Int) -> List<Member>? {
+  claim if succeeds and result is some(members) {
+    members_fit(sizes.types, sizes.side, fields, members, depth)
+  }
+
+  decreases (max(depth, 0), 1)
+
+  // The other fields aren't built until it's known that they're needed.
+  var found = List<Value?>()
+  for at, field in fields {
+    invariant found.size == at and are_valid_from(0, sizes, fields, found, depth)
+
+    found.push(
+      if not field.is_allowed(sizes.side) {
+        none
+      } else if field.is_optional {
+        smallest(sizes, field.shape, depth)
+      } else {
+        @extend(sizes, field.shape, depth)
+      }
+    )
+  }
+
+  if found.all(value => value is none) { return none }
+  var members = List<Member>()
+  for at, field in fields {
+    invariant found.size == fields.size and are_valid_from(at, sizes, fields, found, depth)
+    invariant members_fit(sizes.types, sizes.side, fields[..at], members, depth)
+
+    if field.is_allowed(sizes.side) {
+      value = found[at].take() else smallest(sizes, field.shape, depth)
+      members.push(Member { name: field.name, value })
+    }
+  }
+
+  members
+}
+
+// From `start` on, each value that was found is valid for the field at its position.
+spec fn are_valid_from(
+  start: Size,
+  sizes: Sizes,
+  fields: [Field],
+  found: [Value?],
+  depth: Int,
+) -> Bool {
+  found.size <= fields.size and every at in start..found.size {
+    if found[at] is some(value) {
+      fits(sizes.types, sizes.side, fields[at].shape, value, depth)
+    }
+  }
+}
+
+// Takes the first alternative that's larger than the shortest way out, or can be made so.
+fn Search.extend_variant(
+  edit self,
+  sizes: Sizes,
+  alternatives: [Alternative],
+  least_size: Count?,
+  depth: Int,
+) -> Value? {
+  claim if succeeds and result is some(value) {
+    any alternative in alternatives {
+      fits(sizes.types, sizes.side, alternative.shape, value, depth)
+    }
+  }
+
+  decreases (max(depth, 0), 1)
+
+  for alternative in alternatives {
+    if sizes.of(alternative.shape) != least_size {
+      return smallest(sizes, alternative.shape, depth)
+    }
+
+    if @extend(sizes, alternative.shape, depth) is some(value) { return value }
+  }
+
+  none
+}
