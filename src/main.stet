@@ -27,6 +27,11 @@ fn main() -> u8 {
     any pages_of(_) returned made { saved == made }
   }
 
+  // A run that's given a folder only succeeds if they were saved.
+  claim if result == 0 {
+    save_pages returned _ or any cli.read<Options>(_) returned given { given.out is none }
+  }
+
   options = cli.read<Options>("refpages") catch e { return cli.report(e) }
   contents = io.read_text(options.file.path()) catch e {
     return io.report(unreadable_description, "refpages: {e}")
