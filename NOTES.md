@@ -5,8 +5,9 @@
   README.md describes, and writes HTML pages with JSON examples. Should it read OpenAPI too? The
   language has no null, maps, patterns or untagged unions, since SPEC.md names none.
 - SPEC.md sets no limit on an example's size, so there's none. A description that demands more than
-  memory holds, such as `list(100000000000..) of int`, ends the run with nothing saved. Should there
-  be a limit?
+  memory holds, such as `list(100000000000..) of int`, ends the run with nothing saved. Forty types
+  that each hold two of the next, in 1 KB, first fill the machine's memory, at nearly 1 GB a second.
+  Should there be a limit, such as a million values in an example?
 - One type with no finite value stops the run, and no page is written. Should the others get theirs?
 - An alternative can't be marked `server`, since SPEC.md only says that of fields. Should it be
   possible, as for a status that only the server sets?
@@ -15,6 +16,10 @@
 - An `email`, a `url` and the service's address have to be ASCII. Should `josé@example.com` be valid?
 - Content-Length and Transfer-Encoding are refused as parameters, since an invented value would
   break the request. Should an author be able to document them?
+- A body is always JSON, even if its Content-Type says otherwise, and a response may have one even
+  for HEAD, 204 or 304, where HTTP sends none. Should those descriptions be refused?
+- A `number` is a double, so `number(9007199254740993..)` is shown, and has its example, as
+  9007199254740992. Should a whole number that no double holds be refused as a range's end?
 
 ## Rules that must always hold
 1. An example that I copy is valid for its type.

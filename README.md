@@ -80,14 +80,15 @@ src/scalar_validity.stet say what "valid" means, and src/page_contents.stet what
   examples. If the request has a body, its section ends with commands, and each of those ends with
   a valid request's JSON, in a here-document or, if it's under 128 KiB, after `--data`. Where the
   type or the body is a variant, each alternative has an example under its own caption.
-- **Files.** A run that succeeds has saved every page. A file is only removed if it was seen to begin
-  with the command's opening comment, and a name is only saved to if it was seen to be free or to
-  hold such a file. Another program could still write there between the look and the save.
+- **Files.** A run with `--out` that succeeds has saved every page. A file is only removed if it was
+  seen to begin with the command's opening comment, and a name is only saved to if it was seen to be
+  free or to hold such a file. Another program could still write there between the look and the save.
 
 ### Only tested
 
 - Reading the description, which includes that no two fields or pages have the same name.
-- That the loop in a report is real, and that no description makes the program panic.
+- That a report is printed, with its line and column, and that the loop in it is real.
+- That no description makes the program panic.
 - That a fuller example is larger than the smallest whenever there's something to add.
 - That the text which src/json_text.stet defines for a value is well-formed JSON, and that a number
   with a fraction reads back the same. The proof about a page's JSON takes both as given.
