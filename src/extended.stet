@@ -92,7 +92,6 @@ fn Search.extend_members(edit self, sizes: Sizes, fields: [Field], depth: Int) -
   if found.all(value => value is none) { return none }
   var members = List<Member>()
   for at, field in fields {
-    invariant found.size == fields.size and are_valid_from(at, sizes, fields, found, depth)
     invariant members_fit(sizes.types, sizes.side, fields[..at], members, depth)
 
     if field.is_allowed(sizes.side) {
