@@ -1,6 +1,6 @@
 // The examples that a page shows for a shape.
 import ./fuller { fuller, fuller_alternative }
-import ./limits { is_within_limits }
+import ./limits { is_small_enough, is_within_limits }
 import ./sizes { Sizes, least, nothing_is_smaller }
 import ./smallest { smallest }
 import ./types { Alternative, Shape, Types }
@@ -21,6 +21,12 @@ pub fn examples_of(sizes: Sizes, shape: Shape) -> Examples {
     is_valid(sizes, shape, result.smallest)
       and is_valid(sizes, shape, result.fuller)
       and every example in result.alternatives { is_valid(sizes, shape, example.value) }
+  }
+
+  claim if succeeds {
+    is_small_enough(result.smallest)
+      and is_small_enough(result.fuller)
+      and every example in result.alternatives { is_small_enough(example.value) }
   }
 
   claim if succeeds {

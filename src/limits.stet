@@ -2,7 +2,12 @@
 // of NOTES.md, and not the builders' constants, so that lowering one of those breaks a proof.
 import ./sizes { Count, Sizes, least }
 import ./types { Alternative, Shape }
-import ./validity { can_be_left_out }
+import ./validity { can_be_left_out, code_point_count, value_count }
+import ./values { Value }
+
+pub spec fn is_small_enough(value: Value) -> Bool {
+  value_count(value) <= 100_000 and code_point_count(value) <= 1_000_000
+}
 
 // A fuller example fills in five levels of JSON, and has a smallest value at each part below those.
 pub spec fn is_within_limits(sizes: Sizes, shape: Shape) -> Bool {

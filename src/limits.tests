@@ -40,3 +40,30 @@ test "a text that has to be too long is refused, even where no example has it" {
   expect problems_in("type A = int operation b GET \"/\" \{ query q?: {text} }")
     == "1:46: a text in b {over_text}"
 }
+
+// Each declares Many, which holds thousands of the type Part.
+fn ways_to_multiply() -> List<Text> {
+  fields = List.filled_by(10_000, n => "f{n}@: Part").join(" ")
+  doubling = List.filled_by(15, n => "type D{n} = \{ a: D{n + 1}, b: D{n + 1} }").join(" ")
+  [
+    "type Many = list(30000..) of Part",
+    "type Many = list of list of list(30000..) of Part",
+    "type Many = \{ {fields.replace("@", "")} }",
+    "type Many = \{ {fields.replace("@", "?")} }",
+    "type Many = D0 {doubling} type D15 = Part",
+    "variant Many \{ few, many: D0 } {doubling} type D15 = Part",
+  ]
+}
+
+test "parts that are each within the limits don't fill memory together" {
+  set_time_limit(120s)
+  long = "x".repeat(50_000)
+  part = each("list(90000..) of int", "text(900000..)", "\"{long}\"", "\{ {long}: int }")
+  expect problems_in("{each(ways_to_multiply())} type Part = {part}")
+    .contains("an example for Many is too large")
+}
+
+test "long texts don't fill memory as they're read" {
+  fields = List.filled_by(5000, n => "f{n}: text(1000000..)").join(" ")
+  expect problems_in("type A = \{ {fields} }") == "1:6: an example for A {over_text}"
+}

@@ -2,7 +2,7 @@
 import json
 import ./examples { alternatives_of, examples_of, is_valid, is_valid_alternative }
 import ./json_text { is_json_for }
-import ./limits { is_within_limits }
+import ./limits { is_small_enough, is_within_limits }
 import ./sizes { Sizes, least }
 import ./types { Alternative, Shape }
 import ./validity { value_count }
@@ -35,7 +35,7 @@ fn indented_json(value: Value) -> Text {
 }
 
 // The samples are the JSON of a smallest valid value, of another valid one, and then of one for
-// each alternative, in order.
+// each alternative, in order. None is too large.
 pub spec fn are_samples_of(sizes: Sizes, shape: Shape, samples: [Sample]) -> Bool {
   alternatives = alternatives_of(sizes.types, shape)
   samples.size == 2 + alternatives.size
@@ -48,7 +48,7 @@ pub spec fn are_samples_of(sizes: Sizes, shape: Shape, samples: [Sample]) -> Boo
 
 pub spec fn is_smallest_sample(sizes: Sizes, shape: Shape, sample: Sample) -> Bool {
   sample.purpose == :smallest and any value: Value {
-    is_json_for(sample.text, value)
+    is_json_for(sample.text, value) and is_small_enough(value)
       and is_valid(sizes, shape, value)
       and least(sizes.by_name, sizes.side, shape) is some(size)
       and size == value_count(value)
@@ -57,12 +57,12 @@ pub spec fn is_smallest_sample(sizes: Sizes, shape: Shape, sample: Sample) -> Bo
 
 pub spec fn is_fuller_sample(sizes: Sizes, shape: Shape, sample: Sample) -> Bool {
   sample.purpose == :fuller and any value: Value {
-    is_json_for(sample.text, value) and is_valid(sizes, shape, value)
+    is_json_for(sample.text, value) and is_small_enough(value) and is_valid(sizes, shape, value)
   }
 }
 
 pub spec fn is_alternative_sample(sizes: Sizes, alternative: Alternative, sample: Sample) -> Bool {
   sample.purpose is :alternative(name) and name == alternative.name and any value: Value {
-    is_json_for(sample.text, value) and is_valid_alternative(sizes, alternative, value)
+    is_json_for(sample.text, value) and is_small_enough(value) and is_valid_alternative(sizes, alternative, value)
   }
 }

@@ -105,6 +105,19 @@ pub spec fn value_count(value: Value) -> Int {
   }
 }
 
+// How many code points it has in its texts and field names together.
+pub spec fn code_point_count(value: Value) -> Int {
+  claim result >= 0
+
+  match value {
+    :atom(:text(text)) => utf8_chars(text).size
+    :atom(_) => 0
+    :list(items) => items.sum(item => code_point_count(item))
+    :object(members) =>
+      members.sum(member => utf8_chars(member.name).size + code_point_count(member.value))
+  }
+}
+
 // What a reader must never be handed, at any record inside a valid value: a request with a field
 // that isn't the client's to set, or a record that lacks a field that has to be there.
 pub proof fn no_field_is_wrong_or_missing(

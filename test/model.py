@@ -130,6 +130,14 @@ def size_of(value):
     return 1 + sum(map(size_of, parts))
 
 
+def code_points_of(value):
+    """Counts those in texts and in field names."""
+    if type(value) is str:
+        return len(value)
+    parts = [*value, *value.values()] if type(value) is dict else value
+    return sum(map(code_points_of, parts)) if type(parts) is list else 0
+
+
 def names_in(shape):
     """Returns the name at each place in the shape that names a type."""
     match shape:

@@ -1,0 +1,88 @@
+#!/usr/bin/env python3
+"""Pads random examples until the largest is exactly at a limit, and then to one more."""
+import json
+import math
+import os
+import re
+import subprocess
+from collections import Counter
+from pathlib import Path
+
+from descriptions import description_of, random_nest, random_types, rng
+from model import code_points_of, least_size, size_of
+from reader import figures_in, sections_of
+
+# Each limit's measure, and a shape that adds one to that for each unit of its length.
+LIMITS = {
+    "100,000 JSON values": (100_000, size_of, "list(%d..) of int"),
+    "1,000,000 code points": (1_000_000, code_points_of, "text(%d..)"),
+}
+
+# Each place's source, and its page.
+PLACES = {
+    "type": ("type Padded = { %s }", "type-Padded.html"),
+    "alternative": ("variant Padded { small, large: { %s } }", "type-Padded.html"),
+    "request": ('operation Padded PUT "/" { request: { %s } }', "operation-Padded.html"),
+    "response": ('operation Padded GET "/" { response 200: { %s } }', "operation-Padded.html"),
+}
+seen = Counter()
+
+
+def run_program(source):
+    Path("random.api").write_text(source, "utf-8")
+    return subprocess.run([os.environ["PROGRAM"], "random.api", "-o", "site"],
+                          capture_output=True, encoding="utf-8")
+
+
+def json_in(text):
+    """Returns the JSON of a figure, or nothing if it's a command with no body."""
+    if not text.startswith("curl"):
+        return text
+    found = re.search(r"--data '(.*)'$|<<'JSON'\n(.*)\nJSON$", text, re.S)
+    return found and (found[2] or found[1].replace("'\\''", "'"))
+
+
+def padded_examples(page):
+    texts = [json_in(text) for section in sections_of(page).values()
+             for _, text in figures_in(section)]
+    return [json.loads(text) for text in texts if text and '"pad"' in text]
+
+
+def check(types):
+    limit_name, place = rng.choice(list(LIMITS)), rng.choice(list(PLACES))
+    (limit, measure, padding), (declaration, page) = LIMITS[limit_name], PLACES[place]
+    mark = rng.choice(["", "?"])
+
+    def run_padded(length):
+        fields = f"x: T0, pad{mark}: {padding % length}"
+        return run_program(f"{declaration % fields}\n{description_of(types)}")
+
+    assert run_padded(20).returncode == 0
+    sizes = [measure(value) for value in padded_examples(page)]
+    room = limit - max(sizes)
+    assert run_padded(20 + room).returncode == 0
+    assert [measure(value) - room for value in padded_examples(page)] == sizes
+
+    # A fuller example only takes an addition from deep down if that leaves it within the limits.
+    over = run_padded(21 + room)
+    if over.returncode == 0:
+        assert not mark and place != "alternative"
+        assert max(measure(value) for value in padded_examples(page)) <= limit
+        seen["addition left out"] += 1
+    else:
+        assert over.returncode == 1
+        assert re.fullmatch(rf"random.api:1:\d+: an example for Padded is too large: "
+                            rf"the limit is {limit_name}\n", over.stderr), over.stderr
+        seen[place, limit_name] += 1
+
+
+while seen.total() < 120:
+    generated = rng.choice([random_types, random_nest])()
+    if all(least_size(generated, False, ("named", name)) < math.inf for name in generated):
+        try:
+            check(generated)
+        except Exception:
+            print(Path("random.api").read_text("utf-8"))
+            raise
+
+assert len(seen) == len(PLACES) * len(LIMITS) + 1, seen
