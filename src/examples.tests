@@ -63,7 +63,7 @@ fn model_part_size(sketches: [Sketch], side: Side, part: Part, outer: [Int]) -> 
 
 fn counted(value: Value) -> Int {
   match value {
-    :atom(_) => 1
+    :sample(_) => 1
     :list(items) => 1 + items.sum(item => counted(item))
     :object(members) => 1 + members.sum(member => counted(member.value))
   }

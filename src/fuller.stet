@@ -52,7 +52,7 @@ fn Progress.fill(edit self, sizes: Sizes, shape: Shape, levels: Int, depth: Int)
   if levels <= 0 { return smallest(sizes, shape, depth) }
   check_writable(sizes, shape, depth)
   match shape {
-    :scalar(scalar) => :atom(scalar.sample)
+    :scalar(scalar) => :sample(scalar)
     :list(length, item) => :list(@fill_items(sizes, length, item, levels - 1, depth - 1))
     :record(fields) => :object(@fill_members(sizes, fields, levels - 1, depth - 1))
     :named(name) => {
@@ -124,7 +124,7 @@ fn Progress.fill_members(
 
 // Returns what to fill in on this visit to a type, or none if all of it has been shown. A variant
 // begins with the alternative that has most to show.
-fn shape_for_visit(side: Side, body: Body, visit: Size) -> Shape? {
+fn shape_for_visit(side: Side, body: Body, visit: Size) -> read Shape? {
   claim if result is some(shape) {
     match body {
       :plain(inner) => identical(shape, inner)

@@ -11,10 +11,12 @@ pub spec fn is_json_for(text: [u8], value: Value) -> Bool {
 // The value as RFC 8259 writes it, with no white space.
 pub spec fn json_text(value: Value) -> [u8] {
   match value {
-    :atom(:boolean(flag)) => if flag { "true".bytes } else { "false".bytes }
-    :atom(:integer(number)) => signed_decimal(number)
-    :atom(:number(number)) => "{number}".bytes
-    :atom(:text(text)) => json.quoted(text)
+    :sample(scalar) => match scalar.sample() {
+      :boolean(flag) => if flag { "true".bytes } else { "false".bytes }
+      :integer(number) => signed_decimal(number)
+      :number(number) => "{number}".bytes
+      :text(text) => json.quoted(text)
+    }
     :list(items) => "[" + items_text(items, items.size) + "]"
     :object(members) => "\{" + members_text(members, members.size) + "}"
   }

@@ -58,7 +58,7 @@ fn plain_samples(body: Body) -> List<Atom>? {
   var samples = List<Atom>()
   for shape in shapes {
     :scalar(scalar) = shape else return none
-    samples.push(scalar.sample)
+    samples.push(scalar.sample())
   }
 
   samples

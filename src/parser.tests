@@ -36,9 +36,9 @@ test "ranges and samples" {
     == :plain(scalar(:number(NumberRange { low: 0.0, high: 2.5 })))
   expect body_of("type A = text(3..)") == :plain(scalar(:text(Length { low: 3 }), "a"))
   expect body_of(`type A = text e.g. "a\"\\#"`) is :plain(:scalar(own))
-    and own.sample == :text(`a"\#`)
+    and own.sample() == :text(`a"\#`)
   expect body_of("type A = bool e.g. false") is :plain(:scalar(flag))
-    and flag.sample == :boolean(false)
+    and flag.sample() == :boolean(false)
 }
 
 test "an alternative's shape includes its tag" {
@@ -108,7 +108,7 @@ test "a sample is read whole, or refused" {
       expect body is :variant([only])
         and only.shape is :record([field])
         and field.shape is :scalar(own)
-        and own.sample is :number(sample)
+        and own.sample() is :number(sample)
         and sample == value
     }
   }

@@ -94,8 +94,7 @@ fn arguments_from(location: Location, record: Value) -> List<Argument> {
 
 fn plain_texts(value: Value) -> List<Text> {
   match value {
-    :atom(:text(text)) => [text]
-    :atom(_) => [value.json()]
+    :sample(scalar) => if scalar.sample() is :text(text) { [text] } else { [value.json()] }
     :list(items) => items.flat_map(item => plain_texts(item))
     :object(_) => panic("a parameter that could hold a record has been refused")
   }

@@ -48,7 +48,8 @@ pub spec fn are_samples_of(sizes: Sizes, shape: Shape, samples: [Sample]) -> Boo
 
 pub spec fn is_smallest_sample(sizes: Sizes, shape: Shape, sample: Sample) -> Bool {
   sample.purpose == :smallest and any value: Value {
-    is_json_for(sample.text, value) and is_small_enough(value)
+    is_json_for(sample.text, value)
+      and is_small_enough(value)
       and is_valid(sizes, shape, value)
       and least(sizes.by_name, sizes.side, shape) is some(size)
       and size == value_count(value)
@@ -63,6 +64,8 @@ pub spec fn is_fuller_sample(sizes: Sizes, shape: Shape, sample: Sample) -> Bool
 
 pub spec fn is_alternative_sample(sizes: Sizes, alternative: Alternative, sample: Sample) -> Bool {
   sample.purpose is :alternative(name) and name == alternative.name and any value: Value {
-    is_json_for(sample.text, value) and is_small_enough(value) and is_valid_alternative(sizes, alternative, value)
+    is_json_for(sample.text, value)
+      and is_small_enough(value)
+      and is_valid_alternative(sizes, alternative, value)
   }
 }

@@ -48,33 +48,48 @@ pub fn Kind.allows(self, atom: Atom) -> Bool {
   }
 }
 
-pub type Scalar { pub readonly kind: Kind, pub readonly sample: Atom }
-  claim is_value_of(@kind, @sample)
+// A text is only padded when its sample is asked for, since a few bytes can demand a long one.
+pub type Scalar { pub readonly kind: Kind, unpadded: Atom }
+  claim if @kind is :text(length) {
+    @unpadded is :text(words) and length.has(max(words.char_count(), length.low))
+  } else {
+    is_value_of(@kind, @unpadded)
+  }
+
+pub fn Scalar.sample(self) -> Atom {
+  claim is_value_of(@kind, result)
+
+  if @kind is :text(length) and @unpadded is :text(words) {
+    return :text(words.pad_end(length.low, 'x'))
+  }
+
+  @unpadded
+}
 
 // Uses the author's own sample. Returns none if it isn't valid.
 pub fn Scalar.with_sample(kind: Kind, sample: Atom) -> Scalar? {
   claim (result is not none) == is_value_of(kind, sample)
   claim if result is some(scalar) {
-    identical(scalar.kind, kind) and identical(scalar.sample, sample)
+    identical(scalar.kind, kind) and identical(scalar.sample(), sample)
   }
 
-  if kind.allows(sample) { Scalar { kind, sample } } else { none }
+  if kind.allows(sample) { Scalar { kind, unpadded: sample } } else { none }
 }
 
 // Invents a sample. `label` names what the scalar is for, and goes into a sample text.
 pub fn Scalar.new(kind: Kind, label: Str) -> Scalar {
   claim identical(result.kind, kind)
 
-  sample: Atom = match kind {
+  unpadded: Atom = match kind {
     :boolean => :boolean(true)
     :integer(range) => :integer(sample_integer(range))
     :number(range) => :number(sample_number(range))
-    :text(length) => :text(sample_text(length, label))
+    :text(length) => :text(sample_words(length, label))
     :formatted(format) => :text(sample_formatted(format))
     :exactly(text) => :text(text)
   }
 
-  Scalar { kind, sample }
+  Scalar { kind, unpadded }
 }
 
 // A 1 suits a count, a page and an id better than a 0 does, so this is the valid number nearest 1.
@@ -95,17 +110,10 @@ fn sample_number(range: NumberRange) -> F64 {
   range.low else range.high else panic("a range with no ends has 1.5")
 }
 
-fn sample_text(length: Length, label: Str) -> Text {
-  claim length.has(result.char_count())
-
+fn sample_words(length: Length, label: Str) -> Text {
   phrase = "example {label}"
-  words: Str = if length.high is some(high) and phrase.char_count() > high {
-    label.first_chars(high)
-  } else {
-    phrase
-  }
-
-  words.pad_end(length.low, 'x')
+  if length.high is some(high) and phrase.char_count() > high { return label.first_chars(high) }
+  phrase
 }
 
 fn sample_formatted(format: Format) -> Text {

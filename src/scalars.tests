@@ -1,4 +1,4 @@
-fn sample_of(kind: Kind) -> Atom { Scalar(kind, "título").sample }
+fn sample_of(kind: Kind) -> Atom { Scalar(kind, "título").sample() }
 
 test "an invented number is an everyday one, if the range has it" {
   expect sample_of(:integer(IntRange {})) == :integer(1)
@@ -19,7 +19,7 @@ test "an invented text is cut or padded by characters" {
 test "an invented sample is valid" (kind: Kind, label: Text) {
   // Generated lengths go up to 2^56, which no machine can hold.
   if kind is :text(length) and length.low > 100_000 { return }
-  expect kind.allows(Scalar(kind, label).sample)
+  expect kind.allows(Scalar(kind, label).sample())
 }
 
 test "a range has its ends and nothing beyond them" {

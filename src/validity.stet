@@ -11,7 +11,8 @@ pub spec fn fits(types: Types, side: Side, shape: Shape, value: Value, depth: In
 
   if depth <= 0 { return false }
   match shape {
-    :scalar(scalar) => value is :atom(atom) and is_value_of(scalar.kind, atom)
+    :scalar(scalar) => value is :sample(own)
+      and if own.sample() returns atom { is_value_of(scalar.kind, atom) }
     :list(length, item_shape) => value is :list(items)
       and length.low <= items.size <= (length.high else items.size)
       and every item in items { fits(types, side, item_shape, item, depth - 1) }
@@ -99,7 +100,7 @@ pub spec fn value_count(value: Value) -> Int {
   claim result >= 1
 
   match value {
-    :atom(_) => 1
+    :sample(_) => 1
     :list(items) => 1 + items.sum(item => value_count(item))
     :object(members) => 1 + members.sum(member => value_count(member.value))
   }
@@ -110,8 +111,7 @@ pub spec fn code_point_count(value: Value) -> Int {
   claim result >= 0
 
   match value {
-    :atom(:text(text)) => utf8_chars(text).size
-    :atom(_) => 0
+    :sample(scalar) => if scalar.sample() is :text(text) { utf8_chars(text).size } else { 0 }
     :list(items) => items.sum(item => code_point_count(item))
     :object(members) =>
       members.sum(member => utf8_chars(member.name).size + code_point_count(member.value))

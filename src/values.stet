@@ -1,15 +1,19 @@
 // The JSON values that examples are made of.
 import json
 import ./json_text { items_text, json_text, members_text }
+import ./scalars { IntRange, NumberRange, Scalar }
 
 pub type Atom = boolean(Bool) | integer(Int) | number(F64) | text(Text)
-pub type Value = atom(Atom) | list(List<Value>) | object(List<Member>)
-pub data Member { name: Text, value: Value }
+
+// It borrows its names and samples from the description, so the memory that it takes depends on how
+// many values it has, and not on how long its texts are.
+pub type Value = sample(read Scalar) | list(List<Value>) | object(List<Member>)
+pub data Member { name: Str, value: Value }
 
 // How many JSON values it has, counting itself.
 pub fn Value.count(self) -> Int {
   match self {
-    :atom(_) => 1
+    :sample(_) => 1
     :list(items) => 1 + items.sum(item => item.count())
     :object(members) => 1 + members.sum(member => member.value.count())
   }
@@ -28,10 +32,12 @@ fn Value.encode(self, edit out: json.Encoder) {
   claim out.text == (old out).text_with_comma_if_needed() + json_text(self) and out.comma_is_due
 
   match self {
-    :atom(:boolean(flag)) => out.add_bool(flag)
-    :atom(:integer(number)) => out.add_int(number)
-    :atom(:number(number)) => out.add_value(number, (float, edit text) => text.add_f64(float))
-    :atom(:text(text)) => out.add_text(text)
+    :sample(scalar) => match scalar.sample() {
+      :boolean(flag) => out.add_bool(flag)
+      :integer(number) => out.add_int(number)
+      :number(number) => out.add_value(number, (float, edit text) => text.add_f64(float))
+      :text(text) => out.add_text(text)
+    }
     :list(items) => {
       out.open_list()
       spec start = out.text
@@ -59,12 +65,15 @@ fn Value.encode(self, edit out: json.Encoder) {
 }
 
 test "every kind of value is written as JSON" {
-  items: List<Value> = [
-    :atom(:boolean(true)),
-    :atom(:integer(-3)),
-    :atom(:number(0.5)),
-    :atom(:text("a\"b")),
+  scalars = [
+    Scalar(:boolean, ""),
+    Scalar(:integer(IntRange { high: -3 }), ""),
+    Scalar(:number(NumberRange { high: 0.5 }), ""),
+    Scalar(:exactly("a\"b"), ""),
   ]
+  var items = List<Value>()
+  for scalar in scalars { items.push(:sample(scalar)) }
+
   value = Value.object([
     Member { name: "items", value: :list(items) },
     Member { name: "rest", value: :object([]) },
