@@ -4,10 +4,10 @@
 - SPEC.md gives no format for a description. The program reads a small language of its own, which
   README.md describes, and writes HTML pages with JSON examples. Should it read OpenAPI too? The
   language has no null, maps, patterns or untagged unions, since SPEC.md names none.
-- SPEC.md sets no limit on an example's size, so there's none. A description that demands more than
-  memory holds, such as `list(100000000000..) of int`, ends the run with nothing saved. Forty types
-  that each hold two of the next, in 1 KB, first fill the machine's memory, at nearly 1 GB a second.
-  Should there be a limit, such as a million values in an example?
+- If all that a fuller example could add lies deep down, and adding it would break a limit, the page
+  shows the example without it, and nothing is refused. Should that be "too large" as well?
+- The limits are on each example, and nothing limits all the pages together, which are held in
+  memory. So thousands of types that are each near a limit take gigabytes. Should there be a total?
 - One type with no finite value stops the run, and no page is written. Should the others get theirs?
 - An alternative can't be marked `server`, since SPEC.md only says that of fields. Should it be
   possible, as for a status that only the server sets?
@@ -29,6 +29,7 @@
 5. A type is reported as having no finite value exactly when it has none, and I'm shown the loop.
 6. Every link leads to a page, and a type's page lists every place that names the type.
 7. A file that the command didn't write is never replaced or removed.
+8. No example on a page is over the limits, and none within them is refused as too large.
 
 ## Other rules
 - "Smallest" means the fewest JSON values. Texts and numbers are plausible ones, and not the shortest.
@@ -67,7 +68,9 @@
 - The ends of a `number`'s range are rounded to the nearest double.
 - A number is written in plain digits, so `1e5`, `1_000` and `1,000` are refused, as is `0...5`.
 - So that the stack can't overflow, a type that's written over 1,000 levels deep is refused, as is an
-  example over 4,096 deep, where each name on the way counts as a level. So is one of 2^48 values.
+  example over 4,096 deep, where each name on the way counts as a level.
+- A parameter's example is its value alone, so its name doesn't count toward a limit. Of the types
+  and operations whose examples are too large, a run reports the first, with operations before types.
 - The command knows its pages by their opening comment, and by a title that has the name of the
   file's type or operation, in any case. So a copy that's kept under another name stays. It removes
   the pages whose type or operation is gone. If something else has a page's name, it saves nothing.

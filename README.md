@@ -54,6 +54,10 @@ A type that has no finite value is a mistake, and is reported with the loop resp
     farm.api:1:6: Egg has no finite value, because of the loop Egg.hen -> Hen.egg -> Egg
     farm.api:2:6: Hen has no finite value, because Hen.egg leads into the loop that's shown for Egg
 
+An example of a type, a body or a parameter may have at most 100,000 JSON values, and at most
+1,000,000 code points in its texts and field names together. If a page would show a larger one, that's
+a mistake, and so is a `text` whose range begins above 1,000,000, wherever it stands.
+
 ## What's proved, and what's tested
 
 The proofs start from the description as it was parsed. src/validity.stet and

@@ -6,6 +6,7 @@ import ./smallest { smallest }
 import ./types { Alternative, Shape, Types }
 import ./validity { fits, value_count }
 import ./values { Value }
+import ./writable { size_checked }
 
 // Examples are built by recursion, which is stopped here so that it can't overflow the stack.
 const max_depth_of_example = 4096
@@ -42,10 +43,18 @@ pub fn examples_of(sizes: Sizes, shape: Shape) -> Examples {
   }
 
   Examples {
-    smallest: smallest(sizes, shape, max_depth_of_example),
-    fuller: fuller(sizes, shape, max_depth_of_example),
+    smallest: smallest_example(sizes, shape),
+    fuller: fuller_example(sizes, shape),
     alternatives: alternative_examples(sizes, shape),
   }
+}
+
+pub fn smallest_example(sizes: Sizes, shape: Shape) -> Value {
+  size_checked(smallest(sizes, shape, max_depth_of_example))
+}
+
+pub fn fuller_example(sizes: Sizes, shape: Shape) -> Value {
+  size_checked(fuller(sizes, shape, max_depth_of_example))
 }
 
 pub proof fn no_valid_value_is_smaller(sizes: Sizes, shape: Shape, value: Value, depth: Int) {
@@ -63,7 +72,9 @@ fn alternative_examples(sizes: Sizes, shape: Shape) -> List<AlternativeExample> 
   :variant(alternatives) = definition.body else return []
   alternatives.map(alternative => AlternativeExample {
     name: alternative.name,
-    value: fuller_alternative(sizes, name, alternative.shape, max_depth_of_example - 1),
+    value: size_checked(
+      fuller_alternative(sizes, name, alternative.shape, max_depth_of_example - 1)
+    ),
   })
 }
 

@@ -6,9 +6,10 @@ import ./smallest { check_writable, smallest }
 import ./types { Alternative, Field, Shape }
 import ./validity { fits, members_fit }
 import ./values { Member, Value }
+import ./writable { Unwritable, max_values, size_checked }
 
-// Each of its methods returns none if it finds nothing to add.
-type Search { visited: Set<Text> = Set() }
+// `added` counts the JSON values in what it has added. A method that finds nothing returns none.
+type Search { visited: Set<Text> = Set(), added: Int = 0 }
 
 // Returns none if there's nothing to add, or if that would be too large or too deep to write.
 pub fn extended(sizes: Sizes, shape: Shape, depth: Int) -> Value? {
@@ -16,7 +17,17 @@ pub fn extended(sizes: Sizes, shape: Shape, depth: Int) -> Value? {
   claim terminates
 
   var search = Search {}
-  search.extend(sizes, shape, depth) catch _ { none }
+  size_checked(try search.extend(sizes, shape, depth)) catch _ { none }
+}
+
+// Additions that are each within the limit could fill memory together.
+fn Search.addition(edit self, sizes: Sizes, shape: Shape, depth: Int) -> Value {
+  claim if succeeds { fits(sizes.types, sizes.side, shape, result, depth) }
+
+  value = smallest(sizes, shape, depth)
+  @added += value.count()
+  if @added > max_values { fail Unwritable.too_many_values }
+  value
 }
 
 fn Search.extend(edit self, sizes: Sizes, shape: Shape, depth: Int) -> Value? {
@@ -56,7 +67,7 @@ fn Search.extend_items(
 
   if length.high == 0 { return none }
   first = if length.low == 0 {
-    smallest(sizes, shape, depth)
+    @addition(sizes, shape, depth)
   } else {
     try @extend(sizes, shape, depth)
   }
@@ -82,7 +93,7 @@ fn Search.extend_members(edit self, sizes: Sizes, fields: [Field], depth: Int) -
       if not field.is_allowed(sizes.side) {
         none
       } else if field.is_optional {
-        smallest(sizes, field.shape, depth)
+        @addition(sizes, field.shape, depth)
       } else {
         @extend(sizes, field.shape, depth)
       }
@@ -136,7 +147,7 @@ fn Search.extend_variant(
 
   for alternative in alternatives {
     if sizes.of(alternative.shape) != least_size {
-      return smallest(sizes, alternative.shape, depth)
+      return @addition(sizes, alternative.shape, depth)
     }
 
     if @extend(sizes, alternative.shape, depth) is some(value) { return value }

@@ -11,6 +11,7 @@ import ./smallest { check_writable, smallest }
 import ./types { Body, Field, Shape, Side }
 import ./validity { fits, members_fit }
 import ./values { Member, Value }
+import ./writable { Unwritable, max_values }
 
 // How deep it's filled in: by levels of JSON, and by named records and variants.
 const filled_levels = 5
@@ -112,11 +113,15 @@ fn Progress.fill_members(
 
   decreases (max(depth, 0), 1)
 
-  var members = List<Member>()
+  var members = List<Member>(), count = 1
   for field in fields {
-    if field.is_allowed(sizes.side) {
-      members.push(Member { name: field.name, value: @fill(sizes, field.shape, levels, depth) })
-    }
+    if not field.is_allowed(sizes.side) { continue }
+    value = @fill(sizes, field.shape, levels, depth)
+
+    // Fields that are each within the limit could fill memory together.
+    count += value.count()
+    if count > max_values { fail Unwritable.too_many_values }
+    members.push(Member { name: field.name, value })
   }
 
   members

@@ -1,5 +1,7 @@
 import tasks
+import ./examples { examples_of }
 import ./pages { pages_of }
+import ./parser
 import ./reference { Reference }
 
 const over_values = "is too large: the limit is 100,000 JSON values"
@@ -66,4 +68,47 @@ test "parts that are each within the limits don't fill memory together" {
 test "long texts don't fill memory as they're read" {
   fields = List.filled_by(5000, n => "f{n}: text(1000000..)").join(" ")
   expect problems_in("type A = \{ {fields} }") == "1:6: an example for A {over_text}"
+}
+
+fn problems_with_parameter(line: Str) -> Text {
+  problems_in("operation a GET \"/\" \{ {line} } variant V \{ longer_name, b }")
+}
+
+test "a parameter's example is its value alone" {
+  start = "query q{each("", "?")}:"
+  expect problems_with_parameter("{start} {each("list(99999..) of int", "text(1000000..)")}") == ""
+  expect problems_with_parameter("{start} list(100000..) of int")
+    == "1:11: an example for a {over_values}"
+  expect problems_with_parameter("{start} list(2..) of text(500001..)")
+    == "1:11: an example for a {over_text}"
+}
+
+// The smallest list has 1,000,010 code points, and the fuller one, with a b, has 1,000,000.
+test "an optional parameter's smallest value doesn't count, since no command has it" {
+  expect problems_with_parameter("query q?: list(90910..) of V") == ""
+  expect problems_with_parameter("query q: list(90910..) of V")
+    == "1:11: an example for a {over_text}"
+}
+
+// Filling in A takes V's alternative b, which adds no value, so the page shows one with c instead.
+test "a fuller value that's dropped for another doesn't count" {
+  expect problems_in(`
+    type A = { t: text(600000..), v: V }
+    variant V { a: int, b: Long, c: list(1..) of int }
+    type Long = text(600000..)
+    `)
+    == ""
+}
+
+test "what lies deep is left out if it's too large to add, and doesn't fill memory" {
+  types = List.filled_by(100, n => "type T{n} = \{ a?: Part, b: T{n + 1} }").join(" ")
+  deep = "type A = {"list(1..) of ".repeat(5)} T0 {types} type T100 = int"
+  sizes = Sizes(
+    parser.parse("{deep} type Part = {each("list(90000..) of int", "text(900000..)")}").types,
+    :response,
+  )
+  tasks.isolated(limits: tasks.Limits { memory: 1 << 26 }, () => {
+    examples = examples_of(sizes, :named("A"))
+    expect examples.fuller == examples.smallest
+  })
 }

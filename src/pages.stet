@@ -11,9 +11,9 @@ import ./reference { Reference }
 import ./requests { request_samples }
 import ./samples { json_samples }
 import ./service { Location, Operation, Response, Service }
-import ./smallest { Unwritable }
 import ./types { Body, Definition }
 import ./usage { Usage, Use }
+import ./writable { Unwritable }
 
 // `name` is the page's file name. All the pages go in one folder.
 pub data Page { name: Text, html: Text }

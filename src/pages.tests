@@ -48,7 +48,12 @@ test "a type's page links to its users" {
 
 test "an example that can't be written is reported at its type" {
   expect pages_of(Reference("type A = list(99999999..) of list(99999999..) of int")) fails Invalid {
-    problems: [Problem { offset: 5, message: "an example for A is too large to write" }],
+    problems: [
+      Problem {
+        offset: 5,
+        message: "an example for A is too large: the limit is 100,000 JSON values",
+      },
+    ],
   }
 }
 

@@ -10,15 +10,18 @@ import ./service {
 }
 import ./types { Alternative, Body, Definition, Field, Shape }
 import ./values { Atom }
+import ./writable { Unwritable, max_code_points }
 
 type Name { text: Text, offset: Size }
 
 // A mistake in the syntax ends the reading, as a failure. Any other goes in `problems`, so that one
 // run reports them all. `mentions` has each use of a type's name, which may precede its definition.
+// `subject` is the name of the type or operation that's being read.
 type Parser {
   input: scan.Scanner,
   service: Service = Service {},
   has_heading: Bool = false,
+  subject: Text = "",
   mentions: List<Name> = [],
   page_names: Set<Text> = Set(),
   problems: List<Problem> = [],
@@ -86,6 +89,7 @@ fn Parser.page_name(edit self, what: Str) -> Name {
     @report(offset, "another {what} is named {text}, if case is ignored")
   }
 
+  @subject = text
   Name { text, offset }
 }
 

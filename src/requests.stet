@@ -1,7 +1,7 @@
 // An operation's example requests, as curl commands.
 import shlex
 import url
-import ./examples { examples_of }
+import ./examples { examples_of, fuller_example, smallest_example }
 import ./reference { Reference }
 import ./samples { Sample, are_samples_of, json_samples }
 import ./service { Location, Operation, placeholder }
@@ -26,9 +26,15 @@ pub fn request_samples(reference: Reference, operation: Operation) -> List<Sampl
   for location in Location.all {
     // Each has an example of its own, since an example only fills in a named type once.
     for field in fields_to_send(address, operation, location) {
-      examples = examples_of(reference.requests, :record([field]))
-      required += arguments_from(location, examples.smallest)
-      all += arguments_from(location, examples.fuller)
+      if not field.is_optional {
+        required += arguments_from(
+          location,
+          field,
+          smallest_example(reference.requests, field.shape),
+        )
+      }
+
+      all += arguments_from(location, field, fuller_example(reference.requests, field.shape))
     }
   }
 
@@ -85,11 +91,8 @@ fn fields_to_send(address: Str, operation: Operation, location: Location) -> Lis
   })
 }
 
-fn arguments_from(location: Location, record: Value) -> List<Argument> {
-  :object(members) = record else panic("a record's example is an object")
-  members.flat_map(member => {
-    plain_texts(member.value).map(text => Argument { location, name: member.name, text })
-  })
+fn arguments_from(location: Location, field: Field, value: Value) -> List<Argument> {
+  plain_texts(value).map(text => Argument { location, name: field.name, text })
 }
 
 fn plain_texts(value: Value) -> List<Text> {

@@ -4,9 +4,10 @@ part proofs/sizes, proofs/ending, proofs/improving
 import ./types { Alternative, Body, Field, Shape, Side, Types }
 import ./validity { can_end, fits, is_finite, members_fit, value_count, written_size }
 import ./values { Member, Value }
+import ./writable { max_values }
 
-// Sizes can double with each type. This stands for every size that no memory could hold.
-pub const too_large = 1 << 48
+// Sizes can double with each type. This stands for every size that's over the limit.
+pub const too_large = max_values + 1
 
 // A number of JSON values.
 pub type Count = Int where 1 <= it <= too_large

@@ -4,12 +4,7 @@ import ./sizes { Sizes, least, least_record, too_large }
 import ./types { Field, Shape }
 import ./validity { can_be_left_out, fits, members_fit, value_count }
 import ./values { Member, Value }
-
-// Why a finite value can't be built.
-pub table Unwritable | message: Str {
-  too_large          | "is too large to write"
-  too_deep           | "nests too deeply to write"
-}
+import ./writable { Unwritable }
 
 // `depth` is how many more levels the recursion may go down.
 pub fn smallest(sizes: Sizes, shape: Shape, depth: Int) -> Value {
@@ -46,7 +41,7 @@ pub fn smallest(sizes: Sizes, shape: Shape, depth: Int) -> Value {
 // Panics if the shape has no finite value.
 pub fn check_writable(sizes: Sizes, shape: Shape, depth: Int) {
   size = sizes.of(shape) else panic("endless types are reported before any example is built")
-  if size == too_large { fail Unwritable.too_large }
+  if size == too_large { fail Unwritable.too_many_values }
   if depth <= 0 { fail Unwritable.too_deep }
 }
 

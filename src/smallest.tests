@@ -30,6 +30,6 @@ test "each side has its own way out" {
 test "a tie goes to the first alternative" { expect smallest_a(`variant A { b, a }`) == `"b"` }
 
 test "a value that can't be written is refused" {
-  expect smallest_a("type A = list(99999999..) of list(99999999..) of int") fails :too_large
+  expect smallest_a("type A = list(99999999..) of list(99999999..) of int") fails :too_many_values
   expect smallest_a("type A = {"list(1..) of ".repeat(9)} int") fails :too_deep
 }

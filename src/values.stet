@@ -2,6 +2,7 @@
 import json
 import ./json_text { items_text, json_text, members_text }
 import ./scalars { IntRange, NumberRange, Scalar }
+import ./validity { value_count }
 
 pub type Atom = boolean(Bool) | integer(Int) | number(F64) | text(Text)
 
@@ -12,6 +13,8 @@ pub data Member { name: Str, value: Value }
 
 // How many JSON values it has, counting itself.
 pub fn Value.count(self) -> Int {
+  claim result == value_count(self)
+
   match self {
     :sample(_) => 1
     :list(items) => 1 + items.sum(item => item.count())

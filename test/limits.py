@@ -4,6 +4,7 @@ import json
 import math
 import os
 import re
+import shlex
 import subprocess
 from collections import Counter
 from pathlib import Path
@@ -35,17 +36,15 @@ def run_program(source):
 
 
 def json_in(text):
-    """Returns the JSON of a figure, or nothing if it's a command with no body."""
-    if not text.startswith("curl"):
-        return text
-    found = re.search(r"--data '(.*)'$|<<'JSON'\n(.*)\nJSON$", text, re.S)
-    return found and (found[2] or found[1].replace("'\\''", "'"))
+    """Returns the JSON of a figure, which may be a command with a body."""
+    if text.endswith("\nJSON"):
+        return text.partition("<<'JSON'\n")[2].removesuffix("\nJSON")
+    return shlex.split(text)[-1] if text.startswith("curl") else text
 
 
 def padded_examples(page):
-    texts = [json_in(text) for section in sections_of(page).values()
-             for _, text in figures_in(section)]
-    return [json.loads(text) for text in texts if text and '"pad"' in text]
+    texts = [text for section in sections_of(page).values() for _, text in figures_in(section)]
+    return [json.loads(json_in(text)) for text in texts if '"pad"' in text]
 
 
 def check(types):

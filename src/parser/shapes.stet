@@ -35,7 +35,14 @@ fn Parser.shape(edit self, label: Str) -> Shape {
       (low, high) = @range(parser => parser.number())
       :number(NumberRange { low, high })
     }
-    :text => :text(@length())
+    :text => {
+      length = @length()
+      if length.low > max_code_points {
+        @report(offset, "a text in {@subject} {Unwritable.too_much_text.message}")
+      }
+
+      :text(length)
+    }
     :list => {
       length = @length()
       if not @eat_keyword("of") { fail @problem_here("expected of, as in list of text") }
