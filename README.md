@@ -74,9 +74,12 @@ src/scalar_validity.stet say what "valid" means, and src/page_contents.stet what
 - **Finite values.** If a description parses, the types that are reported as having no finite value
   are exactly those that have none. The search for them ends, and doesn't panic unless the stack
   runs out, which the limit on a type's depth is there to prevent.
-- **No needless refusal.** Making the pages is refused only if an example is. A smallest example is
-  refused exactly if it has 2^48 values or more, or over 4,096 levels. A fuller one is refused only
-  if that's so of a part in its first five levels, counting the levels above it (src/limits.stet).
+- **Limits.** Each example is measured against both limits on every run. It's proved that the measure
+  is exact, and that each JSON example below under "Pages" has passed it.
+- **No needless refusal.** Making the pages is refused only if an example is, and a finished example
+  only if it's over a limit. A smallest one goes unfinished exactly if it has over 100,000 values or
+  4,096 levels. A fuller one only does if that's so of a part in its first five levels, counting the
+  levels above it, or if a generous estimate of a record there is over 100,000 (src/limits.stet).
   Building an example always ends. This doesn't rule out a panic, or running out of memory.
 - **Pages.** Each type and operation has a page, whose HTML has the JSON of those same values. On a
   type's page, the examples under "In a request" are valid in a request, and those under "Examples"
@@ -93,6 +96,8 @@ src/scalar_validity.stet say what "valid" means, and src/page_contents.stet what
 - Reading the description, which includes that no two fields or pages have the same name.
 - That a report is printed, with its line and column, and that the loop in it is real.
 - That no description makes the program panic.
+- That a fuller example is accepted right up to the limits, that a parameter in a command is within
+  them, and that a refusal takes little time and memory.
 - That a fuller example is larger than the smallest whenever there's something to add.
 - That the text which src/json_text.stet defines for a value is well-formed JSON, and that a number
   with a fraction reads back the same. The proof about a page's JSON takes both as given.
@@ -104,5 +109,6 @@ src/scalar_validity.stet say what "valid" means, and src/page_contents.stet what
 
 The scripts in test/ need Python 3.10, and compare the built program with a model of their own.
 pages.py checks the pages and the loops of random descriptions, and formats.py damaged samples.
+limits.py pads random examples to exactly each limit, and to one more.
 curl.py runs random operations' commands in a shell, and checks what arrives at a server on this
 machine. It's skipped if there's no curl.

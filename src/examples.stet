@@ -16,7 +16,9 @@ pub data Examples { smallest: Value, fuller: Value, alternatives: List<Alternati
 pub data AlternativeExample { name: Text, value: Value }
 
 pub fn examples_of(sizes: Sizes, shape: Shape) -> Examples {
-  claim if is_within_limits(sizes, shape) { succeeds }
+  claim fails
+    == (smallest_example failed _ or fuller_example failed _ or alternative_example failed _)
+  claim if is_within_limits(sizes, shape) { not (fuller failed _ or fuller_alternative failed _) }
   claim terminates
   claim if succeeds {
     is_valid(sizes, shape, result.smallest)
@@ -50,10 +52,19 @@ pub fn examples_of(sizes: Sizes, shape: Shape) -> Examples {
 }
 
 pub fn smallest_example(sizes: Sizes, shape: Shape) -> Value {
+  claim succeeds
+    == (smallest(sizes, shape, max_depth_of_example) returns value and is_small_enough(value))
+  claim if succeeds { is_valid(sizes, shape, result) and is_small_enough(result) }
+  claim if is_within_limits(sizes, shape) { smallest returned _ }
+
   size_checked(smallest(sizes, shape, max_depth_of_example))
 }
 
 pub fn fuller_example(sizes: Sizes, shape: Shape) -> Value {
+  claim succeeds
+    == (fuller(sizes, shape, max_depth_of_example) returns value and is_small_enough(value))
+  claim if succeeds { is_valid(sizes, shape, result) and is_small_enough(result) }
+
   size_checked(fuller(sizes, shape, max_depth_of_example))
 }
 
@@ -67,15 +78,29 @@ pub proof fn no_valid_value_is_smaller(sizes: Sizes, shape: Shape, value: Value,
 }
 
 fn alternative_examples(sizes: Sizes, shape: Shape) -> List<AlternativeExample> {
+  claim if succeeds {
+    every example in result { is_valid(sizes, shape, example.value) }
+  }
+
   :named(name) = shape else return []
   definition = sizes.types.get(name) else panic("the parser checks each name")
   :variant(alternatives) = definition.body else return []
   alternatives.map(alternative => AlternativeExample {
     name: alternative.name,
-    value: size_checked(
-      fuller_alternative(sizes, name, alternative.shape, max_depth_of_example - 1)
-    ),
+    value: alternative_example(sizes, name, alternative),
   })
+}
+
+// `name` is that of the alternative's variant.
+pub fn alternative_example(sizes: Sizes, name: Str, alternative: Alternative) -> Value {
+  claim succeeds
+    == (fuller_alternative(sizes, name, alternative.shape, max_depth_of_example - 1) returns value
+      and is_small_enough(value))
+  claim if succeeds {
+    is_valid_alternative(sizes, alternative, result) and is_small_enough(result)
+  }
+
+  size_checked(fuller_alternative(sizes, name, alternative.shape, max_depth_of_example - 1))
 }
 
 pub spec fn is_valid(sizes: Sizes, shape: Shape, value: Value) -> Bool {

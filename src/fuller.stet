@@ -4,12 +4,12 @@
 // each page for a well-connected one. So a named type is filled in once, or a variant once for each
 // alternative, and only near the top. Anywhere else it gets its smallest value.
 import ./extended { extended }
-import ./limits { parts_are_writable }
+import ./limits { most_in_record, most_values, parts_are_writable }
 import ./scalars { Length }
 import ./sizes { Sizes }
 import ./smallest { check_writable, smallest }
 import ./types { Body, Field, Shape, Side }
-import ./validity { fits, members_fit }
+import ./validity { fits, members_fit, value_count }
 import ./values { Member, Value }
 import ./writable { Unwritable, max_values }
 
@@ -46,6 +46,10 @@ pub fn fuller_alternative(sizes: Sizes, name: Str, shape: Shape, depth: Int) -> 
 
 fn Progress.fill(edit self, sizes: Sizes, shape: Shape, levels: Int, depth: Int) -> Value {
   claim if succeeds { fits(sizes.types, sizes.side, shape, result, depth) }
+  claim if succeeds {
+    value_count(result) <= most_values(sizes, shape, levels, depth)
+  }
+
   claim if parts_are_writable(sizes, shape, levels, depth) { succeeds }
   claim terminates
   decreases (max(depth, 0), 0)
@@ -86,6 +90,11 @@ fn Progress.fill_items(
     every item in result { fits(sizes.types, sizes.side, shape, item, depth) }
   }
 
+  claim if succeeds {
+    result.sum(item => value_count(item))
+      <= 2 * most_values(sizes, shape, levels, depth) + length.low * (sizes.of(shape) else 0)
+  }
+
   claim if parts_are_writable(sizes, shape, levels, depth) { succeeds }
   decreases (max(depth, 0), 1)
 
@@ -107,19 +116,31 @@ fn Progress.fill_members(
   depth: Int,
 ) -> List<Member> {
   claim if succeeds { members_fit(sizes.types, sizes.side, fields, result, depth) }
-  claim succeeds or any field in fields {
-    field.is_allowed(sizes.side) and not parts_are_writable(sizes, field.shape, levels, depth)
+  claim if succeeds {
+    1 + result.sum(member => value_count(member.value))
+      <= most_in_record(sizes, fields, levels, depth)
   }
+
+  claim succeeds
+    or most_in_record(sizes, fields, levels, depth) > max_values
+    or any field in fields {
+      field.is_allowed(sizes.side) and not parts_are_writable(sizes, field.shape, levels, depth)
+    }
 
   decreases (max(depth, 0), 1)
 
   var members = List<Member>(), count = 1
-  for field in fields {
+  for at, field in fields {
+    invariant count <= most_in_record(sizes, fields[..at], levels, depth)
+
     if not field.is_allowed(sizes.side) { continue }
     value = @fill(sizes, field.shape, levels, depth)
 
     // Fields that are each within the limit could fill memory together.
     count += value.count()
+    prove count <= most_in_record(sizes, fields[..at + 1], levels, depth)
+    prove most_in_record(sizes, fields[..at + 1], levels, depth)
+      <= most_in_record(sizes, fields, levels, depth)
     if count > max_values { fail Unwritable.too_many_values }
     members.push(Member { name: field.name, value })
   }

@@ -1,7 +1,7 @@
 // Which shapes are small enough to get their examples. Only claims use this. Its numbers are those
-// of NOTES.md, and not the builders' constants, so that lowering one of those breaks a proof.
+// of README.md and NOTES.md, and not the builders' constants, so that changing one breaks a proof.
 import ./sizes { Count, Sizes, least }
-import ./types { Alternative, Shape }
+import ./types { Alternative, Field, Shape }
 import ./validity { can_be_left_out, code_point_count, value_count }
 import ./values { Value }
 
@@ -9,12 +9,14 @@ pub spec fn is_small_enough(value: Value) -> Bool {
   value_count(value) <= 100_000 and code_point_count(value) <= 1_000_000
 }
 
-// A fuller example fills in five levels of JSON, and has a smallest value at each part below those.
+// Whether all of the shape's examples are sure to be built, so that only their measured size can
+// refuse them. A fuller one fills in five levels of JSON, and has smallest values below those.
 pub spec fn is_within_limits(sizes: Sizes, shape: Shape) -> Bool {
   parts_are_writable(sizes, shape, 5, 4096)
 }
 
-// Whether the shape is writable, and so is each part that it may have in `levels` levels of JSON.
+// Whether the shape is writable, and so is each part that it may have in `levels` levels of JSON,
+// and no record there could be filled with too many values.
 pub spec fn parts_are_writable(sizes: Sizes, shape: Shape, levels: Int, depth: Int) -> Bool {
   decreases max(depth, 0)
 
@@ -22,10 +24,11 @@ pub spec fn parts_are_writable(sizes: Sizes, shape: Shape, levels: Int, depth: I
   levels <= 0 or match shape {
     :scalar(_) => true
     :list(_, item) => parts_are_writable(sizes, item, levels - 1, depth - 1)
-    :record(fields) => every field in fields {
-      (field.is_server_set and sizes.side == :request)
-        or parts_are_writable(sizes, field.shape, levels - 1, depth - 1)
-    }
+    :record(fields) => most_in_record(sizes, fields, levels - 1, depth - 1) <= 100_000
+      and every field in fields {
+        (field.is_server_set and sizes.side == :request)
+          or parts_are_writable(sizes, field.shape, levels - 1, depth - 1)
+      }
     :named(name) => sizes.types.get(name) is some(definition) and match definition.body {
       :plain(inner) => parts_are_writable(sizes, inner, levels, depth - 1)
       :variant(alternatives) => every alternative in alternatives {
@@ -35,11 +38,62 @@ pub spec fn parts_are_writable(sizes: Sizes, shape: Shape, levels: Int, depth: I
   }
 }
 
-// The shape is finite, and its smallest value has under 2^48 JSON values and at most `depth`
-// levels.
+// A bound on the JSON values of an example that's filled in for `levels` levels. It supposes every
+// field, the largest alternative, and two more items than each list needs.
+pub spec fn most_values(sizes: Sizes, shape: Shape, levels: Int, depth: Int) -> Int {
+  claim result >= 1
+  decreases (max(depth, 0), 0)
+
+  fewest = least(sizes.by_name, sizes.side, shape) else 1
+  if levels <= 0 or depth <= 0 { return fewest }
+  match shape {
+    :scalar(_) => 1
+    :list(_, item) => fewest + 2 * most_values(sizes, item, levels - 1, depth - 1)
+    :record(fields) => most_in_record(sizes, fields, levels - 1, depth - 1)
+    :named(name) => {
+      definition = sizes.types.get(name) else return fewest
+      max(fewest, match definition.body {
+        :plain(inner) => most_values(sizes, inner, levels, depth - 1)
+        :variant(alternatives) => most_in_variant(sizes, alternatives, levels, depth - 1)
+      })
+    }
+  }
+}
+
+pub spec fn most_in_record(sizes: Sizes, fields: [Field], levels: Int, depth: Int) -> Int {
+  claim result >= 1
+  decreases (max(depth, 0), 1)
+
+  1 + fields.sum(field => if field.is_server_set and sizes.side == :request {
+    0
+  } else {
+    most_values(sizes, field.shape, levels, depth)
+  })
+}
+
+pub spec fn most_in_variant(
+  sizes: Sizes,
+  alternatives: [Alternative],
+  levels: Int,
+  depth: Int,
+) -> Int {
+  claim every alternative in alternatives {
+    most_values(sizes, alternative.shape, levels, depth) <= result
+  }
+
+  decreases (max(depth, 0), alternatives.size + 1)
+
+  last = alternatives.last() else return 1
+  max(
+    most_values(sizes, last.shape, levels, depth),
+    most_in_variant(sizes, alternatives[..alternatives.size - 1], levels, depth),
+  )
+}
+
+// The shape is finite, and its smallest value has at most 100,000 JSON values and `depth` levels.
 pub spec fn is_writable(sizes: Sizes, shape: Shape, depth: Int) -> Bool {
   least(sizes.by_name, sizes.side, shape) is some(size)
-    and size < 1 << 48
+    and size <= 100_000
     and nests_within(sizes, shape, depth)
 }
 
@@ -79,5 +133,6 @@ pub proof fn a_chain_is_within_limits(sizes: Sizes, name: Text) {
 
   prove every levels in 0..=5 {
     parts_are_writable(sizes, :named(name), levels, 4086 + 2 * levels)
+      and most_values(sizes, :named(name), levels, 4086 + 2 * levels) <= levels + 1
   }
 }

@@ -1,6 +1,6 @@
 // The index, and a page for each operation and each type.
 import markup
-import ./examples { examples_of }
+import ./examples { alternative_example, examples_of, fuller_example, smallest_example }
 import ./fragments { describe, field_table, figures, file_name, link, paragraphs, row }
 import ./page_contents {
   is_examples_section, is_operation_page, is_request_section, is_response_section, is_type_page,
@@ -35,7 +35,8 @@ const style: Html = embed "style.html"
 
 pub fn pages_of(reference: Reference) -> List<Page> {
   // Nothing is refused here but an example that's beyond the limits.
-  claim fails == (examples_of failed _)
+  claim fails
+    == (smallest_example failed _ or fuller_example failed _ or alternative_example failed _)
   claim if succeeds {
     every operation in reference.service.operations {
       any page in result { is_operation_page(reference, operation, page) }
@@ -178,6 +179,8 @@ fn operation_content(reference: Reference, operation: Operation) -> Html {
 
 fn request_section(reference: Reference, operation: Operation) -> Html {
   claim before examples_of(sizes, _) { sizes.side == :request }
+  claim before smallest_example(sizes, _) { sizes.side == :request }
+  claim before fuller_example(sizes, _) { sizes.side == :request }
   claim if succeeds { is_request_section(reference, operation, result.text()) }
 
   "<h2>Request</h2>\n{describe_request(operation)}{figures(request_samples(reference, operation))}"

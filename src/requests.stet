@@ -17,6 +17,8 @@ type Argument { location: Location, name: Text, text: Text }
 // Only the fuller request has the parameters that can be left out.
 pub fn request_samples(reference: Reference, operation: Operation) -> List<Sample> {
   claim before examples_of(sizes, _) { sizes.side == :request }
+  claim before smallest_example(sizes, _) { sizes.side == :request }
+  claim before fuller_example(sizes, _) { sizes.side == :request }
   claim if succeeds and operation.request is some(request) {
     are_commands_for(reference, request.shape, result)
   }

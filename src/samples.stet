@@ -2,7 +2,7 @@
 import json
 import ./examples { alternatives_of, examples_of, is_valid, is_valid_alternative }
 import ./json_text { is_json_for }
-import ./limits { is_small_enough, is_within_limits }
+import ./limits { is_small_enough }
 import ./sizes { Sizes, least }
 import ./types { Alternative, Shape }
 import ./validity { value_count }
@@ -14,7 +14,6 @@ pub data Sample { purpose: Purpose, text: Text }
 // Returns each of the shape's examples as JSON.
 pub fn json_samples(sizes: Sizes, shape: Shape) -> List<Sample> {
   claim if succeeds { are_samples_of(sizes, shape, result) }
-  claim if is_within_limits(sizes, shape) { succeeds }
 
   examples = examples_of(sizes, shape)
   var samples: List<Sample> = [
