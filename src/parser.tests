@@ -244,3 +244,9 @@ test "a service's address can't have what curl would take for a pattern" {
   expect problems_in("service \"S\" at \"http://a/" + each(`{v1,v2}"`, `[1-9]"`))
     == "1:16: expected an http or https address that a path can follow"
 }
+
+const needs_comma = "expected a comma between alternatives, and a name with a space needs quotes"
+
+test "a name with a space isn't taken for two alternatives" {
+  expect problems_in(`variant Stock { in stock, sold out }`) == "1:20: {needs_comma}"
+}
