@@ -250,3 +250,23 @@ const needs_comma = "expected a comma between alternatives, and a name with a sp
 test "a name with a space isn't taken for two alternatives" {
   expect problems_in(`variant Stock { in stock, sold out }`) == "1:20: {needs_comma}"
 }
+
+test "two alternatives are accepted exactly if a comma or a line's end is between them" {
+  heading = each("variant V", "variant V by kind")
+  first = each("a", `"a b"`, "server", "a:\n\{}", "a: \{\n  b: int\n}", "a: \{ b: int c: int }")
+  between = each(" ", "\t", ",", " , ", "\n", "\r\n  ", " # Or, this.\n", "\n, ", "\n/// Or.\n")
+  second = each("z", `"z"`, "2", "z: \{}")
+  source = "{heading} \{ {first}{between}{second} }"
+  if between.has(',') or between.has('\n') {
+    expect body_of(source) is :variant([_, _])
+  } else {
+    expect problems_in(source).contains("comma") and problems_in(source).contains("needs quotes")
+  }
+}
+
+test "a word after an alternative's type isn't one more alternative" {
+  shape =
+    each("int", "V", "text(1..)", "date", `"b"`, "list of int", "bool e.g. true", "int e.g. 1")
+  expect problems_in("variant V \{ a:\n{shape} z }") == "2:{shape.size + 2}: {needs_comma}"
+  expect body_of("variant V \{ a: {shape}\nz }") is :variant([_, _])
+}
