@@ -11,8 +11,6 @@
 - One type with no finite value stops the run, and no page is written. Should the others get theirs?
 - An alternative can't be marked `server`, since SPEC.md only says that of fields. Should it be
   possible, as for a status that only the server sets?
-- Commas between alternatives are optional, so a stray word, as in `in stock`, is one more
-  alternative. Should two on one line need a comma? That would refuse some descriptions that pass.
 - An `email`, a `url` and the service's address have to be ASCII. Should `josé@example.com` be valid?
 - Content-Length and Transfer-Encoding are refused as parameters, since an invented value would
   break the request. Should an author be able to document them?
@@ -44,8 +42,7 @@
 - A type's page has separate examples for requests and responses only where they differ.
 - A field that the server sets is required in a response unless it has `?`, so a loop through one
   leaves its type with no finite value.
-- Only a field can be marked `server`. An alternative of that name needs a comma or a new line
-  before the next one.
+- Only a field can be marked `server`, though an alternative may have that name.
 - Each loop is spelled out once, and the other types that lead into it refer to it. Types that all
   need each other may have further loops, which show once the first is mended.
 - "Used by" lists the places that name a type, and not those that reach it through another type.

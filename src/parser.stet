@@ -12,6 +12,8 @@ import ./types { Alternative, Body, Definition, Field, Shape }
 import ./values { Atom }
 import ./writable { Unwritable, max_code_points }
 
+const quotes_hint = "a name with a space needs quotes"
+
 type Name { text: Text, offset: Size }
 
 // A mistake in the syntax ends the reading, as a failure. Any other goes in `problems`, so that one
@@ -104,14 +106,23 @@ fn Parser.define(edit self, name: Name, take body: Body, take doc: Text) {
 fn Parser.alternatives(edit self) -> List<Alternative> {
   tag: Text? = if @eat_keyword("by") { @member_name().text } else { none }
   @expect_token("\{")
-  var alternatives = List<Alternative>(), names = Set<Text>()
+  var alternatives = List<Alternative>(), names = Set<Text>(), lacks_comma = false
   while not @input.eat_token("}") {
     doc = @doc()
     if @is_at_marked_alternative() {
-      fail @problem_here("server only marks a field, so put a comma after it if it's a name")
+      fail @problem_here(
+        "server only marks a field, so put a comma after it if it's a name, and {quotes_hint}"
+      )
     }
 
     name = @new_member_name(edit names)
+    if lacks_comma and not @begins_line(name.offset) {
+      fail Problem {
+        offset: name.offset,
+        message: "expected a comma between alternatives, and {quotes_hint}",
+      }
+    }
+
     content: Shape? = if @input.eat_token(":") { @shape(name.text) } else { none }
     shape = if tag is some(field) {
       @tagged(field, name, content)
@@ -120,13 +131,13 @@ fn Parser.alternatives(edit self) -> List<Alternative> {
     }
 
     alternatives.push(Alternative { name: name.text, shape, doc })
-    _ = @input.eat_token(",")
+    lacks_comma = not @input.eat_token(",")
   }
 
   alternatives
 }
 
-// Since commas are optional, `server archived` would otherwise be read as two alternatives.
+// The author of `server archived` more likely meant a mark than two alternatives.
 fn Parser.is_at_marked_alternative(self) -> Bool {
   var ahead = copy @input
   if not ahead.eat_keyword("server", name_bytes) { return false }

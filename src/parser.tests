@@ -140,11 +140,12 @@ test "a range is only accepted if there's one way to read it" {
 
 test "the server's mark isn't taken for an alternative" {
   expect problems_in(`variant Status { draft, server archived }`)
-    == "1:25: server only marks a field, so put a comma after it if it's a name"
+    == "1:25: server only marks a field, so put a comma after it if it's a name, "
+      + "and a name with a space needs quotes"
 }
 
 test "an alternative may be named server" {
-  alternative = each("server,", "server\n", "server # A note.\n", "server: int", `"server"`)
+  alternative = each("server,", "server\n", "server # A note.\n", "server: int,", `"server",`)
   expect body_of("variant V \{ {alternative} client }") is :variant([first, second])
     and (first.name, second.name) == ("server", "client")
 }

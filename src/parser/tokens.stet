@@ -21,6 +21,12 @@ fn Parser.expect_token(edit self, token: Str) {
 
 fn Parser.eat_keyword(edit self, keyword: Str) -> Bool { @input.eat_keyword(keyword, name_bytes) }
 
+// Whether only white space comes before `offset` on its line.
+fn Parser.begins_line(self, offset: Size) -> Bool {
+  (earlier, same_line) = @input.text[..offset].cut_last('\n')
+  (same_line else earlier).is_blank()
+}
+
 // Reads any lines that begin with ///.
 fn Parser.doc(edit self) -> Text {
   var lines = List<Text>()
@@ -29,8 +35,7 @@ fn Parser.doc(edit self) -> Text {
     if not @input.eat("///") { break }
 
     // At the end of a field's line, it would silently describe the next field.
-    (earlier, same_line) = @input.text[..offset].cut_last('\n')
-    if not (same_line else earlier).is_blank() {
+    if not @begins_line(offset) {
       fail Problem { offset, message: "/// goes on a line of its own, above what it describes" }
     }
 
