@@ -1,3 +1,5 @@
+import ./problems { Invalid, Problem }
+
 // Returns each command's words, as a shell would read them, with any JSON on one line.
 fn commands(source: Str, address: Str = "http://s") -> List<Text> {
   reference = Reference("service \"S\" at \"{address}\" {source}")
@@ -62,4 +64,25 @@ test "an optional Authorization is always given, if curl would make one from the
   source = `operation a GET "/" { header Authorization?: "key" }`
   expect commands(source, "http://ann:pw@s")[0] == "curl|http://ann:pw@s/|-H|Authorization: key"
   expect commands(source, "http://s/@ann")[0] == "curl|http://s/@ann/"
+}
+
+fn put_with(header: Str) -> Text {
+  "operation a PUT \"/\" \{ header {header}, request: int } type Media = Any type Any = text"
+}
+
+test "a Content-Type that may be any text is application/json" {
+  header = "Content-Type{each("", "?")}: {each("text", "Media")}"
+  expect commands(put_with(header))
+    .all(command => command == "curl|-X|PUT|http://s/|-H|Content-Type: application/json|--data|1")
+}
+
+test "JSON isn't sent as something else" {
+  expect commands(put_with(`Content-Type: "text/csv"`)) fails Invalid {
+    problems: [
+      Problem {
+        offset: 48,
+        message: "Content-Type needs a sample that's a JSON Content-Type: application/json, or one that ends in +json",
+      },
+    ],
+  }
 }
