@@ -63,3 +63,9 @@ fn plain_samples(body: Body) -> List<Atom>? {
 
   samples
 }
+
+// Whether this value of Content-Type says that the body is JSON.
+pub fn is_json_label(label: Str) -> Bool {
+  media_type = label.cut(';').0.trim_end_chars(" ").lower_ascii()
+  media_type == "application/json" or media_type.ends_with("+json")
+}

@@ -2,6 +2,7 @@
 import shlex
 import url
 import ./examples { examples_of, fuller_example, smallest_example }
+import ./parameters { is_json_label }
 import ./reference { Reference }
 import ./samples { Sample, are_samples_of, json_samples }
 import ./service { Location, Operation, placeholder }
@@ -13,6 +14,10 @@ const max_body_argument_bytes = 100_000
 
 // A parameter with one value. A list in a query is an argument for each of its items.
 type Argument { location: Location, name: Text, text: Text }
+
+fn Argument.is_content_type(self) -> Bool {
+  @location == :header and @name.equals_no_case_ascii("Content-Type")
+}
 
 // Only the fuller request has the parameters that can be left out.
 pub fn request_samples(reference: Reference, operation: Operation) -> List<Sample> {
@@ -46,6 +51,8 @@ pub fn request_samples(reference: Reference, operation: Operation) -> List<Sampl
   ]
 
   bodies = json_samples(reference.requests, request.shape)
+
+  // allow(slow-guard): a command reads all of its arguments anyway.
   bodies.map(body => Sample {
     purpose: body.purpose,
     text: command(
@@ -106,6 +113,8 @@ fn plain_texts(value: Value) -> List<Text> {
 }
 
 fn command(address: Str, operation: Operation, arguments: [Argument], body: Str?) -> Text {
+  require body is none
+    or arguments.all(argument => not argument.is_content_type() or is_json_label(argument.text))
   claim if body is some(text) { sends(result, text) }
 
   // With -X HEAD, curl would wait for a body that never comes.
@@ -122,7 +131,7 @@ fn command(address: Str, operation: Operation, arguments: [Argument], body: Str?
   headers = arguments.filter(argument => argument.location == :header)
   for header in headers { lines.push(header_option(header.name, header.text)) }
   if body is some(text) {
-    if not headers.any(header => header.name.equals_no_case_ascii("Content-Type")) {
+    if not headers.any(header => header.is_content_type()) {
       lines.push(header_option("Content-Type", "application/json"))
     }
 

@@ -28,6 +28,8 @@ NAMES = {
     "header": ["Y", "x-it's", "$`a`", "Accept", "User-Agent", "Host", "content-type",
                "Authorization", "Connection", "Cookie", "Expect", "Accept-Encoding"],
 }
+LABELS = ["application/json", "APPLICATION/Json  ; charset=utf-8", "a/b+JSON", "a/b+json;c=d",
+          "text/csv", "text/csv; a=b+json", "application/json5", "text/json"]
 listener = socket.create_server(("127.0.0.1", 0))
 listener.settimeout(20)
 seen = Counter()
@@ -52,6 +54,16 @@ def random_parameter(types, location):
     return is_optional, declared(types, shape) if rng.random() < 0.2 else shape
 
 
+def random_content_type(types):
+    """Returns (is_optional, shape), like random_parameter."""
+    label = rng.choice(LABELS)
+    shape = rng.choice([
+        ("text", None, None), ("text", rng.randint(0, 1), None), ("exactly", label),
+        ("sampled", ("text", None, None), label),
+        declared(types, ("variant", dict.fromkeys(rng.sample(LABELS, 2))))])
+    return rng.random() < 0.5, declared(types, shape) if rng.random() < 0.3 else shape
+
+
 def resolved(types, shape):
     return resolved(types, types[shape[1]]) if shape[0] == "named" else shape
 
@@ -65,6 +77,22 @@ def can_be_sent(types, location, shape):
             return location != "path"
         case other:
             return all(can_be_sent(types, location, case) for case in alternatives(other).values())
+
+
+def is_json(label):
+    return bool(re.fullmatch(r"(application/json|[^;]*\+json) *(;.*)?", label, re.I | re.A))
+
+
+def label_for(types, shape):
+    """Returns the Content-Type that a body would be sent with, or "" if it would be invented."""
+    match resolved(types, shape):
+        case ("text", None, None):
+            return "application/json"
+        case ("exactly", text) | ("sampled", _, str(text)):
+            return text
+        case ("variant", cases):
+            return next(iter(cases))
+    return ""
 
 
 def run_program(types, method, parameters, request, response):
@@ -137,6 +165,10 @@ def check(types):
                   for location, choices in NAMES.items()
                   for name in rng.sample(choices, rng.randint(0, 3))}
 
+    content_type = ("header", "content-type")
+    if rng.random() < 0.4:
+        parameters[content_type] = random_content_type(types)
+
     # Some have the type of another, since a fuller example treats a second use differently.
     for key, other in itertools.permutations(parameters, 2):
         if key[0] == other[0] and rng.random() < 0.2:
@@ -145,12 +177,14 @@ def check(types):
 
     # Exactly those that can't be sent are refused, and the others are then tried without them.
     refused = [key for key, (_, shape) in parameters.items()
-               if not can_be_sent(types, key[0], shape)]
+               if not can_be_sent(types, key[0], shape)
+               or (request and key == content_type and not is_json(label_for(types, shape)))]
     if refused:
         run = run_program(types, method, parameters, request, response)
         assert run.returncode == 1
         assert re.findall(r"\d: (.*) needs a sample", run.stderr) == [name for _, name in refused]
-        seen.update(f"refused {location}" for location, _ in refused)
+        seen.update("refused label" if key == content_type else f"refused {key[0]}"
+                    for key in refused)
         parameters = {key: rest for key, rest in parameters.items() if key not in refused}
     run = run_program(types, method, parameters, request, response)
     assert run.returncode == 0, run.stderr
@@ -166,8 +200,10 @@ def check(types):
         check_parameters(types, parameters, target, headers, is_fuller)
         if request:
             bodies.append((caption, json.loads(body)))
-            if ("header", "content-type") not in parameters:
-                assert headers["content-type"] == ["application/json"], command
+            _, shape = parameters.get(content_type, (True, ("text", None, None)))
+            [label] = headers["content-type"]
+            assert is_json(label) and label == label_for(types, shape), command
+            seen["own label"] += label != "application/json"
     if request:
         check_figures(types, request, True, bodies)
         seen[f"{request[0]} body"] += 1
@@ -200,4 +236,5 @@ while seen["operations"] < 300:
         seen["operations"] += 1
 
 assert all(seen[kind] >= 5 for kind in [
-    *NAMES, "refused path", "refused header", "named body", "list body", "record body"]), seen
+    *NAMES, "refused path", "refused header", "refused label", "own label",
+    "named body", "list body", "record body"]), seen
