@@ -14,8 +14,7 @@
 - An `email`, a `url` and the service's address have to be ASCII. Should `josé@example.com` be valid?
 - Content-Length and Transfer-Encoding are refused as parameters, since an invented value would
   break the request. Should an author be able to document them?
-- A body is always JSON, even if its Content-Type says otherwise, and a response may have one even
-  for HEAD, 204 or 304, where HTTP sends none. Should those descriptions be refused?
+- A response may have a body even for HEAD, 204 or 304, where HTTP sends none. Should it be refused?
 - A `number` is a double, so `number(9007199254740993..)` is shown, and has its example, as
   9007199254740992. Should a whole number that no double holds be refused as a range's end?
 
@@ -28,6 +27,7 @@
 6. Every link leads to a page, and a type's page lists every place that names the type.
 7. A file that the command didn't write is never replaced or removed.
 8. No example on a page is over the limits, and none within them is refused as too large.
+9. A command that sends a body always labels it as JSON.
 
 ## Other rules
 - "Smallest" means the fewest JSON values. Texts and numbers are plausible ones, and not the shortest.
@@ -53,6 +53,8 @@
 - Even the smallest request has an optional Accept, Host or User-Agent, since leaving one out would
   send another value. That goes for Content-Type if there's a body, and for Authorization if the
   service's address has a user.
+- A Content-Type that's a variant is sent as its first alternative, so only that one has to be JSON.
+  Any range that's written counts as one, so `text(0..)` isn't sent as application/json.
 - A body of over 100,000 bytes is in a here-document, since it may not fit in curl's arguments.
 - A path has no `.` or `..` segment, each `%` in it begins a whole escape, and its parameters' names
   have no braces.

@@ -51,6 +51,10 @@ Alternatives on one line need commas between them, and a name with a space needs
 A Content is sent as `{"words": "…"}` or as `"blank"`. To put the alternative's name in a field, as
 in `{"kind": "circle", "radius": 1.5}`, write `variant Shape by kind { circle: { radius: number }, dot }`.
 
+A body is JSON. If an operation has a `request`, a `header Content-Type` that's `text` with no range
+or sample is sent as `application/json`. Any other has to be sent as that, or as a value that ends
+in `+json`, ignoring case and anything such as `; charset=utf-8`.
+
 A type that has no finite value is a mistake, and is reported with the loop responsible:
 
     farm.api:1:6: Egg has no finite value, because of the loop Egg.hen -> Hen.egg -> Egg
@@ -104,6 +108,7 @@ src/scalar_validity.stet say what "valid" means, and src/page_contents.stet what
 - That the text which src/json_text.stet defines for a value is well-formed JSON, and that a number
   with a fraction reads back the same. The proof about a page's JSON takes both as given.
 - A command's method, path, query and headers, its shell quoting, and which parameters are refused.
+  That a body's declared Content-Type is JSON is also checked on every command that's made.
 - The rest of each page: the descriptions, the links, the lists of uses, and that it has no other
   examples than those above.
 - That old pages are removed and people's copies of them aren't, that a disk which ignores case is

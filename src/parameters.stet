@@ -1,21 +1,44 @@
 // Which types a parameter may have. It's sent as plain text, so it has no room for a record.
 import ./problems { Problem }
-import ./service { Parameter, Service }
-import ./types { Body, Shape, Types }
+import ./scalars { Scalar }
+import ./service { Location, Operation, Parameter, Service }
+import ./types { Body, Field, Shape, Types }
 import ./values { Atom }
 
 // Every type has to have a finite value, or following its name may never end.
 pub fn parameter_problems(service: Service) -> List<Problem> {
   service.operations.flat_map(operation => operation.parameters.filter_map(parameter => {
-    mistake(service.types, parameter).map(message => Problem {
+    mistake(service.types, operation, parameter).map(message => Problem {
       offset: parameter.offset,
       message: "{parameter.field.name} {message}",
     })
   }))
 }
 
-fn mistake(types: Types, parameter: Parameter) -> Text? {
-  var body = resolved(types, parameter.field.shape)
+// Returns the shape that the parameter's examples are made from.
+pub fn shape_to_send(
+  types: Types,
+  operation: Operation,
+  location: Location,
+  field: Field,
+) -> Shape {
+  if labels_body(operation, location, field)
+      and resolved(types, field.shape) is :plain(:scalar(scalar))
+      and scalar.is_any_text {
+    return :scalar(Scalar(:exactly("application/json"), field.name))
+  }
+
+  field.shape
+}
+
+fn labels_body(operation: Operation, location: Location, field: Field) -> Bool {
+  operation.request is not none
+    and location == :header
+    and field.name.equals_no_case_ascii("Content-Type")
+}
+
+fn mistake(types: Types, operation: Operation, parameter: Parameter) -> Text? {
+  var body = resolved(types, shape_to_send(types, operation, parameter.location, parameter.field))
   if parameter.location == :query and body is :plain(:list(length, item)) {
     if length.low == 0 and not parameter.field.is_optional {
       return "has to be optional or have an item, since an empty list leaves it out of the query"
@@ -33,6 +56,12 @@ fn mistake(types: Types, parameter: Parameter) -> Text? {
   if parameter.location == :header
       and samples.any(sample => sample is :text(text) and text.trim() != text) {
     return "needs a sample with no space at either end, since HTTP drops those from a header"
+  }
+
+  // Of a variant of bare names, a header only ever has the first.
+  if labels_body(operation, parameter.location, parameter.field)
+      and not (samples[0] is :text(label) and is_json_label(label)) {
+    return "needs a sample that's a JSON Content-Type: application/json, or one that ends in +json"
   }
 
   none

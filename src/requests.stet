@@ -2,10 +2,10 @@
 import shlex
 import url
 import ./examples { examples_of, fuller_example, smallest_example }
-import ./parameters { is_json_label }
+import ./parameters { is_json_label, shape_to_send }
 import ./reference { Reference }
 import ./samples { Sample, are_samples_of, json_samples }
-import ./service { Location, Operation, placeholder }
+import ./service { Location, Operation, Service, placeholder }
 import ./types { Field, Shape }
 import ./values { Value }
 
@@ -32,7 +32,7 @@ pub fn request_samples(reference: Reference, operation: Operation) -> List<Sampl
   var required = List<Argument>(), all = List<Argument>()
   for location in Location.all {
     // Each has an example of its own, since an example only fills in a named type once.
-    for field in fields_to_send(address, operation, location) {
+    for field in fields_to_send(reference.service, operation, location) {
       if not field.is_optional {
         required += arguments_from(
           location,
@@ -87,16 +87,20 @@ pub spec fn sends(command: Str, body: Str) -> Bool {
 
 // Some headers can't be left out, since another value would be sent, which their type may not
 // allow.
-fn fields_to_send(address: Str, operation: Operation, location: Location) -> List<Field> {
+fn fields_to_send(service: Service, operation: Operation, location: Location) -> List<Field> {
   operation.fields_in(location).map(field => {
     has_default = location == :header and match field.name.lower_ascii() {
       "accept" | "host" | "user-agent" => true
-      "authorization" => url.parse(address) is some(parts) and parts.userinfo is not none
+      "authorization" => url.parse(service.address) is some(parts) and parts.userinfo is not none
       "content-type" => operation.request is not none
       else => false
     }
 
-    Field { ..field, is_optional: field.is_optional and not has_default }
+    Field {
+      ..field,
+      shape: shape_to_send(service.types, operation, location, field),
+      is_optional: field.is_optional and not has_default,
+    }
   })
 }
 

@@ -43,8 +43,8 @@ test "curl is told the method whenever it would guess wrong" {
 }
 
 test "the author's own content type replaces the usual one" {
-  expect commands(`operation a PATCH "/" { header content-type: "a/b", request: int }`)[0]
-    == "curl|-X|PATCH|http://s/|-H|content-type: a/b|--data|1"
+  expect commands(`operation a PATCH "/" { header content-type: "a/b+json", request: int }`)[0]
+    == "curl|-X|PATCH|http://s/|-H|content-type: a/b+json|--data|1"
 }
 
 test "a header that only looks blank is sent" {
@@ -54,8 +54,8 @@ test "a header that only looks blank is sent" {
 
 test "an optional header is always given, if leaving it out would send another value" {
   name = each("Accept", "user-agent", "Host", "Content-Type")
-  smallest = commands("operation a PUT \"/\" \{ header {name}?: \"a\", request: int }")[0]
-  expect smallest.contains("|-H|{name}: a|") and smallest.count("{name}:") == 1
+  smallest = commands("operation a PUT \"/\" \{ header {name}?: \"a+json\", request: int }")[0]
+  expect smallest.contains("|-H|{name}: a+json|") and smallest.count("{name}:") == 1
   expect commands(`operation a GET "/" { header Content-Type?: "a", query host?: int }`)[0]
     == "curl|http://s/"
 }
@@ -85,4 +85,20 @@ test "JSON isn't sent as something else" {
       },
     ],
   }
+}
+
+test "any other Content-Type is judged by the value that's sent" {
+  refused = each("text(0..)", "text(..99)", `text e.g. "example Content-Type"`, "int", "url", "V")
+  expect commands(
+    "{put_with("Content-Type: {refused}")} variant V \{ csv, \"a+json\" }"
+  ) fails Invalid { .. }
+  expect commands("{put_with("Content-Type: V")} variant V \{ \"a+json\", csv }")
+    .all(command => command.contains("|Content-Type: a+json|"))
+}
+
+test "a Content-Type that labels no body is like any other parameter" {
+  expect commands(`operation a GET "/" { header Content-Type: text }`)[0]
+    == "curl|http://s/|-H|Content-Type: example Content-Type"
+  expect commands(`operation a PUT "/" { query Content-Type: text, request: int }`)[0]
+    .contains("?Content-Type=example%20Content-Type|-H|Content-Type: application/json|")
 }

@@ -49,7 +49,8 @@ pub fn Kind.allows(self, atom: Atom) -> Bool {
 }
 
 // A text is only padded when its sample is asked for, since a few bytes can demand a long one.
-pub type Scalar { pub readonly kind: Kind, unpadded: Atom }
+// `is_any_text` says that it was written as `text`, with no range or sample.
+pub type Scalar { pub readonly kind: Kind, unpadded: Atom, pub readonly is_any_text: Bool = false }
   claim if @kind is :text(length) {
     @unpadded is :text(words) and length.has(max(words.char_count(), length.low))
   } else {
@@ -90,6 +91,10 @@ pub fn Scalar.new(kind: Kind, label: Str) -> Scalar {
   }
 
   Scalar { kind, unpadded }
+}
+
+pub fn Scalar.any_text(label: Str) -> Scalar {
+  Scalar { ..Scalar(:text(Length {}), label), is_any_text: true }
 }
 
 // A 1 suits a count, a page and an id better than a 0 does, so this is the valid number nearest 1.

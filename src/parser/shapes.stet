@@ -35,6 +35,8 @@ fn Parser.shape(edit self, label: Str) -> Shape {
       (low, high) = @range(parser => parser.number())
       :number(NumberRange { low, high })
     }
+    :text if @input.skip_to_token() != '(' and not @input.rest.starts_with("e.g.") =>
+      return :scalar(Scalar.any_text(label))
     :text => {
       length = @length()
       if length.low > max_code_points {
