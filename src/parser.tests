@@ -271,3 +271,10 @@ test "a word after an alternative's type isn't one more alternative" {
   expect problems_in("variant V \{ a:\n{shape} z }") == "2:{shape.size + 2}: {needs_comma}"
   expect body_of("variant V \{ a: {shape}\nz }") is :variant([_, _])
 }
+
+test "a response that HTTP gives no body can't have one" {
+  expect problems_in(`operation a DELETE "/" { response 204: { a: int } }`)
+    == "1:26: a 204 response can't have a body"
+  expect problems_in(`operation a HEAD "/" { response 200: int }`)
+    == "1:24: a response to HEAD can't have a body"
+}
