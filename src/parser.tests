@@ -278,3 +278,16 @@ test "a response that HTTP gives no body can't have one" {
   expect problems_in(`operation a HEAD "/" { response 200: int }`)
     == "1:24: a response to HEAD can't have a body"
 }
+
+test "every status of every method may have a body, exactly if HTTP can deliver one" {
+  method = each(Method.all)
+  for status in 100..=599 {
+    start = "operation a {method.word} \"/\" \{ response {status}"
+    expect problems_in("{start} }") == ""
+
+    problems = problems_in("{start}: \{} }")
+    is_delivered = method != :head and status >= 200 and not [204, 205, 304].has(status)
+    expect (status, problems.is_empty()) == (status, is_delivered)
+    expect is_delivered or problems.contains("{status}") or problems.contains(method.word)
+  }
+}
