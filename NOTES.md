@@ -14,7 +14,6 @@
 - An `email`, a `url` and the service's address have to be ASCII. Should `josé@example.com` be valid?
 - Content-Length and Transfer-Encoding are refused as parameters, since an invented value would
   break the request. Should an author be able to document them?
-- A response may have a body even for HEAD, 204 or 304, where HTTP sends none. Should it be refused?
 - A `number` is a double, so `number(9007199254740993..)` is shown, and has its example, as
   9007199254740992. Should a whole number that no double holds be refused as a range's end?
 

@@ -53,7 +53,8 @@ in `{"kind": "circle", "radius": 1.5}`, write `variant Shape by kind { circle: {
 
 A body is JSON. If an operation has a `request`, a `header Content-Type` that's `text` with no range
 or sample is sent as `application/json`. Any other has to be sent as that, or as a value that ends
-in `+json`, ignoring case and anything such as `; charset=utf-8`.
+in `+json`, ignoring case and anything such as `; charset=utf-8`. A response of 100 to 199, 204, 205
+or 304 can't have a body, and nor can any response of a HEAD operation.
 
 A type that has no finite value is a mistake, and is reported with the loop responsible:
 

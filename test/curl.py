@@ -100,11 +100,12 @@ def run_program(types, method, parameters, request, response):
     lines = [f"{location} {literal(name)}{'?' * is_optional}: {source_of(shape)}"
              for (location, name), (is_optional, shape) in parameters.items()]
     lines += [f"request: {source_of(request)}"] if request else []
+    lines += [f"response 200: {source_of(response)}" if response else "response 200"]
     user = rng.choice(["", "", "ann@", "ann:pw@"])
     Path("random.api").write_text("\n".join([
         f'service "S" at "http://{user}127.0.0.1:{listener.getsockname()[1]}/v1/"',
-        f'operation call {method} "/a%20b{path}" {{', *lines,
-        f"response 200: {source_of(response)} }}", description_of(types)]), "utf-8")
+        f'operation call {method} "/a%20b{path}" {{', *lines, "}",
+        description_of(types)]), "utf-8")
     return subprocess.run([os.environ["PROGRAM"], "random.api", "-o", "site"],
                           capture_output=True, encoding="utf-8")
 
@@ -160,7 +161,7 @@ def check(types):
     names = list(types)
     method = rng.choice(["GET", "HEAD", "POST", "PUT", "PATCH", "DELETE", "OPTIONS"])
     request = random_shape(names) if method != "HEAD" and rng.random() < 0.7 else None
-    response = random_shape(names)
+    response = random_shape(names) if method != "HEAD" else None
     parameters = {(location, name): random_parameter(types, location)
                   for location, choices in NAMES.items()
                   for name in rng.sample(choices, rng.randint(0, 3))}
@@ -207,8 +208,9 @@ def check(types):
     if request:
         check_figures(types, request, True, bodies)
         seen[f"{request[0]} body"] += 1
-    check_figures(types, response, False, [
-        (caption, json.loads(text)) for caption, text in figures_in(sections["Response 200"])])
+    if response:
+        check_figures(types, response, False, [
+            (caption, json.loads(text)) for caption, text in figures_in(sections["Response 200"])])
 
 
 def check_large_body(request):

@@ -61,6 +61,10 @@ fn Parser.operation_line(edit self, edit operation: Operation, edit taken: Set<T
     status = Status.of(@integer())
       else fail Problem { offset, message: "expected a status from 100 to 599" }
     body: Shape? = if @input.eat_token(":") { @shape("text") } else { none }
+    if body is not none and response_without_body(operation.method, status) is some(response) {
+      @report(offset, "{response} can't have a body")
+    }
+
     operation.responses.push(Response { status, body, doc })
     "response {status}"
   } else if Location.from_name(keyword) is some(location) {
@@ -81,6 +85,12 @@ fn Parser.operation_line(edit self, edit operation: Operation, edit taken: Set<T
   }
 
   if not taken.add(subject) { @report(offset, "{subject} is given twice") }
+}
+
+// Names the response, if HTTP sends no body with it (RFC 9110, sections 6.4.1 and 15.3.6).
+fn response_without_body(method: Method, status: Status) -> Text? {
+  if status is 100..=199 | 204 | 205 | 304 { return "a {status} response" }
+  if method == :head { "a response to HEAD" } else { none }
 }
 
 fn path_mistake(operation: Operation) -> Text? {
