@@ -88,6 +88,17 @@ test "a copy of a page is kept" with scenarios {
   })
 }
 
+test "a copy is kept if its name only differs in case, or in being an operation's" with scenarios {
+  with_tool(() => {
+    expect run_command("notes -o site").exit_code == 0
+    page = read_file("site/type-Note.html") else panic("it was just written")
+    kept = each("site/operation-Note.html", "site/type-note.html")
+    write_file(kept, page)
+    expect run_command("notes -o site").exit_code == 0
+    expect read_file(kept) == page
+  })
+}
+
 // What people, and their file managers, add to the name of a copy.
 table Ending | text: Str {
   copied     | " copy"
