@@ -124,6 +124,63 @@ test "a run leaves every copy of every page as it was" (endings: Endings) with s
   })
 }
 
+// Each has one page besides the index. The first one's title and text look like an operation's.
+const single_pages = [
+  (
+    "type-Ab.html",
+    "service \"ab - Ab\" at \"http://a\"\n/// <code><b>GET</b> /</code>\ntype Ab = int",
+  ),
+  ("type-ab.html", `variant ab { c }`),
+  ("operation-Ab.html", `operation Ab GET "/" {}`),
+  ("operation-ab.html", `operation ab GET "/" {}`),
+]
+
+test "a page that's copied to another page's name is never replaced or removed" with scenarios {
+  with_tool(() => {
+    (first_page, first) = each(single_pages)
+    (next_page, next) = each(single_pages)
+    original = each(first_page, "index.html")
+    kept =
+      each("index.html", "type-Ab.html", "type-ab.html", "operation-Ab.html", "operation-ab.html")
+    if kept == original { return }
+
+    write_file("a", first)
+    expect run_command("a -o site").exit_code == 0
+    page = read_file("site/{original}") else panic("it was just written")
+    write_file("site/{kept}", page)
+    write_file("a", next)
+    is_in_the_way = kept == next_page or kept == "index.html"
+    expect run_command("a -o site").exit_code == if is_in_the_way { 3 } else { 0 }
+    expect read_file("site/{kept}") == page
+  })
+}
+
+test "any page gives way to any other, on both kinds of disk" with scenarios {
+  with_tool(() => {
+    ignores_case = each(false, true)
+    main_host().edit_disk(disk => disk.ignores_case = ignores_case)
+    (first_page, first) = each(single_pages)
+    (next_page, next) = each(single_pages)
+    write_file("a", first)
+    write_file("b", next)
+    expect ["a -o site", "b -o site", "b -o fresh"].all(line => run_command(line).exit_code == 0)
+    for name in ["index.html", first_page, next_page] {
+      expect read_file("site/{name}") == read_file("fresh/{name}")
+    }
+  })
+}
+
+// Git leaves a page so, if only the case of its type's name was changed on such a disk.
+test "on a disk that ignores case, a page is still its own under another spelling" with scenarios {
+  with_tool(() => {
+    main_host().edit_disk(disk => disk.ignores_case = true)
+    expect run_command("a -o first").exit_code == 0
+    write_file("site/type-a.html", read_file("first/type-A.html") else panic("it was just written"))
+    expect run_command("{each("a", "b")} -o site").exit_code == 0
+    expect run_command("b -o site").exit_code == 0 and read_file("site/type-a.html") is none
+  })
+}
+
 test "a new page doesn't replace a copy that has its name" with scenarios {
   with_tool(() => {
     expect run_command("a -o site").exit_code == 0
