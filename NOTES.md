@@ -69,7 +69,8 @@
   example over 4,096 deep, where each name on the way counts as a level.
 - A parameter's example is its value alone, so its name doesn't count toward a limit. Of the types
   and operations whose examples are too large, a run reports the first, with operations before types.
-- The command knows its pages by their opening comment, and by a title that has the name of the
-  file's type or operation, in any case. So a copy that's kept under another name stays. It removes
-  the pages whose type or operation is gone. If something else has a page's name, it saves nothing.
+- The command knows its pages by their opening comment, and by their being the page that the file's
+  name says: the index, or that very type's or operation's. So a copy that's kept under any other name
+  stays, and case only makes no difference on a disk that ignores it. It removes the pages whose type
+  or operation is gone. If something else has a page's name, it saves nothing.
 - Each page is replaced whole, but a run that's stopped may leave a mix of old and new pages.

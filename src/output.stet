@@ -1,6 +1,6 @@
 // Brings a folder up to date with the pages, and leaves other people's files in it alone.
 import io
-import ./pages { Page, opening, page_start }
+import ./pages { Page, could_name_a_page, opening, original_name }
 
 // A page's name is taken by something that this program didn't write.
 pub data NameTaken { path: Text }
@@ -27,16 +27,21 @@ pub fn save_pages(path: Path, pages: [Page]) {
   folder = io.Folder.open_or_create(path)
   _lock = folder.lock()
 
+  entries = folder.list()
+  listed = Set.of(entries.map(entry => entry.name))
+
   // This asks for each name, since a disk that ignores case may list the file under another.
   for page in pages {
-    if is_taken(folder, page.name) { fail NameTaken { path: folder.name_of(page.name) } }
+    if is_taken(folder, listed, page.name) { fail NameTaken { path: folder.name_of(page.name) } }
   }
 
   wanted = Set.of(pages.map(page => page.name))
   wanted_in_any_case = Set.of(pages.map(page => page.name.lower_ascii()))
   var stale = List<Text>()
-  for entry in folder.list() {
-    if wanted.has(entry.name) or not is_our_page(folder, entry.name, entry.stat) { continue }
+  for entry in entries {
+    if wanted.has(entry.name) or not is_our_page(folder, listed, entry.name, entry.stat) {
+      continue
+    }
 
     // On such a disk, removing this one later would remove the new page.
     if wanted_in_any_case.has(entry.name.lower_ascii()) {
@@ -52,16 +57,17 @@ pub fn save_pages(path: Path, pages: [Page]) {
   for name in stale { folder.remove(name) }
 }
 
-fn is_taken(folder: io.Folder, name: Str) -> Bool {
+fn is_taken(folder: io.Folder, listed: Set<Text>, name: Str) -> Bool {
   claim if succeeds and not result {
     (any io.Folder.stat(_, looked_up) returned stat { looked_up == name and stat is none })
       or is_our_page(name: name) returned true
   }
 
-  folder.stat(name) is some(stat) and not is_our_page(folder, name, stat)
+  folder.stat(name) is some(stat) and not is_our_page(folder, listed, name, stat)
 }
 
-fn is_our_page(folder: io.Folder, name: Str, stat: io.Stat) -> Bool {
+// `listed` has the names in the folder, as the disk spells them.
+fn is_our_page(folder: io.Folder, listed: Set<Text>, name: Str, stat: io.Stat) -> Bool {
   claim if succeeds and result {
     stat.kind == :file and any io.Folder.open(_, opened) returned file {
       opened == name and any io.File.read_exact(source, at, _) returned start {
@@ -73,12 +79,17 @@ fn is_our_page(folder: io.Folder, name: Str, stat: io.Stat) -> Bool {
     }
   }
 
-  if stat.kind != :file { return false }
-  expected = page_start(name) else return false
-  start = folder.open(name).read_exact(0, expected.size) else return false
+  if stat.kind != :file or not could_name_a_page(name) { return false }
+  file = folder.open(name)
+  start = file.read_exact(0, opening.text().size) else return false
+  if not start.starts_with(opening.text()) { return false }
+  original = original_name(file.read_all()) else return false
+  if original == name { return true }
 
-  // A disk that ignores case gives the old page of a type whose name has only changed in that.
-  start.starts_with(opening.text()) and start.equals_no_case_ascii(expected)
+  // Two spellings are one name if the disk finds a file by both, but doesn't list both.
+  original.equals_no_case_ascii(name)
+    and not (listed.has(original) and listed.has(name))
+    and folder.exists(original)
 }
 
 spec fn is_saved(page: Page) -> Bool {

@@ -22,7 +22,8 @@ pub data Page { name: Text, html: Text }
 pub const opening: Html =
   "<!doctype html>\n<!-- Written by refpages, whose next run replaces or removes this file. -->\n"
 
-// A later run reads a page's title from just after this, so a change here disowns the old pages.
+// A later run knows a page by this, its title and the markup around its heading (original_name).
+// A change to any of those disowns the old pages.
 const up_to_title: Html = """
   {opening}<html lang="en">
   <head>
@@ -86,13 +87,21 @@ fn type_page(reference: Reference, name: Str, definition: Definition, uses: [Use
   Page { name: file_name(:data_type(name)), html: inner_document(reference.service, name, content) }
 }
 
-// How a page with this file name begins, or none if no page is named so. It goes as far as the name
-// in the title, which tells a page from someone's copy of it.
-pub fn page_start(name: Str) -> Text? {
-  stem = try name.strip_suffix(".html")
-  if stem == "index" { return "{up_to_title.text()}<title>" }
-  subject = try (stem.strip_prefix("operation-") else stem.strip_prefix("type-"))
-  "{up_to_title.text()}<title>{subject} - "
+pub fn could_name_a_page(name: Str) -> Bool {
+  stem = name.strip_suffix(".html") else return false
+  stem == "index" or stem.starts_with("operation-") or stem.starts_with("type-")
+}
+
+// Returns the file name that this page was saved under, which tells it from someone's copy of it,
+// or none if it isn't a page. An author's text is escaped, so it can't pass for any of this markup.
+pub fn original_name(html: [u8]) -> Text? {
+  from_title = try html.strip_prefix("{up_to_title.text()}<title>")
+  (above, some(from_heading)) = from_title.cut_bytes("<h1>") else return none
+  if above.ends_with("<body>\n") { return "index.html" }
+
+  name = try from_title.cut_bytes(" - ").0.utf8()
+  content = try from_heading.cut_bytes("</h1>\n").1
+  file_name(if content.starts_with("<p><code><b>") { :operation(name) } else { :data_type(name) })
 }
 
 fn unwritable(name: Str, offset: Size, reason: Unwritable) -> Invalid {

@@ -20,7 +20,7 @@ test "there's an index, which links to a page for each operation and type" {
   names = pages_of(Reference(source)).map(page => page.name)
   expect names == ["index.html", "operation-add.html", "type-Note.html", "type-Color.html"]
   expect names[1..].all(name => html_of("index.html").contains("href='{name}'"))
-  expect names.all(name => page_start(name) is some(start) and html_of(name).starts_with(start))
+  expect names.all(name => could_name_a_page(name) and original_name(html_of(name)) == name)
 }
 
 test "only a response has what the server sets" {
