@@ -291,3 +291,8 @@ test "every status of every method may have a body, exactly if HTTP can deliver 
     expect is_delivered or problems.contains("{status}") or problems.contains(method.word)
   }
 }
+
+test "a name that's too long for a file is refused" {
+  expect problems_in("type {"A".repeat(250)} = int")
+    == "1:6: this name is too long: the limit is 200 characters"
+}
