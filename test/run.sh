@@ -38,3 +38,14 @@ expect_text err 'no such file or folder'
 
 expect_exit 0 "$PROGRAM" --help
 expect_text out usage
+
+# Each name that passes the check can be saved on a real disk, and a longer one saves nothing.
+for length in 199 200 201 240 241 245 246 255 5000; do
+  name=$(printf "%${length}s" | tr ' ' n)
+  for declaration in "type $name = int" "variant $name { a }" "operation $name GET \"/\" {}"; do
+    echo "$declaration" > long.api
+    expect_exit $((length > 200)) "$PROGRAM" long.api
+    expect_exit $((length > 200)) "$PROGRAM" long.api -o "long$length"
+    test "$length" -le 200 || test ! -e "long$length"
+  done
+done
