@@ -46,7 +46,8 @@ read, and with 3 if the pages couldn't be saved. It replaces or removes only its
 
 `e.g. VALUE`, after a type from the first three rows, replaces the invented value. It has to be valid.
 
-Alternatives on one line need commas between them, and a name with a space needs quotes.
+Alternatives on one line need commas between them, and a name with a space needs quotes. A type's or
+an operation's name may have at most 200 characters.
 
 A Content is sent as `{"words": "…"}` or as `"blank"`. To put the alternative's name in a field, as
 in `{"kind": "circle", "radius": 1.5}`, write `variant Shape by kind { circle: { radius: number }, dot }`.

@@ -12,6 +12,9 @@ import ./types { Alternative, Body, Definition, Field, Shape }
 import ./values { Atom }
 import ./writable { Unwritable, max_code_points }
 
+// A page's file name has to fit in 255 bytes.
+const max_page_name_size = 200
+
 const quotes_hint = "a name with a space needs quotes"
 
 type Name { text: Text, offset: Size }
@@ -85,6 +88,10 @@ fn Parser.page_name(edit self, what: Str) -> Name {
   text: Text = @input.eat_word(name_bytes)
   if not (text.get(0) is some(first) and first.is_letter()) {
     fail Problem { offset, message: "expected the {what}'s name, which starts with a letter" }
+  }
+
+  if text.size > max_page_name_size {
+    @report(offset, "this name is too long: the limit is {max_page_name_size} characters")
   }
 
   if not @page_names.add("{what} {text.lower_ascii()}") {
