@@ -59,6 +59,54 @@ test "a type with no finite value is reported, and the old pages stay" with scen
   })
 }
 
+// Each description, and the start of its report.
+const mistakes = [
+  (`type Many = list(100000..) of int`, "1:6: an example for Many is too large"),
+  (`type Long = text(1000001..)`, "1:13: a text in Long is too large"),
+  (`variant Stock { in stock, sold out }`, "1:20: expected a comma"),
+  (
+    `operation upload POST "/" { header Content-Type: "text/csv", request: {} }`,
+    "1:29: Content-Type",
+  ),
+  (`operation remove DELETE "/" { response 204: { a: int } }`, "1:31: a 204 response"),
+  ("type {"A".repeat(201)} = int", "1:6: this name is too long"),
+]
+
+test "a mistake saves nothing, and is the same with or without a folder" with scenarios {
+  with_tool(() => {
+    (description, report) = each(mistakes)
+    write_file("a", description)
+    refused = run_command("a")
+    expect refused.exit_code == 1
+      and refused.stdout == ""
+      and refused.stderr.starts_with("a:{report}")
+    expect run_command("a -o site") == refused and read_file("site/index.html") is none
+  })
+}
+
+test "what only comes close to those mistakes gets its pages" with scenarios {
+  with_tool(() => {
+    write_file(
+      "a",
+      `
+        variant Stock {
+          "in stock"
+          "sold out", unknown
+        }
+        type Row = { a: int b: Stock }
+        operation change PATCH "/rows" {
+          header Content-Type: "application/merge-patch+JSON; charset=utf-8"
+          request: Row
+          response 204
+        }
+        operation add POST "/rows" { header Content-Type: text, request: Row, response 201: Row }
+        operation probe HEAD "/rows" { header Content-Type: "text/csv", response 200 }
+        `,
+    )
+    expect run_command("a --out site") == CommandResult { stdout: "Wrote 6 pages to site\n" }
+  })
+}
+
 test "a description that can't be read" with scenarios {
   with_tool(() => {
     expect run_command("x")
