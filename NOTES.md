@@ -1,21 +1,10 @@
 # Notes
 
 ## Open questions
-- SPEC.md gives no format for a description. The program reads a small language of its own, which
-  README.md describes, and writes HTML pages with JSON examples. Should it read OpenAPI too? The
-  language has no null, maps, patterns or untagged unions, since SPEC.md names none.
 - If all that a fuller example could add lies deep down, and adding it would break a limit, the page
   shows the example without it, and nothing is refused. Should that be "too large" as well?
 - The limits are on each example, and nothing limits all the pages together, which are held in
   memory. So thousands of types that are each near a limit take gigabytes. Should there be a total?
-- One type with no finite value stops the run, and no page is written. Should the others get theirs?
-- An alternative can't be marked `server`, since SPEC.md only says that of fields. Should it be
-  possible, as for a status that only the server sets?
-- An `email`, a `url` and the service's address have to be ASCII. Should `josé@example.com` be valid?
-- Content-Length and Transfer-Encoding are refused as parameters, since an invented value would
-  break the request. Should an author be able to document them?
-- A `number` is a double, so `number(9007199254740993..)` is shown, and has its example, as
-  9007199254740992. Should a whole number that no double holds be refused as a range's end?
 
 ## Rules that must always hold
 1. An example that I copy is valid for its type.
@@ -42,11 +31,13 @@
 - A field that the server sets is required in a response unless it has `?`, so a loop through one
   leaves its type with no finite value.
 - Only a field can be marked `server`, though an alternative may have that name.
+- One type with no finite value stops all pages.
 - Each loop is spelled out once, and the other types that lead into it refer to it. Types that all
   need each other may have further loops, which show once the first is mended.
 - "Used by" lists the places that name a type, and not those that reach it through another type.
 - A parameter is a scalar or a variant of bare names. In a query it may be a list of those, which
   repeats its name, and which has to be optional if it can be empty.
+- Content-Length and Transfer-Encoding are refused as parameters.
 - A parameter's sample has to arrive as it's written. So in a path it can't be empty, `.` or `..`,
   and in a header it can't begin or end with a space. A header's text is sent as UTF-8.
 - Even the smallest request has an optional Accept, Host or User-Agent, since leaving one out would
@@ -60,6 +51,7 @@
 - An `email` has RFC 5321's usual form and limits on length, with no quotes and no `[address]`. A
   `url` is an RFC 3986 http or https address, whose host is an IP address or a dotted name of
   letters, digits, `-` and `_`. A `timestamp` needs its T, and Z or an offset such as +02:00.
+- An `email`, a `url` and the service's address have to be ASCII.
 - Two types, or two operations, can't have names that differ only in case, since files are named
   after them.
 - With no `service` line, the title is "API" and the address is https://api.example.com.
