@@ -112,3 +112,15 @@ test "what lies deep is left out if it's too large to add, and doesn't fill memo
     expect examples.fuller == examples.smallest
   })
 }
+
+test "the large examples that come before a mistake don't fill memory" {
+  (frame, line) = each(
+    ("@ type Z = Over", "type T# = Part"),
+    (`variant Z { @ last: Over }`, "a#: Part,"),
+    (`operation Z GET "/" { @ query last: Over }`, "query q#: Part"),
+    (`@ operation Z GET "/" { response 200: Over }`, `operation a# PUT "/" { request: Part }`),
+  )
+  lines = List.filled_by(500, n => line.replace("#", "{n}")).join(" ")
+  types = "type Part = text(900000..) type Over = list(2..) of Part"
+  expect problems_in("{frame.replace("@", lines)} {types}").ends_with("for Z {over_text}")
+}
