@@ -51,6 +51,15 @@ pub fn examples_of(sizes: Sizes, shape: Shape) -> Examples {
   }
 }
 
+// Fails as examples_of would, but only holds one example at a time.
+pub fn check_examples(sizes: Sizes, shape: Shape) {
+  _ = smallest_example(sizes, shape)
+  _ = fuller_example(sizes, shape)
+  if shape is :named(name) and sizes.types.get(name)?.body is some(:variant(alternatives)) {
+    for alternative in alternatives { _ = alternative_example(sizes, name, alternative) }
+  }
+}
+
 pub fn smallest_example(sizes: Sizes, shape: Shape) -> Value {
   claim succeeds
     == (smallest(sizes, shape, max_depth_of_example) returns value and is_small_enough(value))

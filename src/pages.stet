@@ -1,6 +1,8 @@
 // The index, and a page for each operation and each type.
 import markup
-import ./examples { alternative_example, examples_of, fuller_example, smallest_example }
+import ./examples {
+  alternative_example, check_examples, examples_of, fuller_example, smallest_example,
+}
 import ./fragments { describe, field_table, figures, file_name, link, paragraphs, row }
 import ./page_contents {
   is_examples_section, is_operation_page, is_request_section, is_response_section, is_type_page,
@@ -8,7 +10,7 @@ import ./page_contents {
 }
 import ./problems { Invalid, Problem }
 import ./reference { Reference }
-import ./requests { request_samples }
+import ./requests { check_request_examples, request_samples }
 import ./samples { json_samples }
 import ./service { Location, Operation, Response, Service }
 import ./types { Body, Definition }
@@ -50,6 +52,7 @@ pub fn pages_of(reference: Reference) -> List<Page> {
     }
   }
 
+  check_all_examples(reference)
   service = reference.service
   var pages: List<Page> = [
     Page { name: "index.html", html: document(service.title, index(service)) },
@@ -62,6 +65,29 @@ pub fn pages_of(reference: Reference) -> List<Page> {
   }
 
   pages
+}
+
+// This comes first, since the pages before one that's refused could fill memory.
+fn check_all_examples(reference: Reference) {
+  for operation in reference.service.operations {
+    {
+      check_request_examples(reference, operation)
+      for response in operation.responses {
+        if response.body is some(shape) { check_examples(reference.responses, shape) }
+      }
+    } catch reason {
+      fail unwritable(operation.name, operation.offset, reason)
+    }
+  }
+
+  for name, definition in reference.service.types {
+    {
+      check_examples(reference.requests, :named(name))
+      check_examples(reference.responses, :named(name))
+    } catch reason {
+      fail unwritable(name, definition.offset, reason)
+    }
+  }
 }
 
 fn operation_page(reference: Reference, operation: Operation) -> Page {

@@ -1,7 +1,7 @@
 // An operation's example requests, as curl commands.
 import shlex
 import url
-import ./examples { examples_of, fuller_example, smallest_example }
+import ./examples { check_examples, examples_of, fuller_example, smallest_example }
 import ./parameters { is_json_label, shape_to_send }
 import ./reference { Reference }
 import ./samples { Sample, are_samples_of, json_samples }
@@ -62,6 +62,18 @@ pub fn request_samples(reference: Reference, operation: Operation) -> List<Sampl
       body.text,
     ),
   })
+}
+
+// Fails as request_samples would, but makes no command.
+pub fn check_request_examples(reference: Reference, operation: Operation) {
+  for location in Location.all {
+    for field in fields_to_send(reference.service, operation, location) {
+      if not field.is_optional { _ = smallest_example(reference.requests, field.shape) }
+      _ = fuller_example(reference.requests, field.shape)
+    }
+  }
+
+  if operation.request is some(request) { check_examples(reference.requests, request.shape) }
 }
 
 // There's a command for each example of the body, which is valid in a request.

@@ -67,6 +67,14 @@ pub fn Scalar.sample(self) -> Atom {
   @unpadded
 }
 
+// How many code points its sample has, or 0 if that isn't a text.
+pub fn Scalar.code_points(self) -> Size {
+  claim result == if @sample() is :text(text) { utf8_chars(text).size } else { 0 }
+
+  :text(words) = @unpadded else return 0
+  if @kind is :text(length) { max(words.char_count(), length.low) } else { words.char_count() }
+}
+
 // Uses the author's own sample. Returns none if it isn't valid.
 pub fn Scalar.with_sample(kind: Kind, sample: Atom) -> Scalar? {
   claim (result is not none) == is_value_of(kind, sample)

@@ -106,12 +106,13 @@ pub spec fn value_count(value: Value) -> Int {
   }
 }
 
-// How many code points it has in its texts and field names together.
+// How many code points it has in its texts and field names together. A scalar's own claim says that
+// it counts those of the sample that's written.
 pub spec fn code_point_count(value: Value) -> Int {
   claim result >= 0
 
   match value {
-    :sample(scalar) => if scalar.sample() is :text(text) { utf8_chars(text).size } else { 0 }
+    :sample(scalar) => scalar.code_points()
     :list(items) => items.sum(item => code_point_count(item))
     :object(members) =>
       members.sum(member => utf8_chars(member.name).size + code_point_count(member.value))

@@ -35,9 +35,7 @@ fn room_after(value: Value, room: Size) -> Size? {
 
   var left = room
   match value {
-    :sample(scalar) => if scalar.sample() is :text(text) {
-      left = try Size.of(left - text.char_count())
-    }
+    :sample(scalar) => left = try Size.of(left - scalar.code_points())
     :list(items) => for item in items { left = try room_after(item, left) }
     :object(members) => for member in members {
       left = try room_after(member.value, try Size.of(left - member.name.char_count()))
