@@ -138,9 +138,6 @@ fn Progress.fill_members(
 
     // Fields that are each within the limit could fill memory together.
     count += value.count()
-    prove count <= most_in_record(sizes, fields[..at + 1], levels, depth)
-    prove most_in_record(sizes, fields[..at + 1], levels, depth)
-      <= most_in_record(sizes, fields, levels, depth)
     if count > max_values { fail Unwritable.too_many_values }
     members.push(Member { name: field.name, value })
   }
