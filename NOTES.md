@@ -1,39 +1,49 @@
 # Notes
 
 ## Open questions
-- If all that a fuller example could add lies deep down, and adding it would break a limit, the page
-  shows the example without it, and nothing is refused. Should that be "too large" as well?
-- The limits are on each example, and nothing limits all the pages together, which are held in
-  memory. So thousands of types that are each near a limit take gigabytes. Should there be a total?
+- I took a fuller example's "usual depth" to be its five levels and two named records or variants.
+  So there, even a type's second use and the items that pad a list have a value in place of `null`,
+  and a long list of a large nullable type can be "too large". Should those keep their `null`?
 
 ## Rules that must always hold
 1. An example that I copy is valid for its type.
 2. A request that I copy has no field that only the server sets, however deep.
 3. Every alternative of a variant has an example.
 4. No valid value is smaller than the smallest example.
-5. A type is reported as having no finite value exactly when it has none, and I'm shown the loop.
+5. A type is reported as having no finite value exactly when it has none in a request or none in a
+   response. It's reported once, and I'm shown a loop that's real on that side.
 6. Every link leads to a page, and a type's page lists every place that names the type.
 7. A file that the command didn't write is never replaced or removed.
 8. No example on a page is over the limits, and none within them is refused as too large.
 9. A command that sends a body always labels it as JSON.
+10. No response example has a field that only the client sends, however deep.
+11. A patch that I copy sets at least one field, and none of its record's `server` or `fixed` fields.
 
 ## Other rules
 - "Smallest" means the fewest JSON values. Texts and numbers are plausible ones, and not the shortest.
   A tie between alternatives goes to the first.
 - A fuller example fills in five levels of JSON and two nested named records or variants. It fills in
   each named type once, or a variant once for each alternative. Elsewhere it has smallest values.
-  If that's no larger than the smallest example, then optional fields, an item for an empty list or
-  a larger alternative are added to the smallest, at any depth, as long as it's within the limits.
+  If that's no larger than the smallest example, then optional fields, an item for an empty list, a
+  larger alternative or a larger value for a `null` are added to the smallest, at any depth. If that
+  would break a limit, they're left out, and nothing is refused.
+- Within those five levels and two named types, a fuller example only has `null` where a type is
+  inside itself or has no other value. A `type A = nullable { … }` counts as a named record, and so
+  does a patch's record.
 - Where the fuller example equals the smallest, a page shows it once, as "Example".
 - A variant's alternatives are all shown on its own page, and on that of an operation whose body is
   declared as that variant.
 - A type's page has separate examples for requests and responses only where they differ.
 - A field that the server sets is required in a response unless it has `?`, so a loop through one
-  leaves its type with no finite value.
-- Only a field can be marked `server`, though an alternative may have that name.
-- One type with no finite value stops all pages.
+  leaves its type with no finite value, unless it also goes through a `client` field.
+- Only a field can have a mark, though a field or an alternative may have a mark's name. The same
+  mark twice counts as two.
+- One type with no finite value stops all pages. Parameters' types, and the records that patches
+  name, are only checked once there's none.
 - Each loop is spelled out once, and the other types that lead into it refer to it. Types that all
   need each other may have further loops, which show once the first is mended.
+- A type that's endless on both sides is shown its loop in a response. If others lead into a different
+  loop of its in a request, that one is spelled out for the first of them.
 - "Used by" lists the places that name a type, and not those that reach it through another type.
 - A parameter is a scalar or a variant of bare names. In a query it may be a list of those, which
   repeats its name, and which has to be optional if it can be empty.
