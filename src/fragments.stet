@@ -4,7 +4,7 @@ import markup
 import ./page_contents { caption_text, captioned, figure_markup, figures_markup }
 import ./samples { Purpose, Sample }
 import ./scalars { Kind, Length }
-import ./types { Field, Shape, Side }
+import ./types { Field, Mark, Shape, Side }
 import ./usage { Subject }
 
 pub fn file_name(subject: Subject) -> Text {
@@ -44,7 +44,7 @@ pub fn field_table(fields: [Field], side: Side) -> Html {
   var rows = List<Html>()
   for field in fields {
     if not field.is_allowed(side) { continue }
-    note = presence(field.is_optional, field.is_server_set)
+    note = presence(field.is_optional, field.mark)
     rows.push(
       row(
         "<code>{field.name}</code> <small>{note}</small>",
@@ -56,11 +56,13 @@ pub fn field_table(fields: [Field], side: Side) -> Html {
   if rows.is_empty() { "" } else { "\n<table>\n{rows}</table>\n" }
 }
 
-table presence(is_optional: Bool, is_server_set: Bool) -> Str {
-  false | false => "required"
-  true  | false => "optional"
-  false | true  => "set by the server"
-  true  | true  => "optional, set by the server"
+table presence(is_optional: Bool, mark: Mark?) -> Html {
+  false | none          => "required"
+  true  | none          => "optional"
+  false | some(:server) => "set by the server"
+  true  | some(:server) => "optional, set by the server"
+  false | some(:fixed)  => "required, can't be changed"
+  true  | some(:fixed)  => "optional, can't be changed"
 }
 
 pub fn row(heading: Html, content: Html) -> Html {

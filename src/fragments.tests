@@ -20,6 +20,12 @@ test "a request's table lacks what the server sets" {
   expect described(source, :request) == "object"
 }
 
+test "a fixed field is in both sides' tables" {
+  html = described(`{ fixed a: int, fixed b?: int }`, each(Side.all))
+  expect html.contains("<code>a</code> <small>required, can't be changed</small>")
+  expect html.contains("<code>b</code> <small>optional, can't be changed</small>")
+}
+
 test "the author's text is never markup" {
   expect paragraphs("a <b>\nc\n\nd").text() == "<p>a &lt;b&gt;\nc</p>\n<p>d</p>\n"
   expect not described(`{ "<script>": "<script>" }`).contains("<script>")

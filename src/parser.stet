@@ -8,7 +8,7 @@ import ./scalars { Finite, IntRange, Kind, Length, NumberRange, Scalar }
 import ./service {
   Location, Method, Operation, Parameter, RequestBody, Response, Service, Status, placeholder,
 }
-import ./types { Alternative, Body, Definition, Field, Shape }
+import ./types { Alternative, Body, Definition, Field, Mark, Shape }
 import ./values { Atom }
 import ./writable { Unwritable, max_code_points }
 
@@ -116,9 +116,9 @@ fn Parser.alternatives(edit self) -> List<Alternative> {
   var alternatives = List<Alternative>(), names = Set<Text>(), lacks_comma = false
   while not @input.eat_token("}") {
     doc = @doc()
-    if @is_at_marked_alternative() {
+    if @mark_on_alternative() is some(mark) {
       fail @problem_here(
-        "server only marks a field, so put a comma after it if it's a name, and {quotes_hint}"
+        "{mark.name} only marks a field, so put a comma after it if it's a name, and {quotes_hint}"
       )
     }
 
@@ -145,11 +145,12 @@ fn Parser.alternatives(edit self) -> List<Alternative> {
 }
 
 // The author of `server archived` more likely meant a mark than two alternatives.
-fn Parser.is_at_marked_alternative(self) -> Bool {
+fn Parser.mark_on_alternative(self) -> Mark? {
   var ahead = copy @input
-  if not ahead.eat_keyword("server", name_bytes) { return false }
+  mark = try Mark.from_name(ahead.eat_word(name_bytes))
   ahead.skip_while(blanks)
-  ahead.peek_byte() is some(next) and (next == '"' or name_bytes.has(next))
+  next = try ahead.peek_byte()
+  if next == '"' or name_bytes.has(next) { mark } else { none }
 }
 
 // An alternative that's sent as "name", or as {"name": content}.

@@ -22,7 +22,7 @@ test "a record's fields keep their marks and documentation" {
     Field {
       name: "id",
       shape: scalar(:formatted(:uuid)),
-      is_server_set: true,
+      mark: :server,
       doc: "The id.\n\nIt's unique.",
     },
     Field { name: "server", shape: scalar(:boolean), is_optional: true },
@@ -148,6 +148,40 @@ test "an alternative may be named server" {
   alternative = each("server,", "server\n", "server # A note.\n", "server: int,", `"server",`)
   expect body_of("variant V \{ {alternative} client }") is :variant([first, second])
     and (first.name, second.name) == ("server", "client")
+}
+
+test "a field may have a mark, a mark's name, or both" {
+  name = each(Mark.all).name
+  mark = each(Mark.all)
+  rest = each(": int", "?: int", " # A note.\n : int")
+  expect body_of("type A = \{ {name}{rest} }") is :plain(:record([plain]))
+    and plain.name == name
+    and plain.mark is none
+  expect body_of("type A = \{ {mark.name} {name}{rest} }") is :plain(:record([marked]))
+    and marked.name == name
+    and marked.mark == mark
+}
+
+test "a field can't have two marks" {
+  first = each(Mark.all).name
+  rest = "{each(Mark.all).name} {each("secret", `"a b"?`, "fixed", "fixed secret")}"
+  expect problems_in("type A = \{ {first} {rest}: text }")
+    == "1:{13 + first.size}: a field can only have one mark"
+}
+
+test "a mark goes only on a field" {
+  mark = each(Mark.all).name
+  expect problems_in("variant V \{ {mark} a: int }").starts_with("1:13: {mark} only marks a field")
+  expect body_of("variant V \{ {mark}{each(",", "\n", ": int,")} a }") is :variant([_, _])
+
+  place = each(
+    "@ type A = int",
+    "type A = @ int",
+    `type A = { a: @ int }`,
+    `operation a PUT "/" { query @ q: int }`,
+    `operation a PUT "/" { @ request: int }`,
+  )
+  expect problems_in(place.replace("@", "")) == "" and problems_in(place.replace("@", mark)) != ""
 }
 
 test "documentation can't follow a field on its line" {

@@ -6,15 +6,18 @@ pub type Side = request | response
 
 pub type Shape = scalar(Scalar) | list(Length, Shape) | record(List<Field>) | named(Text)
 
+// Only the server sets a `server` field. A `fixed` one can't be changed.
+pub type Mark = server | fixed
+
 pub data Field {
   name: Text,
   shape: Shape,
   is_optional: Bool = false,
-  is_server_set: Bool = false,
+  mark: Mark? = none,
   doc: Text = "",
 }
 
-pub fn Field.is_allowed(self, side: Side) -> Bool { side == :response or not @is_server_set }
+pub fn Field.is_allowed(self, side: Side) -> Bool { side == :response or @mark != :server }
 
 pub fn Field.is_required(self, side: Side) -> Bool { @is_allowed(side) and not @is_optional }
 

@@ -40,7 +40,7 @@ pub spec fn members_fit(
 
   field = fields.last() else return members.is_empty()
   earlier = fields[..fields.size - 1]
-  if field.is_server_set and side == :request {
+  if field.mark == :server and side == :request {
     return members_fit(types, side, earlier, members, depth)
   }
 
@@ -78,7 +78,7 @@ pub spec fn can_end(types: Types, side: Side, shape: Shape, names: Int) -> Bool 
 }
 
 pub spec fn can_be_left_out(field: Field, side: Side) -> Bool {
-  field.is_optional or (field.is_server_set and side == :request)
+  field.is_optional or (field.mark == :server and side == :request)
 }
 
 // This only shows that a recursion over a shape ends.
@@ -131,7 +131,7 @@ pub proof fn no_field_is_wrong_or_missing(
   require members_fit(types, side, fields, members, depth)
   claim every member in members {
     any field in fields {
-      field.name == member.name and not (side == :request and field.is_server_set)
+      field.name == member.name and not (side == :request and field.mark == :server)
     }
   }
 

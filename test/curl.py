@@ -221,7 +221,7 @@ def check_large_body(request):
         (caption, json.loads(sent_by(command)[3])) for caption, command in figures])
 
 
-check_large_body(("list", 5000, None, ("record", {"id": (False, False, ("format", "uuid"))})))
+check_large_body(("list", 5000, None, ("record", {"id": (None, False, ("format", "uuid"))})))
 for size in [60_000, 99_999, 100_001, 128 * 1024 - 1, 128 * 1024, 500_000]:
     start = random_text(5000)
     padding = size - len(literal(start).encode())

@@ -4,7 +4,8 @@ import random
 from decimal import Decimal
 
 rng = random.Random(1)
-FIELD_NAMES = ["a", "id", "server", "né", "it's <b>", 'q"\\']
+FIELD_NAMES = ["a", "id", "server", "client", "fixed", "né", "it's <b>", 'q"\\']
+MARKS = [None] * 4 + ["server", "server", "fixed"]
 CHARACTERS = "ab1 .;:@%&+=/?#$`!*'\"\\<>{}[]é\u00a0\u2028😀"
 FORMATTED = {
     "date": ["2024-02-29", "0001-12-31"],
@@ -61,9 +62,9 @@ def random_shape(names, depth=0):
 
 
 def random_record(names, depth=0):
-    """Each field is (is_server_set, is_optional, shape)."""
+    """Each field is (mark, is_optional, shape)."""
     return ("record", {
-        name: (rng.random() < 0.3, rng.random() < 0.4, random_shape(names, depth + 1))
+        name: (rng.choice(MARKS), rng.random() < 0.4, random_shape(names, depth + 1))
         for name in rng.sample(FIELD_NAMES, rng.randint(0, 4))})
 
 
@@ -89,7 +90,7 @@ def random_nest():
     types = {}
     for at, name in enumerate(names[:-1]):
         first, second = (("named", rng.choice(names[at + 1:at + 3])) for _ in range(2))
-        fields = {"a": (False, False, first), "b": (rng.random() < 0.3, False, second)}
+        fields = {"a": (None, False, first), "b": (rng.choice(MARKS), False, second)}
         types[name] = rng.choice([
             first, ("list", rng.randint(1, 2), None, first), ("record", fields),
             ("variant", {"x": first, "y": second}), ("variant", {"x": first, "y": ("bool",)})])
@@ -116,8 +117,8 @@ def source_of(shape):
             return f"{source_of(('list', low, high))} of {source_of(item)}"
         case ("record", fields):
             return "{ %s }" % ", ".join(
-                "server " * server + literal(name) + "?" * optional
-                + ": " + source_of(inner) for name, (server, optional, inner) in fields.items())
+                (f"{mark} " if mark else "") + literal(name) + "?" * optional
+                + ": " + source_of(inner) for name, (mark, optional, inner) in fields.items())
         case ("variant" | "tagged", cases):
             return "{ %s }" % ", ".join(
                 literal(name) + (f": {source_of(inner)}" if inner else "")

@@ -44,14 +44,18 @@ def is_between(low, number, high):
     return (low is None or low <= number) and (high is None or number <= high)
 
 
+def is_sent(mark, is_request):
+    return not (mark == "server" and is_request)
+
+
 def alternatives(shape):
     """Returns each alternative's shape as it's sent, or nothing if the shape isn't a variant."""
     match shape:
         case ("variant", cases):
-            return {name: ("record", {name: (False, False, inner)}) if inner else ("exactly", name)
+            return {name: ("record", {name: (None, False, inner)}) if inner else ("exactly", name)
                     for name, inner in cases.items()}
         case ("tagged", cases):
-            return {name: ("record", {"tag": (False, False, ("exactly", name)),
+            return {name: ("record", {"tag": (None, False, ("exactly", name)),
                                       **(inner[1] if inner else {})})
                     for name, inner in cases.items()}
     return {}
@@ -82,8 +86,8 @@ def is_valid(types, is_request, shape, value):
             return (type(value) is list and is_between(low, len(value), high)
                     and all(valid(item, part) for part in value))
         case ("record", fields):
-            allowed = {name: rest for name, (server, *rest) in fields.items()
-                       if not (server and is_request)}
+            allowed = {name: rest for name, (mark, *rest) in fields.items()
+                       if is_sent(mark, is_request)}
             return type(value) is dict and value.keys() <= allowed.keys() and all(
                 valid(inner, value[name]) if name in value else optional
                 for name, (optional, inner) in allowed.items())
@@ -102,8 +106,8 @@ def least_size(types, is_request, shape, outer=()):
         case ("list", low, _, item):
             return 1 + sum(least(item) for _ in range(low or 0))
         case ("record", fields):
-            return 1 + sum(least(inner) for server, optional, inner in fields.values()
-                           if not optional and not (server and is_request))
+            return 1 + sum(least(inner) for mark, optional, inner in fields.values()
+                           if not optional and is_sent(mark, is_request))
     return min(map(least, alternatives(shape).values()), default=1)
 
 
@@ -120,8 +124,8 @@ def most_size(types, is_request, shape, outer=()):
         case ("list", low, high, item):
             return 1 if high == 0 else 1 + (low or 1) * most(item)
         case ("record", fields):
-            return 1 + sum(most(inner) for server, _, inner in fields.values()
-                           if not (server and is_request))
+            return 1 + sum(most(inner) for mark, _, inner in fields.values()
+                           if is_sent(mark, is_request))
     return max(map(most, alternatives(shape).values()), default=1)
 
 

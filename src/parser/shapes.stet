@@ -112,9 +112,9 @@ fn Parser.fields(edit self) -> List<Field> {
   var fields = List<Field>(), names = Set<Text>()
   while not @input.eat_token("}") {
     doc = @doc()
-    is_server_set = @eat_server_mark()
+    mark = @only_mark()
     name = @new_member_name(edit names).text
-    fields.push(Field { ..@rest_of_field(name, doc), is_server_set })
+    fields.push(Field { ..@rest_of_field(name, doc), mark })
     _ = @input.eat_token(",")
   }
 
@@ -128,13 +128,21 @@ fn Parser.rest_of_field(edit self, name: Str, doc: Str) -> Field {
   Field { name, shape: @shape(name), is_optional, doc }
 }
 
-// A field may itself be named server.
-fn Parser.eat_server_mark(edit self) -> Bool {
+fn Parser.only_mark(edit self) -> Mark? {
+  mark = try @eat_mark()
+  offset = @next_offset()
+  var has_more = false
+  while @eat_mark() is not none { has_more = true }
+  if has_more { @report(offset, "a field can only have one mark") }
+  mark
+}
+
+// A field may itself have a mark's name.
+fn Parser.eat_mark(edit self) -> Mark? {
   var ahead = copy @input
-  if not ahead.eat_keyword("server", name_bytes) or ahead.skip_to_token() is some(':' | '?') {
-    return false
-  }
+  mark = try Mark.from_name(ahead.eat_word(name_bytes))
+  if ahead.skip_to_token() is some(':' | '?') { return none }
 
   @input = ahead
-  true
+  mark
 }
