@@ -19,6 +19,7 @@ type Part =
   | any_number(Target)
   | optional(Target)
   | server_set(Target)
+  | client_sent(Target)
 
 type Sketch { is_variant: Bool, parts: [Part; 2] }
 
@@ -30,6 +31,7 @@ fn Part.source(self) -> Text {
     :any_number(target) => "list of T{target}"
     :optional(target) => "\{ x?: T{target} }"
     :server_set(target) => "\{ server x: T{target} }"
+    :client_sent(target) => "\{ client x: T{target} }"
   }
 }
 
@@ -57,7 +59,9 @@ fn model_part_size(sketches: [Sketch], side: Side, part: Part, outer: [Int]) -> 
     :one(target) => model_size(sketches, side, target, outer)
     :two(target) => 1 + 2 * (try model_size(sketches, side, target, outer))
     :server_set(_) if side == :request => 1
-    :server_set(target) => 1 + (try model_size(sketches, side, target, outer))
+    :client_sent(_) if side == :response => 1
+    :server_set(target) | :client_sent(target) =>
+      1 + (try model_size(sketches, side, target, outer))
   }
 }
 
@@ -70,11 +74,13 @@ fn counted(value: Value) -> Int {
 }
 
 // Follows a loop such as "T0.p1 -> T2.p0[] -> T0" through the description.
-fn is_real_loop(sketches: [Sketch], shown: Str) -> Bool {
+fn is_real_loop(sketches: [Sketch], side: Side, shown: Str) -> Bool {
   steps = shown.split_text(" -> ").list()
   for at in 1..steps.size {
     part = sketches[steps[at - 1][1] - '0'].parts[steps[at - 1][4] - '0']
-    :one(target) | :two(target) | :server_set(target) = part else return false
+    :one(target) | :two(target) | :server_set(target) | :client_sent(target) =
+      part else return false
+    if (part, side) is (:server_set(_), :request) | (:client_sent(_), :response) { return false }
     if target != steps[at][1] - '0' { return false }
   }
 
@@ -82,19 +88,19 @@ fn is_real_loop(sketches: [Sketch], shown: Str) -> Bool {
 }
 
 test "exactly the endless types are reported, with real loops" (sketches: [Sketch; 4]) {
-  problems = endless_types(Sizes(parser.parse(source_of(sketches)).types, :response))
-  endless = [0, 1, 2, 3].filter(at => model_size(sketches, :response, at, []) is none)
+  types = parser.parse(source_of(sketches)).types
+  problems = endless_types(Sizes(types, :request), Sizes(types, :response))
+  endless =
+    [0, 1, 2, 3].filter(at => Side.all.any(side => model_size(sketches, side, at, []) is none))
   expect problems.map(problem => Int(problem.message[1] - '0')) == endless
 
-  for problem in problems {
-    if problem.message.cut_text("shown for ").1 is some(head) {
-      expect problems.any(
-        other => other.message.starts_with("{head[..2]} has no finite value, because of the loop")
-      )
-    } else {
-      expect problem.message.cut_text("of the loop ").1 is some(shown)
-        and is_real_loop(sketches, shown)
-    }
+  for at, problem in problems {
+    head = problem.message.cut_text("shown for ").1 else problem.message
+    expect problems.first_where(other => other.message[..2] == head[..2]) is some(spelled)
+      and spelled.message.cut_text(" the loop ").1 is some(shown)
+      and Side.all.any(side => {
+        model_size(sketches, side, endless[at], []) is none and is_real_loop(sketches, side, shown)
+      })
   }
 }
 

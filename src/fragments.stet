@@ -30,8 +30,9 @@ pub fn paragraphs(doc: Str) -> Html {
   html
 }
 
-// Says in words what the shape's values are, with a table for a record's fields.
-pub fn describe(shape: Shape, side: Side) -> Html {
+// Says in words what the shape's values are, with a table for a record's fields. Those are the
+// fields that `side` sends, or all of them if it's none.
+pub fn describe(shape: Shape, side: Side?) -> Html {
   match shape {
     :scalar(scalar) => describe_scalar(scalar.kind)
     :list(length, item) => "list{length_note(length, "item")} of {describe(item, side)}"
@@ -40,10 +41,10 @@ pub fn describe(shape: Shape, side: Side) -> Html {
   }
 }
 
-pub fn field_table(fields: [Field], side: Side) -> Html {
+pub fn field_table(fields: [Field], side: Side?) -> Html {
   var rows = List<Html>()
   for field in fields {
-    if not field.is_allowed(side) { continue }
+    if side is some(sender) and not field.is_allowed(sender) { continue }
     note = presence(field.is_optional, field.mark)
     rows.push(
       row(
@@ -61,6 +62,8 @@ table presence(is_optional: Bool, mark: Mark?) -> Html {
   true  | none          => "optional"
   false | some(:server) => "set by the server"
   true  | some(:server) => "optional, set by the server"
+  false | some(:client) => "required, only sent by the client"
+  true  | some(:client) => "optional, only sent by the client"
   false | some(:fixed)  => "required, can't be changed"
   true  | some(:fixed)  => "optional, can't be changed"
 }

@@ -1,6 +1,6 @@
 import ./parser
 
-fn described(source: Str, side: Side = :response) -> Text {
+fn described(source: Str, side: Side? = :response) -> Text {
   service = parser.parse("type A = {source}")
   :plain(shape) = service.types.value_at(0).body else panic("it isn't a variant")
   describe(shape, side).into_text()
@@ -18,6 +18,15 @@ test "a request's table lacks what the server sets" {
   source = `{ server id: int }`
   expect described(source, :response).contains("<code>id</code> <small>set by the server</small>")
   expect described(source, :request) == "object"
+}
+
+test "a response's table lacks what only the client sends" {
+  source = `{ client a: int, client b?: int }`
+  html = described(source, :request)
+  expect html.contains("<code>a</code> <small>required, only sent by the client</small>")
+  expect html.contains("<code>b</code> <small>optional, only sent by the client</small>")
+  expect described(source, none) == html
+  expect described(source, :response) == "object"
 }
 
 test "a fixed field is in both sides' tables" {

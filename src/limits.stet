@@ -2,7 +2,7 @@
 // of README.md and NOTES.md, and not the builders' constants, so that changing one breaks a proof.
 import ./sizes { Count, Sizes, least }
 import ./types { Alternative, Field, Shape }
-import ./validity { can_be_left_out, code_point_count, value_count }
+import ./validity { can_be_left_out, code_point_count, is_withheld, value_count }
 import ./values { Value }
 
 pub spec fn is_small_enough(value: Value) -> Bool {
@@ -26,7 +26,7 @@ pub spec fn parts_are_writable(sizes: Sizes, shape: Shape, levels: Int, depth: I
     :list(_, item) => parts_are_writable(sizes, item, levels - 1, depth - 1)
     :record(fields) => most_in_record(sizes, fields, levels - 1, depth - 1) <= 100_000
       and every field in fields {
-        (field.mark == :server and sizes.side == :request)
+        is_withheld(field, sizes.side)
           or parts_are_writable(sizes, field.shape, levels - 1, depth - 1)
       }
     :named(name) => sizes.types.get(name) is some(definition) and match definition.body {
@@ -64,7 +64,7 @@ pub spec fn most_in_record(sizes: Sizes, fields: [Field], levels: Int, depth: In
   claim result >= 1
   decreases (max(depth, 0), 1)
 
-  1 + fields.sum(field => if field.mark == :server and sizes.side == :request {
+  1 + fields.sum(field => if is_withheld(field, sizes.side) {
     0
   } else {
     most_values(sizes, field.shape, levels, depth)

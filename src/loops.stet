@@ -2,46 +2,56 @@
 import graph { Graph }
 import ./problems { Problem }
 import ./sizes { Sizes, has_size_if_finite }
-import ./types { Body, Definition, Shape, Side, Types }
-import ./validity { is_finite }
+import ./types { Body, Definition, Shape, Types }
+import ./validity { is_finite_on_both_sides }
 
 // A place, such as Order.customer, that has to hold a type with no finite value. Types are numbered
 // by their position in the description.
 type Need { place: Text, target: Size }
 
-// Why a type has no finite value. Each loop is spelled out once, for the type `head`.
-type Cause = own_loop(places: List<Text>) | leads_into(place: Text, head: Size)
+// Why a type has no finite value. Each loop is spelled out once, for the type `head`. If that
+// type's report has another loop, a type that leads there spells it out, as a `distant_loop`.
+type Cause =
+  | own_loop(places: List<Text>)
+  | leads_into(place: Text, head: Size)
+  | distant_loop(place: Text, head: Size, places: List<Text>)
 
 type Search { needs: List<List<Need>>, needed_by: Graph, causes: List<Cause?> }
 
-// Returns a problem for each type that has no finite value.
-pub fn endless_types(sizes: Sizes) -> List<Problem> {
-  claim reports_endless_types(result, sizes.types, sizes.side)
+// Returns a problem for each type that has no finite value in a request, or none in a response.
+pub fn endless_types(requests: Sizes, responses: Sizes) -> List<Problem> {
+  proved require requests.side == :request and responses.side == :response
+  proved require identical(requests.types, responses.types)
+  claim reports_endless_types(result, responses.types)
 
-  prove every name, _ in sizes.types {
-    sizes.by_name.has(name) == is_finite(sizes.types, sizes.side, name)
+  types = responses.types
+  prove every name, _ in types {
+    has_both_sizes(requests, responses, name) == is_finite_on_both_sides(types, name)
   } by {
-    has_size_if_finite(sizes, name)
+    has_size_if_finite(requests, name)
+    has_size_if_finite(responses, name)
   }
 
   var problems = List<Problem>()
-  for position, cause in causes(sizes) {
+  for position, cause in causes_to_show(requests, responses) {
     invariant every earlier in 0..position {
-      sizes.by_name.has(sizes.types.key_at(earlier)) or any problem in problems {
-        reports(problem, sizes.types.key_at(earlier), sizes.types.value_at(earlier))
+      has_both_sizes(requests, responses, types.key_at(earlier)) or any problem in problems {
+        reports(problem, types.key_at(earlier), types.value_at(earlier))
       }
     }
 
-    name = sizes.types.key_at(position)
-    if sizes.by_name.has(name) { continue }
+    name = types.key_at(position)
+    if has_both_sizes(requests, responses, name) { continue }
 
     reason = match cause else panic("an endless type needs another, so it leads into a loop") {
       :own_loop(places) => "of the loop {places.join(" -> ")} -> {name}"
       :leads_into(place, head) =>
-        "{place} leads into the loop that's shown for {sizes.types.key_at(head)}"
+        "{place} leads into the loop that's shown for {types.key_at(head)}"
+      :distant_loop(place, head, places) =>
+        "{place} leads into the loop {places.join(" -> ")} -> {types.key_at(head)}"
     }
 
-    definition = sizes.types.value_at(position)
+    definition = types.value_at(position)
     others = if definition.body is :variant([_, _, ..]) {
       ", and no other alternative ends"
     } else {
@@ -57,14 +67,19 @@ pub fn endless_types(sizes: Sizes) -> List<Problem> {
   problems
 }
 
-// Every type that has no finite value is reported, and nothing else is.
-pub spec fn reports_endless_types(problems: [Problem], types: Types, side: Side) -> Bool {
+fn has_both_sizes(requests: Sizes, responses: Sizes, name: Str) -> Bool {
+  requests.by_name.has(name) and responses.by_name.has(name)
+}
+
+// Every type that lacks a finite value on either side is reported, and nothing else is.
+pub spec fn reports_endless_types(problems: [Problem], types: Types) -> Bool {
   (every name, definition in types {
-    is_finite(types, side, name) or any problem in problems { reports(problem, name, definition) }
+    is_finite_on_both_sides(types, name)
+      or any problem in problems { reports(problem, name, definition) }
   })
     and every problem in problems {
       any name, definition in types {
-        reports(problem, name, definition) and not is_finite(types, side, name)
+        reports(problem, name, definition) and not is_finite_on_both_sides(types, name)
       }
     }
 }
@@ -73,7 +88,36 @@ pub spec fn reports(problem: Problem, name: Str, definition: Definition) -> Bool
   problem.offset == definition.offset and problem.message.starts_with(name + " has no finite value")
 }
 
-fn causes(sizes: Sizes) -> List<Cause?> {
+// A type that's endless on both sides is shown its cause in a response.
+fn causes_to_show(requests: Sizes, responses: Sizes) -> List<Cause?> {
+  claim result.size == responses.types.size
+
+  var shown = causes(responses, List.filled(responses.types.size, false))
+  in_request = causes(requests, shown.map(cause => cause is not none))
+
+  // By the head of each distant loop, the type whose report spells it out.
+  var spelled_by = Map<Size, Size>()
+  for position, cause in in_request {
+    if shown[position] is not none { continue }
+    shown[position] = cause
+    if cause is some(:leads_into(place, head))
+        and shown[head] is not none
+        and shown[head] != in_request[head] {
+      some(:own_loop(places)) = in_request[head] else panic("a head has its own loop")
+      first = spelled_by.get_or_insert(head, position)
+      shown[position] = if first == position {
+        :distant_loop(place, head, places)
+      } else {
+        :leads_into(place, first)
+      }
+    }
+  }
+
+  shown
+}
+
+// `is_explained` says which types already have a cause on the other side.
+fn causes(sizes: Sizes, is_explained: [Bool]) -> List<Cause?> {
   claim result.size == sizes.types.size
 
   needs = sizes.types.map((name, definition) => needs_of(sizes, name, definition.body))
@@ -86,10 +130,10 @@ fn causes(sizes: Sizes) -> List<Cause?> {
 
   // A loop with no variant in it is at fault whatever else is mended.
   forced = all_needs.filter_edges((source, _) => sizes.types.value_at(source).body is :plain(_))
-  for cycle in shortest_cycles(forced) { search.blame(cycle) }
+  for cycle in shortest_cycles(forced, is_explained) { search.blame(cycle) }
 
   // One through a variant may be innocent, if a deeper loop blocks its way out.
-  for cycle in shortest_cycles(all_needs) {
+  for cycle in shortest_cycles(all_needs, is_explained) {
     if search.causes[cycle[0]] is none { search.blame(cycle) }
   }
 
@@ -97,11 +141,12 @@ fn causes(sizes: Sizes) -> List<Cause?> {
 }
 
 // Returns one cycle for each group of types that need each other, with the deepest groups first.
-// A cycle begins and ends with its group's first type.
-fn shortest_cycles(needs: Graph) -> List<List<Int>> {
+// A cycle begins and ends with its group's first type that isn't explained, or else its first.
+fn shortest_cycles(needs: Graph, is_explained: [Bool]) -> List<List<Int>> {
   components = needs.strongly_connected_components()
   components.to_lists().filter_map(members => {
-    head = members.min() else panic("a component has a member")
+    head = members.min_by(member => (is_explained[member], member))
+      else panic("a component has a member")
     if needs.is_on_cycle(components, head) {
       needs.shortest_path(head, node => node == head)
     } else {

@@ -1,7 +1,8 @@
 import ./parser
 
 fn report(source: Str) -> List<Text> {
-  endless_types(Sizes(parser.parse(source).types, :response)).map(problem => problem.message)
+  types = parser.parse(source).types
+  endless_types(Sizes(types, :request), Sizes(types, :response)).map(problem => problem.message)
 }
 
 test "a loop with a way out isn't reported" {
@@ -39,4 +40,38 @@ test "a loop is reported even if it leads to another" {
     "A has no finite value, because of the loop A.a -> A",
     "B has no finite value, because of the loop B.b -> B",
   ]
+}
+
+test "a loop through a client field has no end in a request" {
+  expect report(`type Egg = { client hen: Hen } type Hen = { egg: Egg }`) == [
+    "Egg has no finite value, because of the loop Egg.hen -> Hen.egg -> Egg",
+    "Hen has no finite value, because Hen.egg leads into the loop that's shown for Egg",
+  ]
+}
+
+test "a loop through both a client and a server field ends on each side" {
+  expect report(`type Egg = { client hen: Hen } type Hen = { server egg: Egg }`) == []
+}
+
+test "a type that has a loop on each side is reported once" {
+  expect report(`type A = { client c: A, server s: A }`)
+    == ["A has no finite value, because of the loop A.s -> A"]
+}
+
+test "a type that's only endless in a request refers to a loop that's real on both sides" {
+  expect report(`type A = { a: A } type B = { client a: A }`)[1]
+    == "B has no finite value, because B.a leads into the loop that's shown for A"
+}
+
+test "a type that's only endless in a request isn't referred to a response's loop" {
+  expect report(`type A = { server s: A, b: B } type B = { client a: A }`) == [
+    "A has no finite value, because of the loop A.s -> A",
+    "B has no finite value, because of the loop B.a -> A.b -> B",
+  ]
+  expect report(`type A = { client c: A, server s: A } type B = { client a: A } type C = { b: B }`)
+    == [
+      "A has no finite value, because of the loop A.s -> A",
+      "B has no finite value, because B.a leads into the loop A.c -> A",
+      "C has no finite value, because C.b leads into the loop that's shown for B",
+    ]
 }

@@ -261,13 +261,12 @@ fn type_content(reference: Reference, name: Str, definition: Definition, uses: [
 
 fn body_section(body: Body) -> Html {
   match body {
-    :plain(:record(fields)) if not fields.is_empty() =>
-      "<h2>Fields</h2>{field_table(fields, :response)}"
-    :plain(shape) => "<h2>Definition</h2>\n<div>{describe(shape, :response)}</div>\n"
+    :plain(:record(fields)) if not fields.is_empty() => "<h2>Fields</h2>{field_table(fields, none)}"
+    :plain(shape) => "<h2>Definition</h2>\n<div>{describe(shape, none)}</div>\n"
     :variant(alternatives) => table_section("Alternatives", alternatives.map(alternative => {
       row(
         "<code>{alternative.name}</code>",
-        "{paragraphs(alternative.doc)}{describe(alternative.shape, :response)}",
+        "{paragraphs(alternative.doc)}{describe(alternative.shape, none)}",
       )
     }))
   }

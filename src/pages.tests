@@ -81,3 +81,21 @@ test "what's marked as the server's is in no request, or else the description is
     expect not page.html.contains("secret") and not page.html.contains("server")
   }
 }
+
+test "what's marked as the client's is in no response, or else the description is refused" {
+  member = "client {each("secret", `"secret"`)}{each("", ": int", `?: {}`, `: {}`)}"
+  description = each(places_of_members).replace("@", member)
+  pages = pages_of(Reference(description + ` operation put PUT "/" { response 200: T }`)) catch _ {
+    return
+  }
+
+  for page in pages.filter(page => page.name.starts_with("operation-")) {
+    expect not page.html.contains("secret") and not page.html.contains("client")
+  }
+}
+
+test "a type's page lists all its fields, however deep" {
+  frame = each(`type T = { @ }`, `type T = list of { a: { @ } }`, `variant T { a: { @ } }`)
+  pages = pages_of(Reference(frame.replace("@", "server s: int, client c: int, fixed f: int")))
+  expect ["s", "c", "f"].all(name => pages[1].html.contains("<code>{name}</code>"))
+}

@@ -5,7 +5,7 @@ import ./parser
 import ./problems { Invalid, fail_if_any }
 import ./service { Service }
 import ./sizes { Sizes, has_size_if_finite }
-import ./validity { is_finite }
+import ./validity { is_finite_on_both_sides }
 
 pub type Reference {
   pub readonly service: Service,
@@ -14,7 +14,7 @@ pub type Reference {
 }
   claim @requests.side == :request and @responses.side == :response
   claim identical(@requests.types, @service.types) and identical(@responses.types, @service.types)
-  claim every name, _ in @service.types { is_finite(@service.types, :response, name) }
+  claim every name, _ in @service.types { is_finite_on_both_sides(@service.types, name) }
 
 pub fn Reference.new(source: Str) -> Reference {
   claim if succeeds {
@@ -22,19 +22,17 @@ pub fn Reference.new(source: Str) -> Reference {
   }
 
   claim if parser.parse(source) returns service {
-    if every name, _ in service.types { is_finite(service.types, :response, name) } {
+    if every name, _ in service.types { is_finite_on_both_sides(service.types, name) } {
       succeeds == parameter_problems(service).is_empty()
     } else {
-      fails Invalid { problems } and reports_endless_types(problems, service.types, :response)
+      fails Invalid { problems } and reports_endless_types(problems, service.types)
     }
   }
 
   service = parser.parse(source)
-
-  // A request needs no more than a response does, so it can end wherever a response can.
-  responses = Sizes(service.types, :response)
-  fail_if_any(endless_types(responses))
-  fail_if_any(parameter_problems(service))
   requests = Sizes(service.types, :request)
+  responses = Sizes(service.types, :response)
+  fail_if_any(endless_types(requests, responses))
+  fail_if_any(parameter_problems(service))
   Reference { service, requests, responses }
 }

@@ -6,8 +6,8 @@ pub type Side = request | response
 
 pub type Shape = scalar(Scalar) | list(Length, Shape) | record(List<Field>) | named(Text)
 
-// Only the server sets a `server` field. A `fixed` one can't be changed.
-pub type Mark = server | fixed
+// Only that side sends a `server` or a `client` field. A `fixed` one can't be changed.
+pub type Mark = server | client | fixed
 
 pub data Field {
   name: Text,
@@ -17,7 +17,12 @@ pub data Field {
   doc: Text = "",
 }
 
-pub fn Field.is_allowed(self, side: Side) -> Bool { side == :response or @mark != :server }
+pub fn Field.is_allowed(self, side: Side) -> Bool {
+  match side {
+    :request => @mark != :server
+    :response => @mark != :client
+  }
+}
 
 pub fn Field.is_required(self, side: Side) -> Bool { @is_allowed(side) and not @is_optional }
 

@@ -28,7 +28,7 @@ pub spec fn fits(types: Types, side: Side, shape: Shape, value: Value, depth: In
 }
 
 // The members are the fields, in order, with nothing extra. An optional field may be missing. One
-// that the server sets has to be missing from a request.
+// that only the other side sends has to be.
 pub spec fn members_fit(
   types: Types,
   side: Side,
@@ -40,9 +40,7 @@ pub spec fn members_fit(
 
   field = fields.last() else return members.is_empty()
   earlier = fields[..fields.size - 1]
-  if field.mark == :server and side == :request {
-    return members_fit(types, side, earlier, members, depth)
-  }
+  if is_withheld(field, side) { return members_fit(types, side, earlier, members, depth) }
 
   if field.is_optional and members_fit(types, side, earlier, members, depth) { return true }
 
@@ -55,6 +53,10 @@ pub spec fn members_fit(
 // Whether the type has a finite value that `side` may send.
 pub spec fn is_finite(types: Types, side: Side, name: Text) -> Bool {
   any names: Int { can_end(types, side, :named(name), names) }
+}
+
+pub spec fn is_finite_on_both_sides(types: Types, name: Text) -> Bool {
+  is_finite(types, :request, name) and is_finite(types, :response, name)
 }
 
 // Whether `shape` has a finite value, in which named types nest at most `names` deep. Unlike
@@ -78,7 +80,11 @@ pub spec fn can_end(types: Types, side: Side, shape: Shape, names: Int) -> Bool 
 }
 
 pub spec fn can_be_left_out(field: Field, side: Side) -> Bool {
-  field.is_optional or (field.mark == :server and side == :request)
+  field.is_optional or is_withheld(field, side)
+}
+
+pub spec fn is_withheld(field: Field, side: Side) -> Bool {
+  (field.mark == :server and side == :request) or (field.mark == :client and side == :response)
 }
 
 // This only shows that a recursion over a shape ends.
@@ -120,7 +126,8 @@ pub spec fn code_point_count(value: Value) -> Int {
 }
 
 // What a reader must never be handed, at any record inside a valid value: a request with a field
-// that isn't the client's to set, or a record that lacks a field that has to be there.
+// that isn't the client's to set, a response with one that only the client sends, or a record that
+// lacks a field that has to be there.
 pub proof fn no_field_is_wrong_or_missing(
   types: Types,
   side: Side,
@@ -131,7 +138,9 @@ pub proof fn no_field_is_wrong_or_missing(
   require members_fit(types, side, fields, members, depth)
   claim every member in members {
     any field in fields {
-      field.name == member.name and not (side == :request and field.mark == :server)
+      field.name == member.name
+        and not (side == :request and field.mark == :server)
+        and not (side == :response and field.mark == :client)
     }
   }
 

@@ -15,7 +15,7 @@ from urllib.parse import parse_qs, unquote
 
 from descriptions import (description_of, literal, random_range, random_scalar, random_shape,
                           random_text, random_types, rng, source_of)
-from model import alternatives, is_valid, least_size
+from model import alternatives, are_finite, is_valid
 from reader import check_figures, check_links, figures_in, sections_of
 
 if not shutil.which("curl"):
@@ -229,7 +229,7 @@ for size in [60_000, 99_999, 100_001, 128 * 1024 - 1, 128 * 1024, 500_000]:
 
 while seen["operations"] < 300:
     generated = random_types()
-    if all(least_size(generated, False, ("named", name)) < math.inf for name in generated):
+    if are_finite(generated):
         try:
             check(generated)
         except Exception:

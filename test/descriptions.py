@@ -5,7 +5,7 @@ from decimal import Decimal
 
 rng = random.Random(1)
 FIELD_NAMES = ["a", "id", "server", "client", "fixed", "né", "it's <b>", 'q"\\']
-MARKS = [None] * 4 + ["server", "server", "fixed"]
+MARKS = [None] * 4 + ["server", "client"] * 2 + ["fixed"]
 CHARACTERS = "ab1 .;:@%&+=/?#$`!*'\"\\<>{}[]é\u00a0\u2028😀"
 FORMATTED = {
     "date": ["2024-02-29", "0001-12-31"],
@@ -95,6 +95,14 @@ def random_nest():
             first, ("list", rng.randint(1, 2), None, first), ("record", fields),
             ("variant", {"x": first, "y": second}), ("variant", {"x": first, "y": ("bool",)})])
     return types | {names[-1]: random_type(names)}
+
+
+def random_tangle():
+    """Returns records that need each other, so that their loops tend to differ by side."""
+    names = [f"T{number}" for number in range(rng.randint(2, 6))]
+    return {name: ("record", {
+        field: (rng.choice([None, "server", "client", "client"]), False, ("named", rng.choice(names)))
+        for field in "ab"[:rng.randint(1, 2)]}) for name in names}
 
 
 def literal(value):

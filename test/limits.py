@@ -1,7 +1,6 @@
 #!/usr/bin/env python3
 """Pads random examples until the largest is exactly at a limit, and then to one more."""
 import json
-import math
 import os
 import re
 import shlex
@@ -10,7 +9,7 @@ from collections import Counter
 from pathlib import Path
 
 from descriptions import description_of, random_nest, random_types, rng
-from model import code_points_of, least_size, size_of
+from model import are_finite, code_points_of, size_of
 from reader import figures_in, sections_of
 
 # Each limit's measure, and a shape that adds one to that for each unit of its length.
@@ -77,7 +76,7 @@ def check(types):
 
 while seen.total() < 120:
     generated = rng.choice([random_types, random_nest])()
-    if all(least_size(generated, False, ("named", name)) < math.inf for name in generated):
+    if are_finite(generated):
         try:
             check(generated)
         except Exception:

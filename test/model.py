@@ -45,7 +45,7 @@ def is_between(low, number, high):
 
 
 def is_sent(mark, is_request):
-    return not (mark == "server" and is_request)
+    return mark != ("server" if is_request else "client")
 
 
 def alternatives(shape):
@@ -111,6 +111,14 @@ def least_size(types, is_request, shape, outer=()):
     return min(map(least, alternatives(shape).values()), default=1)
 
 
+def endless_in(types, is_request):
+    return [name for name in types if least_size(types, is_request, ("named", name)) == math.inf]
+
+
+def are_finite(types):
+    return not endless_in(types, True) and not endless_in(types, False)
+
+
 def most_size(types, is_request, shape, outer=()):
     """Leaves out values with a list that's longer than it needs to be to show an item."""
     def most(inner):
@@ -154,15 +162,16 @@ def names_in(shape):
     return [name for inner in alternatives(shape).values() for name in names_in(inner)]
 
 
-def needs_in(shape, place):
-    """Returns the places that a response has to fill with a named type, each with that name."""
+def needs_in(is_request, shape, place):
+    """Returns the places that this side has to fill with a named type, each with that name."""
     match shape:
         case ("named", name):
             return [(place, name)]
         case ("list", low, _, item):
-            return needs_in(item, f"{place}[]") if low else []
+            return needs_in(is_request, item, f"{place}[]") if low else []
         case ("record", fields):
-            return [need for name, (_, optional, inner) in fields.items() if not optional
-                    for need in needs_in(inner, f"{place}.{name}")]
+            return [need for name, (mark, optional, inner) in fields.items()
+                    if not optional and is_sent(mark, is_request)
+                    for need in needs_in(is_request, inner, f"{place}.{name}")]
     return [(f"{place}.{name}", target) for name, inner in alternatives(shape).items()
-            for _, target in needs_in(inner, "")]
+            for _, target in needs_in(is_request, inner, "")]

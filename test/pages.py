@@ -1,15 +1,14 @@
 #!/usr/bin/env python3
 """Runs the built program on random descriptions, and checks the saved pages and the reports."""
 import json
-import math
 import os
 import re
 import shlex
 import subprocess
 from pathlib import Path
 
-from descriptions import description_of, random_nest, random_types
-from model import least_size, needs_in
+from descriptions import description_of, random_nest, random_tangle, random_types
+from model import endless_in, needs_in
 from reader import check_figures, check_links, figures_in, sections_of
 
 
@@ -29,25 +28,36 @@ def check_pages(types):
         check_examples(types, ("named", name), False, operation["Response 200"])
 
 
-def check_loops(types, endless, report):
+def is_real(types, is_request, reasons, name):
     """Every step that a message shows has to be there, and has to need a type that's endless."""
+    endless = endless_in(types, is_request)
+    needs = {own: {(place, target) for place, target in needs_in(is_request, types[own], own)
+                   if own in endless and target in endless} for own in types}
+    place, _, loop = reasons[name].partition(" the loop ")
+    if loop.startswith("that's shown for "):
+        loop = reasons[loop.removeprefix("that's shown for ")].partition(" the loop ")[2]
+    steps = loop.split(" -> ")
+    owners = [step[:2] for step in steps]
+    assert len(steps) > 1 and owners[0] == steps[-1], reasons
+    if not all((step, target) in needs[step[:2]] for step, target in zip(steps, owners[1:])):
+        return False
+    if place == "of":
+        return owners[0] == name
+
+    reached = {target for own, target in needs[name] if f"{own} leads into" == place}
+    for _ in endless:
+        reached |= {target for source in reached for _, target in needs[source]}
+    return owners[0] in reached
+
+
+def check_loops(types, report):
     reasons = dict(re.findall(r"(\w+) has no finite value, because (.*?)(?:, and no other.*)?$",
                               report, re.M))
-    needs = {name: {(place, target) for place, target in needs_in(types[name], name)
-                    if target in endless} for name in endless}
-    for name, reason in reasons.items():
-        if reason.startswith("of the loop "):
-            steps = reason.removeprefix("of the loop ").split(" -> ")
-            owners = [step[:2] for step in steps]
-            assert len(steps) > 1 and owners[0] == steps[-1] == name, reason
-            assert all((place, target) in needs[place[:2]]
-                       for place, target in zip(steps, owners[1:]))
-        else:
-            place, head = reason.split(" leads into the loop that's shown for ")
-            reached = {target for own, target in needs[name] if own == place}
-            for _ in endless:
-                reached |= {target for source in reached for _, target in needs[source]}
-            assert head in reached and reasons[head].startswith("of the loop "), reason
+    for name in reasons:
+        assert is_real(types, True, reasons, name) or is_real(types, False, reasons, name), report
+    loops = [frozenset(reason.partition(" the loop ")[2].split(" -> ")[:-1])
+             for reason in reasons.values() if " -> " in reason]
+    assert len(set(loops)) == len(loops), report
 
 
 def check(types):
@@ -57,17 +67,17 @@ def check(types):
     Path("random.api").write_text(description_of(types) + "".join(operations), "utf-8")
     run = subprocess.run([os.environ["PROGRAM"], "random.api", "-o", "site"],
                          capture_output=True, encoding="utf-8")
-    endless = [name for name in types if least_size(types, False, ("named", name)) == math.inf]
+    endless = sorted({*endless_in(types, True), *endless_in(types, False)})
     assert re.findall(r"(\w+) has no finite value", run.stderr) == endless, run.stderr
     assert run.returncode == (1 if endless else 0), run.stderr
-    check_loops(types, endless, run.stderr)
+    check_loops(types, run.stderr)
     if not endless:
         check_pages(types)
     return not endless
 
 
 outcomes = []
-for generate in [random_types] * 600 + [random_nest] * 200:
+for generate in [random_types] * 600 + [random_nest] * 200 + [random_tangle] * 400:
     generated = generate()
     try:
         outcomes.append(check(generated))
