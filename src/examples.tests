@@ -18,6 +18,7 @@ type Part =
   | two(Target)
   | any_number(Target)
   | optional(Target)
+  | nullable(Target)
   | server_set(Target)
   | client_sent(Target)
 
@@ -29,6 +30,7 @@ fn Part.source(self) -> Text {
     :one(target) => "T{target}"
     :two(target) => "list(2..) of T{target}"
     :any_number(target) => "list of T{target}"
+    :nullable(target) => "nullable T{target}"
     :optional(target) => "\{ x?: T{target} }"
     :server_set(target) => "\{ server x: T{target} }"
     :client_sent(target) => "\{ client x: T{target} }"
@@ -55,7 +57,7 @@ fn model_size(sketches: [Sketch], side: Side, at: Int, outer: [Int]) -> Int? {
 
 fn model_part_size(sketches: [Sketch], side: Side, part: Part, outer: [Int]) -> Int? {
   match part {
-    :leaf | :any_number(_) | :optional(_) => 1
+    :leaf | :any_number(_) | :optional(_) | :nullable(_) => 1
     :one(target) => model_size(sketches, side, target, outer)
     :two(target) => 1 + 2 * (try model_size(sketches, side, target, outer))
     :server_set(_) if side == :request => 1
@@ -67,7 +69,7 @@ fn model_part_size(sketches: [Sketch], side: Side, part: Part, outer: [Int]) -> 
 
 fn counted(value: Value) -> Int {
   match value {
-    :sample(_) => 1
+    :null | :sample(_) => 1
     :list(items) => 1 + items.sum(item => counted(item))
     :object(members) => 1 + members.sum(member => counted(member.value))
   }

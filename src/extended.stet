@@ -38,6 +38,8 @@ fn Search.extend(edit self, sizes: Sizes, shape: Shape, depth: Int) -> Value? {
   check_writable(sizes, shape, depth)
   match shape {
     :scalar(_) => none
+    :nullable(inner) if sizes.of(inner) != 1 => @addition(sizes, inner, depth - 1)
+    :nullable(inner) => @extend(sizes, inner, depth - 1)
     :list(length, item) => :list(try @extend_items(sizes, length, item, depth - 1))
     :record(fields) => :object(try @extend_members(sizes, fields, depth - 1))
     :named(name) => {

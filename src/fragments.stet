@@ -37,6 +37,7 @@ pub fn describe(shape: Shape, side: Side?) -> Html {
     :scalar(scalar) => describe_scalar(scalar.kind)
     :list(length, item) => "list{length_note(length, "item")} of {describe(item, side)}"
     :record(fields) => "object{field_table(fields, side)}"
+    :nullable(inner) => "null or {describe(inner, side)}"
     :named(name) => link(:data_type(name))
   }
 }

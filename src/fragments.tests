@@ -14,6 +14,11 @@ test "ranges are put in words" {
   expect described("list(2..2) of A") == "list (exactly 2 items) of <a href='type-A.html'>A</a>"
 }
 
+test "null is named before the other values" {
+  expect described("nullable list of nullable A")
+    == "null or list of null or <a href='type-A.html'>A</a>"
+}
+
 test "a request's table lacks what the server sets" {
   source = `{ server id: int }`
   expect described(source, :response).contains("<code>id</code> <small>set by the server</small>")

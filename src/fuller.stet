@@ -1,4 +1,5 @@
-// Builds a shape's fuller value, which has its optional fields and some items in its lists.
+// Builds a shape's fuller value, which has its optional fields, some items in its lists, and values
+// in place of null.
 //
 // Filling in everything would never end for a recursive type, and would put a whole service on
 // each page for a well-connected one. So a named type is filled in once, or a variant once for each
@@ -58,6 +59,7 @@ fn Progress.fill(edit self, sizes: Sizes, shape: Shape, levels: Int, depth: Int)
   check_writable(sizes, shape, depth)
   match shape {
     :scalar(scalar) => :sample(scalar)
+    :nullable(inner) => @fill(sizes, inner, levels, depth - 1)
     :list(length, item) => :list(@fill_items(sizes, length, item, levels - 1, depth - 1))
     :record(fields) => :object(@fill_members(sizes, fields, levels - 1, depth - 1))
     :named(name) => {
@@ -172,6 +174,7 @@ fn shape_for_visit(side: Side, body: Body, visit: Size) -> read Shape? {
 fn breadth(side: Side, shape: Shape) -> Int {
   match shape {
     :scalar(_) => 1
+    :nullable(inner) => breadth(side, inner)
     :list(_, item) => 1 + breadth(side, item)
     :record(fields) =>
       1 + fields.sum(field => if field.is_allowed(side) { breadth(side, field.shape) } else { 0 })

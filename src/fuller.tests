@@ -59,3 +59,21 @@ test "something deep that's too large to add doesn't refuse the example" {
   source = `type A = { b: B } type B = { c: C } type C = { d?: list(281474976710656..) of int }`
   expect fuller_a(source) == `{"b":{"c":{}}}`
 }
+
+test "it has a value in place of null, even if that's no larger" {
+  expect fuller_a(`type A = { bio: nullable text }`) == `{"bio":"example bio"}`
+  expect fuller_a(`type A = nullable list of nullable nullable int`) == "[1]"
+}
+
+test "null ends a recursion" {
+  expect fuller_a(`type A = { next: nullable A }`) == `{"next":{"next":null}}`
+  expect fuller_a(`type A = list(1..) of nullable A`) == "[[null]]"
+  expect fuller_a(`type A = nullable B type B = A`) == "null"
+}
+
+test "a deep null gives way to a larger value, if there's nothing else to add" {
+  deep = `type A = { b: B } type B = { c: C } type C = { d: nullable D } type D = `
+  expect fuller_a(deep + each(`{ n: int }`, `{ n?: int }`, `nullable { n: int }`))
+    == `{"b":{"c":{"d":{"n":1}}}}`
+  expect fuller_a(deep + each("int", "nullable D")) == `{"b":{"c":{"d":null}}}`
+}

@@ -11,6 +11,7 @@ pub spec fn is_json_for(text: [u8], value: Value) -> Bool {
 // The value as RFC 8259 writes it, with no white space.
 pub spec fn json_text(value: Value) -> [u8] {
   match value {
+    :null => "null".bytes
     :sample(scalar) => match scalar.sample() {
       :boolean(flag) => if flag { "true".bytes } else { "false".bytes }
       :integer(number) => signed_decimal(number)

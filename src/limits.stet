@@ -23,6 +23,7 @@ pub spec fn parts_are_writable(sizes: Sizes, shape: Shape, levels: Int, depth: I
   if depth <= 0 or not is_writable(sizes, shape, depth) { return false }
   levels <= 0 or match shape {
     :scalar(_) => true
+    :nullable(inner) => parts_are_writable(sizes, inner, levels, depth - 1)
     :list(_, item) => parts_are_writable(sizes, item, levels - 1, depth - 1)
     :record(fields) => most_in_record(sizes, fields, levels - 1, depth - 1) <= 100_000
       and every field in fields {
@@ -48,6 +49,7 @@ pub spec fn most_values(sizes: Sizes, shape: Shape, levels: Int, depth: Int) -> 
   if levels <= 0 or depth <= 0 { return fewest }
   match shape {
     :scalar(_) => 1
+    :nullable(inner) => most_values(sizes, inner, levels, depth - 1)
     :list(_, item) => fewest + 2 * most_values(sizes, item, levels - 1, depth - 1)
     :record(fields) => most_in_record(sizes, fields, levels - 1, depth - 1)
     :named(name) => {
@@ -102,7 +104,7 @@ pub spec fn nests_within(sizes: Sizes, shape: Shape, depth: Int) -> Bool {
   decreases max(depth, 0)
 
   depth > 0 and match shape {
-    :scalar(_) => true
+    :scalar(_) | :nullable(_) => true
     :list(length, item) => length.low == 0 or nests_within(sizes, item, depth - 1)
     :record(fields) => every field in fields {
       can_be_left_out(field, sizes.side) or nests_within(sizes, field.shape, depth - 1)

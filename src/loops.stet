@@ -193,7 +193,7 @@ fn needs_of(sizes: Sizes, name: Str, body: Body) -> List<Need> {
 fn needs_in(sizes: Sizes, shape: Shape, place: Str) -> List<Need> {
   if sizes.of(shape) is not none { return [] }
   match shape {
-    :scalar(_) => []
+    :scalar(_) | :nullable(_) => []
     :list(_, item) => needs_in(sizes, item, "{place}[]")
     :record(fields) => fields.flat_map(field => {
       if field.is_required(sizes.side) {

@@ -75,3 +75,8 @@ test "a type that's only endless in a request isn't referred to a response's loo
       "C has no finite value, because C.b leads into the loop that's shown for B",
     ]
 }
+
+test "null is a way out of any loop" {
+  expect report("type A = {each("nullable A", "list(1..) of nullable A", `{ a: nullable A }`)}")
+    == []
+}

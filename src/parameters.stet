@@ -47,6 +47,10 @@ fn mistake(types: Types, operation: Operation, parameter: Parameter) -> Text? {
     body = resolved(types, item)
   }
 
+  if body is :plain(:nullable(_)) {
+    return "can't be null or hold a null, since it's sent as text"
+  }
+
   samples = plain_samples(body)
     else return "has to be a scalar, a variant of bare names, or in a query a list of those"
   if parameter.location == :path and samples.any(sample => sample is :text("" | "." | "..")) {

@@ -3,6 +3,8 @@ import ./parser
 fn problems_with(path: Str, line: Str) -> Text {
   types = `
     type Id = int type Other = Id
+    type Tag = nullable text type Label = Tag type Labels = list of Label
+    type Nothing = nullable Nothing
     variant Bare { a, b } variant Full { a, b: int } variant Spaced { a, "b " }
     `
   service = parser.parse("operation a GET \"{path}\" \{ {line} } {types}")
@@ -21,6 +23,15 @@ test "what plain text can't hold is refused" {
     each(`query p: {}`, "query p: Full", "header p?: list of int", "query p?: list of list of int")
   expect problems_with("/", line)
     == "p has to be a scalar, a variant of bare names, or in a query a list of those"
+}
+
+test "a parameter that could be null, or hold one, is refused" {
+  shape = each("nullable int", "Label", "Nothing", "nullable Bare", "nullable list of int")
+  refusal = "p can't be null or hold a null, since it's sent as text"
+  expect problems_with(`/{p}`, "path p: {shape}") == refusal
+  expect problems_with("/", "{each("header p:", "query p?:", "query p?: list of")} {shape}")
+    == refusal
+  expect problems_with("/", "query p?: Labels") == refusal
 }
 
 test "a required parameter can't vanish from the address" {

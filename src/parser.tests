@@ -330,3 +330,13 @@ test "a name that's too long for a file is refused" {
   expect problems_in("type {"A".repeat(250)} = int")
     == "1:6: this name is too long: the limit is 200 characters"
 }
+
+test "nullable takes the whole type that follows it" {
+  expect body_of("type A = nullable list of nullable A")
+    == :plain(:nullable(:list(Length {}, :nullable(:named("A")))))
+  expect problems_in("type A = nullable") == "1:18: expected a type"
+  expect problems_in("type nullable = int") == "1:6: nullable is the name of a built-in type"
+  expect problems_in(`type Nullable = { nullable: int }`) == ""
+  expect problems_in("type A = {"nullable ".repeat(100_000)} int")
+    .ends_with("this nests too deeply to read")
+}

@@ -124,7 +124,7 @@ fn plain_texts(value: Value) -> List<Text> {
   match value {
     :sample(scalar) => if scalar.sample() is :text(text) { [text] } else { [value.json()] }
     :list(items) => items.flat_map(item => plain_texts(item))
-    :object(_) => panic("a parameter that could hold a record has been refused")
+    :null | :object(_) => panic("a parameter that could hold null or a record has been refused")
   }
 }
 

@@ -125,7 +125,7 @@ fn shape_size(known: Map<Text, Count>, side: Side, shape: Shape) -> Count? {
   claim result == least(known, side, shape)
 
   match shape {
-    :scalar(_) => 1
+    :scalar(_) | :nullable(_) => 1
     :list(length, _) if length.low == 0 => 1
     :list(length, item) => counted(1 + i128(length.low) * i128(try shape_size(known, side, item)))
     :record(fields) => record_size(known, side, fields)
@@ -159,7 +159,7 @@ spec fn all_can_end(known: Map<Text, Count>, types: Types, side: Side) -> Bool {
 // The size of a shape's smallest value, given the sizes of the types that it names.
 pub spec fn least(known: Map<Text, Count>, side: Side, shape: Shape) -> Count? {
   match shape {
-    :scalar(_) => 1
+    :scalar(_) | :nullable(_) => 1
     :list(length, _) if length.low == 0 => 1
     :list(length, item) => min(1 + length.low * (try least(known, side, item)), too_large)
     :record(fields) => least_record(known, side, fields)

@@ -21,6 +21,7 @@ pub fn smallest(sizes: Sizes, shape: Shape, depth: Int) -> Value {
   check_writable(sizes, shape, depth)
   match shape {
     :scalar(scalar) => :sample(scalar)
+    :nullable(_) => :null
     :list(length, _) if length.low == 0 => :list([])
     :list(length, item) => :list(List.filled(length.low, smallest(sizes, item, depth - 1)))
     :record(fields) => :object(required_members(sizes, fields, depth - 1))

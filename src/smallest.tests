@@ -33,3 +33,8 @@ test "a value that can't be written is refused" {
   expect smallest_a("type A = list(99999999..) of list(99999999..) of int") fails :too_many_values
   expect smallest_a("type A = {"list(1..) of ".repeat(9)} int") fails :too_deep
 }
+
+test "what can be null is, even if its other values are no larger" {
+  expect smallest_a(`type A = { a: nullable int, b: list(2..) of B } type B = nullable A`)
+    == `{"a":null,"b":[null,null]}`
+}

@@ -4,7 +4,12 @@ import ./scalars { Length, Scalar }
 // Who sends a value: the client in a request, or the server in a response.
 pub type Side = request | response
 
-pub type Shape = scalar(Scalar) | list(Length, Shape) | record(List<Field>) | named(Text)
+pub type Shape =
+  | scalar(Scalar)
+  | list(Length, Shape)
+  | record(List<Field>)
+  | named(Text)
+  | nullable(Shape)
 
 // Only that side sends a `server` or a `client` field. A `fixed` one can't be changed.
 pub type Mark = server | client | fixed

@@ -43,6 +43,9 @@ pub fn Usage.of(self, name: Str) -> List<Use> { @by_type.get(name) else [] }
 fn Usage.add(edit self, user: Subject, section: Str, shape: Shape, path: Str = "") {
   match shape {
     :scalar(_) => {}
+    :nullable(inner) if section.is_empty() and path.is_empty() and inner is :named(_) =>
+      @add(user, "it or null", inner)
+    :nullable(inner) => @add(user, section, inner, path)
     :list(_, item) => @add(user, section, item, "{path}[]")
     :record(fields) => for field in fields {
       @add(user, section, field.shape, "{path}.{field.name}")

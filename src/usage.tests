@@ -26,3 +26,13 @@ test "every place that can name a type is found" {
   ]
   expect usage.of("Record") == []
 }
+
+test "a type is found behind nullable" {
+  usage = Usage(parser.parse(`
+    type T = int
+    type Maybe = nullable T
+    type Record = nullable { a: list of nullable T }
+    operation op GET "/" { response 200: nullable T }
+    `))
+  expect usage.of("T").map(use => use.place) == ["response 200", "it or null", "field a[]"]
+}

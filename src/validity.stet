@@ -18,6 +18,7 @@ pub spec fn fits(types: Types, side: Side, shape: Shape, value: Value, depth: In
       and every item in items { fits(types, side, item_shape, item, depth - 1) }
     :record(fields) =>
       value is :object(members) and members_fit(types, side, fields, members, depth - 1)
+    :nullable(inner) => value is :null or fits(types, side, inner, value, depth - 1)
     :named(name) => types.get(name) is some(definition) and match definition.body {
       :plain(inner) => fits(types, side, inner, value, depth - 1)
       :variant(alternatives) => any alternative in alternatives {
@@ -65,7 +66,7 @@ pub spec fn can_end(types: Types, side: Side, shape: Shape, names: Int) -> Bool 
   decreases (max(names, 0), written_size(shape))
 
   match shape {
-    :scalar(_) => true
+    :scalar(_) | :nullable(_) => true
     :list(length, item) => length.low == 0 or can_end(types, side, item, names)
     :record(fields) => every field in fields {
       can_be_left_out(field, side) or can_end(types, side, field.shape, names)
@@ -95,7 +96,7 @@ pub spec fn written_size(shape: Shape) -> Int {
   }
 
   match shape {
-    :list(_, item) => 1 + written_size(item)
+    :list(_, inner) | :nullable(inner) => 1 + written_size(inner)
     :record(fields) => 1 + fields.sum(field => written_size(field.shape))
     :scalar(_) | :named(_) => 1
   }
@@ -106,7 +107,7 @@ pub spec fn value_count(value: Value) -> Int {
   claim result >= 1
 
   match value {
-    :sample(_) => 1
+    :null | :sample(_) => 1
     :list(items) => 1 + items.sum(item => value_count(item))
     :object(members) => 1 + members.sum(member => value_count(member.value))
   }
@@ -118,6 +119,7 @@ pub spec fn code_point_count(value: Value) -> Int {
   claim result >= 0
 
   match value {
+    :null => 0
     :sample(scalar) => scalar.code_points()
     :list(items) => items.sum(item => code_point_count(item))
     :object(members) =>

@@ -8,7 +8,7 @@ pub type Atom = boolean(Bool) | integer(Int) | number(F64) | text(Text)
 
 // It borrows its names and samples from the description, so the memory that it takes depends on how
 // many values it has, and not on how long its texts are.
-pub type Value = sample(read Scalar) | list(List<Value>) | object(List<Member>)
+pub type Value = null | sample(read Scalar) | list(List<Value>) | object(List<Member>)
 pub data Member { name: Str, value: Value }
 
 // How many JSON values it has, counting itself.
@@ -16,7 +16,7 @@ pub fn Value.count(self) -> Int {
   claim result == value_count(self)
 
   match self {
-    :sample(_) => 1
+    :null | :sample(_) => 1
     :list(items) => 1 + items.sum(item => item.count())
     :object(members) => 1 + members.sum(member => member.value.count())
   }
@@ -35,6 +35,7 @@ fn Value.encode(self, edit out: json.Encoder) {
   claim out.text == (old out).text_with_comma_if_needed() + json_text(self) and out.comma_is_due
 
   match self {
+    :null => out.add_null()
     :sample(scalar) => match scalar.sample() {
       :boolean(flag) => out.add_bool(flag)
       :integer(number) => out.add_int(number)
@@ -80,6 +81,7 @@ test "every kind of value is written as JSON" {
   value = Value.object([
     Member { name: "items", value: :list(items) },
     Member { name: "rest", value: :object([]) },
+    Member { name: "last", value: :null },
   ])
-  expect value.json() == `{"items":[true,-3,0.5,"a\"b"],"rest":{}}`
+  expect value.json() == `{"items":[true,-3,0.5,"a\"b"],"rest":{},"last":null}`
 }

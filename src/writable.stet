@@ -35,6 +35,7 @@ fn room_after(value: Value, room: Size) -> Size? {
 
   var left = room
   match value {
+    :null => {}
     :sample(scalar) => left = try Size.of(left - scalar.code_points())
     :list(items) => for item in items { left = try room_after(item, left) }
     :object(members) => for member in members {

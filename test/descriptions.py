@@ -52,8 +52,10 @@ def random_scalar():
 
 
 def random_shape(names, depth=0):
-    kinds = ["scalar"] * 4 + ["named"] * 2
+    kinds = ["scalar"] * 4 + ["named"] * 2 + ["nullable"]
     kind = rng.choice(kinds + (["list", "record", "record"] if depth < 2 else []))
+    if kind == "nullable":
+        return (kind, random_shape(names, depth))
     if kind == "list":
         return (kind, *random_range(0, 2), random_shape(names, depth + 1))
     if kind == "record":
@@ -92,7 +94,7 @@ def random_nest():
         first, second = (("named", rng.choice(names[at + 1:at + 3])) for _ in range(2))
         fields = {"a": (None, False, first), "b": (rng.choice(MARKS), False, second)}
         types[name] = rng.choice([
-            first, ("list", rng.randint(1, 2), None, first), ("record", fields),
+            first, ("list", rng.randint(1, 2), None, first), ("record", fields), ("nullable", first),
             ("variant", {"x": first, "y": second}), ("variant", {"x": first, "y": ("bool",)})])
     return types | {names[-1]: random_type(names)}
 
@@ -121,6 +123,8 @@ def source_of(shape):
             return literal(text)
         case ("sampled", inner, sample):
             return f"{source_of(inner)} e.g. {literal(sample)}"
+        case ("nullable", inner):
+            return f"nullable {source_of(inner)}"
         case ("list", low, high, item):
             return f"{source_of(('list', low, high))} of {source_of(item)}"
         case ("record", fields):

@@ -82,6 +82,8 @@ def is_valid(types, is_request, shape, value):
             return type(value) is str and is_between(low, len(value), high)
         case ("named", name):
             return valid(types[name], value)
+        case ("nullable", inner):
+            return value is None or valid(inner, value)
         case ("list", low, high, item):
             return (type(value) is list and is_between(low, len(value), high)
                     and all(valid(item, part) for part in value))
@@ -103,6 +105,8 @@ def least_size(types, is_request, shape, outer=()):
             return math.inf
         case ("named", name):
             return least_size(types, is_request, types[name], (*outer, name))
+        case ("nullable", _):
+            return 1
         case ("list", low, _, item):
             return 1 + sum(least(item) for _ in range(low or 0))
         case ("record", fields):
@@ -119,6 +123,15 @@ def are_finite(types):
     return not endless_in(types, True) and not endless_in(types, False)
 
 
+def is_only_null(types, shape, outer=()):
+    match shape:
+        case ("named", name):
+            return name in outer or is_only_null(types, types[name], (*outer, name))
+        case ("nullable", inner):
+            return is_only_null(types, inner, outer)
+    return False
+
+
 def most_size(types, is_request, shape, outer=()):
     """Leaves out values with a list that's longer than it needs to be to show an item."""
     def most(inner):
@@ -126,9 +139,11 @@ def most_size(types, is_request, shape, outer=()):
 
     match shape:
         case ("named", name) if name in outer:
-            return math.inf
+            return 1 if is_only_null(types, shape) else math.inf
         case ("named", name):
             return most_size(types, is_request, types[name], (*outer, name))
+        case ("nullable", inner):
+            return most(inner)
         case ("list", low, high, item):
             return 1 if high == 0 else 1 + (low or 1) * most(item)
         case ("record", fields):
@@ -155,8 +170,8 @@ def names_in(shape):
     match shape:
         case ("named", name):
             return [name]
-        case ("list", _, _, item):
-            return names_in(item)
+        case ("list", _, _, inner) | ("nullable", inner):
+            return names_in(inner)
         case ("record", fields):
             return [name for _, _, inner in fields.values() for name in names_in(inner)]
     return [name for inner in alternatives(shape).values() for name in names_in(inner)]

@@ -1,7 +1,7 @@
 // Scalars, ranges, lists and records.
 part of parser
 
-type BuiltIn = bool | int | number | text | list
+type BuiltIn = bool | int | number | text | list | nullable
 
 fn is_built_in(name: Str) -> Bool {
   BuiltIn.from_name(name) is not none or Format.from_name(name) is not none
@@ -50,6 +50,7 @@ fn Parser.shape(edit self, label: Str) -> Shape {
       if not @eat_keyword("of") { fail @problem_here("expected of, as in list of text") }
       return :list(length, @shape(label))
     }
+    :nullable => return :nullable(@shape(label))
   }
 
   @scalar(kind, label)

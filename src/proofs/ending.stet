@@ -39,7 +39,7 @@ proof fn sized_shape_ends(known: Map<Text, Count>, types: Types, side: Side, sha
   claim if least(known, side, shape) is not none { can_end(types, side, shape, known.size) }
 
   match shape {
-    :scalar(_) | :named(_) => {}
+    :scalar(_) | :nullable(_) | :named(_) => {}
     :list(_, item) => sized_shape_ends(known, types, side, item)
     :record(fields) => prove every field in fields {
       if least(known, side, field.shape) is not none {
@@ -57,7 +57,7 @@ proof fn ends_with_one_more(types: Types, side: Side, shape: Shape, names: Int) 
   decreases (max(names, 0), written_size(shape))
 
   match shape {
-    :scalar(_) => {}
+    :scalar(_) | :nullable(_) => {}
     :list(length, item) => if length.low > 0 { ends_with_one_more(types, side, item, names) }
     :record(fields) => prove every field in fields {
       if can_end(types, side, field.shape, names) { can_end(types, side, field.shape, names + 1) }
@@ -87,7 +87,7 @@ proof fn ending_shape_has_size(sizes: Sizes, shape: Shape, names: Int) {
   decreases (max(names, 0), written_size(shape))
 
   match shape {
-    :scalar(_) => {}
+    :scalar(_) | :nullable(_) => {}
     :list(_, item) => ending_shape_has_size(sizes, item, names)
     :record(fields) => prove every field in fields {
       if can_end(sizes.types, sizes.side, field.shape, names) {

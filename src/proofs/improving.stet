@@ -71,7 +71,7 @@ proof fn shape_is_no_larger(
   claim rank(least(after, side, shape)) <= rank(least(before, side, shape))
 
   match shape {
-    :scalar(_) | :named(_) => {}
+    :scalar(_) | :nullable(_) | :named(_) => {}
     :list(_, item) => shape_is_no_larger(before, after, side, item)
     :record(fields) => {
       prove every field in fields {

@@ -7,7 +7,7 @@ proof fn value_is_no_smaller(sizes: Sizes, shape: Shape, value: Value, depth: In
   decreases (max(depth, 0), 0)
 
   match shape {
-    :scalar(_) => {}
+    :scalar(_) | :nullable(_) => {}
     :list(length, item_shape) => if value is :list(items) and length.low > 0 {
       value_is_no_smaller(sizes, item_shape, items[0], depth - 1)
       if least(sizes.by_name, sizes.side, item_shape) is some(size) {
