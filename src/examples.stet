@@ -1,5 +1,5 @@
 // The examples that a page shows for a shape.
-import ./fuller { fuller, fuller_alternative }
+import ./fuller { fuller, fuller_alternative, fuller_patch }
 import ./limits { is_small_enough, is_within_limits }
 import ./sizes { Sizes, least, nothing_is_smaller }
 import ./smallest { smallest }
@@ -75,6 +75,16 @@ pub fn fuller_example(sizes: Sizes, shape: Shape) -> Value {
   claim if succeeds { is_valid(sizes, shape, result) and is_small_enough(result) }
 
   size_checked(fuller(sizes, shape, max_depth_of_example))
+}
+
+// `name` is that of the record that's patched.
+pub fn fuller_patch_example(sizes: Sizes, name: Str, shape: Shape) -> Value {
+  claim succeeds
+    == (fuller_patch(sizes, name, shape, max_depth_of_example) returns value
+      and is_small_enough(value))
+  claim if succeeds { is_valid(sizes, shape, result) and is_small_enough(result) }
+
+  size_checked(fuller_patch(sizes, name, shape, max_depth_of_example))
 }
 
 pub proof fn no_valid_value_is_smaller(sizes: Sizes, shape: Shape, value: Value, depth: Int) {

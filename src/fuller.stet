@@ -45,6 +45,20 @@ pub fn fuller_alternative(sizes: Sizes, name: Str, shape: Shape, depth: Int) -> 
   progress.fill(sizes, shape, filled_levels, depth)
 }
 
+// `shape` has all that a patch of the record `name` allows. With several fields, that's already
+// larger than the smallest patch.
+pub fn fuller_patch(sizes: Sizes, name: Str, shape: Shape, depth: Int) -> Value {
+  claim if succeeds { fits(sizes.types, sizes.side, shape, result, depth) }
+  claim if parts_are_writable(sizes, shape, filled_levels, depth) { succeeds }
+  claim terminates
+
+  var progress = Progress {}
+  progress.open.add(name)
+  filled = progress.fill(sizes, shape, filled_levels, depth)
+  if shape is not :record([_]) or sizes.of(shape) != filled.count() { return filled }
+  extended(sizes, shape, depth) else filled
+}
+
 fn Progress.fill(edit self, sizes: Sizes, shape: Shape, levels: Int, depth: Int) -> Value {
   claim if succeeds { fits(sizes.types, sizes.side, shape, result, depth) }
   claim if succeeds {

@@ -124,3 +124,10 @@ test "the large examples that come before a mistake don't fill memory" {
   types = "type Part = text(900000..) type Over = list(2..) of Part"
   expect problems_in("{frame.replace("@", lines)} {types}").ends_with("for Z {over_text}")
 }
+
+test "a patch may reach either limit, and one that's over it is reported at its operation" {
+  start = `operation a PUT "/" { request: patch of A } type A = { n: int, p?:`
+  expect problems_in("{start} {each("list(99997..) of int", "text(999998..)")} }") == ""
+  expect problems_in("{start} list(99998..) of int }") == "1:11: an example for a {over_values}"
+  expect problems_in("{start} text(999999..) }") == "1:11: an example for a {over_text}"
+}

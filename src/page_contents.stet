@@ -62,7 +62,7 @@ pub spec fn shows_response(reference: Reference, response: Response, page: [u8])
 pub spec fn is_request_section(reference: Reference, operation: Operation, html: [u8]) -> Bool {
   request = operation.request else return html.starts_with("<h2>Request</h2>")
   html.starts_with("<h2>Request</h2>") and any commands: List<Sample> {
-    are_commands_for(reference, request.shape, commands)
+    are_commands_for(reference, request.payload, commands)
       and html.ends_with(figures_markup(commands))
   }
 }

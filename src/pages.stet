@@ -1,19 +1,21 @@
 // The index, and a page for each operation and each type.
 import markup
 import ./examples {
-  alternative_example, check_examples, examples_of, fuller_example, smallest_example,
+  alternative_example, check_examples, examples_of, fuller_example, fuller_patch_example,
+  smallest_example,
 }
 import ./fragments { describe, field_table, figures, file_name, link, paragraphs, row }
 import ./page_contents {
   is_examples_section, is_operation_page, is_request_section, is_response_section, is_type_page,
   shows_operation, shows_request, shows_response, shows_type,
 }
+import ./patches { patch_fields }
 import ./problems { Invalid, Problem }
 import ./reference { Reference }
 import ./requests { check_request_examples, request_samples }
 import ./samples { json_samples }
-import ./service { Location, Operation, Response, Service }
-import ./types { Body, Definition }
+import ./service { Location, Operation, Payload, Response, Service }
+import ./types { Body, Definition, Types }
 import ./usage { Usage, Use }
 import ./writable { Unwritable }
 
@@ -39,7 +41,10 @@ const style: Html = embed "style.html"
 pub fn pages_of(reference: Reference) -> List<Page> {
   // Nothing is refused here but an example that's beyond the limits.
   claim fails
-    == (smallest_example failed _ or fuller_example failed _ or alternative_example failed _)
+    == (smallest_example failed _
+      or fuller_example failed _
+      or alternative_example failed _
+      or fuller_patch_example failed _)
   claim if succeeds {
     every operation in reference.service.operations {
       any page in result { is_operation_page(reference, operation, page) }
@@ -218,10 +223,11 @@ fn request_section(reference: Reference, operation: Operation) -> Html {
   claim before fuller_example(sizes, _) { sizes.side == :request }
   claim if succeeds { is_request_section(reference, operation, result.text()) }
 
-  "<h2>Request</h2>\n{describe_request(operation)}{figures(request_samples(reference, operation))}"
+  description = describe_request(reference.service.types, operation)
+  "<h2>Request</h2>\n{description}{figures(request_samples(reference, operation))}"
 }
 
-fn describe_request(operation: Operation) -> Html {
+fn describe_request(types: Types, operation: Operation) -> Html {
   var html: Html = ""
   for location in Location.all {
     fields = operation.fields_in(location)
@@ -232,11 +238,21 @@ fn describe_request(operation: Operation) -> Html {
 
   if operation.request is some(request) {
     html.add(
-      "<h3>Body</h3>\n{paragraphs(request.doc)}<div>{describe(request.shape, :request)}</div>\n"
+      "<h3>Body</h3>\n{paragraphs(request.doc)}<div>{describe_payload(types, request.payload)}</div>\n"
     )
   }
 
   html
+}
+
+fn describe_payload(types: Types, payload: Payload) -> Html {
+  match payload {
+    :whole(shape) => describe(shape, :request)
+    :patch(name, _) => {
+      fields = field_table(patch_fields(types, name), :request)
+      "patch of {link(:data_type(name))}: an object with at least one of these fields{fields}"
+    }
+  }
 }
 
 fn response_section(reference: Reference, response: Response) -> Html {

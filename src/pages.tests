@@ -99,3 +99,30 @@ test "a type's page lists all its fields, however deep" {
   pages = pages_of(Reference(frame.replace("@", "server s: int, client c: int, fixed f: int")))
   expect ["s", "c", "f"].all(name => pages[1].html.contains("<code>{name}</code>"))
 }
+
+test "a patch's page lists what it may set, and only its own name is used by it" {
+  pages = pages_of(Reference(`
+    operation change PATCH "/" { request: patch of Task }
+    type Task = Job
+    type Job = {
+      server id: int, fixed kind: int
+      /// Who pays.
+      client payer: { fixed name: Name, server since: date }
+    }
+    type Name = text
+    `))
+  expect pages[1].html.contains("""
+    <div>patch of <a href='type-Task.html'>Task</a>: an object with at least one of these fields
+    <table>
+    <tr><th scope='row'><code>payer</code> <small>optional, only sent by the client</small></th><td>object
+    <table>
+    <tr><th scope='row'><code>name</code> <small>required, can't be changed</small></th><td><a href='type-Name.html'>Name</a></td></tr>
+    </table>
+    <p>Who pays.</p>
+    </td></tr>
+    </table>
+    </div>
+    """)
+  expect pages.filter(page => page.html.contains("operation-change.html")).map(page => page.name)
+    == ["index.html", "type-Task.html"]
+}

@@ -6,7 +6,8 @@ import ./formats { Format }
 import ./problems { Invalid, Problem, fail_if_any }
 import ./scalars { Finite, IntRange, Kind, Length, NumberRange, Scalar }
 import ./service {
-  Location, Method, Operation, Parameter, RequestBody, Response, Service, Status, placeholder,
+  Location, Method, Operation, Parameter, Payload, RequestBody, Response, Service, Status,
+  placeholder,
 }
 import ./types { Alternative, Body, Definition, Field, Mark, Shape }
 import ./values { Atom }
@@ -18,6 +19,7 @@ const max_page_name_size = 200
 const quotes_hint = "a name with a space needs quotes"
 
 type Name { text: Text, offset: Size }
+type Mention { text: Text, offset: Size, is_patched: Bool = false }
 
 // A mistake in the syntax ends the reading, as a failure. Any other goes in `problems`, so that one
 // run reports them all. `mentions` has each use of a type's name, which may precede its definition.
@@ -27,7 +29,7 @@ type Parser {
   service: Service = Service {},
   has_heading: Bool = false,
   subject: Text = "",
-  mentions: List<Name> = [],
+  mentions: List<Mention> = [],
   page_names: Set<Text> = Set(),
   problems: List<Problem> = [],
 }
@@ -52,9 +54,10 @@ fn Parser.description(edit self) {
 
   for mention in @mentions {
     if not @service.types.has(mention.text) {
+      purpose = if mention.is_patched { " to patch" } else { "" }
       @problems.push(Problem {
         offset: mention.offset,
-        message: "there's no type named {mention.text}",
+        message: "there's no type named {mention.text}{purpose}",
       })
     }
   }

@@ -340,3 +340,33 @@ test "nullable takes the whole type that follows it" {
   expect problems_in("type A = {"nullable ".repeat(100_000)} int")
     .ends_with("this nests too deeply to read")
 }
+
+test "a patch may be the request of any method that allows a body" {
+  method = each(Method.all)
+  expect problems_in(
+    "operation patch {method.word} \"/\" \{ request: patch of Patch } type Patch = int"
+  ).is_empty() == (method != :head)
+}
+
+test "a patch stands only directly after request:" {
+  place = each(
+    "type B = @",
+    `type B = { request: @ }`,
+    `variant B { b: @ }`,
+    `operation a PUT "/" { response 200: @ }`,
+    `operation a PUT "/" { query q: @ }`,
+    `operation a PUT "/" { request: nullable @ }`,
+    `operation a PUT "/" { request: list of @ }`,
+  )
+  expect problems_in(place.replace("@", "patch of A"))
+    .ends_with(": a patch can only stand directly after request:")
+  expect problems_in("type patch = int") == "1:6: patch is the name of a built-in type"
+}
+
+test "a patch takes a declared type's name" {
+  start = `operation a PUT "/" { request: patch`
+  other = each("}", "text", `{ a: int }`, `"A"`, "list of A", "nullable A", "patch of A")
+  expect problems_in("{start} of {other} }") == "1:41: expected the name of a record to patch"
+  expect problems_in("{start} of A }") == "1:41: there's no type named A to patch"
+  expect problems_in("{start} A }") == "1:38: expected of, as in patch of User"
+}

@@ -2,6 +2,7 @@
 import ./loops { endless_types, reports_endless_types }
 import ./parameters { parameter_problems }
 import ./parser
+import ./patches { patch_problems }
 import ./problems { Invalid, fail_if_any }
 import ./service { Service }
 import ./sizes { Sizes, has_size_if_finite }
@@ -23,7 +24,7 @@ pub fn Reference.new(source: Str) -> Reference {
 
   claim if parser.parse(source) returns service {
     if every name, _ in service.types { is_finite_on_both_sides(service.types, name) } {
-      succeeds == parameter_problems(service).is_empty()
+      succeeds == (parameter_problems(service).is_empty() and patch_problems(service).is_empty())
     } else {
       fails Invalid { problems } and reports_endless_types(problems, service.types)
     }
@@ -33,6 +34,6 @@ pub fn Reference.new(source: Str) -> Reference {
   requests = Sizes(service.types, :request)
   responses = Sizes(service.types, :response)
   fail_if_any(endless_types(requests, responses))
-  fail_if_any(parameter_problems(service))
+  fail_if_any(parameter_problems(service) + patch_problems(service))
   Reference { service, requests, responses }
 }

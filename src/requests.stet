@@ -3,10 +3,12 @@ import shlex
 import url
 import ./examples { check_examples, examples_of, fuller_example, smallest_example }
 import ./parameters { is_json_label, shape_to_send }
+import ./patch_validity { are_patch_samples }
+import ./patches { check_patch_examples, patch_samples }
 import ./reference { Reference }
 import ./samples { Sample, are_samples_of, json_samples }
-import ./service { Location, Operation, Service, placeholder }
-import ./types { Field, Shape }
+import ./service { Location, Operation, Payload, Service, placeholder }
+import ./types { Field }
 import ./values { Value }
 
 // Linux allows an argument 128 KiB.
@@ -25,7 +27,7 @@ pub fn request_samples(reference: Reference, operation: Operation) -> List<Sampl
   claim before smallest_example(sizes, _) { sizes.side == :request }
   claim before fuller_example(sizes, _) { sizes.side == :request }
   claim if succeeds and operation.request is some(request) {
-    are_commands_for(reference, request.shape, result)
+    are_commands_for(reference, request.payload, result)
   }
 
   address = reference.service.address
@@ -50,7 +52,10 @@ pub fn request_samples(reference: Reference, operation: Operation) -> List<Sampl
     Sample { purpose: :fuller, text: command(address, operation, all, none) },
   ]
 
-  bodies = json_samples(reference.requests, request.shape)
+  bodies = match request.payload {
+    :whole(shape) => json_samples(reference.requests, shape)
+    :patch(name, _) => patch_samples(reference.requests, name)
+  }
 
   // allow(slow-guard): a command reads all of its arguments anyway.
   bodies.map(body => Sample {
@@ -73,13 +78,20 @@ pub fn check_request_examples(reference: Reference, operation: Operation) {
     }
   }
 
-  if operation.request is some(request) { check_examples(reference.requests, request.shape) }
+  match operation.request?.payload {
+    some(:whole(shape)) => check_examples(reference.requests, shape)
+    some(:patch(name, _)) => check_patch_examples(reference.requests, name)
+    none => {}
+  }
 }
 
 // There's a command for each example of the body, which is valid in a request.
-pub spec fn are_commands_for(reference: Reference, body: Shape, commands: [Sample]) -> Bool {
+pub spec fn are_commands_for(reference: Reference, payload: Payload, commands: [Sample]) -> Bool {
   any bodies: List<Sample> {
-    are_samples_of(reference.requests, body, bodies) and send_each(commands, bodies)
+    send_each(commands, bodies) and match payload {
+      :whole(shape) => are_samples_of(reference.requests, shape, bodies)
+      :patch(name, _) => are_patch_samples(reference.requests, name, bodies)
+    }
   }
 }
 

@@ -27,7 +27,7 @@ pub fn json_samples(sizes: Sizes, shape: Shape) -> List<Sample> {
   samples
 }
 
-fn indented_json(value: Value) -> Text {
+pub fn indented_json(value: Value) -> Text {
   claim is_json_for(result, value)
 
   json.pretty(value.json())

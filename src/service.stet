@@ -34,7 +34,10 @@ pub data Operation {
 
 pub type Location = path | query | header
 pub data Parameter { location: Location, field: Field, offset: Size }
-pub data RequestBody { shape: Shape, doc: Text }
+
+// A patch has some of the fields of the record that it names.
+pub type Payload = whole(Shape) | patch(name: Text, offset: Size)
+pub data RequestBody { payload: Payload, doc: Text }
 
 pub type Status = Int where 100 <= it <= 599
 pub data Response { status: Status, body: Shape?, doc: Text }

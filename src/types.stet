@@ -31,6 +31,8 @@ pub fn Field.is_allowed(self, side: Side) -> Bool {
 
 pub fn Field.is_required(self, side: Side) -> Bool { @is_allowed(side) and not @is_optional }
 
+pub fn Field.is_changeable(self) -> Bool { @mark is none | some(:client) }
+
 // `shape` is the alternative as it's sent, so it includes the tag that tells it from the others.
 pub data Alternative { name: Text, shape: Shape, doc: Text = "" }
 

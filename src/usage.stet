@@ -18,7 +18,12 @@ pub fn Usage.new(service: Service) -> Usage {
       usage.add(user, "{parameter.location.name} {parameter.field.name}", parameter.field.shape)
     }
 
-    if operation.request is some(request) { usage.add(user, "request", request.shape) }
+    match operation.request?.payload {
+      some(:whole(shape)) => usage.add(user, "request", shape)
+      some(:patch(name, _)) => usage.add(user, "request", :named(name))
+      none => {}
+    }
+
     for response in operation.responses {
       if response.body is some(shape) { usage.add(user, "response {response.status}", shape) }
     }

@@ -55,7 +55,7 @@ fn Parser.operation_line(edit self, edit operation: Operation, edit taken: Set<T
   subject: Text = if keyword == "request" {
     @expect_token(":")
     if operation.method == :head { @report(offset, "a HEAD request can't have a body") }
-    operation.request = RequestBody { shape: @shape("text"), doc }
+    operation.request = RequestBody { payload: @payload(), doc }
     "request"
   } else if keyword == "response" {
     status = Status.of(@integer())
@@ -85,6 +85,20 @@ fn Parser.operation_line(edit self, edit operation: Operation, edit taken: Set<T
   }
 
   if not taken.add(subject) { @report(offset, "{subject} is given twice") }
+}
+
+fn Parser.payload(edit self) -> Payload {
+  if not @eat_keyword("patch") { return :whole(@shape("text")) }
+  if not @eat_keyword("of") { fail @problem_here("expected of, as in patch of User") }
+
+  offset = @next_offset()
+  name: Text = @input.eat_word(name_bytes)
+  if name.is_empty() or is_built_in(name) {
+    fail Problem { offset, message: "expected the name of a record to patch" }
+  }
+
+  @mentions.push(Mention { text: name, offset, is_patched: true })
+  :patch(name, offset)
 }
 
 // Names the response, if HTTP sends no body with it (RFC 9110, sections 6.4.1 and 15.3.6).

@@ -1,7 +1,7 @@
 // Scalars, ranges, lists and records.
 part of parser
 
-type BuiltIn = bool | int | number | text | list | nullable
+type BuiltIn = bool | int | number | text | list | nullable | patch
 
 fn is_built_in(name: Str) -> Bool {
   BuiltIn.from_name(name) is not none or Format.from_name(name) is not none
@@ -21,7 +21,7 @@ fn Parser.shape(edit self, label: Str) -> Shape {
   if word.is_empty() { fail Problem { offset, message: "expected a type" } }
   if Format.from_name(word) is some(format) { return @scalar(:formatted(format), label) }
   built_in = BuiltIn.from_name(word) else {
-    @mentions.push(Name { text: word, offset })
+    @mentions.push(Mention { text: word, offset })
     return :named(word)
   }
 
@@ -51,6 +51,7 @@ fn Parser.shape(edit self, label: Str) -> Shape {
       return :list(length, @shape(label))
     }
     :nullable => return :nullable(@shape(label))
+    :patch => fail Problem { offset, message: "a patch can only stand directly after request:" }
   }
 
   @scalar(kind, label)

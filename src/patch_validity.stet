@@ -1,0 +1,82 @@
+// What it means for a text to be a patch's example. Only claims use this.
+import ./json_text { is_json_for }
+import ./limits { is_small_enough }
+import ./samples { Sample }
+import ./sizes { Sizes, least }
+import ./types { Field, Types }
+import ./validity { fits, value_count }
+import ./values { Member, Value }
+
+// The name that's reached by following `steps` names that each only stand for another.
+pub spec fn followed(types: Types, name: Text, steps: Int) -> Text? {
+  if steps <= 0 { return name }
+  definition = try types.get(try followed(types, name, steps - 1))
+  if definition.body is :plain(:named(next)) { next } else { none }
+}
+
+// Whether `name` is the record with these fields, directly or through other names.
+pub spec fn stands_for(types: Types, name: Text, fields: [Field]) -> Bool {
+  any steps: Int {
+    followed(types, name, steps) is some(last)
+      and types.get(last) is some(definition)
+      and definition.body is :plain(:record(own))
+      and identical(own[..], fields)
+  }
+}
+
+pub spec fn may_be_patched(field: Field) -> Bool { field.mark != :server and field.mark != :fixed }
+
+// The member gives the field a whole value, as any request would.
+pub spec fn sets(types: Types, member: Member, field: Field, depth: Int) -> Bool {
+  member.name == field.name and fits(types, :request, field.shape, member.value, depth)
+}
+
+// It sets at least one of the record's fields, and none of its server or fixed ones.
+pub spec fn is_patch(types: Types, fields: [Field], members: [Member], depth: Int) -> Bool {
+  members.size >= 1 and every member in members {
+    any field in fields { may_be_patched(field) and sets(types, member, field, depth) }
+  }
+}
+
+pub spec fn are_patch_samples(requests: Sizes, name: Text, samples: [Sample]) -> Bool {
+  any fields: List<Field> {
+    stands_for(requests.types, name, fields) and are_patches_of(requests, fields, samples)
+  }
+}
+
+pub spec fn are_patches_of(requests: Sizes, fields: [Field], samples: [Sample]) -> Bool {
+  samples is [smallest, fuller]
+    and is_smallest_patch(requests, fields, smallest)
+    and is_fuller_patch(requests.types, fields, fuller)
+}
+
+// It sets one field, and no field that a patch allows has a smaller value.
+pub spec fn is_smallest_patch(requests: Sizes, fields: [Field], sample: Sample) -> Bool {
+  sample.purpose == :smallest and any value: Value {
+    is_json_for(sample.text, value)
+      and is_small_enough(value)
+      and value is :object(members)
+      and members.size == 1
+      and is_patch(requests.types, fields, members, 4095)
+      and every field in fields {
+        if may_be_patched(field) and least(requests.by_name, :request, field.shape) is some(size) {
+          value_count(members[0].value) <= size
+        }
+      }
+  }
+}
+
+// It sets every field that a patch allows.
+pub spec fn is_fuller_patch(types: Types, fields: [Field], sample: Sample) -> Bool {
+  sample.purpose == :fuller and any value: Value {
+    is_json_for(sample.text, value)
+      and is_small_enough(value)
+      and value is :object(members)
+      and is_patch(types, fields, members, 4095)
+      and every field in fields {
+        if may_be_patched(field) {
+          any member in members { sets(types, member, field, 4095) }
+        }
+      }
+  }
+}

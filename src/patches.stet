@@ -1,0 +1,89 @@
+// Requests that change some of a record's fields.
+import ./examples { fuller_patch_example, smallest_example }
+import ./patch_validity { are_patch_samples, are_patches_of, followed, stands_for }
+import ./problems { Problem }
+import ./samples { Sample, indented_json }
+import ./service { Service }
+import ./sizes { Sizes }
+import ./types { Field, Shape, Types }
+
+// `name` is the one that it's declared under.
+type Record { name: Str, fields: [Field] }
+
+// Every type has to have a finite value, or following its name may never end.
+fn record_named(types: Types, name: Str) -> Record? {
+  claim if result is some(record) { stands_for(types, name, record.fields) }
+
+  var current = name
+  spec var steps = 0
+  loop {
+    invariant steps >= 0 and followed(types, name, steps) == current
+
+    match (types.get(current) else panic("the parser checks each name")).body {
+      :plain(:named(next)) => current = next
+      :plain(:record(fields)) => return Record { name: current, fields }
+      else => return none
+    }
+
+    spec steps += 1
+  }
+}
+
+pub fn patch_problems(service: Service) -> List<Problem> {
+  service.operations.filter_map(operation => {
+    :patch(name, offset) = (try operation.request).payload else return none
+    mistake(service.types, name).map(message => Problem { offset, message })
+  })
+}
+
+fn mistake(types: Types, name: Str) -> Text? {
+  record = record_named(types, name) else return "a patch needs a record, and {name} isn't one"
+  if record.fields.any(field => field.is_changeable()) { return none }
+  "a patch of {name} has nothing to set, since it can't have a server or a fixed field"
+}
+
+fn patched_record(types: Types, name: Str) -> Record {
+  record_named(types, name) else panic("a patch of anything but a record has been refused")
+}
+
+// Returns the fields that a patch may have, each of which is optional there.
+pub fn patch_fields(types: Types, name: Str) -> List<Field> {
+  changeable(patched_record(types, name).fields).map(field => Field { ..field, is_optional: true })
+}
+
+pub fn patch_samples(requests: Sizes, name: Str) -> List<Sample> {
+  require requests.side == :request
+  claim if succeeds { are_patch_samples(requests, name, result) }
+
+  record = patched_record(requests.types, name)
+  one = smallest_shape(requests, record.fields)
+  all = fuller_shape(record.fields)
+  [
+    Sample { purpose: :smallest, text: indented_json(smallest_example(requests, one)) },
+    Sample {
+      purpose: :fuller,
+      text: indented_json(fuller_patch_example(requests, record.name, all)),
+    },
+  ]
+}
+
+// Fails as patch_samples would, but only holds one example at a time.
+pub fn check_patch_examples(requests: Sizes, name: Str) {
+  record = patched_record(requests.types, name)
+  _ = smallest_example(requests, smallest_shape(requests, record.fields))
+  _ = fuller_patch_example(requests, record.name, fuller_shape(record.fields))
+}
+
+// Each example is built as that of a record which requires the fields to show.
+fn smallest_shape(requests: Sizes, fields: [Field]) -> Shape {
+  allowed = changeable(fields)
+  field = allowed.min_by(field => requests.of(field.shape) else panic("every type is finite"))
+    else panic("a patch with nothing to set has been refused")
+  :record([Field { ..field, is_optional: false }])
+}
+
+fn fuller_shape(fields: [Field]) -> Shape {
+  :record(changeable(fields).map(field => Field { ..field, is_optional: false }))
+}
+
+fn changeable(fields: [Field]) -> List<Field> { fields.filter(field => field.is_changeable()) }
