@@ -1,36 +1,57 @@
-// Adds to a shape's smallest value, however deep the places for that are. Each named type is only
-// searched once, and what's added is itself as small as it can be.
+// Adds to a shape's lean value, however deep the places for that are. Each named type is only
+// searched once, and what's added is itself lean.
+import ./lean { Nesting, filled_levels }
 import ./scalars { Length }
 import ./sizes { Count, Sizes }
-import ./smallest { check_writable, smallest }
+import ./smallest { check_writable }
 import ./types { Alternative, Field, Shape }
 import ./validity { fits, members_fit }
 import ./values { Member, Value }
 import ./writable { Unwritable, max_values, size_checked }
 
 // `added` counts the JSON values in what it has added. A method that finds nothing returns none.
-type Search { visited: Set<Text> = Set(), added: Int = 0 }
+type Search { visited: Set<Text> = Set(), added: Int = 0, nesting: Nesting }
 
 // Returns none if there's nothing to add, or if that would be too large or too deep to write.
-pub fn extended(sizes: Sizes, shape: Shape, depth: Int) -> Value? {
+pub fn extended(sizes: Sizes, take nesting: Nesting, shape: Shape, depth: Int) -> Value? {
   claim if result is some(value) { fits(sizes.types, sizes.side, shape, value, depth) }
   claim terminates
 
-  var search = Search {}
-  size_checked(try search.extend(sizes, shape, depth)) catch _ { none }
+  var search = Search { nesting }
+  size_checked(try search.extend(sizes, shape, filled_levels, depth)) catch _ { none }
 }
 
-// Additions that are each within the limit could fill memory together.
-fn Search.addition(edit self, sizes: Sizes, shape: Shape, depth: Int) -> Value {
+fn Search.addition(edit self, sizes: Sizes, shape: Shape, levels: Int, depth: Int) -> Value {
   claim if succeeds { fits(sizes.types, sizes.side, shape, result, depth) }
 
-  value = smallest(sizes, shape, depth)
-  @added += value.count()
-  if @added > max_values { fail Unwritable.too_many_values }
+  value = @nesting.lean(sizes, shape, levels, depth)
+  @count(value.count())
   value
 }
 
-fn Search.extend(edit self, sizes: Sizes, shape: Shape, depth: Int) -> Value? {
+// Builds a part that the smallest value has too, and that's needed `copies` times.
+fn Search.kept(
+  edit self,
+  sizes: Sizes,
+  shape: Shape,
+  levels: Int,
+  depth: Int,
+  copies: Size = 1,
+) -> Value {
+  claim if succeeds { fits(sizes.types, sizes.side, shape, result, depth) }
+
+  value = @nesting.lean(sizes, shape, levels, depth)
+  @count(copies * (value.count() - (sizes.of(shape) else panic("it has a value"))))
+  value
+}
+
+// Additions that are each within the limit could fill memory together.
+fn Search.count(edit self, values: Int) {
+  @added += values
+  if @added > max_values { fail Unwritable.too_many_values }
+}
+
+fn Search.extend(edit self, sizes: Sizes, shape: Shape, levels: Int, depth: Int) -> Value? {
   claim if succeeds and result is some(value) { fits(sizes.types, sizes.side, shape, value, depth) }
   claim terminates
   decreases (max(depth, 0), 0)
@@ -38,17 +59,23 @@ fn Search.extend(edit self, sizes: Sizes, shape: Shape, depth: Int) -> Value? {
   check_writable(sizes, shape, depth)
   match shape {
     :scalar(_) => none
-    :nullable(inner) if sizes.of(inner) != 1 => @addition(sizes, inner, depth - 1)
-    :nullable(inner) => @extend(sizes, inner, depth - 1)
-    :list(length, item) => :list(try @extend_items(sizes, length, item, depth - 1))
-    :record(fields) => :object(try @extend_members(sizes, fields, depth - 1))
+    :nullable(inner) if sizes.of(inner) != 1 => @addition(sizes, inner, levels, depth - 1)
+    :nullable(inner) => @extend(sizes, inner, levels, depth - 1)
+    :list(length, item) => :list(try @extend_items(sizes, length, item, levels - 1, depth - 1))
+    :record(fields) =>
+      :object(try @extend_members(sizes, fields, @nesting.levels_for_fields(levels), depth - 1))
     :named(name) => {
       if not @visited.add(name) { return none }
       definition = sizes.types.get(name) else panic("the parser checks each name")
-      match definition.body {
-        :plain(inner) => @extend(sizes, inner, depth - 1)
-        :variant(alternatives) => @extend_variant(sizes, alternatives, sizes.of(shape), depth - 1)
+      if levels > 0 { @nesting.enter(name, definition.body) }
+      value = match definition.body {
+        :plain(inner) => @extend(sizes, inner, levels, depth - 1)
+        :variant(alternatives) =>
+          @extend_variant(sizes, alternatives, sizes.of(shape), levels, depth - 1)
       }
+
+      if levels > 0 { @nesting.leave(name) }
+      value
     }
   }
 }
@@ -58,6 +85,7 @@ fn Search.extend_items(
   sizes: Sizes,
   length: Length,
   shape: Shape,
+  levels: Int,
   depth: Int,
 ) -> List<Value>? {
   claim if succeeds and result is some(items) {
@@ -69,17 +97,26 @@ fn Search.extend_items(
 
   if length.high == 0 { return none }
   first = if length.low == 0 {
-    @addition(sizes, shape, depth)
+    @addition(sizes, shape, levels, depth)
   } else {
-    try @extend(sizes, shape, depth)
+    try @extend(sizes, shape, levels, depth)
   }
 
   var items: List<Value> = [first]
-  if length.low > 1 { items.grow_to(length.low, smallest(sizes, shape, depth)) }
+  if length.low > 1 {
+    items.grow_to(length.low, @kept(sizes, shape, levels, depth, copies: length.low - 1))
+  }
+
   items
 }
 
-fn Search.extend_members(edit self, sizes: Sizes, fields: [Field], depth: Int) -> List<Member>? {
+fn Search.extend_members(
+  edit self,
+  sizes: Sizes,
+  fields: [Field],
+  levels: Int,
+  depth: Int,
+) -> List<Member>? {
   claim if succeeds and result is some(members) {
     members_fit(sizes.types, sizes.side, fields, members, depth)
   }
@@ -95,9 +132,9 @@ fn Search.extend_members(edit self, sizes: Sizes, fields: [Field], depth: Int) -
       if not field.is_allowed(sizes.side) {
         none
       } else if field.is_optional {
-        @addition(sizes, field.shape, depth)
+        @addition(sizes, field.shape, levels, depth)
       } else {
-        @extend(sizes, field.shape, depth)
+        @extend(sizes, field.shape, levels, depth)
       }
     )
   }
@@ -108,7 +145,7 @@ fn Search.extend_members(edit self, sizes: Sizes, fields: [Field], depth: Int) -
     invariant members_fit(sizes.types, sizes.side, fields[..at], members, depth)
 
     if field.is_allowed(sizes.side) {
-      value = found[at].take() else smallest(sizes, field.shape, depth)
+      value = found[at].take() else @kept(sizes, field.shape, levels, depth)
       members.push(Member { name: field.name, value })
     }
   }
@@ -137,6 +174,7 @@ fn Search.extend_variant(
   sizes: Sizes,
   alternatives: [Alternative],
   least_size: Count?,
+  levels: Int,
   depth: Int,
 ) -> Value? {
   claim if succeeds and result is some(value) {
@@ -149,10 +187,10 @@ fn Search.extend_variant(
 
   for alternative in alternatives {
     if sizes.of(alternative.shape) != least_size {
-      return @addition(sizes, alternative.shape, depth)
+      return @addition(sizes, alternative.shape, levels, depth)
     }
 
-    if @extend(sizes, alternative.shape, depth) is some(value) { return value }
+    if @extend(sizes, alternative.shape, levels, depth) is some(value) { return value }
   }
 
   none

@@ -3,9 +3,10 @@
 //
 // Filling in everything would never end for a recursive type, and would put a whole service on
 // each page for a well-connected one. So a named type is filled in once, or a variant once for each
-// alternative, and only near the top. Anywhere else it gets its smallest value.
+// alternative, and only near the top. Anywhere else it gets its lean value.
 import ./extended { extended }
-import ./limits { most_in_record, most_values, parts_are_writable }
+import ./lean { Nesting, check_copies, filled_levels }
+import ./limits { most_if_lean, most_in_record, most_values, parts_are_writable }
 import ./scalars { Length }
 import ./sizes { Sizes }
 import ./smallest { check_writable, smallest }
@@ -14,25 +15,20 @@ import ./validity { fits, members_fit, value_count }
 import ./values { Member, Value }
 import ./writable { Unwritable, max_values }
 
-// How deep it's filled in: by levels of JSON, and by named records and variants.
-const filled_levels = 5
-const filled_types = 2
-
-// `visits` counts the times that each type has been filled in, and `open` has the records and
-// variants that are under way.
-type Progress { visits: Map<Text, Size> = Map(), open: Set<Text> = Set() }
+// `visits` counts the times that each type has been filled in.
+type Progress { visits: Map<Text, Size> = Map(), nesting: Nesting }
 
 // `depth` is how many more levels the recursion may go down.
 pub fn fuller(sizes: Sizes, shape: Shape, depth: Int) -> Value {
   claim if succeeds { fits(sizes.types, sizes.side, shape, result, depth) }
   claim if parts_are_writable(sizes, shape, filled_levels, depth) { succeeds }
 
-  var progress = Progress {}
+  var progress = Progress { nesting: Nesting() }
   filled = progress.fill(sizes, shape, filled_levels, depth)
   if sizes.of(shape) != filled.count() { return filled }
 
   // That's no larger than the smallest, but there may be something to add further down.
-  extended(sizes, shape, depth) else filled
+  extended(sizes, Nesting(), shape, depth) else filled
 }
 
 // Fills in one alternative's shape. Inside it, the variant `name` takes its shortest way out.
@@ -40,8 +36,7 @@ pub fn fuller_alternative(sizes: Sizes, name: Str, shape: Shape, depth: Int) -> 
   claim if succeeds { fits(sizes.types, sizes.side, shape, result, depth) }
   claim if parts_are_writable(sizes, shape, filled_levels, depth) { succeeds }
 
-  var progress = Progress {}
-  progress.open.add(name)
+  var progress = Progress { nesting: Nesting.inside(name) }
   progress.fill(sizes, shape, filled_levels, depth)
 }
 
@@ -52,11 +47,10 @@ pub fn fuller_patch(sizes: Sizes, name: Str, shape: Shape, depth: Int) -> Value 
   claim if parts_are_writable(sizes, shape, filled_levels, depth) { succeeds }
   claim terminates
 
-  var progress = Progress {}
-  progress.open.add(name)
+  var progress = Progress { nesting: Nesting.inside(name) }
   filled = progress.fill(sizes, shape, filled_levels, depth)
   if shape is not :record([_]) or sizes.of(shape) != filled.count() { return filled }
-  extended(sizes, shape, depth) else filled
+  extended(sizes, Nesting.inside(name), shape, depth) else filled
 }
 
 fn Progress.fill(edit self, sizes: Sizes, shape: Shape, levels: Int, depth: Int) -> Value {
@@ -77,16 +71,16 @@ fn Progress.fill(edit self, sizes: Sizes, shape: Shape, levels: Int, depth: Int)
     :list(length, item) => :list(@fill_items(sizes, length, item, levels - 1, depth - 1))
     :record(fields) => :object(@fill_members(sizes, fields, levels - 1, depth - 1))
     :named(name) => {
-      if @open.has(name) or @open.size >= filled_types { return smallest(sizes, shape, depth) }
+      if not @nesting.can_fill(name) { return @nesting.lean(sizes, shape, levels, depth) }
       definition = sizes.types.get(name) else panic("the parser checks each name")
       visit = @visits.get(name) else 0
       inner = shape_for_visit(sizes.side, definition.body, visit)
-        else return smallest(sizes, shape, depth)
+        else return @nesting.lean(sizes, shape, levels, depth)
 
       @visits[name] = visit + 1
-      if definition.body is :variant(_) | :plain(:record(_)) { @open.add(name) }
+      @nesting.enter(name, definition.body)
       value = @fill(sizes, inner, levels, depth - 1)
-      _ = @open.swap_remove(name)
+      @nesting.leave(name)
       value
     }
   }
@@ -108,7 +102,8 @@ fn Progress.fill_items(
 
   claim if succeeds {
     result.sum(item => value_count(item))
-      <= 2 * most_values(sizes, shape, levels, depth) + length.low * (sizes.of(shape) else 0)
+      <= 2 * most_values(sizes, shape, levels, depth)
+        + length.low * most_if_lean(sizes, shape, levels, depth)
   }
 
   claim if parts_are_writable(sizes, shape, levels, depth) { succeeds }
@@ -120,7 +115,12 @@ fn Progress.fill_items(
 
   second = @fill(sizes, shape, levels, depth)
   if second != items[0] { items.push(second) }
-  if items.size < length.low { items.grow_to(length.low, smallest(sizes, shape, depth)) }
+  if items.size < length.low {
+    padding = @nesting.lean(sizes, shape, levels, depth)
+    check_copies(padding, length.low - items.size)
+    items.grow_to(length.low, padding)
+  }
+
   items
 }
 

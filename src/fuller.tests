@@ -77,3 +77,23 @@ test "a deep null gives way to a larger value, if there's nothing else to add" {
     == `{"b":{"c":{"d":{"n":1}}}}`
   expect fuller_a(deep + each("int", "nullable D")) == `{"b":{"c":{"d":null}}}`
 }
+
+test "null is replaced in a type's second use, and in the items that pad a list" {
+  expect fuller_a(`type A = { a: N, b: N } type N = nullable int`) == `{"a":1,"b":1}`
+  expect fuller_a(`type A = list(3..) of B type B = { n: nullable int, o?: int }`)
+    == `[{"n":1,"o":1},{"n":1},{"n":1}]`
+}
+
+test "null is replaced for five levels and two named records" {
+  expect fuller_a("type A = {"list of ".repeat(4)} nullable int") == "[[[[1]]]]"
+  expect fuller_a("type A = {"list of ".repeat(5)} nullable int") == "[[[[[null]]]]]"
+
+  source = `type A = { b?: B } type B = @ { n: N, c: C } type C = @ { n: N } type N = nullable int`
+  expect fuller_a(source.replace("@", each("", "nullable"))) == `{"b":{"n":1,"c":{"n":null}}}`
+}
+
+test "adding something deep doesn't bring a null back" {
+  expect fuller_a(`type A = { n: nullable int, b: B } type B = { c: C } type C = { e?: bool }`)
+    == `{"n":1,"b":{"c":{"e":true}}}`
+  expect fuller_a(`variant A { a: Id, b: { n: nullable int } } type Id = int`) == `{"b":{"n":1}}`
+}

@@ -16,11 +16,12 @@ pub spec fn is_within_limits(sizes: Sizes, shape: Shape) -> Bool {
 }
 
 // Whether the shape is writable, and so is each part that it may have in `levels` levels of JSON,
-// and no record there could be filled with too many values.
+// and no record or lean value there could have too many values.
 pub spec fn parts_are_writable(sizes: Sizes, shape: Shape, levels: Int, depth: Int) -> Bool {
   decreases max(depth, 0)
 
   if depth <= 0 or not is_writable(sizes, shape, depth) { return false }
+  if most_if_lean(sizes, shape, levels, depth) > 100_000 { return false }
   levels <= 0 or match shape {
     :scalar(_) => true
     :nullable(inner) => parts_are_writable(sizes, inner, levels, depth - 1)
@@ -45,16 +46,16 @@ pub spec fn most_values(sizes: Sizes, shape: Shape, levels: Int, depth: Int) -> 
   claim result >= 1
   decreases (max(depth, 0), 0)
 
-  fewest = least(sizes.by_name, sizes.side, shape) else 1
-  if levels <= 0 or depth <= 0 { return fewest }
+  lean = most_if_lean(sizes, shape, levels, depth)
+  if levels <= 0 or depth <= 0 { return lean }
   match shape {
     :scalar(_) => 1
     :nullable(inner) => most_values(sizes, inner, levels, depth - 1)
-    :list(_, item) => fewest + 2 * most_values(sizes, item, levels - 1, depth - 1)
+    :list(_, item) => lean + 2 * most_values(sizes, item, levels - 1, depth - 1)
     :record(fields) => most_in_record(sizes, fields, levels - 1, depth - 1)
     :named(name) => {
-      definition = sizes.types.get(name) else return fewest
-      max(fewest, match definition.body {
+      definition = sizes.types.get(name) else return lean
+      max(lean, match definition.body {
         :plain(inner) => most_values(sizes, inner, levels, depth - 1)
         :variant(alternatives) => most_in_variant(sizes, alternatives, levels, depth - 1)
       })
@@ -90,6 +91,43 @@ pub spec fn most_in_variant(
     most_values(sizes, last.shape, levels, depth),
     most_in_variant(sizes, alternatives[..alternatives.size - 1], levels, depth),
   )
+}
+
+// A bound on the JSON values of a smallest value whose nulls are replaced for `levels` levels. If
+// it has no null, that's just its size.
+pub spec fn most_if_lean(sizes: Sizes, shape: Shape, levels: Int, depth: Int) -> Int {
+  claim result >= 1
+  decreases (max(depth, 0), 0)
+
+  fewest = least(sizes.by_name, sizes.side, shape) else 1
+  if levels <= 0 or depth <= 0 { return fewest }
+  match shape {
+    :scalar(_) => 1
+    :nullable(inner) => most_if_lean(sizes, inner, levels, depth - 1)
+    :list(length, item) => 1 + length.low * most_if_lean(sizes, item, levels - 1, depth - 1)
+    :record(fields) => max(fewest, most_in_lean_record(sizes, fields, levels - 1, depth - 1))
+    :named(name) => {
+      definition = sizes.types.get(name) else return fewest
+      match definition.body {
+        :plain(inner) => max(fewest, most_if_lean(sizes, inner, levels, depth - 1))
+        :variant(alternatives) => {
+          at = first_of_size(sizes, alternatives, sizes.by_name.get(name)) else return fewest
+          max(fewest, most_if_lean(sizes, alternatives[at].shape, levels, depth - 1))
+        }
+      }
+    }
+  }
+}
+
+pub spec fn most_in_lean_record(sizes: Sizes, fields: [Field], levels: Int, depth: Int) -> Int {
+  claim result >= 1
+  decreases (max(depth, 0), 1)
+
+  1 + fields.sum(field => if can_be_left_out(field, sizes.side) {
+    0
+  } else {
+    most_if_lean(sizes, field.shape, levels, depth)
+  })
 }
 
 // The shape is finite, and its smallest value has at most 100,000 JSON values and `depth` levels.

@@ -131,3 +131,17 @@ test "a patch may reach either limit, and one that's over it is reported at its 
   expect problems_in("{start} list(99998..) of int }") == "1:11: an example for a {over_values}"
   expect problems_in("{start} text(999999..) }") == "1:11: an example for a {over_text}"
 }
+
+test "null counts as one value, and a value in its place as what it is" {
+  expect problems_in("type A = list(99999..) of N type N = nullable N") == ""
+  expect problems_in(
+    "type A = {each("list(100000..) of N", "nullable list(100000..) of int")} type N = nullable N"
+  ) == "1:6: an example for A {over_values}"
+}
+
+test "values in place of null don't fill memory together" {
+  set_time_limit(120s)
+  many = each(ways_to_multiply()[..4])
+  expect problems_in("{many} type Part = nullable list({each(3000, 90000)}..) of int")
+    .contains("an example for Many is too large")
+}

@@ -152,6 +152,33 @@ def most_size(types, is_request, shape, outer=()):
     return max(map(most, alternatives(shape).values()), default=1)
 
 
+def has_early_null(types, is_request, shape, value, levels=5, outer=()):
+    """Whether there's a null within a fuller example's depth, other than to end a recursion."""
+    def early(inner, part, left=levels, names=outer):
+        return has_early_null(types, is_request, inner, part, left, names)
+
+    def is_counted(own):
+        return is_counted(own[1]) if own[0] == "nullable" else own[0] in (
+            "record", "variant", "tagged")
+
+    if levels == 0:
+        return False
+    match shape:
+        case ("named", name):
+            return name not in outer and early(types[name], value, names=(*outer, name))
+        case ("nullable", inner) if value is None and not is_valid(types, is_request, inner, None):
+            return True
+        case ("nullable", inner):
+            return early(inner, value)
+        case ("list", _, _, item):
+            return any(early(item, part, levels - 1) for part in value)
+        case ("record", fields):
+            return sum(is_counted(types[name]) for name in outer) <= 2 and any(
+                early(fields[name][2], part, levels - 1) for name, part in value.items())
+    return any(is_valid(types, is_request, inner, value) and early(inner, value)
+               for inner in alternatives(shape).values())
+
+
 def size_of(value):
     parts = value.values() if type(value) is dict else value if type(value) is list else []
     return 1 + sum(map(size_of, parts))

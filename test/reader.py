@@ -4,7 +4,7 @@ import os
 import re
 from pathlib import Path
 
-from model import alternatives, is_valid, least_size, most_size, names_in, size_of
+from model import alternatives, has_early_null, is_valid, least_size, most_size, names_in, size_of
 
 
 def sections_of(file_name):
@@ -30,6 +30,8 @@ def check_figures(types, shape, is_request, figures):
     if most_size(types, is_request, shape) > size_of(figures[0][1]):
         assert figures[1:] and figures[1][0] == "Fuller example", figures
         assert size_of(figures[1][1]) > size_of(figures[0][1]), figures
+    assert not any(has_early_null(types, is_request, shape, value)
+                   for caption, value in figures if caption != "Smallest example"), figures
     for caption, case in zip(captions, cases.values()):
         assert is_valid(types, is_request, case, dict(figures)[caption]), figures
 
