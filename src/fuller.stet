@@ -106,7 +106,9 @@ fn Progress.fill_items(
         + length.low * most_if_lean(sizes, shape, levels, depth)
   }
 
-  claim if parts_are_writable(sizes, shape, levels, depth) { succeeds }
+  claim succeeds
+    or length.low * most_if_lean(sizes, shape, levels, depth) > max_values
+    or not parts_are_writable(sizes, shape, levels, depth)
   decreases (max(depth, 0), 1)
 
   if length.high == 0 { return [] }
