@@ -4,7 +4,7 @@ import ./limits { is_small_enough }
 import ./samples { Sample }
 import ./sizes { Sizes, least }
 import ./types { Field, Types }
-import ./validity { fits, value_count }
+import ./validity { fits, members_fit, value_count }
 import ./values { Member, Value }
 
 // The name that's reached by following `steps` names that each only stand for another.
@@ -14,10 +14,13 @@ pub spec fn followed(types: Types, name: Text, steps: Int) -> Text? {
   if definition.body is :plain(:named(next)) { next } else { none }
 }
 
+// Unlike a bare Int in an `any`, this count has no limit.
+pub spec data Steps { count: Int }
+
 // Whether `name` is the record with these fields, directly or through other names.
 pub spec fn stands_for(types: Types, name: Text, fields: [Field]) -> Bool {
-  any steps: Int {
-    followed(types, name, steps) is some(last)
+  any steps: Steps {
+    followed(types, name, steps.count) is some(last)
       and types.get(last) is some(definition)
       and definition.body is :plain(:record(own))
       and identical(own[..], fields)
@@ -78,5 +81,17 @@ pub spec fn is_fuller_patch(types: Types, fields: [Field], sample: Sample) -> Bo
           any member in members { sets(types, member, field, 4095) }
         }
       }
+  }
+}
+
+// A valid request for a record that requires every field sets each of them, in order.
+pub proof fn each_field_is_set(types: Types, fields: [Field], members: [Member], depth: Int) {
+  require members_fit(types, :request, fields, members, depth)
+  require every field in fields { may_be_patched(field) and not field.is_optional }
+  claim members.size == fields.size
+  claim every at, field in fields { sets(types, members[at], field, depth) }
+
+  if not fields.is_empty() {
+    each_field_is_set(types, fields[..fields.size - 1], members[..members.size - 1], depth)
   }
 }

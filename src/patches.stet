@@ -1,6 +1,9 @@
 // Requests that change some of a record's fields.
 import ./examples { fuller_patch_example, smallest_example }
-import ./patch_validity { are_patch_samples, are_patches_of, followed, stands_for }
+import ./patch_validity {
+  Steps, are_patch_samples, are_patches_of, each_field_is_set, followed, is_fuller_patch, is_patch,
+  is_smallest_patch, may_be_patched, sets, stands_for,
+}
 import ./problems { Problem }
 import ./samples { Sample, indented_json }
 import ./service { Service }
@@ -15,9 +18,9 @@ fn record_named(types: Types, name: Str) -> Record? {
   claim if result is some(record) { stands_for(types, name, record.fields) }
 
   var current = name
-  spec var steps = 0
+  spec var steps = Steps { count: 0 }
   loop {
-    invariant steps >= 0 and followed(types, name, steps) == current
+    invariant steps.count >= 0 and followed(types, name, steps.count) == current
 
     match (types.get(current) else panic("the parser checks each name")).body {
       :plain(:named(next)) => current = next
@@ -25,7 +28,7 @@ fn record_named(types: Types, name: Str) -> Record? {
       else => return none
     }
 
-    spec steps += 1
+    spec steps = Steps { count: steps.count + 1 }
   }
 }
 
@@ -56,15 +59,41 @@ pub fn patch_samples(requests: Sizes, name: Str) -> List<Sample> {
   claim if succeeds { are_patch_samples(requests, name, result) }
 
   record = patched_record(requests.types, name)
-  one = smallest_shape(requests, record.fields)
-  all = fuller_shape(record.fields)
-  [
-    Sample { purpose: :smallest, text: indented_json(smallest_example(requests, one)) },
-    Sample {
-      purpose: :fuller,
-      text: indented_json(fuller_patch_example(requests, record.name, all)),
-    },
-  ]
+  [smallest_sample(requests, record.fields), fuller_sample(requests, record)]
+}
+
+fn smallest_sample(requests: Sizes, fields: [Field]) -> Sample {
+  proved require requests.side == :request
+  claim if succeeds { is_smallest_patch(requests, fields, result) }
+
+  shape = smallest_shape(requests, fields)
+  value = smallest_example(requests, shape)
+  prove shape is :record(shown)
+      and value is :object(members)
+      and members.size == 1
+      and sets(requests.types, members[0], shown[0], 4095) by {
+    if shape is :record(shown) and value is :object(members) {
+      each_field_is_set(requests.types, shown, members, 4095)
+    }
+  }
+
+  prove value is :object(members) and is_patch(requests.types, fields, members, 4095)
+  Sample { purpose: :smallest, text: indented_json(value) }
+}
+
+fn fuller_sample(requests: Sizes, record: Record) -> Sample {
+  proved require requests.side == :request
+  claim if succeeds { is_fuller_patch(requests.types, record.fields, result) }
+
+  shape = fuller_shape(record.fields)
+  value = fuller_patch_example(requests, record.name, shape)
+  prove value is :object(members) and is_patch(requests.types, record.fields, members, 4095) by {
+    if shape is :record(shown) and value is :object(members) {
+      each_field_is_set(requests.types, shown, members, 4095)
+    }
+  }
+
+  Sample { purpose: :fuller, text: indented_json(value) }
 }
 
 // Fails as patch_samples would, but only holds one example at a time.
@@ -83,6 +112,8 @@ fn smallest_shape(requests: Sizes, fields: [Field]) -> Shape {
 }
 
 fn fuller_shape(fields: [Field]) -> Shape {
+  require fields.any(field => field.is_changeable())
+
   :record(changeable(fields).map(field => Field { ..field, is_optional: false }))
 }
 
