@@ -348,6 +348,11 @@ test "a patch may be the request of any method that allows a body" {
   ).is_empty() == (method != :head)
 }
 
+test "a patch in a HEAD request is a mistake that says so" {
+  expect problems_in(`operation a HEAD "/" { request: patch of A } type A = { n: int }`)
+    == "1:24: a HEAD request can't have a body, not even a patch"
+}
+
 test "a patch stands only directly after request:" {
   place = each(
     "type B = @",

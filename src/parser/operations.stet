@@ -54,7 +54,11 @@ fn Parser.operation_line(edit self, edit operation: Operation, edit taken: Set<T
   keyword: Text = @input.eat_word(name_bytes)
   subject: Text = if keyword == "request" {
     @expect_token(":")
-    if operation.method == :head { @report(offset, "a HEAD request can't have a body") }
+    if operation.method == :head {
+      note = if @is_at_patch() { ", not even a patch" } else { "" }
+      @report(offset, "a HEAD request can't have a body{note}")
+    }
+
     operation.request = RequestBody { payload: @payload(), doc }
     "request"
   } else if keyword == "response" {
@@ -85,6 +89,11 @@ fn Parser.operation_line(edit self, edit operation: Operation, edit taken: Set<T
   }
 
   if not taken.add(subject) { @report(offset, "{subject} is given twice") }
+}
+
+fn Parser.is_at_patch(self) -> Bool {
+  var ahead = copy @input
+  ahead.eat_keyword("patch", name_bytes)
 }
 
 fn Parser.payload(edit self) -> Payload {
