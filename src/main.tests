@@ -70,6 +70,32 @@ const mistakes = [
   ),
   (`operation remove DELETE "/" { response 204: { a: int } }`, "1:31: a 204 response"),
   ("type {"A".repeat(201)} = int", "1:6: this name is too long"),
+  (
+    `type Egg = { client hen: Hen } type Hen = { egg: Egg }`,
+    "1:6: Egg has no finite value, because of the loop Egg.hen -> Hen.egg -> Egg",
+  ),
+  (
+    `
+      operation change PATCH "/shape" { request: patch of Shape, response 204 }
+      variant Shape by kind { circle: { radius: number }, dot }
+      `,
+    "1:53: a patch needs a record",
+  ),
+  (
+    `
+      operation change PATCH "/r" { request: patch of Receipt, response 204 }
+      type Receipt = { server id: uuid, fixed total: int }
+      `,
+    "1:49: a patch of Receipt has nothing to set",
+  ),
+  (
+    `
+      operation find GET "/notes" { query labels?: list of Tag, response 204 }
+      type Tag = nullable text
+      `,
+    "1:31: labels can't be null",
+  ),
+  (`type Key = { server client secret: text }`, "1:21: a field can only have one mark"),
 ]
 
 test "a mistake saves nothing, and is the same with or without a folder" with scenarios {
@@ -104,6 +130,77 @@ test "what only comes close to those mistakes gets its pages" with scenarios {
         `,
     )
     expect run_command("a --out site") == CommandResult { stdout: "Wrote 6 pages to site\n" }
+  })
+}
+
+// Returns the JSON of each example on the page, with no white space.
+fn bodies_on(page: Str) -> List<Text> {
+  html = read_file("site/{page}") else panic("it was just written")
+  html.split_text("<pre>").list()[1..].map(rest => {
+    text = rest.cut_text("</pre>").0.replace("&quot;", "\"").replace("&#39;", "")
+    (text.cut_text("--data").1 else text).words().list().join("")
+  })
+}
+
+test "one record serves for creating, reading and changing a resource" with scenarios {
+  with_tool(() => {
+    write_file(
+      "a",
+      `
+        type User = { server id: uuid, fixed login: text, client password: text, bio: nullable text }
+        operation addUser POST "/users" { request: User, response 201: User }
+        operation changeUser PATCH "/me" { request: patch of User, response 200: User }
+        `,
+    )
+    expect run_command("a --out site") == CommandResult { stdout: "Wrote 4 pages to site\n" }
+
+    id = `"id":"3f2b8c1e-7a4d-4e9b-9c56-0d1e2f3a4b5c"`
+    login = `"login":"examplelogin"`
+    password = `"password":"examplepassword"`
+    (no_bio, bio) = (`"bio":null`, `"bio":"examplebio"`)
+    responses: List<Text> = ["\{{id},{login},{no_bio}}", "\{{id},{login},{bio}}"]
+    expect bodies_on("operation-addUser.html")
+      == ["\{{login},{password},{no_bio}}", "\{{login},{password},{bio}}"] + responses
+    expect bodies_on("operation-changeUser.html")
+      == ["\{{password}}", "\{{password},{bio}}"] + responses
+  })
+}
+
+test "loops that end on each side, or in null, are no mistake" with scenarios {
+  with_tool(() => {
+    write_file(
+      "a",
+      `
+        type Egg = { client hen: Hen }
+        type Hen = { server egg: Egg }
+        type Node = { next: nullable Node }
+        type Tree = list(1..) of nullable Tree
+        type Nothing = nullable Nothing
+        `,
+    )
+    expect run_command("a") == CommandResult { stdout: "No problems found\n" }
+  })
+}
+
+test "fields and alternatives may be named after marks, null and patches" with scenarios {
+  with_tool(() => {
+    write_file(
+      "a",
+      `
+        variant Rate { client, fixed, nullable, patch }
+        type Job = {
+          client: text, fixed?: bool
+          client patch: nullable list of nullable int, fixed nullable: Rate
+        }
+        type Task = Job
+        operation change POST "/job" {
+          header Content-Type: "application/merge-patch+json"
+          request: patch of Task
+          response 200: nullable Job
+        }
+        `,
+    )
+    expect run_command("a --out site") == CommandResult { stdout: "Wrote 5 pages to site\n" }
   })
 }
 
