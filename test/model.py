@@ -179,6 +179,17 @@ def has_early_null(types, is_request, shape, value, levels=5, outer=()):
                for inner in alternatives(shape).values())
 
 
+def patch_fields(types, name):
+    """Returns the shape of each field that a patch may set, or None if the type isn't a record."""
+    match types[name]:
+        case ("named", other):
+            return patch_fields(types, other)
+        case ("record", fields):
+            return {field: inner for field, (mark, _, inner) in fields.items()
+                    if mark not in ("server", "fixed")}
+    return None
+
+
 def size_of(value):
     parts = value.values() if type(value) is dict else value if type(value) is list else []
     return 1 + sum(map(size_of, parts))

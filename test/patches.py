@@ -1,0 +1,105 @@
+#!/usr/bin/env python3
+"""Patches each type of random descriptions, and checks what's refused and what the pages show."""
+import html
+import json
+import os
+import re
+import shlex
+import subprocess
+from collections import Counter
+from pathlib import Path
+
+from descriptions import description_of, random_nest, random_record, random_types, rng
+from model import are_finite, has_early_null, is_valid, least_size, patch_fields, size_of
+from reader import check_links, figures_in, sections_of
+
+seen = Counter()
+
+
+def run_program(types, patched):
+    operations = [
+        f'operation change{name} {rng.choice(["PATCH", "POST", "GET"])} "/" '
+        f'{{ request: patch of {name} }}\n' for name in patched]
+    Path("random.api").write_text("".join(operations) + description_of(types), "utf-8")
+    return subprocess.run([os.environ["PROGRAM"], "random.api", "-o", "site"],
+                          capture_output=True, encoding="utf-8")
+
+
+def check_refusals(types):
+    """Operations come first, so a report's line says which one it's about."""
+    run = run_program(types, types)
+    reports = dict(re.findall(r"^random.api:(\d+):\d+: (.*)", run.stderr, re.M))
+    assert run.returncode == (1 if reports else 0), run.stderr
+    for line, name in enumerate(types, 1):
+        fields, report = patch_fields(types, name), reports.pop(str(line), None)
+        if fields:
+            assert report is None, report
+        else:
+            assert "patch" in report and name in report, report
+            seen["no record" if fields is None else "nothing to set"] += 1
+    assert not reports, run.stderr
+
+
+def outer_rows(section):
+    """Returns the name and the note of each field in the outermost table."""
+    rows, depth = [], 0
+    pattern = r"(</?table>)|<code>([^<]*)</code> <small>([^<]*)</small>"
+    for tag, name, note in re.findall(pattern, section):
+        depth += {"<table>": 1, "</table>": -1, "": 0}[tag]
+        if not tag and depth == 1:
+            rows.append((html.unescape(name), note))
+    return rows
+
+
+def check_page(types, name):
+    fields = patch_fields(types, name)
+    section = sections_of(f"operation-change{name}.html")["Request"]
+    assert f"href='type-{name}.html'" in section and "at least one of these fields" in section
+    rows = outer_rows(section)
+    assert [field for field, _ in rows] == list(fields), rows
+    assert all(note.startswith("optional") for _, note in rows), rows
+
+    figures = figures_in(section)
+    assert [caption for caption, _ in figures] in (
+        ["Example"], ["Smallest example", "Fuller example"]), figures
+    smallest, fuller = (json.loads(shlex.split(figures[at][1])[-1]) for at in (0, -1))
+    sizes = {field: least_size(types, True, shape) for field, shape in fields.items()}
+    first = min(sizes, key=sizes.get)
+    assert list(smallest) == [first] and size_of(smallest[first]) == sizes[first], smallest
+    assert list(fuller) == list(fields), fuller
+    for field, value in [*smallest.items(), *fuller.items()]:
+        assert is_valid(types, True, fields[field], value), value
+
+    record = name
+    while types[record][0] == "named":
+        record = types[record][1]
+    assert not has_early_null(types, True, ("named", record), fuller), fuller
+    seen["through a name"] += record != name
+    seen["not the first field"] += first != next(iter(fields))
+    seen["one example"] += len(figures) == 1
+
+
+def check(types):
+    check_refusals(types)
+    patched = [name for name in types if patch_fields(types, name)]
+    run = run_program(types, patched)
+    assert run.returncode == 0, run.stderr
+    check_links(types, {f"change{name}": [("named", name)] for name in patched})
+    for name in patched:
+        check_page(types, name)
+
+
+while seen["descriptions"] < 400:
+    generated = rng.choice([random_types, random_nest])()
+    generated["Record"] = random_record([*generated, "Record"])
+    generated["Alias"] = ("named", rng.choice(list(generated)))
+    if are_finite(generated):
+        try:
+            check(generated)
+        except Exception:
+            print(Path("random.api").read_text("utf-8"))
+            raise
+        seen["descriptions"] += 1
+
+assert all(seen[kind] >= 20 for kind in [
+    "no record", "nothing to set", "through a name", "not the first field", "one example"]), seen
