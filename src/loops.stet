@@ -94,15 +94,15 @@ fn causes_to_show(requests: Sizes, responses: Sizes) -> List<Cause?> {
 
   var shown = causes(responses, List.filled(responses.types.size, false))
   in_request = causes(requests, shown.map(cause => cause is not none))
+  is_shown_another =
+    List.filled_by(shown.size, at => shown[at] is not none and shown[at] != in_request[at])
 
   // By the head of each distant loop, the type whose report spells it out.
   var spelled_by = Map<Size, Size>()
   for position, cause in in_request {
     if shown[position] is not none { continue }
     shown[position] = cause
-    if cause is some(:leads_into(place, head))
-        and shown[head] is not none
-        and shown[head] != in_request[head] {
+    if cause is some(:leads_into(place, head)) and is_shown_another[head] {
       some(:own_loop(places)) = in_request[head] else panic("a head has its own loop")
       first = spelled_by.get_or_insert(head, position)
       shown[position] = if first == position {

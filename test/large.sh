@@ -29,9 +29,22 @@ chain 99999 T0 > ring.api
 expect_refused ring.api
 test "$(grep -c 'has no finite value' err)" = 100000
 
+# A loop that's only in a request gets the same report, and as quickly.
+mv err on_both_sides
+chain 99999 T0 | sed 's/a:/client a:/' > ring.api
+(ulimit -t 10; expect_refused ring.api)
+cmp err on_both_sides
+
 # The deepest example fits on the stack, and one that's deeper is reported.
 chain 2047 int > deepest.api
 "$PROGRAM" deepest.api
 chain 2048 int > deeper.api
+expect_refused deeper.api
+grep -q 'an example for T0 nests too deeply to write' err
+
+# The same goes for a value in place of null, where each `nullable` is a level too.
+chain 2047 int | sed 's/{ a: \(.*\) }/nullable \1/' > deepest.api
+"$PROGRAM" deepest.api
+chain 2048 int | sed 's/{ a: \(.*\) }/nullable \1/' > deeper.api
 expect_refused deeper.api
 grep -q 'an example for T0 nests too deeply to write' err
