@@ -14,6 +14,20 @@ operation searchBooks POST "/books/search" {
   response 200: list of Book
 }
 
+/// Opens an account.
+operation addCustomer POST "/customers" {
+  request: Customer
+  response 201: Customer
+}
+
+/// Changes some of a customer's details, and leaves the others as they are.
+operation changeCustomer PATCH "/customers/{customer}" {
+  path customer: uuid
+  header Authorization: text e.g. "Bearer YOUR_TOKEN"
+  request: patch of Customer
+  response 200: Customer
+}
+
 /// Places an order for a customer.
 operation placeOrder POST "/customers/{customer}/orders" {
   path customer: uuid
@@ -47,6 +61,15 @@ variant Filter {
   not: Filter
   genre: Genre
   in_stock
+}
+
+/// Someone who has an account.
+type Customer = {
+  server id: uuid
+  fixed login: text(3..30) e.g. "ann"
+  client password: text(12..) e.g. "correct horse battery"
+  /// What to recommend, or null for no recommendations.
+  favorite_genre: nullable Genre
 }
 
 /// Some books, and how they're paid for.

@@ -19,8 +19,10 @@ expect_text() {
 }
 
 expect_exit 0 "$PROGRAM" "$(dirname "$0")/../examples/bookshop.api" --out docs/site
-expect_text out 'Wrote 10 pages to docs/site'
+expect_text out 'Wrote 13 pages to docs/site'
 expect_text docs/site/operation-listBooks.html 'books?genre=fiction&amp;genre=science&amp;limit=20'
+expect_text docs/site/operation-changeCustomer.html 'at least one of these fields'
+expect_text docs/site/type-Customer.html "null or <a href='type-Genre.html'>"
 
 echo 'type A = { a: A }' > endless.api
 expect_exit 1 "$PROGRAM" endless.api
