@@ -42,12 +42,13 @@ read, and with 3 if the pages couldn't be saved. It replaces or removes only its
 | `"v2"` | That text alone |
 | `list of T`, `list(1..5) of T` | An array |
 | `{ a: T, b?: T, server c: T, "any name": T }` | An object. Commas are optional |
+| `nullable T` | Those of T, and `null`. A parameter can't be null or hold a null |
 | `Note` | Those of a `type` or a `variant`, declared before or after |
 
 `e.g. VALUE`, after a type from the first three rows, replaces the invented value. It has to be valid.
 
 Alternatives on one line need commas between them, and a name with a space needs quotes. A type's or
-an operation's name may have at most 200 characters.
+an operation's name may have at most 200 characters. No type may be named `nullable` or `patch`.
 
 A Content is sent as `{"words": "…"}` or as `"blank"`. To put the alternative's name in a field, as
 in `{"kind": "circle", "radius": 1.5}`, write `variant Shape by kind { circle: { radius: number }, dot }`.
@@ -57,19 +58,49 @@ or sample is sent as `application/json`. Any other has to be sent as that, or as
 in `+json`, ignoring case and anything such as `; charset=utf-8`. A response of 100 to 199, 204, 205
 or 304 can't have a body, and nor can any response of a HEAD operation.
 
-A type that has no finite value is a mistake, and is reported with the loop responsible:
+A type that has no finite value in a request, or none in a response, is a mistake. It's reported with
+the loop responsible:
 
     farm.api:1:6: Egg has no finite value, because of the loop Egg.hen -> Hen.egg -> Egg
     farm.api:2:6: Hen has no finite value, because Hen.egg leads into the loop that's shown for Egg
 
 An example of a type, a body or a parameter may have at most 100,000 JSON values, and at most
 1,000,000 code points in its texts and field names together. If a page would show a larger one, that's
-a mistake, and so is a `text` whose range begins above 1,000,000, wherever it stands.
+a mistake, and so is a `text` whose range begins above 1,000,000, wherever it stands. `null` counts
+as one value. There's no limit on all the examples together, so many large ones can fill memory.
+
+### One record for creating, reading and changing
+
+    type User = { server id: uuid, fixed login: text, client password: text, bio: nullable text }
+    operation addUser POST "/users" { request: User, response 201: User }
+    operation changeUser PATCH "/me" { request: patch of User, response 200: User }
+
+A field may have one mark. Where it's sent, it's required unless it has `?` or is a patch's own field.
+
+| Mark | In a request | In a response | In a patch |
+|-|-|-|-|
+| none | yes | yes | yes |
+| `server` | no | yes | no |
+| `client` | yes | no | yes |
+| `fixed` | yes | yes | no |
+
+A smallest example has `null` for a nullable type. A fuller one has a value there, within its first
+five levels of JSON and two nested named records or variants.
+
+`patch of User` stands only directly after `request:`, and names a record, directly or through other
+names. It's an object with at least one of the fields that a patch allows, so there has to be one.
+Each field's value is whole, so a nested record keeps its required fields, `fixed` ones too. The
+smallest example sets the field with the smallest value, or the first on a tie, and the fuller one
+sets them all:
+
+    {"password": "example password"}
+    {"password": "example password", "bio": "example bio"}
 
 ## What's proved, and what's tested
 
 The proofs start from the description as it was parsed. src/validity.stet and
-src/scalar_validity.stet say what "valid" means, and src/page_contents.stet what a page has to show.
+src/scalar_validity.stet say what "valid" means, src/patch_validity.stet what a patch is, and
+src/page_contents.stet what a page has to show.
 
 ### Proved
 
@@ -77,24 +108,28 @@ src/scalar_validity.stet say what "valid" means, and src/page_contents.stet what
   each invented one is valid too. The definitions of a date, a timestamp, a UUID and a URL's outline
   are those of Stet's libraries.
 - **Examples.** Every example is valid for its type, and has every required field. One that's built
-  for a request has no field that only the server sets, at any depth. No valid value has fewer JSON
-  values in it than the smallest example.
+  for a request has no `server` field, and one for a response no `client` field, at any depth. No
+  valid value has fewer JSON values in it than the smallest example.
+- **Patches.** A patch's example sets at least one field of the record that it names, and only those
+  that are neither `server` nor `fixed`. Each value is valid in a request. The smallest example sets
+  one field, and none that a patch allows has a smaller value. The fuller one sets them all.
 - **Finite values.** If a description parses, the types that are reported as having no finite value
-  are exactly those that have none. The search for them ends, and doesn't panic unless the stack
-  runs out, which the limit on a type's depth is there to prevent.
+  are exactly those that have none in a request or none in a response. The search for them ends, and
+  doesn't panic unless the stack runs out, which the limit on a type's depth is there to prevent.
 - **Limits.** Each example is measured against both limits on every run. It's proved that the measure
   is exact, and that each JSON example below under "Pages" has passed it.
 - **No needless refusal.** Making the pages is refused only if an example is, and a finished example
   only if it's over a limit. A smallest one goes unfinished exactly if it has over 100,000 values or
   4,096 levels. A fuller one only does if that's so of a part in its first five levels, counting the
-  levels above it, or if a generous estimate of a record there is over 100,000 (src/limits.stet).
-  Building an example always ends. This doesn't rule out a panic, or running out of memory.
+  levels above it, or if a generous estimate is over 100,000 for a record there, or for a part with
+  values in place of its nulls (src/limits.stet). Building an example always ends. This doesn't rule
+  out a panic, or running out of memory.
 - **Pages.** Each type and operation has a page, whose HTML has the JSON of those same values. On a
   type's page, the examples under "In a request" are valid in a request, and those under "Examples"
   in both a request and a response. On an operation's page, each response's section ends with its
   examples. If the request has a body, its section ends with commands, and each of those ends with
-  a valid request's JSON, in a here-document or, if it's under 128 KiB, after `--data`. Where the
-  type or the body is a variant, each alternative has an example under its own caption.
+  a valid request's or patch's JSON, in a here-document or, if it's under 128 KiB, after `--data`.
+  Where the type or the body is a variant, each alternative has an example under its own caption.
 - **Files.** A run with `--out` that succeeds has saved every page. A file is only removed if it was
   seen to begin with the command's opening comment, and a name is only saved to if it was seen to be
   free or to hold such a file. Another program could still write there between the look and the save.
@@ -102,7 +137,10 @@ src/scalar_validity.stet say what "valid" means, and src/page_contents.stet what
 ### Only tested
 
 - Reading the description, which includes that no two fields or pages have the same name.
-- That a report is printed, with its line and column, and that the loop in it is real.
+- That a report is printed once, with its line and column, and that the loop in it is real.
+- Which patches are refused, that following a patch's name to its record ends, and that a tie for
+  the smallest patch goes to the first field.
+- That a smallest example has `null` wherever it can, and a fuller one a value in its place.
 - That no description makes the program panic.
 - That a fuller example is accepted right up to the limits, that a parameter in a command is within
   them, and that a refusal takes little time and memory.
@@ -111,13 +149,13 @@ src/scalar_validity.stet say what "valid" means, and src/page_contents.stet what
   with a fraction reads back the same. The proof about a page's JSON takes both as given.
 - A command's method, path, query and headers, its shell quoting, and which parameters are refused.
   That a body's declared Content-Type is JSON is also checked on every command that's made.
-- The rest of each page: the descriptions, the links, the lists of uses, and that it has no other
-  examples than those above.
+- The rest of each page: the descriptions, the tables of fields, the links, the lists of uses, and
+  that it has no other examples than those above.
 - That old pages are removed and people's copies of them aren't, that a disk which ignores case is
   handled, and that two runs at once take turns.
 
 The scripts in test/ need Python 3.10, and compare the built program with a model of their own.
-pages.py checks the pages and the loops of random descriptions, and formats.py damaged samples.
-limits.py pads random examples to exactly each limit, and to one more.
+pages.py checks the pages and the loops of random descriptions, patches.py their patches, and
+formats.py damaged samples. limits.py pads random examples to exactly each limit, and to one more.
 curl.py runs random operations' commands in a shell, and checks what arrives at a server on this
 machine. It's skipped if there's no curl.
