@@ -85,7 +85,7 @@ A field may have one mark. Where it's sent, it's required unless it has `?` or i
 | `fixed` | yes | yes | no |
 
 A smallest example has `null` for a nullable type. A fuller one has a value there, within its first
-five levels of JSON and two nested named records or variants.
+five levels of JSON and two nested named records or variants, except where a type is inside itself.
 
 `patch of User` stands only directly after `request:`, and names a record, directly or through other
 names. It's an object with at least one of the fields that a patch allows, so there has to be one.
