@@ -1,7 +1,7 @@
 // Requests that change some of a record's fields.
 import ./examples { fuller_patch_example, smallest_example }
 import ./patch_validity {
-  Steps, are_patch_samples, are_patches_of, each_field_is_set, followed, is_fuller_patch, is_patch,
+  Steps, are_patch_samples, each_field_is_set, followed, is_fuller_patch, is_patch,
   is_smallest_patch, may_be_patched, sets, stands_for,
 }
 import ./problems { Problem }
