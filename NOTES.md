@@ -1,9 +1,14 @@
 # Notes
 
 ## Open questions
-- I took a fuller example's "usual depth" to be its five levels and two named records or variants.
-  So there, even a type's second use and the items that pad a list have a value in place of `null`,
-  and a long list of a large nullable type can be "too large". Should those keep their `null`?
+Examples are to leave deprecated fields out, but in three cases that would break a rule below. There
+I kept the rule, so the example shows the field.
+- A deprecated field with no `?` is still required, so its record isn't valid without it (rule 1).
+  Should `deprecated` need a `?`?
+- If all that a patch may set is deprecated, its examples set the one field with the smallest value
+  (rule 11). Should such a patch be a mistake?
+- If a deprecated field's value is smaller than that of every field that isn't, the smallest patch
+  sets it (rule 4). Should "smallest" pass over deprecated fields?
 
 ## Rules that must always hold
 1. An example that I copy is valid for its type.
@@ -18,6 +23,8 @@
 9. A command that sends a body always labels it as JSON.
 10. No response example has a field that only the client sends, however deep.
 11. A patch that I copy sets at least one field, and none of its record's `server` or `fixed` fields.
+12. I can still look up a deprecated field, and every table of fields that lists it says that it's
+    deprecated.
 
 ## Other rules
 - "Smallest" means the fewest JSON values. Texts and numbers are plausible ones, and not the shortest.
@@ -29,7 +36,12 @@
   would break a limit, they're left out, and nothing is refused.
 - Within those five levels and two named types, a fuller example only has `null` where a type is
   inside itself or has no other value. A `type A = nullable { … }` counts as a named record, and so
-  does a patch's record.
+  does a patch's record. Even a type's second use and the items that pad a list have values there, so
+  a long list of a large nullable type can be "too large".
+- An example is built as if its records' optional deprecated fields weren't there. A required one is
+  treated like any other field, so nothing else is left out, or chosen differently, to avoid it.
+- A patch's own fields are all optional, so its examples leave out a deprecated one even if it has no
+  `?`, but for the two cases above. A tie for the smallest patch goes to a field that isn't deprecated.
 - Where the fuller example equals the smallest, a page shows it once, as "Example".
 - A variant's alternatives are all shown on its own page, and on that of an operation whose body is
   declared as that variant.
@@ -38,6 +50,7 @@
   leaves its type with no finite value, unless it also goes through a `client` field.
 - Only a field can have a mark, though a field or an alternative may have a mark's name. The same
   mark twice counts as two.
+- In a variant, `deprecated` or a mark's name at the end of a line is an alternative of that name.
 - One type with no finite value stops all pages. Parameters' types, and the records that patches
   name, are only checked once there's none.
 - Each loop is spelled out once, and the other types that lead into it refer to it. Types that all
@@ -45,6 +58,7 @@
 - A type that's endless on both sides is shown its loop in a response. If others lead into a different
   loop of its in a request, that one is spelled out for the first of them.
 - "Used by" lists the places that name a type, and not those that reach it through another type.
+  It names a deprecated field like any other.
 - A parameter is a scalar or a variant of bare names. In a query it may be a list of those, which
   repeats its name, and which has to be optional if it can be empty.
 - Content-Length and Transfer-Encoding are refused as parameters.
