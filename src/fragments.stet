@@ -47,9 +47,10 @@ pub fn field_table(fields: [Field], side: Side?) -> Html {
   for field in fields {
     if side is some(sender) and not field.is_allowed(sender) { continue }
     note = presence(field.is_optional, field.mark)
+    warning = if field.is_deprecated { ", deprecated" } else { "" }
     rows.push(
       row(
-        "<code>{field.name}</code> <small>{note}</small>",
+        "<code>{field.name}</code> <small>{note}{warning}</small>",
         "{describe(field.shape, side)}{paragraphs(field.doc)}",
       )
     )

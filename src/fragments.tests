@@ -40,6 +40,14 @@ test "a fixed field is in both sides' tables" {
   expect html.contains("<code>b</code> <small>optional, can't be changed</small>")
 }
 
+test "a table adds that a field is deprecated to whatever else it says" {
+  mark = each("", "server", "client", "fixed")
+  field = "{mark} a{each("", "?")}: int"
+  side: Side? = each(none, some(:request), some(:response))
+  expect described("\{ deprecated {field} }", side)
+    == described("\{ {field} }", side).replace("</small>", ", deprecated</small>")
+}
+
 test "the author's text is never markup" {
   expect paragraphs("a <b>\nc\n\nd").text() == "<p>a &lt;b&gt;\nc</p>\n<p>d</p>\n"
   expect not described(`{ "<script>": "<script>" }`).contains("<script>")

@@ -96,6 +96,18 @@ const mistakes = [
     "1:31: labels can't be null",
   ),
   (`type Key = { server client secret: text }`, "1:21: a field can only have one mark"),
+  (`type User = { name: text, deprecated home?: Address }`, "1:45: there's no type named Address"),
+  (
+    `type Key = { id: int, deprecated server client secret?: text }`,
+    "1:41: a field can only have one mark",
+  ),
+  (`type User = { name: text, server deprecated karma?: int }`, "1:34: deprecated goes before"),
+  (
+    `operation find GET "/notes" { query deprecated page?: int, response 204 }`,
+    "1:37: a parameter can't be deprecated",
+  ),
+  (`type Old = { deprecated a?: text(1000001..) }`, "1:29: a text in Old is too large"),
+  (`type Old = { deprecated a: Old }`, "1:6: Old has no finite value"),
 ]
 
 test "a mistake saves nothing, and is the same with or without a folder" with scenarios {

@@ -126,3 +126,18 @@ test "a patch's page lists what it may set, and only its own name is used by it"
   expect pages.filter(page => page.html.contains("operation-change.html")).map(page => page.name)
     == ["index.html", "type-Task.html"]
 }
+
+test "a deprecated field is listed wherever it's written, and counts as a use of its type" {
+  frame = each(
+    `type T = { @ }`,
+    `type T = list of nullable { a: { @ } }`,
+    `variant T { a: { @ } }`,
+    `variant T by kind { a: { @ } }`,
+    `operation a PUT "/" { request: { @ } }`,
+    `operation a GET "/" { response 200: { @ } }`,
+    `operation a PATCH "/" { request: patch of T } type T = { n: int, @ }`,
+  )
+  pages = pages_of(Reference(frame.replace("@", "deprecated nick?: Name") + " type Name = text"))
+  expect pages[1].html.contains("<code>nick</code> <small>optional, deprecated</small>")
+  expect pages[pages.size - 1].html.contains("nick</td>")
+}

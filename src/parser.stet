@@ -119,9 +119,9 @@ fn Parser.alternatives(edit self) -> List<Alternative> {
   var alternatives = List<Alternative>(), names = Set<Text>(), lacks_comma = false
   while not @input.eat_token("}") {
     doc = @doc()
-    if @mark_on_alternative() is some(mark) {
+    if @mark_on_alternative() is some(word) {
       fail @problem_here(
-        "{mark.name} only marks a field, so put a comma after it if it's a name, and {quotes_hint}"
+        "{word} only marks a field, so put a comma after it if it's a name, and {quotes_hint}"
       )
     }
 
@@ -147,13 +147,16 @@ fn Parser.alternatives(edit self) -> List<Alternative> {
   alternatives
 }
 
-// The author of `server archived` more likely meant a mark than two alternatives.
-fn Parser.mark_on_alternative(self) -> Mark? {
+// The author of `server archived` more likely meant a mark than two alternatives. The same goes for
+// `deprecated`.
+fn Parser.mark_on_alternative(self) -> Text? {
   var ahead = copy @input
-  mark = try Mark.from_name(ahead.eat_word(name_bytes))
+  word: Text = ahead.eat_word(name_bytes)
+  if word != "deprecated" and Mark.from_name(word) is none { return none }
+
   ahead.skip_while(blanks)
   next = try ahead.peek_byte()
-  if next == '"' or name_bytes.has(next) { mark } else { none }
+  if next == '"' or name_bytes.has(next) { word } else { none }
 }
 
 // An alternative that's sent as "name", or as {"name": content}.

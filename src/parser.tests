@@ -184,6 +184,50 @@ test "a mark goes only on a field" {
   expect problems_in(place.replace("@", "")) == "" and problems_in(place.replace("@", mark)) != ""
 }
 
+test "a deprecated field may have any mark, and any name" {
+  mark: Mark? = each(none, some(:server), some(:client), some(:fixed))
+  name = each("a", `"a"`, "deprecated", "deprecated-a", "server")
+  rest = each(": int", "?: int", " # A note.\n : int")
+  is_deprecated = each(false, true)
+  start = if is_deprecated { "deprecated" } else { "" }
+  expect body_of("type A = \{ {start} {mark?.name else ""} {name}{rest} }")
+      is :plain(:record([field]))
+    and (field.name, field.mark, field.is_deprecated)
+      == (name.trim_chars("\""), mark, is_deprecated)
+}
+
+test "deprecated can't follow a mark, or be given twice" {
+  first = each("server", "client", "fixed", "deprecated", "deprecated server")
+  expect problems_in("type A = \{ {first} deprecated {each("a", "deprecated", "fixed a")}?: int }")
+    == "1:{13 + first.size}: deprecated goes before a field's mark, and only once"
+}
+
+test "only a field can be deprecated" {
+  expect problems_in("variant V {each("", "by k")} \{ a, deprecated {each("b", `"b"`, "b: \{}")} }")
+    .contains("deprecated only marks a field")
+  expect problems_in("operation a GET \"/\" \{ {each(Location.all).name} deprecated p: int }")
+    .ends_with(": a parameter can't be deprecated")
+
+  place = each(
+    "@ type A = int",
+    `type A = { a: @ int }`,
+    `operation a PUT "/" { @ query q: int }`,
+    `operation a PUT "/" { @ request: int }`,
+  )
+  expect problems_in(place.replace("@", "")) == ""
+    and problems_in(place.replace("@", "deprecated")) != ""
+}
+
+test "an alternative, a parameter or a type may be named deprecated" {
+  expect body_of("variant V \{ deprecated{each(",", "\n", ": int,")} a }") is :variant([first, _])
+    and first.name == "deprecated"
+  expect problems_in(`operation a GET "/" { query deprecated?: bool, header deprecated: int }`)
+    == ""
+  expect body_of(`type deprecated = { a?: deprecated b: int }`) is :plain(:record([a, b]))
+    and a.shape == :named("deprecated")
+    and not b.is_deprecated
+}
+
 test "documentation can't follow a field on its line" {
   expect problems_in("type A = \{ a: int /// About a.\nb: int }")
     == "1:19: /// goes on a line of its own, above what it describes"

@@ -18,6 +18,7 @@ pub data Field {
   name: Text,
   shape: Shape,
   is_optional: Bool = false,
+  is_deprecated: Bool = false,
   mark: Mark? = none,
   doc: Text = "",
 }

@@ -72,6 +72,7 @@ fn Parser.operation_line(edit self, edit operation: Operation, edit taken: Set<T
     operation.responses.push(Response { status, body, doc })
     "response {status}"
   } else if Location.from_name(keyword) is some(location) {
+    @refuse_deprecated("a parameter can't be deprecated")
     name = @member_name().text
     if location == :header and name.skip(0, header_bytes) < name.size {
       @report(offset, "{name} can't be the name of a header")

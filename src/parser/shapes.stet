@@ -114,9 +114,11 @@ fn Parser.fields(edit self) -> List<Field> {
   var fields = List<Field>(), names = Set<Text>()
   while not @input.eat_token("}") {
     doc = @doc()
+    is_deprecated = @eat_deprecated()
     mark = @only_mark()
+    @refuse_deprecated("deprecated goes before a field's mark, and only once")
     name = @new_member_name(edit names).text
-    fields.push(Field { ..@rest_of_field(name, doc), mark })
+    fields.push(Field { ..@rest_of_field(name, doc), is_deprecated, mark })
     _ = @input.eat_token(",")
   }
 
@@ -147,4 +149,19 @@ fn Parser.eat_mark(edit self) -> Mark? {
 
   @input = ahead
   mark
+}
+
+// A field or a parameter may itself be named deprecated.
+fn Parser.eat_deprecated(edit self) -> Bool {
+  var ahead = copy @input
+  if not ahead.eat_keyword("deprecated", name_bytes) { return false }
+  if ahead.skip_to_token() is some(':' | '?') { return false }
+
+  @input = ahead
+  true
+}
+
+fn Parser.refuse_deprecated(edit self, message: Str) {
+  offset = @next_offset()
+  if @eat_deprecated() { fail Problem { offset, message } }
 }
