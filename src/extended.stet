@@ -129,7 +129,7 @@ fn Search.extend_members(
     invariant found.size == at and are_valid_from(0, sizes, fields, found, depth)
 
     found.push(
-      if not field.is_allowed(sizes.side) {
+      if not field.is_shown(sizes.side) {
         none
       } else if field.is_optional {
         @addition(sizes, field.shape, levels, depth)
@@ -144,7 +144,7 @@ fn Search.extend_members(
   for at, field in fields {
     invariant members_fit(sizes.types, sizes.side, fields[..at], members, depth)
 
-    if field.is_allowed(sizes.side) {
+    if field.is_shown(sizes.side) {
       value = found[at].take() else @kept(sizes, field.shape, levels, depth)
       members.push(Member { name: field.name, value })
     }

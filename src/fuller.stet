@@ -142,7 +142,7 @@ fn Progress.fill_members(
   claim succeeds
     or most_in_record(sizes, fields, levels, depth) > max_values
     or any field in fields {
-      field.is_allowed(sizes.side) and not parts_are_writable(sizes, field.shape, levels, depth)
+      field.is_shown(sizes.side) and not parts_are_writable(sizes, field.shape, levels, depth)
     }
 
   decreases (max(depth, 0), 1)
@@ -151,7 +151,7 @@ fn Progress.fill_members(
   for at, field in fields {
     invariant count <= most_in_record(sizes, fields[..at], levels, depth)
 
-    if not field.is_allowed(sizes.side) { continue }
+    if not field.is_shown(sizes.side) { continue }
     value = @fill(sizes, field.shape, levels, depth)
 
     // Fields that are each within the limit could fill memory together.
@@ -193,7 +193,7 @@ fn breadth(side: Side, shape: Shape) -> Int {
     :nullable(inner) => breadth(side, inner)
     :list(_, item) => 1 + breadth(side, item)
     :record(fields) =>
-      1 + fields.sum(field => if field.is_allowed(side) { breadth(side, field.shape) } else { 0 })
+      1 + fields.sum(field => if field.is_shown(side) { breadth(side, field.shape) } else { 0 })
     :named(_) => 3
   }
 }

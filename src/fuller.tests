@@ -97,3 +97,24 @@ test "adding something deep doesn't bring a null back" {
     == `{"n":1,"b":{"c":{"e":true}}}`
   expect fuller_a(`variant A { a: Id, b: { n: nullable int } } type Id = int`) == `{"b":{"n":1}}`
 }
+
+test "a deprecated field is left out, however deep" {
+  source = `type A = { deprecated a?: int, b?: list of { deprecated c?: int, d?: int } }`
+  expect fuller_a(source, each(Side.all)) == `{"b":[{"d":1}]}`
+
+  deep = `type A = { b: B } type B = { c: C } type C = `
+  expect fuller_a(deep + `{ deprecated d?: int }`) == `{"b":{"c":{}}}`
+  expect fuller_a(deep + `{ deprecated d?: int, e?: int }`) == `{"b":{"c":{"e":1}}}`
+}
+
+test "a deprecated field stays on a side that requires it" {
+  source = `type A = { deprecated a: int, deprecated server b: int, deprecated client c: int }`
+  expect fuller_a(source, :request) == `{"a":1,"c":1}`
+  expect fuller_a(source, :response) == `{"a":1,"b":1}`
+}
+
+test "what's left out neither uses up a type's filling in, nor makes an alternative come first" {
+  expect fuller_a(`type A = { deprecated a?: B, b: B } type B = { n?: int }`) == `{"b":{"n":1}}`
+  expect fuller_a(`variant A { a: { deprecated x?: int, deprecated y?: int }, b: { z?: int } }`)
+    == `{"b":{"z":1}}`
+}

@@ -2,7 +2,7 @@
 // of README.md and NOTES.md, and not the builders' constants, so that changing one breaks a proof.
 import ./sizes { Count, Sizes, least }
 import ./types { Alternative, Field, Shape }
-import ./validity { can_be_left_out, code_point_count, is_withheld, value_count }
+import ./validity { can_be_left_out, code_point_count, is_kept_from_examples, value_count }
 import ./values { Value }
 
 pub spec fn is_small_enough(value: Value) -> Bool {
@@ -28,7 +28,7 @@ pub spec fn parts_are_writable(sizes: Sizes, shape: Shape, levels: Int, depth: I
     :list(_, item) => parts_are_writable(sizes, item, levels - 1, depth - 1)
     :record(fields) => most_in_record(sizes, fields, levels - 1, depth - 1) <= 100_000
       and every field in fields {
-        is_withheld(field, sizes.side)
+        is_kept_from_examples(field, sizes.side)
           or parts_are_writable(sizes, field.shape, levels - 1, depth - 1)
       }
     :named(name) => sizes.types.get(name) is some(definition) and match definition.body {
@@ -41,7 +41,7 @@ pub spec fn parts_are_writable(sizes: Sizes, shape: Shape, levels: Int, depth: I
 }
 
 // A bound on the JSON values of an example that's filled in for `levels` levels. It supposes every
-// field, the largest alternative, and two more items than each list needs.
+// field that may be shown, the largest alternative, and two more items than each list needs.
 pub spec fn most_values(sizes: Sizes, shape: Shape, levels: Int, depth: Int) -> Int {
   claim result >= 1
   decreases (max(depth, 0), 0)
@@ -67,7 +67,7 @@ pub spec fn most_in_record(sizes: Sizes, fields: [Field], levels: Int, depth: In
   claim result >= 1
   decreases (max(depth, 0), 1)
 
-  1 + fields.sum(field => if is_withheld(field, sizes.side) {
+  1 + fields.sum(field => if is_kept_from_examples(field, sizes.side) {
     0
   } else {
     most_values(sizes, field.shape, levels, depth)

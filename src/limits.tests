@@ -145,3 +145,10 @@ test "values in place of null don't fill memory together" {
   expect problems_in("{many} type Part = nullable list({each(3000, 90000)}..) of int")
     .contains("an example for Many is too large")
 }
+
+test "a deprecated field only counts toward a limit if it's required" {
+  frame = each(`type A = { @ }`, `variant A { a, b: { @ } }`, `type A = list of { a: { @ } }`)
+  large = each("list(100000..) of int", "text(1000000..)")
+  expect problems_in(frame.replace("@", "deprecated old?: {large}")) == ""
+  expect problems_in(frame.replace("@", "deprecated old: {large}")).contains("too large")
+}

@@ -216,6 +216,40 @@ test "fields and alternatives may be named after marks, null and patches" with s
   })
 }
 
+test "an alternative's field, and one that's written in place, may be deprecated" with scenarios {
+  with_tool(() => {
+    write_file(
+      "a",
+      `
+        variant Shape by kind { circle: { radius: number, deprecated fixed "old size"?: int }, dot }
+        operation draw POST "/shapes" {
+          request: { shape: Shape, deprecated client pen?: text }, response 204
+        }
+        `,
+    )
+    expect run_command("a --out site") == CommandResult { stdout: "Wrote 3 pages to site\n" }
+
+    (dot, circle) = (`{"kind":"dot"}`, `{"kind":"circle","radius":1.5}`)
+    expect bodies_on("type-Shape.html") == [dot, circle, circle, dot]
+    expect bodies_on("operation-draw.html") == ["\{\"shape\":{dot}}", "\{\"shape\":{circle}}"]
+  })
+}
+
+test "fields, alternatives and types may be named deprecated" with scenarios {
+  with_tool(() => {
+    write_file(
+      "a",
+      `
+        variant deprecated { active, deprecated }
+        type Plan = { deprecated: bool }
+        type Offer = { server deprecated?: deprecated }
+        type Deal = { id: int, deprecated deprecated?: bool }
+        `,
+    )
+    expect run_command("a") == CommandResult { stdout: "No problems found\n" }
+  })
+}
+
 test "a description that can't be read" with scenarios {
   with_tool(() => {
     expect run_command("x")

@@ -32,6 +32,12 @@ pub fn Field.is_allowed(self, side: Side) -> Bool {
 
 pub fn Field.is_required(self, side: Side) -> Bool { @is_allowed(side) and not @is_optional }
 
+// Whether an example may have it. One that's required stays even if it's deprecated, since the
+// example has to be valid.
+pub fn Field.is_shown(self, side: Side) -> Bool {
+  @is_allowed(side) and not (@is_deprecated and @is_optional)
+}
+
 pub fn Field.is_changeable(self) -> Bool { @mark is none | some(:client) }
 
 // `shape` is the alternative as it's sent, so it includes the tag that tells it from the others.

@@ -88,6 +88,10 @@ pub spec fn is_withheld(field: Field, side: Side) -> Bool {
   (field.mark == :server and side == :request) or (field.mark == :client and side == :response)
 }
 
+pub spec fn is_kept_from_examples(field: Field, side: Side) -> Bool {
+  is_withheld(field, side) or (field.is_deprecated and field.is_optional)
+}
+
 // This only shows that a recursion over a shape ends.
 pub spec fn written_size(shape: Shape) -> Int {
   claim result >= 1
