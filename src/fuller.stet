@@ -40,7 +40,7 @@ pub fn fuller_alternative(sizes: Sizes, name: Str, shape: Shape, depth: Int) -> 
   progress.fill(sizes, shape, filled_levels, depth)
 }
 
-// `shape` has all that a patch of the record `name` allows. With several fields, that's already
+// `shape` has the fields to set in a patch of the record `name`. With several, that's already
 // larger than the smallest patch.
 pub fn fuller_patch(sizes: Sizes, name: Str, shape: Shape, depth: Int) -> Value {
   claim if succeeds { fits(sizes.types, sizes.side, shape, result, depth) }

@@ -216,6 +216,49 @@ test "fields and alternatives may be named after marks, null and patches" with s
   })
 }
 
+test "deprecated fields are in the tables, and not in the examples" with scenarios {
+  with_tool(() => {
+    write_file(
+      "a",
+      `
+        type User = {
+          server id: uuid, name: text, deprecated nick?: text, deprecated server karma?: int
+        }
+        operation addUser POST "/users" { request: User, response 201: User }
+        operation changeUser PATCH "/me" { request: patch of User, response 200: User }
+        `,
+    )
+    expect run_command("a --out site") == CommandResult { stdout: "Wrote 4 pages to site\n" }
+
+    request = `{"name":"examplename"}`
+    response = `{"id":"3f2b8c1e-7a4d-4e9b-9c56-0d1e2f3a4b5c","name":"examplename"}`
+    for page in ["type-User.html", "operation-addUser.html", "operation-changeUser.html"] {
+      expect bodies_on(page) == [request, response]
+    }
+
+    nick = "<code>nick</code> <small>optional, deprecated</small>"
+    karma = "<code>karma</code> <small>optional, set by the server, deprecated</small>"
+    expect read_file("site/type-User.html") is some(own)
+      and own.contains(nick)
+      and own.contains(karma)
+    expect read_file("site/operation-changeUser.html") is some(patch) and patch.contains(nick)
+  })
+}
+
+test "a deprecated field that's left out may be over the limits" with scenarios {
+  with_tool(() => {
+    write_file(
+      "a",
+      `
+        type Report = { title: text, deprecated rows?: list(100000..) of int }
+        type Shelf = { reports: list of Report }
+        operation change PATCH "/report" { request: patch of Report, response 200: Shelf }
+        `,
+    )
+    expect run_command("a") == CommandResult { stdout: "No problems found\n" }
+  })
+}
+
 test "an alternative's field, and one that's written in place, may be deprecated" with scenarios {
   with_tool(() => {
     write_file(

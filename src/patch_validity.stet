@@ -41,6 +41,12 @@ pub spec fn is_patch(types: Types, fields: [Field], members: [Member], depth: In
   }
 }
 
+pub spec fn is_current(field: Field) -> Bool { may_be_patched(field) and not field.is_deprecated }
+
+pub spec fn sets_current_field(types: Types, fields: [Field], member: Member) -> Bool {
+  any field in fields { is_current(field) and sets(types, member, field, 4095) }
+}
+
 pub spec fn are_patch_samples(requests: Sizes, name: Text, samples: [Sample]) -> Bool {
   any fields: List<Field> {
     stands_for(requests.types, name, fields) and are_patches_of(requests, fields, samples)
@@ -53,7 +59,8 @@ pub spec fn are_patches_of(requests: Sizes, fields: [Field], samples: [Sample]) 
     and is_fuller_patch(requests.types, fields, fuller)
 }
 
-// It sets one field, and no field that a patch allows has a smaller value.
+// It sets one field, and no field that a patch allows has a smaller value. That field is only a
+// deprecated one if all those that aren't have larger values.
 pub spec fn is_smallest_patch(requests: Sizes, fields: [Field], sample: Sample) -> Bool {
   sample.purpose == :smallest and any value: Value {
     is_json_for(sample.text, value)
@@ -64,22 +71,31 @@ pub spec fn is_smallest_patch(requests: Sizes, fields: [Field], sample: Sample) 
       and every field in fields {
         if may_be_patched(field) and least(requests.by_name, :request, field.shape) is some(size) {
           value_count(members[0].value) <= size
+            and if is_current(field) and value_count(members[0].value) == size {
+              sets_current_field(requests.types, fields, members[0])
+            }
         }
       }
   }
 }
 
-// It sets every field that a patch allows.
+// It sets every field that a patch allows and that isn't deprecated, and no other. If there's no
+// such field, it sets just one.
 pub spec fn is_fuller_patch(types: Types, fields: [Field], sample: Sample) -> Bool {
   sample.purpose == :fuller and any value: Value {
     is_json_for(sample.text, value)
       and is_small_enough(value)
       and value is :object(members)
       and is_patch(types, fields, members, 4095)
-      and every field in fields {
-        if may_be_patched(field) {
+      and (every field in fields {
+        if is_current(field) {
           any member in members { sets(types, member, field, 4095) }
         }
+      })
+      and if any field in fields { is_current(field) } {
+        every member in members { sets_current_field(types, fields, member) }
+      } else {
+        members.size == 1
       }
   }
 }

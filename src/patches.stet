@@ -85,7 +85,7 @@ fn fuller_sample(requests: Sizes, record: Record) -> Sample {
   proved require requests.side == :request
   claim if succeeds { is_fuller_patch(requests.types, record.fields, result) }
 
-  shape = fuller_shape(record.fields)
+  shape = fuller_shape(requests, record.fields)
   value = fuller_patch_example(requests, record.name, shape)
   prove value is :object(members) and is_patch(requests.types, record.fields, members, 4095) by {
     if shape is :record(shown) and value is :object(members) {
@@ -100,21 +100,27 @@ fn fuller_sample(requests: Sizes, record: Record) -> Sample {
 pub fn check_patch_examples(requests: Sizes, name: Str) {
   record = patched_record(requests.types, name)
   _ = smallest_example(requests, smallest_shape(requests, record.fields))
-  _ = fuller_patch_example(requests, record.name, fuller_shape(record.fields))
+  _ = fuller_patch_example(requests, record.name, fuller_shape(requests, record.fields))
 }
 
-// Each example is built as that of a record which requires the fields to show.
+// Each example is built as that of a record which requires the fields to show. No patch may be
+// smaller than this one, so a deprecated field only gives way on a tie.
 fn smallest_shape(requests: Sizes, fields: [Field]) -> Shape {
   allowed = changeable(fields)
-  field = allowed.min_by(field => requests.of(field.shape) else panic("every type is finite"))
-    else panic("a patch with nothing to set has been refused")
+  field = allowed.min_by(field => {
+    (requests.of(field.shape) else panic("every type is finite"), field.is_deprecated)
+  }) else panic("a patch with nothing to set has been refused")
+
   :record([Field { ..field, is_optional: false }])
 }
 
-fn fuller_shape(fields: [Field]) -> Shape {
+// A patch has to set something, even if all that it may set is deprecated.
+fn fuller_shape(requests: Sizes, fields: [Field]) -> Shape {
   require fields.any(field => field.is_changeable())
 
-  :record(changeable(fields).map(field => Field { ..field, is_optional: false }))
+  current = changeable(fields).filter(field => not field.is_deprecated)
+  if current.is_empty() { return smallest_shape(requests, fields) }
+  :record(current.map(field => Field { ..field, is_optional: false }))
 }
 
 fn changeable(fields: [Field]) -> List<Field> { fields.filter(field => field.is_changeable()) }

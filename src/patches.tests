@@ -37,6 +37,23 @@ test "what lies deep is only added if the fuller patch would be no larger" {
   expect bodies(`type A = { b: B, n: int } ` + deep)[1] == `{"b":{"c":{}},"n":1}`
 }
 
+test "a patch leaves out a deprecated field, even one that its record requires" {
+  expect bodies("type A = \{ deprecated a{each("", "?")}: int, b: int, c?: int }")
+    == [`{"b":1}`, `{"b":1,"c":1}`]
+  expect bodies(`type A = { b: { deprecated x: int, deprecated y?: int } }`)
+    == [`{"b":{"x":1}}`, `{"b":{"x":1}}`]
+}
+
+test "a patch sets one deprecated field if it may set no other" {
+  record = `{ fixed f: int, deprecated a: list(100..) of int, deprecated b?: list of int, @ }`
+  expect bodies("type A = " + record.replace("@", each("", "deprecated c: int")))
+    == [`{"b":[]}`, `{"b":[1]}`]
+}
+
+test "no patch is smaller than the smallest, even one of a deprecated field" {
+  expect bodies(`type A = { a: { n: int }, deprecated b?: int }`) == [`{"b":1}`, `{"a":{"n":1}}`]
+}
+
 test "only a record can be patched" {
   other = each("int", "list of R", "nullable R", `nullable { n: int }`, "nullable A", "V")
   expect problems_with("type A = {other} " + `type R = { n: int } variant V by k { r: { n: int } }`)
