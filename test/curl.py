@@ -227,7 +227,10 @@ for size in [60_000, 99_999, 100_001, 128 * 1024 - 1, 128 * 1024, 500_000]:
     padding = size - len(literal(start).encode())
     check_large_body(("exactly", start + "x" * padding))
 
-while seen["operations"] < 300:
+KINDS = [*NAMES, "refused path", "refused header", "refused label", "own label",
+         "named body", "list body", "record body"]
+while seen["operations"] < 300 or any(seen[kind] < 5 for kind in KINDS):
+    assert seen["operations"] < 1000, seen
     generated = random_types()
     if are_finite(generated):
         try:
@@ -236,7 +239,3 @@ while seen["operations"] < 300:
             print(Path("random.api").read_text("utf-8"))
             raise
         seen["operations"] += 1
-
-assert all(seen[kind] >= 5 for kind in [
-    *NAMES, "refused path", "refused header", "refused label", "own label",
-    "named body", "list body", "record body"]), seen

@@ -3,8 +3,10 @@ import json
 import random
 from decimal import Decimal
 
+from model import Deprecated
+
 rng = random.Random(1)
-FIELD_NAMES = ["a", "id", "server", "client", "fixed", "né", "it's <b>", 'q"\\']
+FIELD_NAMES = ["a", "id", "server", "client", "fixed", "deprecated", "né", "it's <b>", 'q"\\']
 MARKS = [None] * 4 + ["server", "client"] * 2 + ["fixed"]
 CHARACTERS = "ab1 .;:@%&+=/?#$`!*'\"\\<>{}[]é\u00a0\u2028😀"
 FORMATTED = {
@@ -66,7 +68,8 @@ def random_shape(names, depth=0):
 def random_record(names, depth=0):
     """Each field is (mark, is_optional, shape)."""
     return ("record", {
-        name: (rng.choice(MARKS), rng.random() < 0.4, random_shape(names, depth + 1))
+        Deprecated(name) if rng.random() < 0.25 else name:
+            (rng.choice(MARKS), rng.random() < 0.4, random_shape(names, depth + 1))
         for name in rng.sample(FIELD_NAMES, rng.randint(0, 4))})
 
 
@@ -129,8 +132,9 @@ def source_of(shape):
             return f"{source_of(('list', low, high))} of {source_of(item)}"
         case ("record", fields):
             return "{ %s }" % ", ".join(
-                (f"{mark} " if mark else "") + literal(name) + "?" * optional
-                + ": " + source_of(inner) for name, (mark, optional, inner) in fields.items())
+                "deprecated " * (type(name) is Deprecated) + (f"{mark} " if mark else "")
+                + literal(name) + "?" * optional + ": " + source_of(inner)
+                for name, (mark, optional, inner) in fields.items())
         case ("variant" | "tagged", cases):
             return "{ %s }" % ", ".join(
                 literal(name) + (f": {source_of(inner)}" if inner else "")

@@ -22,6 +22,10 @@ FORMATS = {
 }
 
 
+class Deprecated(str):
+    """The name of a field that's deprecated."""
+
+
 def has_format(name, text):
     """Leaves out leap seconds, which no script writes."""
     match = re.fullmatch(FORMATS[name], text, re.ASCII)
@@ -59,6 +63,24 @@ def alternatives(shape):
                                       **(inner[1] if inner else {})})
                     for name, inner in cases.items()}
     return {}
+
+
+def as_shown(shape):
+    """Returns the shape without the deprecated fields that a valid value can do without."""
+    match shape:
+        case ("list" | "nullable", *_, inner):
+            return (*shape[:-1], as_shown(inner))
+        case ("record", fields):
+            return ("record", {name: (mark, optional, as_shown(inner))
+                               for name, (mark, optional, inner) in fields.items()
+                               if not (optional and type(name) is Deprecated)})
+        case ("variant" | "tagged" as kind, cases):
+            return (kind, {name: as_shown(inner) for name, inner in cases.items()})
+    return shape
+
+
+def types_as_shown(types):
+    return {name: as_shown(shape) for name, shape in types.items()}
 
 
 def is_valid(types, is_request, shape, value):
@@ -213,6 +235,17 @@ def names_in(shape):
         case ("record", fields):
             return [name for _, _, inner in fields.values() for name in names_in(inner)]
     return [name for inner in alternatives(shape).values() for name in names_in(inner)]
+
+
+def fields_in(shape):
+    """Returns the name of each field that's written in the shape, however deep."""
+    match shape:
+        case ("list" | "nullable", *_, inner):
+            return fields_in(inner)
+        case ("record", fields):
+            return [own for name, (_, _, inner) in fields.items()
+                    for own in [name, *fields_in(inner)]]
+    return [name for inner in alternatives(shape).values() for name in fields_in(inner)]
 
 
 def needs_in(is_request, shape, place):

@@ -1,5 +1,6 @@
 #!/usr/bin/env python3
 """Runs the built program on random descriptions, and checks the saved pages and the reports."""
+import html
 import json
 import os
 import re
@@ -8,7 +9,7 @@ import subprocess
 from pathlib import Path
 
 from descriptions import description_of, random_nest, random_tangle, random_types
-from model import endless_in, needs_in
+from model import Deprecated, endless_in, fields_in, needs_in, types_as_shown
 from reader import check_figures, check_links, figures_in, sections_of
 
 
@@ -18,9 +19,17 @@ def check_examples(types, shape, is_request, section):
     check_figures(types, shape, is_request, figures)
 
 
+def check_tables(name, shape):
+    rows = re.findall(r"<code>([^<]*)</code> <small>([^<]*)</small>",
+                      Path("site", f"type-{name}.html").read_text("utf-8"))
+    assert [(html.unescape(field), note.endswith(", deprecated")) for field, note in rows] == [
+        (field, type(field) is Deprecated) for field in fields_in(shape)], rows
+
+
 def check_pages(types):
     check_links(types, {f"put{name}": [("named", name)] * 2 for name in types})
     for name in types:
+        check_tables(name, types[name])
         own, operation = sections_of(f"type-{name}.html"), sections_of(f"operation-put{name}.html")
         check_examples(types, ("named", name), True, own.get("Examples") or own["In a request"])
         check_examples(types, ("named", name), False, own.get("Examples") or own["In a response"])
@@ -60,19 +69,35 @@ def check_loops(types, report):
     assert len(set(loops)) == len(loops), report
 
 
-def check(types):
-    """Returns whether every type was finite."""
+def run_program(types):
     operations = [f'operation put{name} PUT "/" {{ request: {name}, response 200: {name} }}\n'
                   for name in types]
     Path("random.api").write_text(description_of(types) + "".join(operations), "utf-8")
-    run = subprocess.run([os.environ["PROGRAM"], "random.api", "-o", "site"],
-                         capture_output=True, encoding="utf-8")
+    return subprocess.run([os.environ["PROGRAM"], "random.api", "-o", "site"],
+                          capture_output=True, encoding="utf-8")
+
+
+def check_left_out(types):
+    """The examples have to stay just the same if the fields that they leave out are deleted."""
+    def all_figures():
+        return {page: figures_in(page.read_text("utf-8")) for page in Path("site").iterdir()}
+
+    before = all_figures()
+    assert run_program(types_as_shown(types)).returncode == 0
+    assert all_figures() == before
+
+
+def check(types):
+    """Returns whether every type was finite."""
+    run = run_program(types)
     endless = sorted({*endless_in(types, True), *endless_in(types, False)})
     assert re.findall(r"(\w+) has no finite value", run.stderr) == endless, run.stderr
     assert run.returncode == (1 if endless else 0), run.stderr
     check_loops(types, run.stderr)
     if not endless:
         check_pages(types)
+        if types_as_shown(types) != types:
+            check_left_out(types)
     return not endless
 
 

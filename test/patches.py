@@ -10,7 +10,8 @@ from collections import Counter
 from pathlib import Path
 
 from descriptions import description_of, random_nest, random_record, random_types, rng
-from model import are_finite, has_early_null, is_valid, least_size, patch_fields, size_of
+from model import (Deprecated, are_finite, as_shown, has_early_null, is_valid, least_size,
+                   patch_fields, size_of, types_as_shown)
 from reader import check_links, figures_in, sections_of
 
 seen = Counter()
@@ -58,17 +59,20 @@ def check_page(types, name):
     rows = outer_rows(section)
     assert [field for field, _ in rows] == list(fields), rows
     assert all(note.startswith("optional") for _, note in rows), rows
+    current = [field for field in fields if type(field) is not Deprecated]
+    assert [field for field, note in rows if not note.endswith(", deprecated")] == current, rows
 
     figures = figures_in(section)
     assert [caption for caption, _ in figures] in (
         ["Example"], ["Smallest example", "Fuller example"]), figures
     smallest, fuller = (json.loads(shlex.split(figures[at][1])[-1]) for at in (0, -1))
     sizes = {field: least_size(types, True, shape) for field, shape in fields.items()}
-    first = min(sizes, key=sizes.get)
+    first = min([*current, *fields], key=sizes.get)
     assert list(smallest) == [first] and size_of(smallest[first]) == sizes[first], smallest
-    assert list(fuller) == list(fields), fuller
+    assert list(fuller) == (current or [first]), fuller
     for field, value in [*smallest.items(), *fuller.items()]:
         assert is_valid(types, True, fields[field], value), value
+        assert is_valid(types_as_shown(types), True, as_shown(fields[field]), value), value
 
     record = name
     while types[record][0] == "named":
@@ -77,6 +81,9 @@ def check_page(types, name):
     seen["through a name"] += record != name
     seen["not the first field"] += first != next(iter(fields))
     seen["one example"] += len(figures) == 1
+    seen["all deprecated"] += not current
+    seen["some deprecated"] += 0 < len(current) < len(fields)
+    seen["deprecated is smallest"] += bool(current) and first not in current
 
 
 def check(types):
@@ -102,4 +109,5 @@ while seen["descriptions"] < 400:
         seen["descriptions"] += 1
 
 assert all(seen[kind] >= 20 for kind in [
-    "no record", "nothing to set", "through a name", "not the first field", "one example"]), seen
+    "no record", "nothing to set", "through a name", "not the first field", "one example",
+    "all deprecated", "some deprecated"]) and seen["deprecated is smallest"], seen

@@ -4,7 +4,8 @@ import os
 import re
 from pathlib import Path
 
-from model import alternatives, has_early_null, is_valid, least_size, most_size, names_in, size_of
+from model import (alternatives, as_shown, has_early_null, is_valid, least_size, most_size,
+                   names_in, size_of, types_as_shown)
 
 
 def sections_of(file_name):
@@ -27,7 +28,9 @@ def check_figures(types, shape, is_request, figures):
         ["Example", *captions], ["Smallest example", "Fuller example", *captions]), figures
     assert all(is_valid(types, is_request, shape, value) for _, value in figures), figures
     assert size_of(figures[0][1]) == least_size(types, is_request, shape), figures
-    if most_size(types, is_request, shape) > size_of(figures[0][1]):
+    shown = types_as_shown(types)
+    assert all(is_valid(shown, is_request, as_shown(shape), value) for _, value in figures), figures
+    if most_size(shown, is_request, as_shown(shape)) > size_of(figures[0][1]):
         assert figures[1:] and figures[1][0] == "Fuller example", figures
         assert size_of(figures[1][1]) > size_of(figures[0][1]), figures
     assert not any(has_early_null(types, is_request, shape, value)
