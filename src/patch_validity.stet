@@ -79,25 +79,27 @@ pub spec fn is_smallest_patch(requests: Sizes, fields: [Field], sample: Sample) 
   }
 }
 
-// It sets every field that a patch allows and that isn't deprecated, and no other. If there's no
-// such field, it sets just one.
 pub spec fn is_fuller_patch(types: Types, fields: [Field], sample: Sample) -> Bool {
   sample.purpose == :fuller and any value: Value {
     is_json_for(sample.text, value)
       and is_small_enough(value)
       and value is :object(members)
       and is_patch(types, fields, members, 4095)
-      and (every field in fields {
-        if is_current(field) {
-          any member in members { sets(types, member, field, 4095) }
-        }
-      })
-      and if any field in fields { is_current(field) } {
-        every member in members { sets_current_field(types, fields, member) }
-      } else {
-        members.size == 1
-      }
+      and sets_current_fields(types, fields, members)
   }
+}
+
+// Each field that a patch allows and that isn't deprecated is set, and no other. If there's no such
+// field, just one is set.
+pub spec fn sets_current_fields(types: Types, fields: [Field], members: [Member]) -> Bool {
+  if not (any field in fields { is_current(field) }) { return members.size == 1 }
+
+  (every member in members { sets_current_field(types, fields, member) })
+    and every field in fields {
+      if is_current(field) {
+        any member in members { sets(types, member, field, 4095) }
+      }
+    }
 }
 
 // A valid request for a record that requires every field sets each of them, in order.

@@ -2,7 +2,7 @@
 import ./examples { fuller_patch_example, smallest_example }
 import ./patch_validity {
   Steps, are_patch_samples, each_field_is_set, followed, is_fuller_patch, is_patch,
-  is_smallest_patch, may_be_patched, sets, stands_for,
+  is_smallest_patch, may_be_patched, sets, sets_current_fields, stands_for,
 }
 import ./problems { Problem }
 import ./samples { Sample, indented_json }
@@ -88,6 +88,13 @@ fn fuller_sample(requests: Sizes, record: Record) -> Sample {
   shape = fuller_shape(requests, record.fields)
   value = fuller_patch_example(requests, record.name, shape)
   prove value is :object(members) and is_patch(requests.types, record.fields, members, 4095) by {
+    if shape is :record(shown) and value is :object(members) {
+      each_field_is_set(requests.types, shown, members, 4095)
+    }
+  }
+
+  prove value is :object(members)
+      and sets_current_fields(requests.types, record.fields, members) by {
     if shape is :record(shown) and value is :object(members) {
       each_field_is_set(requests.types, shown, members, 4095)
     }
