@@ -1,4 +1,5 @@
 // The examples that a page shows for a shape.
+import ./deprecation { exemplifies }
 import ./fuller { fuller, fuller_alternative, fuller_patch }
 import ./limits { is_small_enough, is_within_limits }
 import ./sizes { Sizes, least, nothing_is_smaller }
@@ -122,12 +123,13 @@ pub fn alternative_example(sizes: Sizes, name: Str, alternative: Alternative) ->
   size_checked(fuller_alternative(sizes, name, alternative.shape, max_depth_of_example - 1))
 }
 
+// Valid as an example, which is more than valid to send.
 pub spec fn is_valid(sizes: Sizes, shape: Shape, value: Value) -> Bool {
-  fits(sizes.types, sizes.side, shape, value, max_depth_of_example)
+  exemplifies(sizes.types, sizes.side, shape, value, max_depth_of_example)
 }
 
 pub spec fn is_valid_alternative(sizes: Sizes, alternative: Alternative, value: Value) -> Bool {
-  fits(sizes.types, sizes.side, alternative.shape, value, max_depth_of_example - 1)
+  exemplifies(sizes.types, sizes.side, alternative.shape, value, max_depth_of_example - 1)
 }
 
 pub spec fn alternatives_of(types: Types, shape: Shape) -> [Alternative] {

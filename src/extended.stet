@@ -1,11 +1,11 @@
 // Adds to a shape's lean value, however deep the places for that are. Each named type is only
 // searched once, and what's added is itself lean.
+import ./deprecation { exemplifies, members_exemplify }
 import ./lean { Nesting, filled_levels }
 import ./scalars { Length }
 import ./sizes { Count, Sizes }
 import ./smallest { check_writable }
 import ./types { Alternative, Field, Shape }
-import ./validity { fits, members_fit }
 import ./values { Member, Value }
 import ./writable { Unwritable, max_values, size_checked }
 
@@ -14,7 +14,7 @@ type Search { visited: Set<Text> = Set(), added: Int = 0, nesting: Nesting }
 
 // Returns none if there's nothing to add, or if that would be too large or too deep to write.
 pub fn extended(sizes: Sizes, take nesting: Nesting, shape: Shape, depth: Int) -> Value? {
-  claim if result is some(value) { fits(sizes.types, sizes.side, shape, value, depth) }
+  claim if result is some(value) { exemplifies(sizes.types, sizes.side, shape, value, depth) }
   claim terminates
 
   var search = Search { nesting }
@@ -22,7 +22,7 @@ pub fn extended(sizes: Sizes, take nesting: Nesting, shape: Shape, depth: Int) -
 }
 
 fn Search.addition(edit self, sizes: Sizes, shape: Shape, levels: Int, depth: Int) -> Value {
-  claim if succeeds { fits(sizes.types, sizes.side, shape, result, depth) }
+  claim if succeeds { exemplifies(sizes.types, sizes.side, shape, result, depth) }
 
   value = @nesting.lean(sizes, shape, levels, depth)
   @count(value.count())
@@ -38,7 +38,7 @@ fn Search.kept(
   depth: Int,
   copies: Size = 1,
 ) -> Value {
-  claim if succeeds { fits(sizes.types, sizes.side, shape, result, depth) }
+  claim if succeeds { exemplifies(sizes.types, sizes.side, shape, result, depth) }
 
   value = @nesting.lean(sizes, shape, levels, depth)
   @count(copies * (value.count() - (sizes.of(shape) else panic("it has a value"))))
@@ -52,7 +52,10 @@ fn Search.count(edit self, values: Int) {
 }
 
 fn Search.extend(edit self, sizes: Sizes, shape: Shape, levels: Int, depth: Int) -> Value? {
-  claim if succeeds and result is some(value) { fits(sizes.types, sizes.side, shape, value, depth) }
+  claim if succeeds and result is some(value) {
+    exemplifies(sizes.types, sizes.side, shape, value, depth)
+  }
+
   claim terminates
   decreases (max(depth, 0), 0)
 
@@ -90,7 +93,7 @@ fn Search.extend_items(
 ) -> List<Value>? {
   claim if succeeds and result is some(items) {
     length.has(items.size)
-      and every item in items { fits(sizes.types, sizes.side, shape, item, depth) }
+      and every item in items { exemplifies(sizes.types, sizes.side, shape, item, depth) }
   }
 
   decreases (max(depth, 0), 1)
@@ -118,7 +121,7 @@ fn Search.extend_members(
   depth: Int,
 ) -> List<Member>? {
   claim if succeeds and result is some(members) {
-    members_fit(sizes.types, sizes.side, fields, members, depth)
+    members_exemplify(sizes.types, sizes.side, fields, members, depth)
   }
 
   decreases (max(depth, 0), 1)
@@ -142,7 +145,7 @@ fn Search.extend_members(
   if found.all(value => value is none) { return none }
   var members = List<Member>()
   for at, field in fields {
-    invariant members_fit(sizes.types, sizes.side, fields[..at], members, depth)
+    invariant members_exemplify(sizes.types, sizes.side, fields[..at], members, depth)
 
     if field.is_shown(sizes.side) {
       value = found[at].take() else @kept(sizes, field.shape, levels, depth)
@@ -163,7 +166,7 @@ spec fn are_valid_from(
 ) -> Bool {
   found.size <= fields.size and every at in start..found.size {
     if found[at] is some(value) {
-      fits(sizes.types, sizes.side, fields[at].shape, value, depth)
+      exemplifies(sizes.types, sizes.side, fields[at].shape, value, depth)
     }
   }
 }
@@ -179,7 +182,7 @@ fn Search.extend_variant(
 ) -> Value? {
   claim if succeeds and result is some(value) {
     any alternative in alternatives {
-      fits(sizes.types, sizes.side, alternative.shape, value, depth)
+      exemplifies(sizes.types, sizes.side, alternative.shape, value, depth)
     }
   }
 

@@ -4,6 +4,7 @@
 // Filling in everything would never end for a recursive type, and would put a whole service on
 // each page for a well-connected one. So a named type is filled in once, or a variant once for each
 // alternative, and only near the top. Anywhere else it gets its lean value.
+import ./deprecation { exemplifies, members_exemplify }
 import ./extended { extended }
 import ./lean { Nesting, check_copies, filled_levels }
 import ./limits { most_if_lean, most_in_record, most_values, parts_are_writable }
@@ -11,7 +12,7 @@ import ./scalars { Length }
 import ./sizes { Sizes }
 import ./smallest { check_writable, smallest }
 import ./types { Body, Field, Shape, Side }
-import ./validity { fits, members_fit, value_count }
+import ./validity { value_count }
 import ./values { Member, Value }
 import ./writable { Unwritable, max_values }
 
@@ -20,7 +21,7 @@ type Progress { visits: Map<Text, Size> = Map(), nesting: Nesting }
 
 // `depth` is how many more levels the recursion may go down.
 pub fn fuller(sizes: Sizes, shape: Shape, depth: Int) -> Value {
-  claim if succeeds { fits(sizes.types, sizes.side, shape, result, depth) }
+  claim if succeeds { exemplifies(sizes.types, sizes.side, shape, result, depth) }
   claim if parts_are_writable(sizes, shape, filled_levels, depth) { succeeds }
 
   var progress = Progress { nesting: Nesting() }
@@ -33,7 +34,7 @@ pub fn fuller(sizes: Sizes, shape: Shape, depth: Int) -> Value {
 
 // Fills in one alternative's shape. Inside it, the variant `name` takes its shortest way out.
 pub fn fuller_alternative(sizes: Sizes, name: Str, shape: Shape, depth: Int) -> Value {
-  claim if succeeds { fits(sizes.types, sizes.side, shape, result, depth) }
+  claim if succeeds { exemplifies(sizes.types, sizes.side, shape, result, depth) }
   claim if parts_are_writable(sizes, shape, filled_levels, depth) { succeeds }
 
   var progress = Progress { nesting: Nesting.inside(name) }
@@ -43,7 +44,7 @@ pub fn fuller_alternative(sizes: Sizes, name: Str, shape: Shape, depth: Int) -> 
 // `shape` has the fields to set in a patch of the record `name`. With several, that's already
 // larger than the smallest patch.
 pub fn fuller_patch(sizes: Sizes, name: Str, shape: Shape, depth: Int) -> Value {
-  claim if succeeds { fits(sizes.types, sizes.side, shape, result, depth) }
+  claim if succeeds { exemplifies(sizes.types, sizes.side, shape, result, depth) }
   claim if parts_are_writable(sizes, shape, filled_levels, depth) { succeeds }
   claim terminates
 
@@ -54,7 +55,7 @@ pub fn fuller_patch(sizes: Sizes, name: Str, shape: Shape, depth: Int) -> Value 
 }
 
 fn Progress.fill(edit self, sizes: Sizes, shape: Shape, levels: Int, depth: Int) -> Value {
-  claim if succeeds { fits(sizes.types, sizes.side, shape, result, depth) }
+  claim if succeeds { exemplifies(sizes.types, sizes.side, shape, result, depth) }
   claim if succeeds {
     value_count(result) <= most_values(sizes, shape, levels, depth)
   }
@@ -97,7 +98,7 @@ fn Progress.fill_items(
 ) -> List<Value> {
   claim if succeeds { length.has(result.size) }
   claim if succeeds {
-    every item in result { fits(sizes.types, sizes.side, shape, item, depth) }
+    every item in result { exemplifies(sizes.types, sizes.side, shape, item, depth) }
   }
 
   claim if succeeds {
@@ -133,7 +134,10 @@ fn Progress.fill_members(
   levels: Int,
   depth: Int,
 ) -> List<Member> {
-  claim if succeeds { members_fit(sizes.types, sizes.side, fields, result, depth) }
+  claim if succeeds {
+    members_exemplify(sizes.types, sizes.side, fields, result, depth)
+  }
+
   claim if succeeds {
     1 + result.sum(member => value_count(member.value))
       <= most_in_record(sizes, fields, levels, depth)

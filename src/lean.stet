@@ -1,10 +1,11 @@
 // Builds the parts of a fuller example that aren't filled in. Such a lean value is a smallest one,
 // but for having a value in place of each null that's within the example's depth.
+import ./deprecation { exemplifies, members_exemplify }
 import ./limits { most_if_lean, most_in_lean_record, parts_are_writable }
 import ./sizes { Sizes }
 import ./smallest { check_writable, smallest }
 import ./types { Body, Field, Shape }
-import ./validity { fits, members_fit, value_count }
+import ./validity { value_count }
 import ./values { Member, Value }
 import ./writable { Unwritable, max_values }
 
@@ -52,7 +53,7 @@ pub fn Nesting.levels_for_fields(self, levels: Int) -> Int {
 
 // `depth` is how many more levels the recursion may go down.
 pub fn Nesting.lean(edit self, sizes: Sizes, shape: Shape, levels: Int, depth: Int) -> Value {
-  claim if succeeds { fits(sizes.types, sizes.side, shape, result, depth) }
+  claim if succeeds { exemplifies(sizes.types, sizes.side, shape, result, depth) }
   claim if succeeds {
     value_count(result) <= most_if_lean(sizes, shape, levels, depth)
   }
@@ -105,7 +106,10 @@ fn Nesting.lean_members(
   levels: Int,
   depth: Int,
 ) -> List<Member> {
-  claim if succeeds { members_fit(sizes.types, sizes.side, fields, result, depth) }
+  claim if succeeds {
+    members_exemplify(sizes.types, sizes.side, fields, result, depth)
+  }
+
   claim if succeeds {
     1 + result.sum(member => value_count(member.value))
       <= most_in_lean_record(sizes, fields, levels, depth)

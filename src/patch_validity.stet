@@ -1,10 +1,11 @@
 // What it means for a text to be a patch's example. Only claims use this.
+import ./deprecation { exemplifies, members_exemplify }
 import ./json_text { is_json_for }
 import ./limits { is_small_enough }
 import ./samples { Sample }
 import ./sizes { Sizes, least }
 import ./types { Field, Types }
-import ./validity { fits, members_fit, value_count }
+import ./validity { value_count }
 import ./values { Member, Value }
 
 // The name that's reached by following `steps` names that each only stand for another.
@@ -29,9 +30,9 @@ pub spec fn stands_for(types: Types, name: Text, fields: [Field]) -> Bool {
 
 pub spec fn may_be_patched(field: Field) -> Bool { field.mark != :server and field.mark != :fixed }
 
-// The member gives the field a whole value, as any request would.
+// The member gives the field a whole value, as any request's example would.
 pub spec fn sets(types: Types, member: Member, field: Field, depth: Int) -> Bool {
-  member.name == field.name and fits(types, :request, field.shape, member.value, depth)
+  member.name == field.name and exemplifies(types, :request, field.shape, member.value, depth)
 }
 
 // It sets at least one of the record's fields, and none of its server or fixed ones.
@@ -104,7 +105,7 @@ pub spec fn sets_current_fields(types: Types, fields: [Field], members: [Member]
 
 // A valid request for a record that requires every field sets each of them, in order.
 pub proof fn each_field_is_set(types: Types, fields: [Field], members: [Member], depth: Int) {
-  require members_fit(types, :request, fields, members, depth)
+  require members_exemplify(types, :request, fields, members, depth)
   require every field in fields { may_be_patched(field) and not field.is_optional }
   claim members.size == fields.size
   claim every at, field in fields { sets(types, members[at], field, depth) }

@@ -1,14 +1,15 @@
 // Builds a shape's smallest value, which leaves every recursion by the shortest way out.
+import ./deprecation { exemplifies, members_exemplify }
 import ./limits { is_writable, nests_within }
 import ./sizes { Sizes, least, least_record, too_large }
 import ./types { Field, Shape }
-import ./validity { can_be_left_out, fits, members_fit, value_count }
+import ./validity { can_be_left_out, value_count }
 import ./values { Member, Value }
 import ./writable { Unwritable }
 
 // `depth` is how many more levels the recursion may go down.
 pub fn smallest(sizes: Sizes, shape: Shape, depth: Int) -> Value {
-  claim if succeeds { fits(sizes.types, sizes.side, shape, result, depth) }
+  claim if succeeds { exemplifies(sizes.types, sizes.side, shape, result, depth) }
   claim if succeeds {
     least(sizes.by_name, sizes.side, shape) is some(size) and size == value_count(result)
   }
@@ -47,7 +48,10 @@ pub fn check_writable(sizes: Sizes, shape: Shape, depth: Int) {
 }
 
 fn required_members(sizes: Sizes, fields: [Field], depth: Int) -> List<Member> {
-  claim if succeeds { members_fit(sizes.types, sizes.side, fields, result, depth) }
+  claim if succeeds {
+    members_exemplify(sizes.types, sizes.side, fields, result, depth)
+  }
+
   claim if succeeds { has_least_size(sizes, fields, result) }
   claim succeeds == every field in fields {
     can_be_left_out(field, sizes.side) or is_writable(sizes, field.shape, depth)
