@@ -91,16 +91,34 @@ five levels of JSON and two nested named records or variants, except where a typ
 names. It's an object with at least one of the fields that a patch allows, so there has to be one.
 Each field's value is whole, so a nested record keeps its required fields, `fixed` ones too. The
 smallest example sets the field with the smallest value, or the first on a tie, and the fuller one
-sets them all:
+sets them all, deprecated fields aside:
 
     {"password": "example password"}
     {"password": "example password", "bio": "example bio"}
 
+### Deprecated fields
+
+    type User = { server id: uuid, name: text, deprecated nick?: text, deprecated server karma?: int }
+
+`deprecated` goes before a field of any record, and before its mark if it has one. A parameter or an
+alternative can't be deprecated. Tables still list the field, as in "optional, deprecated", and its
+type is checked like any other. Examples leave it out, at any depth, and it then doesn't count toward
+their limits. So a request for this User, or a patch of it, is just:
+
+    {"name": "example name"}
+
+An example only has a deprecated field where it would be wrong without it:
+
+- The field has no `?`, so it's still required. A patch doesn't require its own fields.
+- All that a patch may set is deprecated. Both its examples then set the field with the smallest value.
+- A patch may set it, and its value is smaller than that of each such field that isn't deprecated.
+  The smallest patch then sets it, and the fuller one doesn't.
+
 ## What's proved, and what's tested
 
 The proofs start from the description as it was parsed. src/validity.stet and
-src/scalar_validity.stet say what "valid" means, src/patch_validity.stet what a patch is, and
-src/page_contents.stet what a page has to show.
+src/scalar_validity.stet say what "valid" means, src/deprecation.stet what an example leaves out,
+src/patch_validity.stet what a patch is, and src/page_contents.stet what a page has to show.
 
 ### Proved
 
@@ -110,9 +128,13 @@ src/page_contents.stet what a page has to show.
 - **Examples.** Every example is valid for its type, and has every required field. One that's built
   for a request has no `server` field, and one for a response no `client` field, at any depth. No
   valid value has fewer JSON values in it than the smallest example.
+- **Deprecated fields.** No example has a deprecated field that's optional, at any depth, other than
+  a patch's own. The smallest patch only sets a deprecated field if each one that it could set
+  instead is deprecated too, or has a larger value.
 - **Patches.** A patch's example sets at least one field of the record that it names, and only those
   that are neither `server` nor `fixed`. Each value is valid in a request. The smallest example sets
-  one field, and none that a patch allows has a smaller value. The fuller one sets them all.
+  one field, and none that a patch allows has a smaller value. The fuller one sets exactly those that
+  aren't deprecated, or just one field if they all are.
 - **Finite values.** If a description parses, the types that are reported as having no finite value
   are exactly those that have none in a request or none in a response. The search for them ends, and
   doesn't panic unless the stack runs out, which the limit on a type's depth is there to prevent.
@@ -122,8 +144,9 @@ src/page_contents.stet what a page has to show.
   only if it's over a limit. A smallest one goes unfinished exactly if it has over 100,000 values or
   4,096 levels. A fuller one only does if that's so of a part in its first five levels, counting the
   levels above it, or if a generous estimate is over 100,000 for a record there, or for a part with
-  values in place of its nulls (src/limits.stet). Building an example always ends. This doesn't rule
-  out a panic, or running out of memory.
+  values in place of its nulls (src/limits.stet). A field that's left out isn't such a part, and
+  isn't in the estimate. Building an example always ends. This doesn't rule out a panic, or running
+  out of memory.
 - **Pages.** Each type and operation has a page, whose HTML has the JSON of those same values. On a
   type's page, the examples under "In a request" are valid in a request, and those under "Examples"
   in both a request and a response. On an operation's page, each response's section ends with its
@@ -139,7 +162,9 @@ src/page_contents.stet what a page has to show.
 - Reading the description, which includes that no two fields or pages have the same name.
 - That a report is printed once, with its line and column, and that the loop in it is real.
 - Which patches are refused, that following a patch's name to its record ends, and that a tie for
-  the smallest patch goes to the first field.
+  the smallest patch goes to the first field that isn't deprecated.
+- Which field the fuller patch sets if all are deprecated, and that a type's examples are just what
+  they'd be if the fields that they leave out were deleted.
 - That a smallest example has `null` wherever it can, and a fuller one a value in its place.
 - That no description makes the program panic.
 - That a fuller example is accepted right up to the limits, that a parameter in a command is within
@@ -149,8 +174,8 @@ src/page_contents.stet what a page has to show.
   with a fraction reads back the same. The proof about a page's JSON takes both as given.
 - A command's method, path, query and headers, its shell quoting, and which parameters are refused.
   That a body's declared Content-Type is JSON is also checked on every command that's made.
-- The rest of each page: the descriptions, the tables of fields, the links, the lists of uses, and
-  that it has no other examples than those above.
+- The rest of each page: the descriptions, the tables of fields and what they call deprecated, the
+  links, the lists of uses, and that it has no other examples than those above.
 - That old pages are removed and people's copies of them aren't, that a disk which ignores case is
   handled, and that two runs at once take turns.
 

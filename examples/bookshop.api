@@ -70,6 +70,8 @@ type Customer = {
   client password: text(12..) e.g. "correct horse battery"
   /// What to recommend, or null for no recommendations.
   favorite_genre: nullable Genre
+  /// Use favorite_genre instead.
+  deprecated interests?: text
 }
 
 /// Some books, and how they're paid for.

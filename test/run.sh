@@ -23,6 +23,8 @@ expect_text out 'Wrote 13 pages to docs/site'
 expect_text docs/site/operation-listBooks.html 'books?genre=fiction&amp;genre=science&amp;limit=20'
 expect_text docs/site/operation-changeCustomer.html 'at least one of these fields'
 expect_text docs/site/type-Customer.html "null or <a href='type-Genre.html'>"
+expect_text docs/site/type-Customer.html 'interests</code> <small>optional, deprecated'
+test "$(grep -c interests docs/site/operation-changeCustomer.html)" = 1
 
 echo 'type A = { a: A }' > endless.api
 expect_exit 1 "$PROGRAM" endless.api
