@@ -122,44 +122,44 @@ src/patch_validity.stet what a patch is, and src/page_contents.stet what a page 
 
 ### Proved
 
-- **Samples.** An `e.g.` sample is accepted exactly if it's in its range and has its format, and
-  each invented one is valid too. The definitions of a date, a timestamp, a UUID and a URL's outline
-  are those of Stet's libraries.
+- **Samples.** The check of an `e.g.` sample passes exactly if it's in its range and has its format.
+  Each invented sample is valid too. The definitions of a date, a timestamp, a UUID and a URL's
+  outline are those of Stet's libraries.
 - **Examples.** Every example is valid for its type, and has every required field. One that's built
   for a request has no `server` field, and one for a response no `client` field, at any depth. No
   valid value has fewer JSON values in it than the smallest example.
-- **Deprecated fields.** No example has a deprecated field that's optional, at any depth, other than
-  a patch's own. The smallest patch only sets a deprecated field if each one that it could set
-  instead is deprecated too, or has a larger value.
-- **Patches.** A patch's example sets at least one field of the record that it names, and only those
-  that are neither `server` nor `fixed`. Each value is valid in a request. The smallest example sets
-  one field, and none that a patch allows has a smaller value. The fuller one sets exactly those that
-  aren't deprecated, or just one field if they all are.
+- **Deprecated fields.** Examples leave out every deprecated field that has `?`, at any depth. One
+  with no `?` is still required, so it stays. A patch's own fields follow the next rule instead.
+- **Patches.** A patch's example sets at least one field of the record that it names, and no `server`
+  or `fixed` one. Each value is valid in a request. The smallest example sets just one field, the
+  one with the smallest value. That may be a deprecated field, but a tie goes to one that isn't. The
+  fuller one sets every field that it may, except deprecated ones. If that leaves none, it sets one.
 - **Finite values.** If a description parses, the types that are reported as having no finite value
-  are exactly those that have none in a request or none in a response. The search for them ends, and
-  doesn't panic unless the stack runs out, which the limit on a type's depth is there to prevent.
+  are exactly those that have none in a request or none in a response. Finding those types always
+  ends, and doesn't panic unless the stack runs out. Finding the loop to show is only tested.
 - **Limits.** Each example is measured against both limits on every run. It's proved that the measure
   is exact, and that each JSON example below under "Pages" has passed it.
-- **No needless refusal.** Making the pages is refused only if an example is, and a finished example
-  only if it's over a limit. A smallest one goes unfinished exactly if it has over 100,000 values or
-  4,096 levels. A fuller one only does if that's so of a part in its first five levels, counting the
-  levels above it, or if a generous estimate is over 100,000 for a record there, or for a part with
-  values in place of its nulls (src/limits.stet). A field that's left out isn't such a part, and
-  isn't in the estimate. Building an example always ends. This doesn't rule out a panic, or running
-  out of memory.
-- **Pages.** Each type and operation has a page, whose HTML has the JSON of those same values. On a
-  type's page, the examples under "In a request" are valid in a request, and those under "Examples"
-  in both a request and a response. On an operation's page, each response's section ends with its
-  examples. If the request has a body, its section ends with commands, and each of those ends with
-  a valid request's or patch's JSON, in a here-document or, if it's under 128 KiB, after `--data`.
-  Where the type or the body is a variant, each alternative has an example under its own caption.
+- **No needless refusal.** A smallest example is refused exactly if it's over a limit or over 4,096
+  levels deep. Any other is only refused if it's over a limit, or if a generous estimate of its size
+  or depth is (src/limits.stet). The estimate skips fields that are left out. Making the pages only
+  fails if some example is refused, but it's only tested that a page would have shown that example.
+  Building an example always ends, though that doesn't rule out a panic, or running out of memory.
+- **Pages.** Each type and operation has a page, which shows its examples as JSON.
+  - On a type's page, those under "In a request" or "In a response" are valid there, and those under
+    "Examples" are valid in both.
+  - On an operation's page, each response's body has its examples. A request's body has a command for
+    each of its examples, which ends with that JSON: in a here-document or, if it's under 128 KiB,
+    after `--data`.
+  - Each alternative has an example under its own caption, on its variant's page and wherever a body
+    is declared as just that variant.
 - **Files.** A run with `--out` that succeeds has saved every page. A file is only removed if it was
   seen to begin with the command's opening comment, and a name is only saved to if it was seen to be
   free or to hold such a file. Another program could still write there between the look and the save.
 
 ### Only tested
 
-- Reading the description, which includes that no two fields or pages have the same name.
+- Reading the description. That includes which fields are marked or deprecated, that each `e.g.`
+  sample is checked and used, and that no two fields or pages have the same name.
 - That a report is printed once, with its line and column, and that the loop in it is real.
 - Which patches are refused, that following a patch's name to its record ends, and that a tie for
   the smallest patch goes to the first field that isn't deprecated.
@@ -169,7 +169,8 @@ src/patch_validity.stet what a patch is, and src/page_contents.stet what a page 
 - That no description makes the program panic.
 - That a fuller example is accepted right up to the limits, that a parameter in a command is within
   them, and that a refusal takes little time and memory.
-- That a fuller example is larger than the smallest whenever there's something to add.
+- Which optional fields a fuller example has, and that it's larger than the smallest whenever there's
+  something to add.
 - That the text which src/json_text.stet defines for a value is well-formed JSON, and that a number
   with a fraction reads back the same. The proof about a page's JSON takes both as given.
 - A command's method, path, query and headers, its shell quoting, and which parameters are refused.
