@@ -233,6 +233,45 @@ test "documentation can't follow a field on its line" {
     == "1:19: /// goes on a line of its own, above what it describes"
 }
 
+fn goes_before(word: Str) -> Text { "{word} goes before its field, and not after it" }
+
+test "a mark after its field doesn't go to the next one" {
+  expect problems_in("type User = \{\n  id: uuid server\n  name: text\n}\n")
+    == "2:12: {goes_before("server")}"
+  expect problems_in(`
+    variant Pay by kind {
+      card: {
+        holder?: {
+          name: text
+        }, deprecated # going away
+        digits?: text
+      }
+    }
+    `)
+    == "5:8: {goes_before("deprecated")}"
+}
+
+test "a mark may be on a line of its own, or between fields that share a line" {
+  source = `
+    type User = { server
+      id: uuid
+      deprecated
+      client
+      pin?: text
+      name: text fixed login: text
+      age: int server: text, deprecated?: bool
+    }
+    variant State {
+      active, deprecated
+      removed
+    }
+    `
+  expect body_of(source) is :plain(:record(fields))
+    and fields.map(field => "{field.mark?.name else "-"} {field.name}").join(", ")
+      == "server id, client pin, - name, fixed login, - age, - server, - deprecated"
+    and fields.filter(field => field.is_deprecated).map(field => field.name) == ["pin"]
+}
+
 test "one run reports several mistakes, in order" {
   expect problems_in("type A = C\r\ntype B = int(2..1)")
     == "1:10: there's no type named C\n2:13: this range is empty"
