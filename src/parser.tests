@@ -272,6 +272,57 @@ test "a mark may be on a line of its own, or between fields that share a line" {
     and fields.filter(field => field.is_deprecated).map(field => field.name) == ["pin"]
 }
 
+const markings = ["server", "client", "fixed", "deprecated", "deprecated fixed"]
+
+// Each is a whole field, however many lines it takes.
+const first_fields = [
+  "a: int",
+  "a: text",
+  "a: T",
+  "server: int(1..)",
+  "fixed a?:\n  list of T",
+  `a: text e.g. "#,"`,
+  "a: \{\n  b: int\n}",
+]
+
+test "marks are read the same in any layout, unless they end the line of the field before" {
+  frame = each(`type T = { @ }`, `type T = list of { r: { @ } }`, `variant T by k { v: { @ } }`)
+  first = each(first_fields)
+  marking = each(markings)
+  for before in [" ", ",", "\t, ", "\n", ",\r\n  ", "\n, ", " # A note.\n", "\n/// About it.\n"] {
+    for after in [" ", "\t", "\n", " \r\n", "\n\n  ", " # A note.\n"] {
+      for next in ["z: int", `"z z"?: int`, "client: int", "deprecated\n?: int"] {
+        source = frame.replace("@", "{first}{before}{marking}{after}{next}")
+        if before.has('\n') or not after.has('\n') {
+          plain = frame.replace("@", "{first}{before}\n{marking} {next}")
+          expect (source, body_of(source)) == (source, body_of(plain))
+        } else {
+          above = "{frame.cut('@').0}{first}{before}".lines()
+          place = "{above.size}:{above[above.size - 1].size + 1}"
+          expect (source, problems_in(source))
+            == (source, "{place}: {goes_before(marking.cut(' ').0)}")
+        }
+      }
+    }
+  }
+}
+
+test "whatever else follows a mark after its field, the report is about that mark" {
+  word = each("server", "client", "fixed", "deprecated")
+  rest = each(
+    " }",
+    "\n}",
+    "",
+    ", z: int }",
+    ",\nz: int }",
+    "\nfixed z: int }",
+    " client\nz: int }",
+    " deprecated\nz: int }",
+    " /// About it.\nz: int }",
+  )
+  expect problems_in("type T = \{ a: int {word}{rest}") == "1:19: {goes_before(word)}"
+}
+
 test "one run reports several mistakes, in order" {
   expect problems_in("type A = C\r\ntype B = int(2..1)")
     == "1:10: there's no type named C\n2:13: this range is empty"
