@@ -25,6 +25,7 @@ I kept the rule, so the example shows the field.
 11. A patch that I copy sets at least one field, and none of its record's `server` or `fixed` fields.
 12. I can still look up a deprecated field, and every table of fields that lists it says that it's
     deprecated.
+13. A mark that I write at the end of a field's line never goes to another field.
 
 ## Other rules
 - "Smallest" means the fewest JSON values. Texts and numbers are plausible ones, and not the shortest.
@@ -50,6 +51,7 @@ I kept the rule, so the example shows the field.
   leaves its type with no finite value, unless it also goes through a `client` field.
 - Only a field can have a mark, though a field or an alternative may have a mark's name. The same
   mark twice counts as two.
+- A mark straight after a record's `{` goes to its first field, even one on the next line.
 - In a variant, `deprecated` or a mark's name at the end of a line is an alternative of that name.
 - One type with no finite value stops all pages. Parameters' types, and the records that patches
   name, are only checked once there's none.

@@ -75,7 +75,10 @@ as one value. There's no limit on all the examples together, so many large ones 
     operation addUser POST "/users" { request: User, response 201: User }
     operation changeUser PATCH "/me" { request: patch of User, response 200: User }
 
-A field may have one mark. Where it's sent, it's required unless it has `?` or is a patch's own field.
+A field may have one mark, which goes before its name. A mark or `deprecated` on the line where the
+previous field ends is a mistake, unless its own field's name follows on that line.
+
+Where a field is sent, it's required unless it has `?` or is a patch's own field.
 
 | Mark | In a request | In a response | In a patch |
 |-|-|-|-|
@@ -158,8 +161,9 @@ src/patch_validity.stet what a patch is, and src/page_contents.stet what a page 
 
 ### Only tested
 
-- Reading the description. That includes which fields are marked or deprecated, that each `e.g.`
-  sample is checked and used, and that no two fields or pages have the same name.
+- Reading the description. That includes which fields are marked or deprecated, that a mark after
+  its field is refused, that each `e.g.` sample is checked and used, and that no two fields or pages
+  have the same name.
 - That a report is printed once, with its line and column, and that the loop in it is real.
 - Which patches are refused, that following a patch's name to its record ends, and that a tie for
   the smallest patch goes to the first field that isn't deprecated.

@@ -108,6 +108,7 @@ const mistakes = [
   ),
   (`type Old = { deprecated a?: text(1000001..) }`, "1:29: a text in Old is too large"),
   (`type Old = { deprecated a: Old }`, "1:6: Old has no finite value"),
+  ("type User = \{\n  id: uuid server\n  name: text\n}\n", "2:12: server goes before"),
 ]
 
 test "a mistake saves nothing, and is the same with or without a folder" with scenarios {

@@ -155,8 +155,7 @@ fn Parser.mark_on_alternative(self) -> Text? {
   if word != "deprecated" and Mark.from_name(word) is none { return none }
 
   ahead.skip_while(blanks)
-  next = try ahead.peek_byte()
-  if next == '"' or name_bytes.has(next) { word } else { none }
+  if begins_name(try ahead.peek_byte()) { word } else { none }
 }
 
 // An alternative that's sent as "name", or as {"name": content}.

@@ -114,6 +114,7 @@ fn Parser.fields(edit self) -> List<Field> {
   var fields = List<Field>(), names = Set<Text>()
   while not @input.eat_token("}") {
     doc = @doc()
+    if not fields.is_empty() { @refuse_trailing_mark() }
     is_deprecated = @eat_deprecated()
     mark = @only_mark()
     @refuse_deprecated("deprecated goes before a field's mark, and only once")
@@ -130,6 +131,25 @@ fn Parser.rest_of_field(edit self, name: Str, doc: Str) -> Field {
   is_optional = @input.eat_token("?")
   @expect_token(":")
   Field { name, shape: @shape(name), is_optional, doc }
+}
+
+// At the end of a field's line, a mark or `deprecated` would silently go to the next field.
+fn Parser.refuse_trailing_mark(edit self) {
+  offset = @next_offset()
+  var start = copy @input
+  while @eat_deprecated() or @eat_mark() is not none {}
+  name_offset = @next_offset()
+  has_name = @input.peek_byte() is some(next)
+    and begins_name(next)
+    and not @input.text[offset..name_offset].has('\n')
+
+  // A comma that begins a line isn't part of the field before it.
+  if name_offset > offset and not has_name and @line_before(offset).trim() is not "" | "," {
+    word = start.eat_word(name_bytes)
+    fail Problem { offset, message: "{word} goes before its field, and not after it" }
+  }
+
+  @input = start
 }
 
 fn Parser.only_mark(edit self) -> Mark? {

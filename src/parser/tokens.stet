@@ -21,11 +21,13 @@ fn Parser.expect_token(edit self, token: Str) {
 
 fn Parser.eat_keyword(edit self, keyword: Str) -> Bool { @input.eat_keyword(keyword, name_bytes) }
 
-// Whether only white space comes before `offset` on its line.
-fn Parser.begins_line(self, offset: Size) -> Bool {
+// Returns what comes before `offset` on its line.
+fn Parser.line_before(self, offset: Size) -> Str {
   (earlier, same_line) = @input.text[..offset].cut_last('\n')
-  (same_line else earlier).is_blank()
+  same_line else earlier
 }
+
+fn Parser.begins_line(self, offset: Size) -> Bool { @line_before(offset).is_blank() }
 
 // Reads any lines that begin with ///.
 fn Parser.doc(edit self) -> Text {
@@ -61,6 +63,8 @@ fn Parser.quoted(edit self) -> Text {
     }
   }
 }
+
+fn begins_name(byte: u8) -> Bool { byte == '"' or name_bytes.has(byte) }
 
 // Reads the name of a field or an alternative, which may be in quotes.
 fn Parser.member_name(edit self) -> Name {
