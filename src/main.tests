@@ -405,6 +405,56 @@ test "any page gives way to any other, on both kinds of disk" with scenarios {
   })
 }
 
+fn kept_note(path: Str) -> Text { "refpages: kept \"{path}\", since it may have been edited\n" }
+
+test "a page that began as a copy, and was retitled to match its name, is kept" with scenarios {
+  with_tool(() => {
+    write_file("a", `type Book = { title: text }`)
+    expect run_command("a -o site").exit_code == 0
+    book = read_file("site/type-Book.html") else panic("it was just written")
+    webhook = book.replace("Book", "Webhook")
+    write_file("site/type-Webhook.html", webhook)
+    run = run_command("a -o site")
+    expect read_file("site/type-Webhook.html") == webhook
+    expect run == CommandResult {
+      stdout: "Wrote 2 pages to site\n",
+      stderr: kept_note("site/type-Webhook.html"),
+    }
+  })
+}
+
+// Pages began like this before they had a checksum.
+const page_without_checksum = """
+  <!doctype html>
+  <!-- Written by refpages, whose next run replaces or removes this file. -->
+  <html lang="en">
+  <head>
+  <meta charset="utf-8">
+  <meta name="viewport" content="width=device-width, initial-scale=1">
+  <title>B - API</title>
+  </head>
+  <body>
+  <nav><a href='index.html'>API</a></nav>
+  <h1>B</h1>
+  <h2>Used by</h2>
+  <p>No operation or type.</p>
+  </body>
+  </html>
+
+  """
+
+test "an earlier version's page is kept, unless its type exists" with scenarios {
+  with_tool(() => {
+    write_file("site/type-B.html", page_without_checksum)
+    expect run_command("a -o site")
+      == CommandResult { stdout: "Wrote 2 pages to site\n", stderr: kept_note("site/type-B.html") }
+    expect read_file("site/type-B.html") == page_without_checksum
+
+    expect run_command("b -o site") == CommandResult { stdout: "Wrote 2 pages to site\n" }
+    expect read_file("site/type-B.html") is some(page) and page.contains("whole number")
+  })
+}
+
 // Git leaves a page so, if only the case of its type's name was changed on such a disk.
 test "on a disk that ignores case, a page is still its own under another spelling" with scenarios {
   with_tool(() => {
