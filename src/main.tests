@@ -455,6 +455,81 @@ test "an earlier version's page is kept, unless its type exists" with scenarios 
   })
 }
 
+// Positions count back from the end, and wrap around.
+type Edit = insert(u16, Char) | delete(u16) | swap(u16) | cut(u16)
+type Edits = List<Edit> where it.size <= 3
+
+fn edited(page: Str, edits: [Edit]) -> Text {
+  var chars = page.char_list()
+  for change in edits {
+    :insert(back, _) | :delete(back) | :swap(back) | :cut(back) = change
+    at = chars.size - Int(back) % (chars.size + 1)
+    match change {
+      :insert(_, char) => chars.insert(at, char)
+      :delete(_) => if at > 0 { _ = chars.remove(at - 1) }
+      :swap(_) => if at > 1 { chars.swap(at - 2, at - 1) }
+      :cut(_) => chars.truncate(at)
+    }
+  }
+
+  chars.map(char => "{char}").join("")
+}
+
+test "a page that's gone is removed exactly if it's as it was written" (
+  edits: Edits,
+  ignores_case: Bool,
+) with scenarios {
+  with_tool(() => {
+    main_host().edit_disk(disk => disk.ignores_case = ignores_case)
+    expect run_command("notes -o site").exit_code == 0
+    path = each("site/operation-add.html", "site/type-Note.html", "site/type-Color.html")
+    written = read_file(path) else panic("it was just written")
+    mine = edited(written, edits)
+    write_file(path, mine)
+
+    run = run_command("b -o site")
+    expect read_file(path) == if mine == written { none } else { mine }
+    expect run.exit_code == 0 and run.stdout == "Wrote 2 pages to site\n"
+
+    // A file whose start was changed may no longer be known as a page at all.
+    if mine.starts_with(written.cut_text("<h2>").0) {
+      expect run.stderr == if mine == written { "" } else { kept_note(path) }
+    }
+  })
+}
+
+test "an edited page is replaced if it's still wanted, and otherwise kept" with scenarios {
+  with_tool(() => {
+    ignores_case = each(false, true)
+    main_host().edit_disk(disk => disk.ignores_case = ignores_case)
+    (first_page, first) = each(single_pages)
+    (next_page, next) = each(single_pages)
+    write_file("a", first)
+    write_file("b", next)
+    expect ["a -o site", "b -o fresh"].all(line => run_command(line).exit_code == 0)
+    for name in ["index.html", first_page] {
+      page = read_file("site/{name}") else panic("it was just written")
+      write_file("site/{name}", page.replace("</body>", "<p>Mine.</p></body>"))
+    }
+
+    mine = read_file("site/{first_page}")
+    is_wanted =
+      first_page == next_page or (ignores_case and first_page.equals_no_case_ascii(next_page))
+    for _ in 0..2 {
+      run = run_command("b -o site")
+      expect is_wanted or read_file("site/{first_page}") == mine
+      expect run == CommandResult {
+        stdout: "Wrote 2 pages to site\n",
+        stderr: if is_wanted { "" } else { kept_note("site/{first_page}") },
+      }
+
+      for name in ["index.html", next_page] {
+        expect read_file("site/{name}") == read_file("fresh/{name}")
+      }
+    }
+  })
+}
+
 // Git leaves a page so, if only the case of its type's name was changed on such a disk.
 test "on a disk that ignores case, a page is still its own under another spelling" with scenarios {
   with_tool(() => {
