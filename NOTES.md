@@ -26,6 +26,7 @@ I kept the rule, so the example shows the field.
 12. I can still look up a deprecated field, and every table of fields that lists it says that it's
     deprecated.
 13. A mark that I write at the end of a field's line never goes to another field.
+14. A run never removes a page that I've edited.
 
 ## Other rules
 - "Smallest" means the fewest JSON values. Texts and numbers are plausible ones, and not the shortest.
@@ -89,6 +90,8 @@ I kept the rule, so the example shows the field.
   and operations whose examples are too large, a run reports the first, with operations before types.
 - The command knows its pages by their opening comment, and by their being the page that the file's
   name says: the index, or that very type's or operation's. So a copy that's kept under any other name
-  stays, and case only makes no difference on a disk that ignores it. It removes the pages whose type
-  or operation is gone. If something else has a page's name, it saves nothing.
+  stays, and case only makes no difference on a disk that ignores it. If something else has a page's
+  name, it saves nothing. Such other files are otherwise left alone, and aren't named.
+- If only the case of a type's or an operation's name changes, then on a disk that ignores case its
+  page still exists, and is replaced even if it's edited. On any other disk the old page is one that's gone.
 - Each page is replaced whole, but a run that's stopped may leave a mix of old and new pages.

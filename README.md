@@ -11,6 +11,16 @@ variant. Requests are curl commands. A type's page shows where the type is used.
 It exits with 1 for mistakes in the description, with 2 for a wrong option or a file that it can't
 read, and with 3 if the pages couldn't be saved. It replaces or removes only its own earlier pages.
 
+A page whose type or operation is gone is only removed if it's exactly as a run wrote it, under that
+name. The checksum on its last line shows that. A page that has been edited stays, and each run
+names it on standard error and still succeeds. There are two limits:
+
+- Pages from before there were checksums can't be told from edited ones. So if their type or
+  operation is gone, they stay and are named too, until you remove them.
+- The index, and a page whose type or operation exists, are replaced whether or not you've edited
+  them. (If an edit to its opening or its title means that it's no longer known as that page, the
+  run saves nothing.)
+
 ## Describing a service
 
     # A comment. Lines that begin with /// go on the page, and an empty one ends a paragraph.
@@ -155,9 +165,11 @@ src/patch_validity.stet what a patch is, and src/page_contents.stet what a page 
     after `--data`.
   - Each alternative has an example under its own caption, on its variant's page and wherever a body
     is declared as just that variant.
-- **Files.** A run with `--out` that succeeds has saved every page. A file is only removed if it was
-  seen to begin with the command's opening comment, and a name is only saved to if it was seen to be
-  free or to hold such a file. Another program could still write there between the look and the save.
+- **Files.** A run with `--out` that succeeds has saved every page. A name is only saved to if it was
+  seen to be free, or to hold a file that begins with the command's opening comment. A file is only
+  removed if it was seen to begin so, and has just been seen to end with the checksum of the rest of
+  it. The one exception to the checksum is a page that's taken to be replaced, since the disk ignores
+  case, and telling that is only tested. Another program could still write there after the look.
 
 ### Only tested
 
@@ -181,8 +193,9 @@ src/patch_validity.stet what a patch is, and src/page_contents.stet what a page 
   That a body's declared Content-Type is JSON is also checked on every command that's made.
 - The rest of each page: the descriptions, the tables of fields and what they call deprecated, the
   links, the lists of uses, and that it has no other examples than those above.
-- That old pages are removed and people's copies of them aren't, that a disk which ignores case is
-  handled, and that two runs at once take turns.
+- That old pages are removed and people's copies of them aren't, that an edit changes a page's 64-bit
+  checksum, and that a page which is kept is named.
+- That a disk which ignores case is handled, and that two runs at once take turns.
 
 The scripts in test/ need Python 3.10, and compare the built program with a model of their own.
 pages.py checks the pages and the loops of random descriptions, patches.py their patches, and

@@ -49,7 +49,7 @@ fn main() -> u8 {
 }
 
 fn save(folder: cli.File, pages: [Page]) -> u8 {
-  save_pages(folder.path(), pages) catch failure {
+  kept = save_pages(folder.path(), pages) catch failure {
     return match failure {
       NameTaken(taken) => io.report(
         pages_not_saved,
@@ -57,6 +57,10 @@ fn save(folder: cli.File, pages: [Page]) -> u8 {
       )
       io.Error(e) => io.report(pages_not_saved, "refpages: {e}")
     }
+  }
+
+  for path in kept {
+    io.print_error("refpages: kept {path}, since it may have been edited")
   }
 
   Console.print("Wrote {pages.size.with_noun("page", "pages")} to {folder.text()}")

@@ -405,7 +405,7 @@ test "any page gives way to any other, on both kinds of disk" with scenarios {
   })
 }
 
-fn kept_note(path: Str) -> Text { "refpages: kept \"{path}\", since it may have been edited\n" }
+fn kept_note(path: Str) -> Text { "refpages: kept {path}, since it may have been edited\n" }
 
 test "a page that began as a copy, and was retitled to match its name, is kept" with scenarios {
   with_tool(() => {

@@ -1,12 +1,14 @@
 // Brings a folder up to date with the pages, and leaves other people's files in it alone.
 import io
+import ./checksum { has_checksum }
 import ./pages { Page, could_name_a_page, opening, original_name }
 
 // A page's name is taken by something that this program didn't write.
 pub data NameTaken { path: Text }
 
 // Each page is replaced whole. If a run stops partway, the next one finishes the work.
-pub fn save_pages(path: Path, pages: [Page]) {
+// Returns the paths of the old pages that it kept, since they may have been edited.
+pub fn save_pages(path: Path, pages: [Page]) -> List<Text> {
   claim never uses files except [
     files.read,
     io.Folder.open_or_create,
@@ -16,6 +18,11 @@ pub fn save_pages(path: Path, pages: [Page]) {
   ]
   claim before io.Folder.save(_, saved, _, _, _) { is_taken(name: saved) returned false }
   claim before io.Folder.remove(_, removed, _) { is_our_page(name: removed) returned true }
+  claim before io.Folder.remove(_, removed, _) {
+    (last io.Folder.read(_, name, _) returned html and name == removed and has_checksum(html))
+      or is_wanted_respelled(name: removed) returned true
+  }
+
   claim before io.Folder.remove(_, removed, _) {
     every page in pages { page.name != removed }
   }
@@ -31,20 +38,26 @@ pub fn save_pages(path: Path, pages: [Page]) {
   listed = Set.of(entries.map(entry => entry.name))
 
   // This asks for each name, since a disk that ignores case may list the file under another.
-  for page in pages {
+  for at, page in pages {
+    invariant every earlier in pages[..at] { is_taken(name: earlier.name) returned false }
+
     if is_taken(folder, listed, page.name) { fail NameTaken { path: folder.name_of(page.name) } }
   }
 
   wanted = Set.of(pages.map(page => page.name))
-  wanted_in_any_case = Set.of(pages.map(page => page.name.lower_ascii()))
+  wanted_in_any_case = Map.of(pages, page => (page.name.lower_ascii(), page.name))
   var stale = List<Text>()
   for entry in entries {
+    invariant every name in stale {
+      not wanted.has(name) and is_our_page(name: name) returned true
+    }
+
     if wanted.has(entry.name) or not is_our_page(folder, listed, entry.name, entry.stat) {
       continue
     }
 
-    // On such a disk, removing this one later would remove the new page.
-    if wanted_in_any_case.has(entry.name.lower_ascii()) {
+    // A new page replaces this one, edited or not, and would otherwise keep the old spelling.
+    if is_wanted_respelled(folder, listed, wanted_in_any_case, entry.name) {
       folder.remove(entry.name)
     } else {
       stale.push(entry.name)
@@ -53,8 +66,28 @@ pub fn save_pages(path: Path, pages: [Page]) {
 
   for page in pages { folder.save(page.name, page.html) }
 
-  // These go last, since the old pages may link to them.
-  for name in stale { folder.remove(name) }
+  // These go last, since the old pages may link to them. Each is read afresh, in case of an edit
+  // while the others were saved.
+  var kept = List<Text>()
+  for name in stale {
+    if has_checksum(folder.read(name)) {
+      folder.remove(name)
+    } else {
+      kept.push(folder.name_of(name))
+    }
+  }
+
+  kept
+}
+
+// Whether the disk takes this file for a new page. `wanted` has their names, by those in lowercase.
+fn is_wanted_respelled(
+  folder: io.Folder,
+  listed: Set<Text>,
+  wanted: Map<Text, Text>,
+  name: Str,
+) -> Bool {
+  wanted.get(name.lower_ascii()) is some(new_name) and are_one_file(folder, listed, name, new_name)
 }
 
 fn is_taken(folder: io.Folder, listed: Set<Text>, name: Str) -> Bool {
@@ -84,12 +117,14 @@ fn is_our_page(folder: io.Folder, listed: Set<Text>, name: Str, stat: io.Stat) -
   start = file.read_exact(0, opening.text().size) else return false
   if not start.starts_with(opening.text()) { return false }
   original = original_name(file.read_all()) else return false
-  if original == name { return true }
+  original == name or are_one_file(folder, listed, name, original)
+}
 
-  // Two spellings are one name if the disk finds a file by both, but doesn't list both.
-  original.equals_no_case_ascii(name)
-    and not (listed.has(original) and listed.has(name))
-    and folder.exists(original)
+// Two spellings are one name if the disk finds a file by both, but doesn't list both.
+fn are_one_file(folder: io.Folder, listed: Set<Text>, existing: Str, other: Str) -> Bool {
+  other.equals_no_case_ascii(existing)
+    and not (listed.has(other) and listed.has(existing))
+    and folder.exists(other)
 }
 
 spec fn is_saved(page: Page) -> Bool {

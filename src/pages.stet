@@ -1,5 +1,6 @@
 // The index, and a page for each operation and each type.
 import markup
+import ./checksum { with_checksum }
 import ./examples {
   alternative_example, check_examples, examples_of, fuller_example, fuller_patch_example,
   smallest_example,
@@ -150,7 +151,7 @@ fn document(title: Str, body: Html) -> Text {
     </html>
 
     """
-  html.into_text()
+  with_checksum(html.into_text())
 }
 
 fn inner_document(service: Service, name: Str, content: Html) -> Text {
