@@ -50,8 +50,14 @@ test "a patch sets one deprecated field if it may set no other" {
     == [`{"b":[]}`, `{"b":[1]}`]
 }
 
-test "no patch is smaller than the smallest, even one of a deprecated field" {
-  expect bodies(`type A = { a: { n: int }, deprecated b?: int }`) == [`{"b":1}`, `{"a":{"n":1}}`]
+test "the smallest patch passes over a deprecated field, even one with a smaller value" {
+  expect bodies(`type A = { emails: list(1..) of email, deprecated email?: email }`)
+    == [`{"emails":["ada@example.com"]}`, `{"emails":["ada@example.com"]}`]
+  expect bodies(`type A = { a: { n: int }, deprecated b?: int }`)
+    == [`{"a":{"n":1}}`, `{"a":{"n":1}}`]
+  expect bodies(
+    `type A = { deprecated a: int, b: list(2..) of int, c: { n: int }, d: { n: int } }`
+  )[0] == `{"c":{"n":1}}`
 }
 
 test "only a record can be patched" {
