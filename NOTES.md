@@ -14,7 +14,8 @@ I kept the rule, so the example shows the field.
 1. An example that I copy is valid for its type.
 2. A request that I copy has no field that only the server sets, however deep.
 3. Every alternative of a variant has an example.
-4. No valid value is smaller than the smallest example.
+4. No valid value is smaller than the smallest example, except a patch that sets a deprecated field
+   while it may set one that isn't.
 5. A type is reported as having no finite value exactly when it has none in a request or none in a
    response. It's reported once, and I'm shown a loop that's real on that side.
 6. Every link leads to a page, and a type's page lists every place that names the type.
@@ -27,6 +28,7 @@ I kept the rule, so the example shows the field.
     deprecated.
 13. A mark that I write at the end of a field's line never goes to another field.
 14. A run never removes a page that I've edited.
+15. A patch that I copy sets none of its record's deprecated fields while it may set another.
 
 ## Other rules
 - "Smallest" means the fewest JSON values. Texts and numbers are plausible ones, and not the shortest.

@@ -60,8 +60,15 @@ pub spec fn are_patches_of(requests: Sizes, fields: [Field], samples: [Sample]) 
     and is_fuller_patch(requests.types, fields, fuller)
 }
 
-// It sets one field, and no field that a patch allows has a smaller value. That field is only a
-// deprecated one if all those that aren't have larger values.
+// It sets none of the record's deprecated fields while it may set another.
+pub spec fn avoids_deprecated(types: Types, fields: [Field], members: [Member]) -> Bool {
+  if any field in fields { is_current(field) } {
+    every member in members { sets_current_field(types, fields, member) }
+  }
+}
+
+// It sets one field, and no field that a patch allows has a smaller value, except a deprecated one
+// that gave way to one that isn't.
 pub spec fn is_smallest_patch(requests: Sizes, fields: [Field], sample: Sample) -> Bool {
   sample.purpose == :smallest and any value: Value {
     is_json_for(sample.text, value)
@@ -69,12 +76,11 @@ pub spec fn is_smallest_patch(requests: Sizes, fields: [Field], sample: Sample) 
       and value is :object(members)
       and members.size == 1
       and is_patch(requests.types, fields, members, 4095)
+      and avoids_deprecated(requests.types, fields, members)
       and every field in fields {
         if may_be_patched(field) and least(requests.by_name, :request, field.shape) is some(size) {
           value_count(members[0].value) <= size
-            and if is_current(field) and value_count(members[0].value) == size {
-              sets_current_field(requests.types, fields, members[0])
-            }
+            or (field.is_deprecated and any other in fields { is_current(other) })
         }
       }
   }
@@ -95,12 +101,11 @@ pub spec fn is_fuller_patch(types: Types, fields: [Field], sample: Sample) -> Bo
 pub spec fn sets_current_fields(types: Types, fields: [Field], members: [Member]) -> Bool {
   if not (any field in fields { is_current(field) }) { return members.size == 1 }
 
-  (every member in members { sets_current_field(types, fields, member) })
-    and every field in fields {
-      if is_current(field) {
-        any member in members { sets(types, member, field, 4095) }
-      }
+  avoids_deprecated(types, fields, members) and every field in fields {
+    if is_current(field) {
+      any member in members { sets(types, member, field, 4095) }
     }
+  }
 }
 
 // A valid request for a record that requires every field sets each of them, in order.

@@ -67,7 +67,7 @@ def check_page(types, name):
         ["Example"], ["Smallest example", "Fuller example"]), figures
     smallest, fuller = (json.loads(shlex.split(figures[at][1])[-1]) for at in (0, -1))
     sizes = {field: least_size(types, True, shape) for field, shape in fields.items()}
-    first = min([*current, *fields], key=sizes.get)
+    first = min(current or fields, key=sizes.get)
     assert list(smallest) == [first] and size_of(smallest[first]) == sizes[first], smallest
     assert list(fuller) == (current or [first]), fuller
     for field, value in [*smallest.items(), *fuller.items()]:
@@ -83,7 +83,7 @@ def check_page(types, name):
     seen["one example"] += len(figures) == 1
     seen["all deprecated"] += not current
     seen["some deprecated"] += 0 < len(current) < len(fields)
-    seen["deprecated is smallest"] += bool(current) and first not in current
+    seen["deprecated is smallest"] += sizes[first] > min(sizes.values())
 
 
 def check(types):
