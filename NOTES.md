@@ -1,14 +1,12 @@
 # Notes
 
 ## Open questions
-Examples are to leave deprecated fields out, but in three cases that would break a rule below. There
+Examples are to leave deprecated fields out, but in two cases that would break a rule below. There
 I kept the rule, so the example shows the field.
 - A deprecated field with no `?` is still required, so its record isn't valid without it (rule 1).
   Should `deprecated` need a `?`?
 - If all that a patch may set is deprecated, its examples set the one field with the smallest value
   (rule 11). Should such a patch be a mistake?
-- If a deprecated field's value is smaller than that of every field that isn't, the smallest patch
-  sets it (rule 4). Should "smallest" pass over deprecated fields?
 
 ## Rules that must always hold
 1. An example that I copy is valid for its type.
@@ -45,7 +43,7 @@ I kept the rule, so the example shows the field.
 - An example is built as if its records' optional deprecated fields weren't there. A required one is
   treated like any other field, so nothing else is left out, or chosen differently, to avoid it.
 - A patch's own fields are all optional, so its examples leave out a deprecated one even if it has no
-  `?`, but for the two cases above. A tie for the smallest patch goes to a field that isn't deprecated.
+  `?`, unless all that it may set is deprecated.
 - Where the fuller example equals the smallest, a page shows it once, as "Example".
 - A variant's alternatives are all shown on its own page, and on that of an operation whose body is
   declared as that variant.

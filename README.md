@@ -104,7 +104,7 @@ five levels of JSON and two nested named records or variants, except where a typ
 names. It's an object with at least one of the fields that a patch allows, so there has to be one.
 Each field's value is whole, so a nested record keeps its required fields, `fixed` ones too. The
 smallest example sets the field with the smallest value, or the first on a tie, and the fuller one
-sets them all, deprecated fields aside:
+sets them all. Both pass over deprecated fields:
 
     {"password": "example password"}
     {"password": "example password", "bio": "example bio"}
@@ -124,8 +124,6 @@ An example only has a deprecated field where it would be wrong without it:
 
 - The field has no `?`, so it's still required. A patch doesn't require its own fields.
 - All that a patch may set is deprecated. Both its examples then set the field with the smallest value.
-- A patch may set it, and its value is smaller than that of each such field that isn't deprecated.
-  The smallest patch then sets it, and the fuller one doesn't.
 
 ## What's proved, and what's tested
 
@@ -140,13 +138,14 @@ src/patch_validity.stet what a patch is, and src/page_contents.stet what a page 
   outline are those of Stet's libraries.
 - **Examples.** Every example is valid for its type, and has every required field. One that's built
   for a request has no `server` field, and one for a response no `client` field, at any depth. No
-  valid value has fewer JSON values in it than the smallest example.
+  valid value of a type has fewer JSON values in it than the smallest example.
 - **Deprecated fields.** Examples leave out every deprecated field that has `?`, at any depth. One
   with no `?` is still required, so it stays. A patch's own fields follow the next rule instead.
 - **Patches.** A patch's example sets at least one field of the record that it names, and no `server`
-  or `fixed` one. Each value is valid in a request. The smallest example sets just one field, the
-  one with the smallest value. That may be a deprecated field, but a tie goes to one that isn't. The
-  fuller one sets every field that it may, except deprecated ones. If that leaves none, it sets one.
+  or `fixed` one. Each value is valid in a request. While it may set a field that isn't deprecated,
+  it sets none that is: the smallest example sets just the one of those with the smallest value, and
+  the fuller one sets them all. Otherwise each sets one field, and the smallest example's is the one
+  with the smallest value.
 - **Finite values.** If a description parses, the types that are reported as having no finite value
   are exactly those that have none in a request or none in a response. Finding those types always
   ends, and doesn't panic unless the stack runs out. Finding the loop to show is only tested.
@@ -178,7 +177,7 @@ src/patch_validity.stet what a patch is, and src/page_contents.stet what a page 
   have the same name.
 - That a report is printed once, with its line and column, and that the loop in it is real.
 - Which patches are refused, that following a patch's name to its record ends, and that a tie for
-  the smallest patch goes to the first field that isn't deprecated.
+  the smallest patch goes to the first field.
 - Which field the fuller patch sets if all are deprecated, and that a type's examples are just what
   they'd be if the fields that they leave out were deleted.
 - That a smallest example has `null` wherever it can, and a fuller one a value in its place.

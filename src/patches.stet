@@ -110,12 +110,12 @@ pub fn check_patch_examples(requests: Sizes, name: Str) {
   _ = fuller_patch_example(requests, record.name, fuller_shape(requests, record.fields))
 }
 
-// Each example is built as that of a record which requires the fields to show. No patch may be
-// smaller than this one, so a deprecated field only gives way on a tie.
+// Each example is built as that of a record which requires the fields to show. This one's field
+// is only deprecated if all that the patch may set are.
 fn smallest_shape(requests: Sizes, fields: [Field]) -> Shape {
   allowed = changeable(fields)
   field = allowed.min_by(field => {
-    (requests.of(field.shape) else panic("every type is finite"), field.is_deprecated)
+    (field.is_deprecated, requests.of(field.shape) else panic("every type is finite"))
   }) else panic("a patch with nothing to set has been refused")
 
   :record([Field { ..field, is_optional: false }])
