@@ -102,3 +102,14 @@ test "a Content-Type that labels no body is like any other parameter" {
   expect commands(`operation a PUT "/" { query Content-Type: text, request: int }`)[0]
     .contains("?Content-Type=example%20Content-Type|-H|Content-Type: application/json|")
 }
+
+test "an Accept or a Host that may be any text has a real value" {
+  source = `
+    type Media = text
+    operation count GET "/books" { header accept: Media, header Host?: text, response 200: int }
+    `
+  address = "https://ann:pw@api.shop.example:8443/v1"
+  expect commands(source, address).all(command => {
+    command == "curl|{address}/books|-H|accept: application/json|-H|Host: api.shop.example:8443"
+  })
+}
