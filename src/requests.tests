@@ -113,3 +113,39 @@ test "an Accept or a Host that may be any text has a real value" {
     command == "curl|{address}/books|-H|accept: application/json|-H|Host: api.shop.example:8443"
   })
 }
+
+test "a Host is the address's host and port, as they're written" {
+  host = each("s", "API.Shop-1.example", "10.0.0.1", "[::1]") + each("", ":80", ":443", ":08443")
+  start = each("http://", "https://") + each("", "@", "ann@", "ann:p%40w@")
+  address = start + host + each("", "/", "/v1", "/@ann:1//b")
+  expect commands(`operation a GET "/" { header Host: text }`, address)
+    .all(command => command.ends_with("|-H|Host: {host}"))
+}
+
+test "an Accept or a Host only gets a real value if it may be any text" {
+  (name, real) = each(
+    ("Accept", "application/json"),
+    ("aCCEPT", "application/json"),
+    ("Host", "s"),
+    ("hOST", "s"),
+  )
+  (shape, sent) = each(
+    ("text", real),
+    ("Media", real),
+    ("text(0..)", "example {name}"),
+    (`text e.g. "own"`, "own"),
+    (`"own"`, "own"),
+    ("int", "1"),
+  )
+  header = "{name}{each("", "?")}: {shape}"
+  source = put_with(header).replace(", request: int", each("", ", request: int"))
+  expect commands(source)
+    .all(command => command.split('|').has("{name}: {sent}") and command.count("{name}:") == 1)
+}
+
+test "nothing else is sent as if it were an Accept or a Host" {
+  expect commands(`operation a GET "/" { query Accept: text, query Host: text }`)[0]
+    == "curl|http://s/?Accept=example%20Accept&Host=example%20Host"
+  expect commands(`operation a GET "/" { header X-Host: text, header Accept-Language: text }`)[0]
+    == "curl|http://s/|-H|X-Host: example X-Host|-H|Accept-Language: example Accept-Language"
+}

@@ -32,6 +32,7 @@ LABELS = ["application/json", "APPLICATION/Json  ; charset=utf-8", "a/b+JSON", "
           "text/csv", "text/csv; a=b+json", "application/json5", "text/json"]
 listener = socket.create_server(("127.0.0.1", 0))
 listener.settimeout(20)
+REAL_VALUES = {"Accept": "application/json", "Host": f"127.0.0.1:{listener.getsockname()[1]}"}
 seen = Counter()
 
 
@@ -155,6 +156,9 @@ def check_parameters(types, parameters, target, headers, is_fuller):
             assert (low or 1) <= len(texts) <= (math.inf if high is None else high), (name, texts)
             assert all(is_valid_text(types, item, text) for text in texts), (name, texts)
             seen[location] += 1
+        if location == "header" and name in REAL_VALUES and shape == ("text", None, None):
+            assert texts == [REAL_VALUES[name]], (name, texts)
+            seen[name] += 1
 
 
 def check(types):
@@ -169,6 +173,9 @@ def check(types):
     content_type = ("header", "content-type")
     if rng.random() < 0.4:
         parameters[content_type] = random_content_type(types)
+    for name in REAL_VALUES:
+        if rng.random() < 0.1:
+            parameters["header", name] = (rng.random() < 0.5, ("text", None, None))
 
     # Some have the type of another, since a fuller example treats a second use differently.
     for key, other in itertools.permutations(parameters, 2):
@@ -227,7 +234,7 @@ for size in [60_000, 99_999, 100_001, 128 * 1024 - 1, 128 * 1024, 500_000]:
     padding = size - len(literal(start).encode())
     check_large_body(("exactly", start + "x" * padding))
 
-KINDS = [*NAMES, "refused path", "refused header", "refused label", "own label",
+KINDS = [*NAMES, *REAL_VALUES, "refused path", "refused header", "refused label", "own label",
          "named body", "list body", "record body"]
 while seen["operations"] < 300 or any(seen[kind] < 5 for kind in KINDS):
     assert seen["operations"] < 1000, seen
