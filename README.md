@@ -68,6 +68,10 @@ or sample is sent as `application/json`. Any other has to be sent as that, or as
 in `+json`, ignoring case and anything such as `; charset=utf-8`. A response of 100 to 199, 204, 205
 or 304 can't have a body, and nor can any response of a HEAD operation.
 
+In any operation, a `header Accept` that's `text` with no range or sample is sent as
+`application/json`. Such a `header Host` is sent as the host and any port of the service's address,
+without any user. A header's name may be in any case, and its type may be a name for `text`.
+
 A type that has no finite value in a request, or none in a response, is a mistake. It's reported with
 the loop responsible:
 

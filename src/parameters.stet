@@ -8,7 +8,7 @@ import ./values { Atom }
 // Every type has to have a finite value, or following its name may never end.
 pub fn parameter_problems(service: Service) -> List<Problem> {
   service.operations.flat_map(operation => operation.parameters.filter_map(parameter => {
-    mistake(service.types, operation, parameter).map(message => Problem {
+    mistake(service, operation, parameter).map(message => Problem {
       offset: parameter.offset,
       message: "{parameter.field.name} {message}",
     })
@@ -17,18 +17,29 @@ pub fn parameter_problems(service: Service) -> List<Problem> {
 
 // Returns the shape that the parameter's examples are made from.
 pub fn shape_to_send(
-  types: Types,
+  service: Service,
   operation: Operation,
   location: Location,
   field: Field,
 ) -> Shape {
-  if labels_body(operation, location, field)
-      and resolved(types, field.shape) is :plain(:scalar(scalar))
+  if real_value(service, operation, location, field) is some(text)
+      and resolved(service.types, field.shape) is :plain(:scalar(scalar))
       and scalar.is_any_text {
-    return :scalar(Scalar(:exactly("application/json"), field.name))
+    return :scalar(Scalar(:exactly(text), field.name))
   }
 
   field.shape
+}
+
+// A server would refuse an invented text in these headers.
+fn real_value(service: Service, operation: Operation, location: Location, field: Field) -> Text? {
+  if location != :header { return none }
+  match field.name.lower_ascii() {
+    "content-type" if labels_body(operation, location, field) => "application/json"
+    "accept" => "application/json"
+    "host" => service.host()
+    else => none
+  }
 }
 
 fn labels_body(operation: Operation, location: Location, field: Field) -> Bool {
@@ -37,14 +48,15 @@ fn labels_body(operation: Operation, location: Location, field: Field) -> Bool {
     and field.name.equals_no_case_ascii("Content-Type")
 }
 
-fn mistake(types: Types, operation: Operation, parameter: Parameter) -> Text? {
-  var body = resolved(types, shape_to_send(types, operation, parameter.location, parameter.field))
+fn mistake(service: Service, operation: Operation, parameter: Parameter) -> Text? {
+  shape = shape_to_send(service, operation, parameter.location, parameter.field)
+  var body = resolved(service.types, shape)
   if parameter.location == :query and body is :plain(:list(length, item)) {
     if length.low == 0 and not parameter.field.is_optional {
       return "has to be optional or have an item, since an empty list leaves it out of the query"
     }
 
-    body = resolved(types, item)
+    body = resolved(service.types, item)
   }
 
   if body is :plain(:nullable(_)) {

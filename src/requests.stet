@@ -122,7 +122,7 @@ fn fields_to_send(service: Service, operation: Operation, location: Location) ->
 
     Field {
       ..field,
-      shape: shape_to_send(service.types, operation, location, field),
+      shape: shape_to_send(service, operation, location, field),
       is_optional: field.is_optional and not has_default,
     }
   })

@@ -10,6 +10,13 @@ pub data Service {
   types: Types = Map(),
 }
 
+// The address's host and any port, as they're written. url.parse would give the port as a number.
+pub fn Service.host(self) -> Text {
+  after_scheme = @address.cut_text("://").1 else panic("the parser checks the address")
+  (first, after_user) = after_scheme.cut('/').0.cut_last('@')
+  after_user else first
+}
+
 pub table Method | word: Str {
   get            | "GET"
   head           | "HEAD"
