@@ -35,6 +35,13 @@ test "only two named records are filled in, one inside the other" {
   expect fuller_a(source) == `{"c":{"d":{}}}`
 }
 
+test "a named list is filled in inside the second named record" {
+  start = `type A = { customer?: Customer } type Customer = { tags: Tags } type Tags = `
+  expect fuller_a(start + "list of text") == `{"customer":{"tags":["example tags"]}}`
+  expect fuller_a(start + `list(1..) of { name: text, color?: text }`)
+    == `{"customer":{"tags":[{"name":"example name","color":"example color"}]}}`
+}
+
 test "types that all name each other don't make it explode" {
   names = ["A"] + List.filled_by(29, n => "T{n}")
   fields = names.map(name => "{name}?: {name}").join(" ")
