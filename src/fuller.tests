@@ -42,6 +42,60 @@ test "a named list is filled in inside the second named record" {
     == `{"customer":{"tags":[{"name":"example name","color":"example color"}]}}`
 }
 
+// Each holds the next at @, with # for its place. No list has room for a second use of a type.
+table Layer      | shape: Str                 | declaration: Str {
+  record         | `{ a: @, n?: int }`        | ""
+  named_record   | "T#"                       | `type T# = { a: @ }`
+  optional_field | "T#"                       | `type T# = nullable { a?: @ }`
+  variant        | "T#"                       | `variant T# { a: @ }`
+  list           | "list(..1) of @"           | ""
+  nullable_list  | "nullable list(1..1) of @" | ""
+}
+
+// `naming` declares L# as a name for the list at @. If it's none, lists are written in place.
+fn nested(layers: [Layer], naming: Str?) -> Text {
+  var inner = "int", declarations = ""
+  for at, layer in reverse layers {
+    declarations.add(layer.declaration.replace("#", "{at}").replace("@", inner) + "\n")
+    inner = layer.shape.replace("#", "{at}").replace("@", inner)
+    if layer is :list | :nullable_list and naming is some(declaration) {
+      declarations.add(declaration.replace("#", "{at}").replace("@", inner) + "\n")
+      inner = "L{at}"
+    }
+  }
+
+  "{declarations}type A = {inner}"
+}
+
+test "giving a list a name changes no fuller example, wherever it's used once" {
+  naming = each("type L# = @", "type L# = M# type M# = @", "type L# = nullable M# type M# = @")
+  outer = [each(Layer.all), each(Layer.all), each(Layer.all)]
+  for fourth in Layer.all {
+    for last in [Layer.record, Layer.list] {
+      layers = outer[..] + [fourth, last]
+      in_place = if naming.contains("nullable") { "nullable list" } else { "list" }
+      expect (layers, fuller_a(nested(layers, naming)))
+        == (layers, fuller_a(nested(layers, none).replace("list", in_place)))
+    }
+  }
+}
+
+test "a named list is filled in once, at any depth" {
+  source = `type A = { b: B, z: L } type B = { x: L, y: L } type L = list of int`
+  expect fuller_a(source) == `{"b":{"x":[1],"y":[]},"z":[]}`
+}
+
+test "a name that gains nothing inside the second named record is filled in further on" {
+  (shape, lean, filled) = each(
+    ("C", `{}`, `{"n":1}`),
+    ("nullable C", `{}`, `{"n":1}`),
+    ("list(1..1) of C", `[{}]`, `[{"n":1}]`),
+    (`list(1..1) of { c: C }`, `[{"c":{}}]`, `[{"c":{"n":1}}]`),
+  )
+  source = `type A = { b: B, z: N } type B = { y: N } type C = { n?: int } type N = ` + shape
+  expect fuller_a(source) == "\{\"b\":\{\"y\":{lean}},\"z\":{filled}}"
+}
+
 test "types that all name each other don't make it explode" {
   names = ["A"] + List.filled_by(29, n => "T{n}")
   fields = names.map(name => "{name}?: {name}").join(" ")
