@@ -33,7 +33,9 @@ I kept the rule, so the example shows the field.
   A tie between alternatives goes to the first.
 - A fuller example fills in five levels of JSON and two nested named records or variants. It fills in
   each named type once, or a variant once for each alternative. Elsewhere it has smallest values.
-  If that's no larger than the smallest example, then optional fields, an item for an empty list, a
+  A named list, or a name for one, isn't one of those two, so it's filled in inside the second. A use
+  there that gains nothing, such as a name for a third record, doesn't count as that type's one time.
+  If the result is no larger than the smallest, then optional fields, an item for an empty list, a
   larger alternative or a larger value for a `null` are added to the smallest, at any depth. If that
   would break a limit, they're left out, and nothing is refused.
 - Within those five levels and two named types, a fuller example only has `null` where a type is

@@ -188,8 +188,8 @@ src/patch_validity.stet what a patch is, and src/page_contents.stet what a page 
 - That no description makes the program panic.
 - That a fuller example is accepted right up to the limits, that a parameter in a command is within
   them, and that a refusal takes little time and memory.
-- Which optional fields a fuller example has, and that it's larger than the smallest whenever there's
-  something to add.
+- Which optional fields and items a fuller example has, and that it's larger than the smallest
+  whenever there's something to add.
 - That the text which src/json_text.stet defines for a value is well-formed JSON, and that a number
   with a fraction reads back the same. The proof about a page's JSON takes both as given.
 - A command's method, path, query and headers, its shell quoting, and which parameters are refused.

@@ -16,8 +16,9 @@ import ./validity { value_count }
 import ./values { Member, Value }
 import ./writable { Unwritable, max_values }
 
-// `visits` counts the times that each type has been filled in.
-type Progress { visits: Map<Text, Size> = Map(), nesting: Nesting }
+// `visits` counts the times that each type has been filled in, and `additions` the optional fields
+// and the lists that needn't have had an item.
+type Progress { visits: Map<Text, Size> = Map(), additions: Int = 0, nesting: Nesting }
 
 // `depth` is how many more levels the recursion may go down.
 pub fn fuller(sizes: Sizes, shape: Shape, depth: Int) -> Value {
@@ -72,16 +73,23 @@ fn Progress.fill(edit self, sizes: Sizes, shape: Shape, levels: Int, depth: Int)
     :list(length, item) => :list(@fill_items(sizes, length, item, levels - 1, depth - 1))
     :record(fields) => :object(@fill_members(sizes, fields, levels - 1, depth - 1))
     :named(name) => {
-      if not @nesting.can_fill(name) { return @nesting.lean(sizes, shape, levels, depth) }
       definition = sizes.types.get(name) else panic("the parser checks each name")
+      if not @nesting.can_fill(name, definition.body) {
+        return @nesting.lean(sizes, shape, levels, depth)
+      }
+
       visit = @visits.get(name) else 0
       inner = shape_for_visit(sizes.side, definition.body, visit)
         else return @nesting.lean(sizes, shape, levels, depth)
 
       @visits[name] = visit + 1
+      additions = @additions
       @nesting.enter(name, definition.body)
       value = @fill(sizes, inner, levels, depth - 1)
       @nesting.leave(name)
+
+      // If all that it has to show is in a record that's too deep here, a later use may show it.
+      if @nesting.is_full() and @additions == additions { @visits[name] = visit }
       value
     }
   }
@@ -113,6 +121,7 @@ fn Progress.fill_items(
   decreases (max(depth, 0), 1)
 
   if length.high == 0 { return [] }
+  if length.low == 0 { @additions += 1 }
   var items: List<Value> = [@fill(sizes, shape, levels, depth)]
   if length.high == 1 { return items }
 
@@ -156,6 +165,7 @@ fn Progress.fill_members(
     invariant count <= most_in_record(sizes, fields[..at], levels, depth)
 
     if not field.is_shown(sizes.side) { continue }
+    if field.is_optional { @additions += 1 }
     value = @fill(sizes, field.shape, levels, depth)
 
     // Fields that are each within the limit could fill memory together.

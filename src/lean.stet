@@ -26,16 +26,18 @@ pub fn Nesting.inside(name: Str) -> Nesting {
 }
 
 pub fn Nesting.enter(edit self, name: Str, body: Body) {
-  match body {
-    :plain(:scalar(_) | :named(_)) => {}  // A recursion has to go through some other type too.
-    :plain(shape) if not is_record(shape) => _ = @others.add(name)
-    else => _ = @counted.add(name)
-  }
+  // A recursion has to go through some other type too.
+  if body is :plain(:scalar(_) | :named(_)) { return }
+  _ = if is_counted(body) { @counted.add(name) } else { @others.add(name) }
 }
 
 pub fn Nesting.leave(edit self, name: Str) {
   _ = @counted.swap_remove(name)
   _ = @others.swap_remove(name)
+}
+
+fn is_counted(body: Body) -> Bool {
+  if body is :plain(shape) { is_record(shape) } else { true }
 }
 
 fn is_record(shape: Shape) -> Bool {
@@ -44,7 +46,12 @@ fn is_record(shape: Shape) -> Bool {
 
 fn Nesting.has(self, name: Str) -> Bool { @counted.has(name) or @others.has(name) }
 
-pub fn Nesting.can_fill(self, name: Str) -> Bool { not @has(name) and @counted.size < filled_types }
+// Whether no further named record or variant is filled in.
+pub fn Nesting.is_full(self) -> Bool { @counted.size >= filled_types }
+
+pub fn Nesting.can_fill(self, name: Str, body: Body) -> Bool {
+  not @has(name) and not (@is_full() and is_counted(body))
+}
 
 // How many of the example's levels are left for the fields of a record that has `levels`.
 pub fn Nesting.levels_for_fields(self, levels: Int) -> Int {
