@@ -4,7 +4,7 @@ import ./json_text { is_json_for }
 import ./limits { is_small_enough }
 import ./samples { Sample }
 import ./sizes { Sizes, least }
-import ./types { Field, Types }
+import ./types { Field, Shape, Types }
 import ./validity { value_count }
 import ./values { Member, Value }
 
@@ -109,7 +109,7 @@ pub spec fn sets_current_fields(types: Types, fields: [Field], members: [Member]
 }
 
 // A valid request for a record that requires every field sets each of them, in order.
-pub proof fn each_field_is_set(types: Types, fields: [Field], members: [Member], depth: Int) {
+proof fn each_field_is_set(types: Types, fields: [Field], members: [Member], depth: Int) {
   require members_exemplify(types, :request, fields, members, depth)
   require every field in fields { may_be_patched(field) and not field.is_optional }
   claim members.size == fields.size
@@ -117,5 +117,20 @@ pub proof fn each_field_is_set(types: Types, fields: [Field], members: [Member],
 
   if not fields.is_empty() {
     each_field_is_set(types, fields[..fields.size - 1], members[..members.size - 1], depth)
+  }
+}
+
+// The same for a whole example.
+pub proof fn record_is_set(types: Types, shape: Shape, value: Value) {
+  require exemplifies(types, :request, shape, value, 4096)
+  require shape is :record(fields)
+    and every field in fields { may_be_patched(field) and not field.is_optional }
+  claim shape is :record(fields)
+    and value is :object(members)
+    and members.size == fields.size
+    and every at, field in fields { sets(types, members[at], field, 4095) }
+
+  if shape is :record(fields) and value is :object(members) {
+    each_field_is_set(types, fields, members, 4095)
   }
 }

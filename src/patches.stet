@@ -1,8 +1,8 @@
 // Requests that change some of a record's fields.
 import ./examples { fuller_patch_example, smallest_example }
 import ./patch_validity {
-  Steps, are_patch_samples, each_field_is_set, followed, is_fuller_patch, is_patch,
-  is_smallest_patch, may_be_patched, sets, sets_current_fields, stands_for,
+  Steps, are_patch_samples, followed, is_fuller_patch, is_patch, is_smallest_patch, may_be_patched,
+  record_is_set, sets, sets_current_fields, stands_for,
 }
 import ./problems { Problem }
 import ./samples { Sample, indented_json }
@@ -72,9 +72,7 @@ fn smallest_sample(requests: Sizes, fields: [Field]) -> Sample {
       and value is :object(members)
       and members.size == 1
       and sets(requests.types, members[0], shown[0], 4095) by {
-    if shape is :record(shown) and value is :object(members) {
-      each_field_is_set(requests.types, shown, members, 4095)
-    }
+    record_is_set(requests.types, shape, value)
   }
 
   prove value is :object(members) and is_patch(requests.types, fields, members, 4095)
@@ -87,19 +85,15 @@ fn fuller_sample(requests: Sizes, record: Record) -> Sample {
 
   shape = fuller_shape(requests, record.fields)
   value = fuller_patch_example(requests, record.name, shape)
-  prove value is :object(members) and is_patch(requests.types, record.fields, members, 4095) by {
-    if shape is :record(shown) and value is :object(members) {
-      each_field_is_set(requests.types, shown, members, 4095)
-    }
+  prove shape is :record(shown)
+      and value is :object(members)
+      and members.size == shown.size
+      and every at, field in shown { sets(requests.types, members[at], field, 4095) } by {
+    record_is_set(requests.types, shape, value)
   }
 
-  prove value is :object(members)
-      and sets_current_fields(requests.types, record.fields, members) by {
-    if shape is :record(shown) and value is :object(members) {
-      each_field_is_set(requests.types, shown, members, 4095)
-    }
-  }
-
+  prove value is :object(members) and is_patch(requests.types, record.fields, members, 4095)
+  prove value is :object(members) and sets_current_fields(requests.types, record.fields, members)
   Sample { purpose: :fuller, text: indented_json(value) }
 }
 
