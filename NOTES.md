@@ -1,12 +1,7 @@
 # Notes
 
 ## Open questions
-Examples are to leave deprecated fields out, but in two cases that would break a rule below. There
-I kept the rule, so the example shows the field.
-- A deprecated field with no `?` is still required, so its record isn't valid without it (rule 1).
-  Should `deprecated` need a `?`?
-- If all that a patch may set is deprecated, its examples set the one field with the smallest value
-  (rule 11). Should such a patch be a mistake?
+None.
 
 ## Rules that must always hold
 1. An example that I copy is valid for its type.
@@ -54,6 +49,7 @@ I kept the rule, so the example shows the field.
   leaves its type with no finite value, unless it also goes through a `client` field.
 - Only a field can have a mark, though a field or an alternative may have a mark's name. The same
   mark twice counts as two.
+- A line ends with LF or CR LF. A lone CR is just white space, so it doesn't end a comment.
 - A mark straight after a record's `{` goes to its first field, even one on the next line.
 - In a variant, `deprecated` or a mark's name at the end of a line is an alternative of that name.
 - One type with no finite value stops all pages. Parameters' types, and the records that patches
@@ -75,11 +71,13 @@ I kept the rule, so the example shows the field.
 - A Content-Type that's a variant is sent as its first alternative, so only that one has to be JSON.
   Any range that's written counts as one, so `text(0..)` isn't sent as application/json.
 - A body of over 100,000 bytes is in a here-document, since it may not fit in curl's arguments.
+  A query has no such way out, so one of thousands of items can make a command too long to run.
 - A path has no `.` or `..` segment, each `%` in it begins a whole escape, and its parameters' names
   have no braces.
 - An `email` has RFC 5321's usual form and limits on length, with no quotes and no `[address]`. A
   `url` is an RFC 3986 http or https address, whose host is an IP address or a dotted name of
-  letters, digits, `-` and `_`. A `timestamp` needs its T, and Z or an offset such as +02:00.
+  letters, digits, `-` and `_`. A `timestamp` needs its T, and Z or an offset such as +02:00,
+  and can't be after the year 9999 in UTC.
 - An `email`, a `url` and the service's address have to be ASCII.
 - Two types, or two operations, can't have names that differ only in case, since files are named
   after them.
@@ -95,5 +93,7 @@ I kept the rule, so the example shows the field.
   stays, and case only makes no difference on a disk that ignores it. If something else has a page's
   name, it saves nothing. Such other files are otherwise left alone, and aren't named.
 - If only the case of a type's or an operation's name changes, then on a disk that ignores case its
-  page still exists, and is replaced even if it's edited. On any other disk the old page is one that's gone.
+  page still exists, and is replaced even if it's edited. On any other disk, the old one is gone.
+- A run doesn't say which pages it replaced or removed, even if they came from another description.
+  A page that it keeps is left just as it is, so that page's links may lead nowhere.
 - Each page is replaced whole, but a run that's stopped may leave a mix of old and new pages.

@@ -1,5 +1,7 @@
 # Reviews
 
+Every bug and question below has since been mended or settled. README.md and NOTES.md say what holds.
+
 ## 2027-01-07, at 90a00fc
 
 No bug was found. The cases under "For the owner to decide" are all as README.md or NOTES.md says,
