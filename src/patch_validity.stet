@@ -109,7 +109,7 @@ pub spec fn sets_current_fields(types: Types, fields: [Field], members: [Member]
 }
 
 // A valid request for a record that requires every field sets each of them, in order.
-proof fn each_field_is_set(types: Types, fields: [Field], members: [Member], depth: Int) {
+pub proof fn each_field_is_set(types: Types, fields: [Field], members: [Member], depth: Int) {
   require members_exemplify(types, :request, fields, members, depth)
   require every field in fields { may_be_patched(field) and not field.is_optional }
   claim members.size == fields.size
