@@ -129,6 +129,12 @@ An example only has a deprecated field where it would be wrong without it:
 - The field has no `?`, so it's still required. A patch doesn't require its own fields.
 - All that a patch may set is deprecated. Both its examples then set the field with the smallest value.
 
+## Limits
+
+- A line ends with LF or CR LF. A lone CR is just white space, so it doesn't end a comment.
+- A `timestamp` can't be after the year 9999 in UTC.
+- A query of thousands of items can make a command too long for the shell to run.
+
 ## What's proved, and what's tested
 
 The proofs start from the description as it was parsed. src/validity.stet and
