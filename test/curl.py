@@ -16,7 +16,8 @@ from urllib.parse import parse_qs, unquote
 from descriptions import (description_of, literal, random_range, random_scalar, random_shape,
                           random_text, random_types, rng, source_of)
 from model import alternatives, are_finite, is_valid
-from reader import check_figures, check_links, figures_in, sections_of
+from program import printing_failures, run_program
+from reader import check_figures, check_links, figures_in, sections_of, values_in
 
 if not shutil.which("curl"):
     Path(os.environ["SKIP_FILE"]).write_text("curl isn't installed")
@@ -96,19 +97,17 @@ def label_for(types, shape):
     return ""
 
 
-def run_program(types, method, parameters, request, response):
+def run_operation(types, method, parameters, request, response):
     path = "".join(f"/p-{{{name}}}" for location, name in parameters if location == "path")
     lines = [f"{location} {literal(name)}{'?' * is_optional}: {source_of(shape)}"
              for (location, name), (is_optional, shape) in parameters.items()]
     lines += [f"request: {source_of(request)}"] if request else []
     lines += [f"response 200: {source_of(response)}" if response else "response 200"]
     user = rng.choice(["", "", "ann@", "ann:pw@"])
-    Path("random.api").write_text("\n".join([
+    return run_program("\n".join([
         f'service "S" at "http://{user}127.0.0.1:{listener.getsockname()[1]}/v1/"',
         f'operation call {method} "/a%20b{path}" {{', *lines, "}",
-        description_of(types)]), "utf-8")
-    return subprocess.run([os.environ["PROGRAM"], "random.api", "-o", "site"],
-                          capture_output=True, encoding="utf-8")
+        description_of(types)]))
 
 
 def sent_by(command):
@@ -188,13 +187,13 @@ def check(types):
                if not can_be_sent(types, key[0], shape)
                or (request and key == content_type and not is_json(label_for(types, shape)))]
     if refused:
-        run = run_program(types, method, parameters, request, response)
+        run = run_operation(types, method, parameters, request, response)
         assert run.returncode == 1
         assert re.findall(r"\d: (.*) needs a sample", run.stderr) == [name for _, name in refused]
         seen.update("refused label" if key == content_type else f"refused {key[0]}"
                     for key in refused)
         parameters = {key: rest for key, rest in parameters.items() if key not in refused}
-    run = run_program(types, method, parameters, request, response)
+    run = run_operation(types, method, parameters, request, response)
     assert run.returncode == 0, run.stderr
     shapes = [shape for _, shape in parameters.values()] + [request, response]
     check_links(types, {"call": [shape for shape in shapes if shape]})
@@ -216,12 +215,11 @@ def check(types):
         check_figures(types, request, True, bodies)
         seen[f"{request[0]} body"] += 1
     if response:
-        check_figures(types, response, False, [
-            (caption, json.loads(text)) for caption, text in figures_in(sections["Response 200"])])
+        check_figures(types, response, False, values_in(sections["Response 200"]))
 
 
 def check_large_body(request):
-    run = run_program({}, "POST", {}, request, ("bool",))
+    run = run_operation({}, "POST", {}, request, ("bool",))
     assert run.returncode == 0, run.stderr
     figures = figures_in(sections_of("operation-call.html")["Request"])
     check_figures({}, request, True, [
@@ -240,9 +238,6 @@ while seen["operations"] < 300 or any(seen[kind] < 5 for kind in KINDS):
     assert seen["operations"] < 1000, seen
     generated = random_types()
     if are_finite(generated):
-        try:
+        with printing_failures():
             check(generated)
-        except Exception:
-            print(Path("random.api").read_text("utf-8"))
-            raise
         seen["operations"] += 1

@@ -1,12 +1,10 @@
 #!/usr/bin/env python3
 """Damages samples of each format. Exactly those that the model rejects have to be refused."""
-import os
 import re
-import subprocess
-from pathlib import Path
 
 from descriptions import CHARACTERS, FORMATTED, literal, rng
 from model import has_format
+from program import run_program
 
 
 def damaged(text):
@@ -20,9 +18,7 @@ def damaged(text):
 for name, valid in FORMATTED.items():
     samples = [damaged(rng.choice(valid)) for _ in range(5000)]
     lines = [f"type T{at} = {name} e.g. {literal(sample)}\n" for at, sample in enumerate(samples)]
-    Path("samples.api").write_text("".join(lines), "utf-8")
-    run = subprocess.run([os.environ["PROGRAM"], "samples.api"],
-                         capture_output=True, encoding="utf-8")
+    run = run_program("".join(lines), options=())
     refused = set(map(int, re.findall(r":(\d+):\d+: this sample isn't a value", run.stderr)))
     wrong = {sample for line, sample in enumerate(samples, 1)
              if has_format(name, sample) == (line in refused)}

@@ -1,16 +1,12 @@
 #!/usr/bin/env python3
 """Pads random examples until the largest is exactly at a limit, and then to one more."""
-import json
-import os
 import re
-import shlex
-import subprocess
 from collections import Counter
-from pathlib import Path
 
 from descriptions import description_of, random_nest, random_types, rng
 from model import are_finite, code_points_of, size_of
-from reader import figures_in, sections_of
+from program import printing_failures, run_program
+from reader import figures_in, sections_of, value_in
 
 # Each limit's measure, and a shape that adds one to that for each unit of its length.
 LIMITS = {
@@ -28,22 +24,9 @@ PLACES = {
 seen = Counter()
 
 
-def run_program(source):
-    Path("random.api").write_text(source, "utf-8")
-    return subprocess.run([os.environ["PROGRAM"], "random.api", "-o", "site"],
-                          capture_output=True, encoding="utf-8")
-
-
-def json_in(text):
-    """Returns the JSON of a figure, which may be a command with a body."""
-    if text.endswith("\nJSON"):
-        return text.partition("<<'JSON'\n")[2].removesuffix("\nJSON")
-    return shlex.split(text)[-1] if text.startswith("curl") else text
-
-
 def padded_examples(page):
     texts = [text for section in sections_of(page).values() for _, text in figures_in(section)]
-    return [json.loads(json_in(text)) for text in texts if '"pad"' in text]
+    return [value_in(text) for text in texts if '"pad"' in text]
 
 
 def check(types):
@@ -77,10 +60,7 @@ def check(types):
 while seen.total() < 120:
     generated = rng.choice([random_types, random_nest])()
     if are_finite(generated):
-        try:
+        with printing_failures():
             check(generated)
-        except Exception:
-            print(Path("random.api").read_text("utf-8"))
-            raise
 
 assert len(seen) == len(PLACES) * len(LIMITS) + 1, seen

@@ -1,22 +1,17 @@
 #!/usr/bin/env python3
 """Runs the built program on random descriptions, and checks the saved pages and the reports."""
 import html
-import json
-import os
 import re
-import shlex
-import subprocess
 from pathlib import Path
 
 from descriptions import description_of, random_nest, random_tangle, random_types
 from model import Deprecated, endless_in, fields_in, needs_in, types_as_shown
-from reader import check_figures, check_links, figures_in, sections_of
+from program import printing_failures, run_program
+from reader import check_figures, check_links, figures_in, sections_of, values_in
 
 
 def check_examples(types, shape, is_request, section):
-    figures = [(caption, json.loads(shlex.split(text)[-1] if text.startswith("curl") else text))
-               for caption, text in figures_in(section)]
-    check_figures(types, shape, is_request, figures)
+    check_figures(types, shape, is_request, values_in(section))
 
 
 def check_tables(name, shape):
@@ -69,12 +64,10 @@ def check_loops(types, report):
     assert len(set(loops)) == len(loops), report
 
 
-def run_program(types):
+def run_with_operations(types):
     operations = [f'operation put{name} PUT "/" {{ request: {name}, response 200: {name} }}\n'
                   for name in types]
-    Path("random.api").write_text(description_of(types) + "".join(operations), "utf-8")
-    return subprocess.run([os.environ["PROGRAM"], "random.api", "-o", "site"],
-                          capture_output=True, encoding="utf-8")
+    return run_program(description_of(types) + "".join(operations))
 
 
 def check_left_out(types):
@@ -83,13 +76,13 @@ def check_left_out(types):
         return {page: figures_in(page.read_text("utf-8")) for page in Path("site").iterdir()}
 
     before = all_figures()
-    assert run_program(types_as_shown(types)).returncode == 0
+    assert run_with_operations(types_as_shown(types)).returncode == 0
     assert all_figures() == before
 
 
 def check(types):
     """Returns whether every type was finite."""
-    run = run_program(types)
+    run = run_with_operations(types)
     endless = sorted({*endless_in(types, True), *endless_in(types, False)})
     assert re.findall(r"(\w+) has no finite value", run.stderr) == endless, run.stderr
     assert run.returncode == (1 if endless else 0), run.stderr
@@ -103,11 +96,7 @@ def check(types):
 
 outcomes = []
 for generate in [random_types] * 600 + [random_nest] * 200 + [random_tangle] * 400:
-    generated = generate()
-    try:
-        outcomes.append(check(generated))
-    except Exception:
-        print(description_of(generated))
-        raise
+    with printing_failures():
+        outcomes.append(check(generate()))
 
 assert outcomes.count(True) > 350 and outcomes.count(False) > 60, "too few of one outcome"

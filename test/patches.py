@@ -1,34 +1,28 @@
 #!/usr/bin/env python3
 """Patches each type of random descriptions, and checks what's refused and what the pages show."""
 import html
-import json
-import os
 import re
-import shlex
-import subprocess
 from collections import Counter
-from pathlib import Path
 
 from descriptions import description_of, random_nest, random_record, random_types, rng
 from model import (Deprecated, are_finite, as_shown, has_early_null, is_valid, least_size,
                    patch_fields, size_of, types_as_shown)
-from reader import check_links, figures_in, sections_of
+from program import printing_failures, run_program
+from reader import check_links, sections_of, values_in
 
 seen = Counter()
 
 
-def run_program(types, patched):
+def run_with_patches(types, patched):
     operations = [
         f'operation change{name} {rng.choice(["PATCH", "POST", "GET"])} "/" '
         f'{{ request: patch of {name} }}\n' for name in patched]
-    Path("random.api").write_text("".join(operations) + description_of(types), "utf-8")
-    return subprocess.run([os.environ["PROGRAM"], "random.api", "-o", "site"],
-                          capture_output=True, encoding="utf-8")
+    return run_program("".join(operations) + description_of(types))
 
 
 def check_refusals(types):
     """Operations come first, so a report's line says which one it's about."""
-    run = run_program(types, types)
+    run = run_with_patches(types, types)
     reports = dict(re.findall(r"^random.api:(\d+):\d+: (.*)", run.stderr, re.M))
     assert run.returncode == (1 if reports else 0), run.stderr
     for line, name in enumerate(types, 1):
@@ -62,10 +56,10 @@ def check_page(types, name):
     current = [field for field in fields if type(field) is not Deprecated]
     assert [field for field, note in rows if not note.endswith(", deprecated")] == current, rows
 
-    figures = figures_in(section)
+    figures = values_in(section)
     assert [caption for caption, _ in figures] in (
         ["Example"], ["Smallest example", "Fuller example"]), figures
-    smallest, fuller = (json.loads(shlex.split(figures[at][1])[-1]) for at in (0, -1))
+    smallest, fuller = figures[0][1], figures[-1][1]
     sizes = {field: least_size(types, True, shape) for field, shape in fields.items()}
     first = min(current or fields, key=sizes.get)
     assert list(smallest) == [first] and size_of(smallest[first]) == sizes[first], smallest
@@ -89,7 +83,7 @@ def check_page(types, name):
 def check(types):
     check_refusals(types)
     patched = [name for name in types if patch_fields(types, name)]
-    run = run_program(types, patched)
+    run = run_with_patches(types, patched)
     assert run.returncode == 0, run.stderr
     check_links(types, {f"change{name}": [("named", name)] for name in patched})
     for name in patched:
@@ -101,11 +95,8 @@ while seen["descriptions"] < 400:
     generated["Record"] = random_record([*generated, "Record"])
     generated["Alias"] = ("named", rng.choice(list(generated)))
     if are_finite(generated):
-        try:
+        with printing_failures():
             check(generated)
-        except Exception:
-            print(Path("random.api").read_text("utf-8"))
-            raise
         seen["descriptions"] += 1
 
 assert all(seen[kind] >= 20 for kind in [

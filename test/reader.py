@@ -1,7 +1,9 @@
 """Reads the pages in the folder `site`, and checks their examples against model.py."""
 import html
+import json
 import os
 import re
+import shlex
 from pathlib import Path
 
 from model import (alternatives, as_shown, has_early_null, is_valid, least_size, most_size,
@@ -18,6 +20,18 @@ def figures_in(section):
     found = re.findall(r"<figcaption>([^<]*)</figcaption><pre>([^<]*)</pre>", section)
     assert len(found) == section.count("<pre>"), section
     return [tuple(map(html.unescape, figure)) for figure in found]
+
+
+def value_in(text):
+    """Returns a figure's JSON, which is its body if it's a command."""
+    if text.endswith("\nJSON"):
+        return json.loads(text.partition("<<'JSON'\n")[2].removesuffix("\nJSON"))
+    return json.loads(shlex.split(text)[-1] if text.startswith("curl") else text)
+
+
+def values_in(section):
+    """Returns each example's caption and value."""
+    return [(caption, value_in(text)) for caption, text in figures_in(section)]
 
 
 def check_figures(types, shape, is_request, figures):
