@@ -7,6 +7,8 @@ fn body_of(source: Str) -> Body { parse(source).types.value_at(0).body }
 
 fn scalar(kind: Kind, label: Str = "") -> Shape { :scalar(Scalar(kind, label)) }
 
+// --- Types ---
+
 test "a record's fields keep their marks and documentation" {
   source = `
     type A = {
@@ -30,27 +32,19 @@ test "a record's fields keep their marks and documentation" {
   ]))
 }
 
-test "ranges and samples" {
-  expect body_of("type A = int(-5..5)") == :plain(scalar(:integer(IntRange { low: -5, high: 5 })))
-  expect body_of("type A = number(0..2.5)")
-    == :plain(scalar(:number(NumberRange { low: 0.0, high: 2.5 })))
-  expect body_of("type A = text(3..)") == :plain(scalar(:text(Length { low: 3 }), "a"))
-  expect body_of(`type A = text e.g. "a\"\\#"`) is :plain(:scalar(own))
-    and own.sample() == :text(`a"\#`)
-  expect body_of("type A = bool e.g. false") is :plain(:scalar(flag))
-    and flag.sample() == :boolean(false)
+test "documentation can't follow a field on its line" {
+  expect problems_in("type A = \{ a: int /// About a.\nb: int }")
+    == "1:19: /// goes on a line of its own, above what it describes"
 }
 
-test "an alternative's shape includes its tag" {
-  flag = Field { name: "b", shape: scalar(:boolean) }
-  expect body_of(`variant V { a, b: bool }`) == :variant([
-    Alternative { name: "a", shape: constant("a") },
-    Alternative { name: "b", shape: :record([flag]) },
-  ])
-  expect body_of(`variant V by kind { a, c: { b: bool } }`) == :variant([
-    Alternative { name: "a", shape: :record([Field { name: "kind", shape: constant("a") }]) },
-    Alternative { name: "c", shape: :record([Field { name: "kind", shape: constant("c") }, flag]) },
-  ])
+test "nullable takes the whole type that follows it" {
+  expect body_of("type A = nullable list of nullable A")
+    == :plain(:nullable(:list(Length {}, :nullable(:named("A")))))
+  expect problems_in("type A = nullable") == "1:18: expected a type"
+  expect problems_in("type nullable = int") == "1:6: nullable is the name of a built-in type"
+  expect problems_in(`type Nullable = { nullable: int }`) == ""
+  expect problems_in("type A = {"nullable ".repeat(100_000)} int")
+    .ends_with("this nests too deeply to read")
 }
 
 test "each mistake in a type is reported where it is" {
@@ -74,6 +68,34 @@ test "each mistake in a type is reported where it is" {
     == "1:18: a needs fields in braces, to go beside the tag k"
   expect problems_in(`variant V by k { a: { k: int } }`)
     == "1:18: a can't have a field k, which is its variant's tag"
+}
+
+test "one run reports several mistakes, in order" {
+  expect problems_in("type A = C\r\ntype B = int(2..1)")
+    == "1:10: there's no type named C\n2:13: this range is empty"
+}
+
+test "a name that's too long for a file is refused" {
+  expect problems_in("type {"A".repeat(250)} = int")
+    == "1:6: this name is too long: the limit is 200 characters"
+}
+
+test "nesting that would overflow the stack is refused" {
+  expect problems_in("type A = " + `{ a: `.repeat(100_000))
+    .ends_with("this nests too deeply to read")
+}
+
+// --- Numbers, ranges and samples ---
+
+test "ranges and samples" {
+  expect body_of("type A = int(-5..5)") == :plain(scalar(:integer(IntRange { low: -5, high: 5 })))
+  expect body_of("type A = number(0..2.5)")
+    == :plain(scalar(:number(NumberRange { low: 0.0, high: 2.5 })))
+  expect body_of("type A = text(3..)") == :plain(scalar(:text(Length { low: 3 }), "a"))
+  expect body_of(`type A = text e.g. "a\"\\#"`) is :plain(:scalar(own))
+    and own.sample() == :text(`a"\#`)
+  expect body_of("type A = bool e.g. false") is :plain(:scalar(flag))
+    and flag.sample() == :boolean(false)
 }
 
 test "a number isn't read as a shorter one and something else" {
@@ -138,17 +160,47 @@ test "a range is only accepted if there's one way to read it" {
   }
 }
 
-test "the server's mark isn't taken for an alternative" {
-  expect problems_in(`variant Status { draft, server archived }`)
-    == "1:25: server only marks a field, so put a comma after it if it's a name, "
-      + "and a name with a space needs quotes"
+// --- Alternatives, and the commas between them ---
+
+test "an alternative's shape includes its tag" {
+  flag = Field { name: "b", shape: scalar(:boolean) }
+  expect body_of(`variant V { a, b: bool }`) == :variant([
+    Alternative { name: "a", shape: constant("a") },
+    Alternative { name: "b", shape: :record([flag]) },
+  ])
+  expect body_of(`variant V by kind { a, c: { b: bool } }`) == :variant([
+    Alternative { name: "a", shape: :record([Field { name: "kind", shape: constant("a") }]) },
+    Alternative { name: "c", shape: :record([Field { name: "kind", shape: constant("c") }, flag]) },
+  ])
 }
 
-test "an alternative may be named server" {
-  alternative = each("server,", "server\n", "server # A note.\n", "server: int,", `"server",`)
-  expect body_of("variant V \{ {alternative} client }") is :variant([first, second])
-    and (first.name, second.name) == ("server", "client")
+const needs_comma = "expected a comma between alternatives, and a name with a space needs quotes"
+
+test "a name with a space isn't taken for two alternatives" {
+  expect problems_in(`variant Stock { in stock, sold out }`) == "1:20: {needs_comma}"
 }
+
+test "two alternatives are accepted exactly if a comma or a line's end is between them" {
+  heading = each("variant V", "variant V by kind")
+  first = each("a", `"a b"`, "server", "a:\n\{}", "a: \{\n  b: int\n}", "a: \{ b: int c: int }")
+  between = each(" ", "\t", ",", " , ", "\n", "\r\n  ", " # Or, this.\n", "\n, ", "\n/// Or.\n")
+  second = each("z", `"z"`, "2", "z: \{}")
+  source = "{heading} \{ {first}{between}{second} }"
+  if between.has(',') or between.has('\n') {
+    expect body_of(source) is :variant([_, _])
+  } else {
+    expect problems_in(source).contains("comma") and problems_in(source).contains("needs quotes")
+  }
+}
+
+test "a word after an alternative's type isn't one more alternative" {
+  shape =
+    each("int", "V", "text(1..)", "date", `"b"`, "list of int", "bool e.g. true", "int e.g. 1")
+  expect problems_in("variant V \{ a:\n{shape} z }") == "2:{shape.size + 2}: {needs_comma}"
+  expect body_of("variant V \{ a: {shape}\nz }") is :variant([_, _])
+}
+
+// --- Marks and deprecated: what may have them ---
 
 test "a field may have a mark, a mark's name, or both" {
   name = each(Mark.all).name
@@ -169,21 +221,6 @@ test "a field can't have two marks" {
     == "1:{13 + first.size}: a field can only have one mark"
 }
 
-test "a mark goes only on a field" {
-  mark = each(Mark.all).name
-  expect problems_in("variant V \{ {mark} a: int }").starts_with("1:13: {mark} only marks a field")
-  expect body_of("variant V \{ {mark}{each(",", "\n", ": int,")} a }") is :variant([_, _])
-
-  place = each(
-    "@ type A = int",
-    "type A = @ int",
-    `type A = { a: @ int }`,
-    `operation a PUT "/" { query @ q: int }`,
-    `operation a PUT "/" { @ request: int }`,
-  )
-  expect problems_in(place.replace("@", "")) == "" and problems_in(place.replace("@", mark)) != ""
-}
-
 test "a deprecated field may have any mark, and any name" {
   mark: Mark? = each(none, some(:server), some(:client), some(:fixed))
   name = each("a", `"a"`, "deprecated", "deprecated-a", "server")
@@ -202,6 +239,27 @@ test "deprecated can't follow a mark, or be given twice" {
     == "1:{13 + first.size}: deprecated goes before a field's mark, and only once"
 }
 
+test "a mark goes only on a field" {
+  mark = each(Mark.all).name
+  expect problems_in("variant V \{ {mark} a: int }").starts_with("1:13: {mark} only marks a field")
+  expect body_of("variant V \{ {mark}{each(",", "\n", ": int,")} a }") is :variant([_, _])
+
+  place = each(
+    "@ type A = int",
+    "type A = @ int",
+    `type A = { a: @ int }`,
+    `operation a PUT "/" { query @ q: int }`,
+    `operation a PUT "/" { @ request: int }`,
+  )
+  expect problems_in(place.replace("@", "")) == "" and problems_in(place.replace("@", mark)) != ""
+}
+
+test "the server's mark isn't taken for an alternative" {
+  expect problems_in(`variant Status { draft, server archived }`)
+    == "1:25: server only marks a field, so put a comma after it if it's a name, "
+      + "and a name with a space needs quotes"
+}
+
 test "only a field can be deprecated" {
   expect problems_in("variant V {each("", "by k")} \{ a, deprecated {each("b", `"b"`, "b: \{}")} }")
     .contains("deprecated only marks a field")
@@ -218,6 +276,12 @@ test "only a field can be deprecated" {
     and problems_in(place.replace("@", "deprecated")) != ""
 }
 
+test "an alternative may be named server" {
+  alternative = each("server,", "server\n", "server # A note.\n", "server: int,", `"server",`)
+  expect body_of("variant V \{ {alternative} client }") is :variant([first, second])
+    and (first.name, second.name) == ("server", "client")
+}
+
 test "an alternative, a parameter or a type may be named deprecated" {
   expect body_of("variant V \{ deprecated{each(",", "\n", ": int,")} a }") is :variant([first, _])
     and first.name == "deprecated"
@@ -228,10 +292,7 @@ test "an alternative, a parameter or a type may be named deprecated" {
     and not b.is_deprecated
 }
 
-test "documentation can't follow a field on its line" {
-  expect problems_in("type A = \{ a: int /// About a.\nb: int }")
-    == "1:19: /// goes on a line of its own, above what it describes"
-}
+// --- Marks and deprecated: which line they stand on ---
 
 fn goes_before(word: Str) -> Text { "{word} goes before its field, and not after it" }
 
@@ -323,15 +384,7 @@ test "whatever else follows a mark after its field, the report is about that mar
   expect problems_in("type T = \{ a: int {word}{rest}") == "1:19: {goes_before(word)}"
 }
 
-test "one run reports several mistakes, in order" {
-  expect problems_in("type A = C\r\ntype B = int(2..1)")
-    == "1:10: there's no type named C\n2:13: this range is empty"
-}
-
-test "nesting that would overflow the stack is refused" {
-  expect problems_in("type A = " + `{ a: `.repeat(100_000))
-    .ends_with("this nests too deeply to read")
-}
+// --- The service and its operations ---
 
 test "a service and an operation" {
   service = parse(`
@@ -393,6 +446,11 @@ test "each mistake in an operation is reported where it is" {
     == "1:34: another operation is named A, if case is ignored"
 }
 
+test "a service's address can't have what curl would take for a pattern" {
+  expect problems_in("service \"S\" at \"http://a/" + each(`{v1,v2}"`, `[1-9]"`))
+    == "1:16: expected an http or https address that a path can follow"
+}
+
 fn problems_in_path(path: Str, parameters: Str = "path b: int") -> Text {
   problems_in("operation a GET \"{path}\" \{ {parameters} }").trim_prefix("1:17: ")
 }
@@ -407,37 +465,6 @@ test "a path that wouldn't be sent as it's shown is refused" {
     == "each name in braces needs a path parameter"
   expect problems_in_path(`/{a{b}}`, `path "a{b}": int`)
     == `the path parameter a{b} can't have a brace in its name`
-}
-
-test "a service's address can't have what curl would take for a pattern" {
-  expect problems_in("service \"S\" at \"http://a/" + each(`{v1,v2}"`, `[1-9]"`))
-    == "1:16: expected an http or https address that a path can follow"
-}
-
-const needs_comma = "expected a comma between alternatives, and a name with a space needs quotes"
-
-test "a name with a space isn't taken for two alternatives" {
-  expect problems_in(`variant Stock { in stock, sold out }`) == "1:20: {needs_comma}"
-}
-
-test "two alternatives are accepted exactly if a comma or a line's end is between them" {
-  heading = each("variant V", "variant V by kind")
-  first = each("a", `"a b"`, "server", "a:\n\{}", "a: \{\n  b: int\n}", "a: \{ b: int c: int }")
-  between = each(" ", "\t", ",", " , ", "\n", "\r\n  ", " # Or, this.\n", "\n, ", "\n/// Or.\n")
-  second = each("z", `"z"`, "2", "z: \{}")
-  source = "{heading} \{ {first}{between}{second} }"
-  if between.has(',') or between.has('\n') {
-    expect body_of(source) is :variant([_, _])
-  } else {
-    expect problems_in(source).contains("comma") and problems_in(source).contains("needs quotes")
-  }
-}
-
-test "a word after an alternative's type isn't one more alternative" {
-  shape =
-    each("int", "V", "text(1..)", "date", `"b"`, "list of int", "bool e.g. true", "int e.g. 1")
-  expect problems_in("variant V \{ a:\n{shape} z }") == "2:{shape.size + 2}: {needs_comma}"
-  expect body_of("variant V \{ a: {shape}\nz }") is :variant([_, _])
 }
 
 test "a response that HTTP gives no body can't have one" {
@@ -460,20 +487,7 @@ test "every status of every method may have a body, exactly if HTTP can deliver 
   }
 }
 
-test "a name that's too long for a file is refused" {
-  expect problems_in("type {"A".repeat(250)} = int")
-    == "1:6: this name is too long: the limit is 200 characters"
-}
-
-test "nullable takes the whole type that follows it" {
-  expect body_of("type A = nullable list of nullable A")
-    == :plain(:nullable(:list(Length {}, :nullable(:named("A")))))
-  expect problems_in("type A = nullable") == "1:18: expected a type"
-  expect problems_in("type nullable = int") == "1:6: nullable is the name of a built-in type"
-  expect problems_in(`type Nullable = { nullable: int }`) == ""
-  expect problems_in("type A = {"nullable ".repeat(100_000)} int")
-    .ends_with("this nests too deeply to read")
-}
+// --- Patches ---
 
 test "a patch may be the request of any method that allows a body" {
   method = each(Method.all)
