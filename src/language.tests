@@ -63,6 +63,23 @@ const mistakes = [
   (`type Old = { deprecated a?: text(1000001..) }`, "1:29: a text in Old is too large"),
   (`type Old = { deprecated a: Old }`, "1:6: Old has no finite value"),
   ("type User = \{\n  id: uuid server\n  name: text\n}\n", "2:12: server goes before"),
+  (
+    `variant Step { again: Step, out: Wall } type Wall = { bricks: list(1..) of Wall }`,
+    "1:9: Step has no finite value, because Step.out leads into the loop that's shown for Wall, "
+      + "and no other alternative ends",
+  ),
+  (`type Day = date e.g. "2023-02-29"`, "1:22: this sample isn't a value of its type"),
+  (
+    `
+      type Rows = list(100000..) of int
+      operation find GET "/rows" { query id?: Rows, response 204 }
+      `,
+    "2:11: an example for find is too large",
+  ),
+  (
+    `operation put PUT "/rows" { header content-length: int, request: int }`,
+    "1:29: content-length can't be a parameter",
+  ),
 ]
 
 test "a mistake saves nothing, and is the same with or without a folder" with scenarios {

@@ -31,6 +31,27 @@ test "a removed type's page goes, and other people's files stay" with scenarios 
   })
 }
 
+test "an empty description leaves just the index, and a page's name is then free" with scenarios {
+  with_tool(() => {
+    write_file("a", `type Book = { title: text } type Shelf = list of Book`)
+    write_file("b", "# Nothing yet.\n")
+    expect run_command("a --out site") == CommandResult { stdout: "Wrote 3 pages to site\n" }
+    expect run_command("b -o site") == CommandResult { stdout: "Wrote 1 page to site\n" }
+    expect read_file("site/type-Book.html") is none and read_file("site/type-Shelf.html") is none
+
+    index = saved("site/index.html")
+    write_file("site/type-Book.html", "<p>My own page.</p>\n")
+    expect run_command("a --out site") == CommandResult {
+      exit_code: 3,
+      stderr: "refpages: nothing was saved, since site/type-Book.html is in the way and isn't one "
+        + "of its pages\n",
+    }
+
+    expect saved("site/type-Book.html") == "<p>My own page.</p>\n"
+    expect saved("site/index.html") == index and read_file("site/type-Shelf.html") is none
+  })
+}
+
 test "any page gives way to any other, on both kinds of disk" with scenarios {
   with_tool(() => {
     ignores_case = each(false, true)
