@@ -1,7 +1,8 @@
 // Adds to a shape's lean value, however deep the places for that are. Each named type is only
 // searched once, and what's added is itself lean.
 import ./deprecation { exemplifies, members_exemplify }
-import ./lean { Nesting, filled_levels }
+import ./lean { lean }
+import ./nesting { Nesting, filled_levels }
 import ./scalars { Length }
 import ./sizes { Count, Sizes }
 import ./smallest { check_writable }
@@ -24,7 +25,7 @@ pub fn extended(sizes: Sizes, take nesting: Nesting, shape: Shape, depth: Int) -
 fn Search.addition(edit self, sizes: Sizes, shape: Shape, levels: Int, depth: Int) -> Value {
   claim if succeeds { exemplifies(sizes.types, sizes.side, shape, result, depth) }
 
-  value = @nesting.lean(sizes, shape, levels, depth)
+  value = lean(edit @nesting, sizes, shape, levels, depth)
   @count(value.count())
   value
 }
@@ -40,7 +41,7 @@ fn Search.kept(
 ) -> Value {
   claim if succeeds { exemplifies(sizes.types, sizes.side, shape, result, depth) }
 
-  value = @nesting.lean(sizes, shape, levels, depth)
+  value = lean(edit @nesting, sizes, shape, levels, depth)
   @count(copies * (value.count() - (sizes.of(shape) else panic("it has a value"))))
   value
 }
@@ -65,8 +66,10 @@ fn Search.extend(edit self, sizes: Sizes, shape: Shape, levels: Int, depth: Int)
     :nullable(inner) if sizes.of(inner) != 1 => @addition(sizes, inner, levels, depth - 1)
     :nullable(inner) => @extend(sizes, inner, levels, depth - 1)
     :list(length, item) => :list(try @extend_items(sizes, length, item, levels - 1, depth - 1))
-    :record(fields) =>
-      :object(try @extend_members(sizes, fields, @nesting.levels_for_fields(levels), depth - 1))
+    :record(fields) => {
+      levels_left = if @nesting.is_in_reach() { levels - 1 } else { 0 }
+      :object(try @extend_members(sizes, fields, levels_left, depth - 1))
+    }
     :named(name) => {
       if not @visited.add(name) { return none }
       definition = sizes.types.get(name) else panic("the parser checks each name")

@@ -1,13 +1,11 @@
 // Builds a shape's fuller value, which has its optional fields, some items in its lists, and values
-// in place of null.
-//
-// Filling in everything would never end for a recursive type, and would put a whole service on
-// each page for a well-connected one. So a named type is filled in once, or a variant once for each
-// alternative, and only near the top. Anywhere else it gets its lean value.
+// in place of null, as far as nesting.stet lets it reach. A named type is filled in once, or a
+// variant once for each alternative. Anywhere else it gets its lean value.
 import ./deprecation { exemplifies, members_exemplify }
 import ./extended { extended }
-import ./lean { Nesting, check_copies, filled_levels }
+import ./lean { check_copies, lean }
 import ./limits { most_if_lean, most_in_record, most_values, parts_are_writable }
+import ./nesting { Nesting, filled_levels }
 import ./scalars { Length }
 import ./sizes { Sizes }
 import ./smallest { check_writable, smallest }
@@ -75,12 +73,12 @@ fn Progress.fill(edit self, sizes: Sizes, shape: Shape, levels: Int, depth: Int)
     :named(name) => {
       definition = sizes.types.get(name) else panic("the parser checks each name")
       if not @nesting.can_fill(name, definition.body) {
-        return @nesting.lean(sizes, shape, levels, depth)
+        return lean(edit @nesting, sizes, shape, levels, depth)
       }
 
       visit = @visits.get(name) else 0
       inner = shape_for_visit(sizes.side, definition.body, visit)
-        else return @nesting.lean(sizes, shape, levels, depth)
+        else return lean(edit @nesting, sizes, shape, levels, depth)
 
       @visits[name] = visit + 1
       additions = @additions
@@ -89,7 +87,7 @@ fn Progress.fill(edit self, sizes: Sizes, shape: Shape, levels: Int, depth: Int)
       @nesting.leave(name)
 
       // If all that it has to show is in a record that's too deep here, a later use may show it.
-      if @nesting.is_full() and @additions == additions { @visits[name] = visit }
+      if not @nesting.has_room() and @additions == additions { @visits[name] = visit }
       value
     }
   }
@@ -128,7 +126,7 @@ fn Progress.fill_items(
   second = @fill(sizes, shape, levels, depth)
   if second != items[0] { items.push(second) }
   if items.size < length.low {
-    padding = @nesting.lean(sizes, shape, levels, depth)
+    padding = lean(edit @nesting, sizes, shape, levels, depth)
     check_copies(padding, length.low - items.size)
     items.grow_to(length.low, padding)
   }
