@@ -14,9 +14,11 @@ import ./validity { value_count }
 import ./values { Member, Value }
 import ./writable { Unwritable, max_values }
 
-// `visits` counts the times that each type has been filled in, and `additions` the optional fields
-// and the lists that needn't have had an item.
-type Progress { visits: Map<Text, Size> = Map(), additions: Int = 0, nesting: Nesting }
+// `visits` counts the times that each type has been filled in.
+type Progress { visits: Map<Text, Size> = Map(), nesting: Nesting }
+
+// A part has gained if it has an optional field, or an item in a list that needn't have one.
+type Filled<T> { part: T, has_gained: Bool = false }
 
 // `depth` is how many more levels the recursion may go down.
 pub fn fuller(sizes: Sizes, shape: Shape, depth: Int) -> Value {
@@ -24,7 +26,7 @@ pub fn fuller(sizes: Sizes, shape: Shape, depth: Int) -> Value {
   claim if parts_are_writable(sizes, shape, filled_levels, depth) { succeeds }
 
   var progress = Progress { nesting: Nesting() }
-  filled = progress.fill(sizes, shape, filled_levels, depth)
+  filled = progress.fill(sizes, shape, filled_levels, depth).part
   if sizes.of(shape) != filled.count() { return filled }
 
   // That's no larger than the smallest, but there may be something to add further down.
@@ -37,7 +39,7 @@ pub fn fuller_alternative(sizes: Sizes, name: Str, shape: Shape, depth: Int) -> 
   claim if parts_are_writable(sizes, shape, filled_levels, depth) { succeeds }
 
   var progress = Progress { nesting: Nesting.inside(name) }
-  progress.fill(sizes, shape, filled_levels, depth)
+  progress.fill(sizes, shape, filled_levels, depth).part
 }
 
 // `shape` has the fields to set in a patch of the record `name`. With several, that's already
@@ -48,46 +50,53 @@ pub fn fuller_patch(sizes: Sizes, name: Str, shape: Shape, depth: Int) -> Value 
   claim terminates
 
   var progress = Progress { nesting: Nesting.inside(name) }
-  filled = progress.fill(sizes, shape, filled_levels, depth)
+  filled = progress.fill(sizes, shape, filled_levels, depth).part
   if shape is not :record([_]) or sizes.of(shape) != filled.count() { return filled }
   extended(sizes, Nesting.inside(name), shape, depth) else filled
 }
 
-fn Progress.fill(edit self, sizes: Sizes, shape: Shape, levels: Int, depth: Int) -> Value {
-  claim if succeeds { exemplifies(sizes.types, sizes.side, shape, result, depth) }
+fn Progress.fill(edit self, sizes: Sizes, shape: Shape, levels: Int, depth: Int) -> Filled<Value> {
   claim if succeeds {
-    value_count(result) <= most_values(sizes, shape, levels, depth)
+    exemplifies(sizes.types, sizes.side, shape, result.part, depth)
+  }
+
+  claim if succeeds {
+    value_count(result.part) <= most_values(sizes, shape, levels, depth)
   }
 
   claim if parts_are_writable(sizes, shape, levels, depth) { succeeds }
   claim terminates
   decreases (max(depth, 0), 0)
 
-  if levels <= 0 { return smallest(sizes, shape, depth) }
+  if levels <= 0 { return Filled { part: smallest(sizes, shape, depth) } }
   check_writable(sizes, shape, depth)
   match shape {
-    :scalar(scalar) => :sample(scalar)
+    :scalar(scalar) => Filled { part: :sample(scalar) }
     :nullable(inner) => @fill(sizes, inner, levels, depth - 1)
-    :list(length, item) => :list(@fill_items(sizes, length, item, levels - 1, depth - 1))
-    :record(fields) => :object(@fill_members(sizes, fields, levels - 1, depth - 1))
+    :list(length, item) => {
+      items = @fill_items(sizes, length, item, levels - 1, depth - 1)
+      Filled { part: :list(take items.part), has_gained: items.has_gained }
+    }
+    :record(fields) => {
+      members = @fill_members(sizes, fields, levels - 1, depth - 1)
+      Filled { part: :object(take members.part), has_gained: members.has_gained }
+    }
     :named(name) => {
       definition = sizes.types.get(name) else panic("the parser checks each name")
       if not @nesting.can_fill(name, definition.body) {
-        return lean(edit @nesting, sizes, shape, levels, depth)
+        return Filled { part: lean(edit @nesting, sizes, shape, levels, depth) }
       }
 
       visit = @visits.get(name) else 0
       inner = shape_for_visit(sizes.side, definition.body, visit)
-        else return lean(edit @nesting, sizes, shape, levels, depth)
+        else return Filled { part: lean(edit @nesting, sizes, shape, levels, depth) }
 
-      @visits[name] = visit + 1
-      additions = @additions
       @nesting.enter(name, definition.body)
       value = @fill(sizes, inner, levels, depth - 1)
       @nesting.leave(name)
 
-      // If all that it has to show is in a record that's too deep here, a later use may show it.
-      if not @nesting.has_room() and @additions == additions { @visits[name] = visit }
+      // With no room, all that it has to show may be in a record that only a later use can reach.
+      if value.has_gained or @nesting.has_room() { @visits[name] = visit + 1 }
       value
     }
   }
@@ -101,14 +110,14 @@ fn Progress.fill_items(
   shape: Shape,
   levels: Int,
   depth: Int,
-) -> List<Value> {
-  claim if succeeds { length.has(result.size) }
+) -> Filled<List<Value>> {
+  claim if succeeds { length.has(result.part.size) }
   claim if succeeds {
-    every item in result { exemplifies(sizes.types, sizes.side, shape, item, depth) }
+    every item in result.part { exemplifies(sizes.types, sizes.side, shape, item, depth) }
   }
 
   claim if succeeds {
-    result.sum(item => value_count(item))
+    result.part.sum(item => value_count(item))
       <= 2 * most_values(sizes, shape, levels, depth)
         + length.low * most_if_lean(sizes, shape, levels, depth)
   }
@@ -118,20 +127,22 @@ fn Progress.fill_items(
     or not parts_are_writable(sizes, shape, levels, depth)
   decreases (max(depth, 0), 1)
 
-  if length.high == 0 { return [] }
-  if length.low == 0 { @additions += 1 }
-  var items: List<Value> = [@fill(sizes, shape, levels, depth)]
-  if length.high == 1 { return items }
+  if length.high == 0 { return Filled { part: [] } }
+  first = @fill(sizes, shape, levels, depth)
+  var has_gained = length.low == 0 or first.has_gained
+  var items: List<Value> = [take first.part]
+  if length.high == 1 { return Filled { part: items, has_gained } }
 
   second = @fill(sizes, shape, levels, depth)
-  if second != items[0] { items.push(second) }
+  has_gained = has_gained or second.has_gained
+  if second.part != items[0] { items.push(take second.part) }
   if items.size < length.low {
     padding = lean(edit @nesting, sizes, shape, levels, depth)
     check_copies(padding, length.low - items.size)
     items.grow_to(length.low, padding)
   }
 
-  items
+  Filled { part: items, has_gained }
 }
 
 fn Progress.fill_members(
@@ -140,13 +151,13 @@ fn Progress.fill_members(
   fields: [Field],
   levels: Int,
   depth: Int,
-) -> List<Member> {
+) -> Filled<List<Member>> {
   claim if succeeds {
-    members_exemplify(sizes.types, sizes.side, fields, result, depth)
+    members_exemplify(sizes.types, sizes.side, fields, result.part, depth)
   }
 
   claim if succeeds {
-    1 + result.sum(member => value_count(member.value))
+    1 + result.part.sum(member => value_count(member.value))
       <= most_in_record(sizes, fields, levels, depth)
   }
 
@@ -158,21 +169,21 @@ fn Progress.fill_members(
 
   decreases (max(depth, 0), 1)
 
-  var members = List<Member>(), count = 1
+  var members = List<Member>(), count = 1, has_gained = false
   for at, field in fields {
     invariant count <= most_in_record(sizes, fields[..at], levels, depth)
 
     if not field.is_shown(sizes.side) { continue }
-    if field.is_optional { @additions += 1 }
     value = @fill(sizes, field.shape, levels, depth)
+    has_gained = has_gained or field.is_optional or value.has_gained
 
     // Fields that are each within the limit could fill memory together.
-    count += value.count()
+    count += value.part.count()
     if count > max_values { fail Unwritable.too_many_values }
-    members.push(Member { name: field.name, value })
+    members.push(Member { name: field.name, value: take value.part })
   }
 
-  members
+  Filled { part: members, has_gained }
 }
 
 // Returns what to fill in on this visit to a type, or none if all of it has been shown. A variant
