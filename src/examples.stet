@@ -1,7 +1,8 @@
 // The examples that a page shows for a shape.
 import ./deprecation { exemplifies }
-import ./fuller { fuller, fuller_alternative, fuller_patch }
+import ./fuller { filled, fuller }
 import ./limits { is_small_enough, is_within_limits }
+import ./nesting { Nesting }
 import ./sizes { Sizes, least, nothing_is_smaller }
 import ./smallest { smallest }
 import ./types { Alternative, Shape, Types }
@@ -19,7 +20,7 @@ pub data AlternativeExample { name: Text, value: Value }
 pub fn examples_of(sizes: Sizes, shape: Shape) -> Examples {
   claim fails
     == (smallest_example failed _ or fuller_example failed _ or alternative_example failed _)
-  claim if is_within_limits(sizes, shape) { not (fuller failed _ or fuller_alternative failed _) }
+  claim if is_within_limits(sizes, shape) { not (fuller failed _ or filled failed _) }
   claim terminates
   claim if succeeds {
     is_valid(sizes, shape, result.smallest)
@@ -72,20 +73,28 @@ pub fn smallest_example(sizes: Sizes, shape: Shape) -> Value {
 
 pub fn fuller_example(sizes: Sizes, shape: Shape) -> Value {
   claim succeeds
-    == (fuller(sizes, shape, max_depth_of_example) returns value and is_small_enough(value))
+    == (fuller(sizes, Nesting(), shape, max_depth_of_example) returns value
+      and is_small_enough(value))
   claim if succeeds { is_valid(sizes, shape, result) and is_small_enough(result) }
 
-  size_checked(fuller(sizes, shape, max_depth_of_example))
+  size_checked(fuller(sizes, Nesting(), shape, max_depth_of_example))
 }
 
 // `name` is that of the record that's patched.
 pub fn fuller_patch_example(sizes: Sizes, name: Str, shape: Shape) -> Value {
-  claim succeeds
-    == (fuller_patch(sizes, name, shape, max_depth_of_example) returns value
-      and is_small_enough(value))
+  claim succeeds == (fuller_patch(sizes, name, shape) returns value and is_small_enough(value))
   claim if succeeds { is_valid(sizes, shape, result) and is_small_enough(result) }
 
-  size_checked(fuller_patch(sizes, name, shape, max_depth_of_example))
+  size_checked(fuller_patch(sizes, name, shape))
+}
+
+fn fuller_patch(sizes: Sizes, name: Str, shape: Shape) -> Value {
+  // The smallest patch sets one field, so one that sets several is larger already.
+  if shape is :record(fields) and fields.size > 1 {
+    return filled(sizes, Nesting.inside(name), shape, max_depth_of_example)
+  }
+
+  fuller(sizes, Nesting.inside(name), shape, max_depth_of_example)
 }
 
 pub proof fn no_valid_value_is_smaller(sizes: Sizes, shape: Shape, value: Value, depth: Int) {
@@ -114,13 +123,17 @@ fn alternative_examples(sizes: Sizes, shape: Shape) -> List<AlternativeExample> 
 // `name` is that of the alternative's variant.
 pub fn alternative_example(sizes: Sizes, name: Str, alternative: Alternative) -> Value {
   claim succeeds
-    == (fuller_alternative(sizes, name, alternative.shape, max_depth_of_example - 1) returns value
-      and is_small_enough(value))
+    == (filled(
+      sizes,
+      Nesting.inside(name),
+      alternative.shape,
+      max_depth_of_example - 1,
+    ) returns value and is_small_enough(value))
   claim if succeeds {
     is_valid_alternative(sizes, alternative, result) and is_small_enough(result)
   }
 
-  size_checked(fuller_alternative(sizes, name, alternative.shape, max_depth_of_example - 1))
+  size_checked(filled(sizes, Nesting.inside(name), alternative.shape, max_depth_of_example - 1))
 }
 
 // Valid as an example, which is more than valid to send.

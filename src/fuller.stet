@@ -20,39 +20,28 @@ type Progress { visits: Map<Text, Size> = Map(), nesting: Nesting }
 // A part has gained if it has an optional field, or an item in a list that needn't have one.
 type Filled<T> { part: T, has_gained: Bool = false }
 
-// `depth` is how many more levels the recursion may go down.
-pub fn fuller(sizes: Sizes, shape: Shape, depth: Int) -> Value {
-  claim if succeeds { exemplifies(sizes.types, sizes.side, shape, result, depth) }
-  claim if parts_are_writable(sizes, shape, filled_levels, depth) { succeeds }
-
-  var progress = Progress { nesting: Nesting() }
-  filled = progress.fill(sizes, shape, filled_levels, depth).part
-  if sizes.of(shape) != filled.count() { return filled }
-
-  // That's no larger than the smallest, but there may be something to add further down.
-  extended(sizes, Nesting(), shape, depth) else filled
-}
-
-// Fills in one alternative's shape. Inside it, the variant `name` takes its shortest way out.
-pub fn fuller_alternative(sizes: Sizes, name: Str, shape: Shape, depth: Int) -> Value {
-  claim if succeeds { exemplifies(sizes.types, sizes.side, shape, result, depth) }
-  claim if parts_are_writable(sizes, shape, filled_levels, depth) { succeeds }
-
-  var progress = Progress { nesting: Nesting.inside(name) }
-  progress.fill(sizes, shape, filled_levels, depth).part
-}
-
-// `shape` has the fields to set in a patch of the record `name`. With several, that's already
-// larger than the smallest patch.
-pub fn fuller_patch(sizes: Sizes, name: Str, shape: Shape, depth: Int) -> Value {
+// Fills the shape in. If that's no larger than its smallest value, it looks further down for
+// something to add.
+pub fn fuller(sizes: Sizes, nesting: Nesting, shape: Shape, depth: Int) -> Value {
+  from sizes, shape
   claim if succeeds { exemplifies(sizes.types, sizes.side, shape, result, depth) }
   claim if parts_are_writable(sizes, shape, filled_levels, depth) { succeeds }
   claim terminates
 
-  var progress = Progress { nesting: Nesting.inside(name) }
-  filled = progress.fill(sizes, shape, filled_levels, depth).part
-  if shape is not :record([_]) or sizes.of(shape) != filled.count() { return filled }
-  extended(sizes, Nesting.inside(name), shape, depth) else filled
+  value = filled(sizes, nesting, shape, depth)
+  if sizes.of(shape) != value.count() { return value }
+  extended(sizes, nesting, shape, depth) else value
+}
+
+// `nesting` has any type that the shape is a part of, which takes its shortest way out in there.
+// `depth` is how many more levels the recursion may go down.
+pub fn filled(sizes: Sizes, take nesting: Nesting, shape: Shape, depth: Int) -> Value {
+  claim if succeeds { exemplifies(sizes.types, sizes.side, shape, result, depth) }
+  claim if parts_are_writable(sizes, shape, filled_levels, depth) { succeeds }
+  claim terminates
+
+  var progress = Progress { nesting }
+  progress.fill(sizes, shape, filled_levels, depth).part
 }
 
 fn Progress.fill(edit self, sizes: Sizes, shape: Shape, levels: Int, depth: Int) -> Filled<Value> {

@@ -1,7 +1,7 @@
 import ./parser
 
 fn fuller_a(source: Str, side: Side = :response) -> Text {
-  fuller(Sizes(parser.parse(source).types, side), :named("A"), 100).json()
+  fuller(Sizes(parser.parse(source).types, side), Nesting(), :named("A"), 100).json()
 }
 
 test "it has the optional fields, and an item in each list that may have one" {
