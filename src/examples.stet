@@ -1,7 +1,7 @@
 // The examples that a page shows for a shape.
 import ./deprecation { exemplifies }
 import ./fuller { filled, fuller }
-import ./limits { is_small_enough, is_within_limits }
+import ./limits { is_small_enough, is_within_limits, is_writable, parts_are_writable }
 import ./nesting { Nesting }
 import ./sizes { Sizes, least, nothing_is_smaller }
 import ./smallest { smallest }
@@ -13,127 +13,127 @@ import ./writable { size_checked }
 // Examples are built by recursion, which is stopped here so that it can't overflow the stack.
 const max_depth_of_example = 4096
 
-// If the shape names a variant, `alternatives` has a value for each of its alternatives, in order.
-pub data Examples { smallest: Value, fuller: Value, alternatives: List<AlternativeExample> }
-pub data AlternativeExample { name: Text, value: Value }
+// Says how to build one example. A page's examples are listed as recipes, so that one list serves
+// both to check them, without holding them all, and to show them.
+pub type Recipe =
+  | smallest(read Shape)
+  | fuller(read Shape)
+  | alternative(variant: Str, read Alternative)
+  | smallest_patch(Shape)  // A patch's shape has just the fields to set.
+  | fuller_patch(record: Str, Shape)
 
-pub fn examples_of(sizes: Sizes, shape: Shape) -> Examples {
-  claim fails
-    == (smallest_example failed _ or fuller_example failed _ or alternative_example failed _)
-  claim if is_within_limits(sizes, shape) { not (fuller failed _ or filled failed _) }
+pub fn Recipe.shape(self) -> read Shape {
+  match self {
+    :smallest(shape) | :fuller(shape) => shape
+    :alternative(_, alternative) => alternative.shape
+    :smallest_patch(shape) | :fuller_patch(_, shape) => shape
+  }
+}
+
+pub fn recipes_for(types: Types, shape: Shape) -> List<Recipe> {
+  claim are_recipes_for(types, shape, result)
   claim terminates
-  claim if succeeds {
-    is_valid(sizes, shape, result.smallest)
-      and is_valid(sizes, shape, result.fuller)
-      and every example in result.alternatives { is_valid(sizes, shape, example.value) }
+
+  var recipes: List<Recipe> = [:smallest(shape), :fuller(shape)]
+  :named(name) = shape else return recipes
+  definition = types.get(name) else panic("the parser checks each name")
+  :variant(alternatives) = definition.body else return recipes
+  for alternative in alternatives { recipes.push(:alternative(name, alternative)) }
+
+  recipes
+}
+
+pub fn example(sizes: Sizes, recipe: Recipe) -> Value {
+  claim succeeds == (built(sizes, recipe) returns value and is_small_enough(value))
+  claim if succeeds { follows(sizes, recipe, result) and is_small_enough(result) }
+  claim terminates
+
+  size_checked(built(sizes, recipe))
+}
+
+// Fails if any of the examples is refused. It only holds one at a time.
+pub fn check_examples(sizes: Sizes, recipes: [Recipe]) {
+  claim fails == example failed _
+
+  for recipe in recipes { _ = example(sizes, recipe) }
+}
+
+fn built(sizes: Sizes, recipe: Recipe) -> Value {
+  claim if succeeds { follows(sizes, recipe, result) }
+  claim if can_be_built(sizes, recipe) { succeeds }
+  claim if recipe is :smallest(_) | :smallest_patch(_) {
+    succeeds == is_writable(sizes, recipe.shape(), 4096)
   }
 
-  claim if succeeds {
-    is_small_enough(result.smallest)
-      and is_small_enough(result.fuller)
-      and every example in result.alternatives { is_small_enough(example.value) }
-  }
+  claim terminates
 
-  claim if succeeds {
-    least(sizes.by_name, sizes.side, shape) is some(size) and size == value_count(result.smallest)
-  }
+  shape = recipe.shape()
+  depth = max_depth_of_example
+  match recipe {
+    :smallest(_) | :smallest_patch(_) => smallest(sizes, shape, depth)
+    :fuller(_) => fuller(sizes, Nesting(), shape, depth)
 
-  claim if succeeds {
-    result.alternatives.size == alternatives_of(sizes.types, shape).size
-      and every at, alternative in alternatives_of(sizes.types, shape) {
-        result.alternatives[at].name == alternative.name
-          and is_valid_alternative(sizes, alternative, result.alternatives[at].value)
-      }
-  }
+    // The variant's name counts as a level.
+    :alternative(variant, _) => filled(sizes, Nesting.inside(variant), shape, depth - 1)
 
-  Examples {
-    smallest: smallest_example(sizes, shape),
-    fuller: fuller_example(sizes, shape),
-    alternatives: alternative_examples(sizes, shape),
+    // The smallest patch sets one field, so one that sets several is larger already.
+    :fuller_patch(record, _) if shape is :record(fields) and fields.size > 1 =>
+      filled(sizes, Nesting.inside(record), shape, depth)
+    :fuller_patch(record, _) => fuller(sizes, Nesting.inside(record), shape, depth)
   }
 }
 
-// Fails as examples_of would, but only holds one example at a time.
-pub fn check_examples(sizes: Sizes, shape: Shape) {
-  _ = smallest_example(sizes, shape)
-  _ = fuller_example(sizes, shape)
-  if shape is :named(name) and sizes.types.get(name)?.body is some(:variant(alternatives)) {
-    for alternative in alternatives { _ = alternative_example(sizes, name, alternative) }
+// A smallest example, a fuller one, and then one for each alternative, in order.
+pub spec fn are_recipes_for(types: Types, shape: Shape, recipes: [Recipe]) -> Bool {
+  alternatives = alternatives_of(types, shape)
+  recipes.size == 2 + alternatives.size
+    and recipes[0] is :smallest(first)
+    and identical(first, shape)
+    and recipes[1] is :fuller(second)
+    and identical(second, shape)
+    and every at, alternative in alternatives {
+      recipes[2 + at] is :alternative(_, own) and identical(own, alternative)
+    }
+}
+
+// The value is what the recipe asks for.
+pub spec fn follows(sizes: Sizes, recipe: Recipe, value: Value) -> Bool {
+  match recipe {
+    :smallest(_) | :smallest_patch(_) => is_valid(sizes, recipe.shape(), value)
+      and least(sizes.by_name, sizes.side, recipe.shape()) is some(size)
+      and size == value_count(value)
+    :fuller(_) | :fuller_patch(_, _) => is_valid(sizes, recipe.shape(), value)
+    :alternative(_, alternative) => is_valid_alternative(sizes, alternative, value)
   }
 }
 
-pub fn smallest_example(sizes: Sizes, shape: Shape) -> Value {
-  claim succeeds
-    == (smallest(sizes, shape, max_depth_of_example) returns value and is_small_enough(value))
-  claim if succeeds { is_valid(sizes, shape, result) and is_small_enough(result) }
-  claim if is_within_limits(sizes, shape) { smallest returned _ }
-
-  size_checked(smallest(sizes, shape, max_depth_of_example))
-}
-
-pub fn fuller_example(sizes: Sizes, shape: Shape) -> Value {
-  claim succeeds
-    == (fuller(sizes, Nesting(), shape, max_depth_of_example) returns value
-      and is_small_enough(value))
-  claim if succeeds { is_valid(sizes, shape, result) and is_small_enough(result) }
-
-  size_checked(fuller(sizes, Nesting(), shape, max_depth_of_example))
-}
-
-// `name` is that of the record that's patched.
-pub fn fuller_patch_example(sizes: Sizes, name: Str, shape: Shape) -> Value {
-  claim succeeds == (fuller_patch(sizes, name, shape) returns value and is_small_enough(value))
-  claim if succeeds { is_valid(sizes, shape, result) and is_small_enough(result) }
-
-  size_checked(fuller_patch(sizes, name, shape))
-}
-
-fn fuller_patch(sizes: Sizes, name: Str, shape: Shape) -> Value {
-  // The smallest patch sets one field, so one that sets several is larger already.
-  if shape is :record(fields) and fields.size > 1 {
-    return filled(sizes, Nesting.inside(name), shape, max_depth_of_example)
+// Only its measured size can then refuse the example.
+pub spec fn can_be_built(sizes: Sizes, recipe: Recipe) -> Bool {
+  if recipe is :alternative(_, alternative) {
+    parts_are_writable(sizes, alternative.shape, 5, 4095)
+  } else {
+    is_within_limits(sizes, recipe.shape())
   }
+}
 
-  fuller(sizes, Nesting.inside(name), shape, max_depth_of_example)
+// An alternative's example is one of its variant too.
+pub proof fn each_is_for_the_shape(sizes: Sizes, shape: Shape, recipes: [Recipe], at: Int) {
+  require are_recipes_for(sizes.types, shape, recipes) and 0 <= at < recipes.size
+  claim if example(sizes, recipes[at]) returns value { is_valid(sizes, shape, value) }
+}
+
+pub proof fn none_is_needlessly_refused(sizes: Sizes, shape: Shape, recipes: [Recipe]) {
+  require are_recipes_for(sizes.types, shape, recipes) and is_within_limits(sizes, shape)
+  claim every recipe in recipes { can_be_built(sizes, recipe) }
 }
 
 pub proof fn no_valid_value_is_smaller(sizes: Sizes, shape: Shape, value: Value, depth: Int) {
   require fits(sizes.types, sizes.side, shape, value, depth)
-  claim if examples_of(sizes, shape) returns examples {
-    value_count(examples.smallest) <= value_count(value)
+  claim if example(sizes, :smallest(shape)) returns shown {
+    value_count(shown) <= value_count(value)
   }
 
   nothing_is_smaller(sizes, shape, value, depth)
-}
-
-fn alternative_examples(sizes: Sizes, shape: Shape) -> List<AlternativeExample> {
-  claim if succeeds {
-    every example in result { is_valid(sizes, shape, example.value) }
-  }
-
-  :named(name) = shape else return []
-  definition = sizes.types.get(name) else panic("the parser checks each name")
-  :variant(alternatives) = definition.body else return []
-  alternatives.map(alternative => AlternativeExample {
-    name: alternative.name,
-    value: alternative_example(sizes, name, alternative),
-  })
-}
-
-// `name` is that of the alternative's variant.
-pub fn alternative_example(sizes: Sizes, name: Str, alternative: Alternative) -> Value {
-  claim succeeds
-    == (filled(
-      sizes,
-      Nesting.inside(name),
-      alternative.shape,
-      max_depth_of_example - 1,
-    ) returns value and is_small_enough(value))
-  claim if succeeds {
-    is_valid_alternative(sizes, alternative, result) and is_small_enough(result)
-  }
-
-  size_checked(filled(sizes, Nesting.inside(name), alternative.shape, max_depth_of_example - 1))
 }
 
 // Valid as an example, which is more than valid to send.

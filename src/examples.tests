@@ -4,8 +4,11 @@ import ./types { Side }
 
 test "each alternative has an example, even a recursive one" {
   sizes = Sizes(parser.parse(`variant A { n: int, minus: A, zero }`).types, :request)
-  shown = examples_of(sizes, :named("A")).alternatives
-    .map(example => "{example.name} {example.value.json()}")
+  shown = recipes_for(sizes.types, :named("A")).filter_map(recipe => {
+    :alternative(_, alternative) = recipe else return none
+    "{alternative.name} {example(sizes, recipe).json()}"
+  })
+
   expect shown == [`n {"n":1}`, `minus {"minus":"zero"}`, `zero "zero"`]
 }
 
@@ -110,8 +113,9 @@ test "every finite description gets its examples" (sketches: [Sketch; 4], side: 
   if [0, 1, 2, 3].any(at => model_size(sketches, side, at, []) is none) { return }
   sizes = Sizes(parser.parse(source_of(sketches)).types, side)
   for at, sketch in sketches {
-    examples = examples_of(sizes, :named("T{at}"))
-    expect counted(examples.smallest) == model_size(sketches, side, at, [])
-    expect examples.alternatives.size == if sketch.is_variant { 2 } else { 0 }
+    recipes = recipes_for(sizes.types, :named("T{at}"))
+    counts = recipes.map(recipe => counted(example(sizes, recipe)))
+    expect counts[0] == model_size(sketches, side, at, [])
+    expect counts.size == if sketch.is_variant { 4 } else { 2 }
   }
 }

@@ -1,5 +1,5 @@
 import tasks
-import ./examples { examples_of }
+import ./examples { example, recipes_for }
 import ./pages { pages_of }
 import ./parser
 import ./reference { Reference }
@@ -108,8 +108,8 @@ test "what lies deep is left out if it's too large to add, and doesn't fill memo
     :response,
   )
   tasks.isolated(limits: tasks.Limits { memory: 1 << 26 }, () => {
-    examples = examples_of(sizes, :named("A"))
-    expect examples.fuller == examples.smallest
+    recipes = recipes_for(sizes.types, :named("A"))
+    expect recipes.size == 2 and example(sizes, recipes[1]) == example(sizes, recipes[0])
   })
 }
 

@@ -1,10 +1,7 @@
 // The index, and a page for each operation and each type.
 import markup
 import ./checksum { with_checksum }
-import ./examples {
-  alternative_example, check_examples, examples_of, fuller_example, fuller_patch_example,
-  smallest_example,
-}
+import ./examples { check_examples, example, recipes_for }
 import ./fragments { describe, field_table, figures, file_name, link, paragraphs, row }
 import ./page_contents {
   is_examples_section, is_operation_page, is_request_section, is_response_section, is_type_page,
@@ -13,10 +10,10 @@ import ./page_contents {
 import ./patches { patch_fields }
 import ./problems { Invalid, Problem }
 import ./reference { Reference }
-import ./requests { check_request_examples, request_samples }
+import ./requests { check_request, request_samples }
 import ./samples { json_samples }
 import ./service { Location, Operation, Payload, Response, Service }
-import ./types { Body, Definition, Types }
+import ./types { Body, Definition, Shape, Types }
 import ./usage { Usage, Use }
 import ./writable { Unwritable }
 
@@ -41,11 +38,7 @@ const style: Html = embed "style.html"
 
 pub fn pages_of(reference: Reference) -> List<Page> {
   // Nothing is refused here but an example that's beyond the limits.
-  claim fails
-    == (smallest_example failed _
-      or fuller_example failed _
-      or alternative_example failed _
-      or fuller_patch_example failed _)
+  claim fails == example failed _
   claim if succeeds {
     every operation in reference.service.operations {
       any page in result { is_operation_page(reference, operation, page) }
@@ -75,21 +68,26 @@ pub fn pages_of(reference: Reference) -> List<Page> {
 
 // This comes first, since the pages before one that's refused could fill memory.
 fn check_all_examples(reference: Reference) {
+  types = reference.service.types
   for operation in reference.service.operations {
     {
-      check_request_examples(reference, operation)
+      check_request(reference, operation)
       for response in operation.responses {
-        if response.body is some(shape) { check_examples(reference.responses, shape) }
+        if response.body is some(shape) {
+          check_examples(reference.responses, recipes_for(types, shape))
+        }
       }
     } catch reason {
       fail unwritable(operation.name, operation.offset, reason)
     }
   }
 
-  for name, definition in reference.service.types {
+  for name, definition in types {
+    shape = Shape.named(name)
+    recipes = recipes_for(types, shape)
     {
-      check_examples(reference.requests, :named(name))
-      check_examples(reference.responses, :named(name))
+      check_examples(reference.requests, recipes)
+      check_examples(reference.responses, recipes)
     } catch reason {
       fail unwritable(name, definition.offset, reason)
     }
@@ -219,9 +217,7 @@ fn operation_content(reference: Reference, operation: Operation) -> Html {
 }
 
 fn request_section(reference: Reference, operation: Operation) -> Html {
-  claim before examples_of(sizes, _) { sizes.side == :request }
-  claim before smallest_example(sizes, _) { sizes.side == :request }
-  claim before fuller_example(sizes, _) { sizes.side == :request }
+  claim before example(sizes, _) { sizes.side == :request }
   claim if succeeds { is_request_section(reference, operation, result.text()) }
 
   description = describe_request(reference.service.types, operation)

@@ -1,14 +1,15 @@
 // Requests that change some of a record's fields.
-import ./examples { fuller_patch_example, smallest_example }
+import ./examples { Recipe, is_valid }
 import ./patch_validity {
-  Steps, are_patch_samples, followed, is_fuller_patch, is_patch, is_smallest_patch, may_be_patched,
-  record_is_set, sets, sets_current_fields, stands_for,
+  Steps, are_patch_samples, followed, is_fuller_patch, is_patch, is_smallest_patch, record_is_set,
+  sets, sets_current_fields, stands_for,
 }
 import ./problems { Problem }
-import ./samples { Sample, indented_json }
+import ./samples { Sample, are_samples_from, is_sample_from }
 import ./service { Service }
 import ./sizes { Sizes }
 import ./types { Field, Shape, Types }
+import ./values { Value }
 
 // `name` is the one that it's declared under.
 type Record { name: Str, fields: [Field] }
@@ -54,54 +55,58 @@ pub fn patch_fields(types: Types, name: Str) -> List<Field> {
   changeable(patched_record(types, name).fields).map(field => Field { ..field, is_optional: true })
 }
 
-pub fn patch_samples(requests: Sizes, name: Str) -> List<Sample> {
+pub fn patch_recipes(requests: Sizes, name: Str) -> List<Recipe> {
   require requests.side == :request
-  claim if succeeds { are_patch_samples(requests, name, result) }
+  claim every samples: List<Sample> {
+    if are_samples_from(requests, result, samples) { are_patch_samples(requests, name, samples) }
+  }
 
   record = patched_record(requests.types, name)
-  [smallest_sample(requests, record.fields), fuller_sample(requests, record)]
+  [smallest_recipe(requests, record.fields), fuller_recipe(requests, record)]
 }
 
-fn smallest_sample(requests: Sizes, fields: [Field]) -> Sample {
+fn smallest_recipe(requests: Sizes, fields: [Field]) -> Recipe {
   proved require requests.side == :request
-  claim if succeeds { is_smallest_patch(requests, fields, result) }
+  claim every sample: Sample {
+    if is_sample_from(requests, result, sample) { is_smallest_patch(requests, fields, sample) }
+  }
 
   shape = smallest_shape(requests, fields)
-  value = smallest_example(requests, shape)
-  prove shape is :record(shown)
-      and value is :object(members)
-      and members.size == 1
-      and sets(requests.types, members[0], shown[0], 4095) by {
+  prove every value: Value {
+    if is_valid(requests, shape, value) {
+      shape is :record(shown)
+        and value is :object(members)
+        and members.size == 1
+        and sets(requests.types, members[0], shown[0], 4095)
+        and is_patch(requests.types, fields, members, 4095)
+    }
+  } by {
     record_is_set(requests.types, shape, value)
   }
 
-  prove value is :object(members) and is_patch(requests.types, fields, members, 4095)
-  Sample { purpose: :smallest, text: indented_json(value) }
+  :smallest_patch(shape)
 }
 
-fn fuller_sample(requests: Sizes, record: Record) -> Sample {
+fn fuller_recipe(requests: Sizes, record: Record) -> Recipe {
   proved require requests.side == :request
-  claim if succeeds { is_fuller_patch(requests.types, record.fields, result) }
+  claim every sample: Sample {
+    if is_sample_from(requests, result, sample) {
+      is_fuller_patch(requests.types, record.fields, sample)
+    }
+  }
 
   shape = fuller_shape(requests, record.fields)
-  value = fuller_patch_example(requests, record.name, shape)
-  prove shape is :record(shown)
-      and value is :object(members)
-      and members.size == shown.size
-      and every at, field in shown { sets(requests.types, members[at], field, 4095) } by {
+  prove every value: Value {
+    if is_valid(requests, shape, value) {
+      value is :object(members)
+        and is_patch(requests.types, record.fields, members, 4095)
+        and sets_current_fields(requests.types, record.fields, members)
+    }
+  } by {
     record_is_set(requests.types, shape, value)
   }
 
-  prove value is :object(members) and is_patch(requests.types, record.fields, members, 4095)
-  prove value is :object(members) and sets_current_fields(requests.types, record.fields, members)
-  Sample { purpose: :fuller, text: indented_json(value) }
-}
-
-// Fails as patch_samples would, but only holds one example at a time.
-pub fn check_patch_examples(requests: Sizes, name: Str) {
-  record = patched_record(requests.types, name)
-  _ = smallest_example(requests, smallest_shape(requests, record.fields))
-  _ = fuller_patch_example(requests, record.name, fuller_shape(requests, record.fields))
+  :fuller_patch(record.name, shape)
 }
 
 // Each example is built as that of a record which requires the fields to show. This one's field

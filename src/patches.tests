@@ -1,10 +1,12 @@
 import ./reference { Reference }
+import ./samples { samples_from }
 
 fn with_patch(types: Str) -> Text { `operation a PATCH "/" { request: patch of A } ` + types }
 
 // Returns the smallest and the fuller body, with no white space.
 fn bodies(types: Str) -> List<Text> {
-  patch_samples(Reference(with_patch(types)).requests, "A")
+  requests = Reference(with_patch(types)).requests
+  samples_from(requests, patch_recipes(requests, "A"))
     .map(sample => sample.text.words().list().join(""))
 }
 

@@ -1,13 +1,14 @@
 // An operation's example requests, as curl commands.
 import shlex
 import url
-import ./examples { check_examples, examples_of, fuller_example, smallest_example }
+import ./examples { Recipe, check_examples, example, recipes_for }
 import ./parameters { is_json_label, shape_to_send }
 import ./patch_validity { are_patch_samples }
-import ./patches { check_patch_examples, patch_samples }
+import ./patches { patch_recipes }
 import ./reference { Reference }
-import ./samples { Sample, are_samples_of, json_samples }
+import ./samples { Sample, are_samples_of, samples_from }
 import ./service { Location, Operation, Payload, Service, placeholder }
+import ./sizes { Sizes }
 import ./types { Field }
 import ./values { Value }
 
@@ -21,11 +22,35 @@ fn Argument.is_content_type(self) -> Bool {
   @location == :header and @name.equals_no_case_ascii("Content-Type")
 }
 
-// Only the fuller request has the parameters that can be left out.
+// Each parameter has examples of its own, since an example only fills in a named type once. Only
+// the fuller request has those that can be left out.
+fn parameter_recipes(field: Field) -> List<Recipe> {
+  if field.is_optional { return [:fuller(field.shape)] }
+  [:smallest(field.shape), :fuller(field.shape)]
+}
+
+fn body_recipes(requests: Sizes, payload: Payload) -> List<Recipe> {
+  match payload {
+    :whole(shape) => recipes_for(requests.types, shape)
+    :patch(name, _) => patch_recipes(requests, name)
+  }
+}
+
+// Fails if any example in the operation's commands is refused.
+pub fn check_request(reference: Reference, operation: Operation) {
+  for location in Location.all {
+    for field in fields_to_send(reference.service, operation, location) {
+      check_examples(reference.requests, parameter_recipes(field))
+    }
+  }
+
+  if operation.request is some(request) {
+    check_examples(reference.requests, body_recipes(reference.requests, request.payload))
+  }
+}
+
 pub fn request_samples(reference: Reference, operation: Operation) -> List<Sample> {
-  claim before examples_of(sizes, _) { sizes.side == :request }
-  claim before smallest_example(sizes, _) { sizes.side == :request }
-  claim before fuller_example(sizes, _) { sizes.side == :request }
+  claim before example(sizes, _) { sizes.side == :request }
   claim if succeeds and operation.request is some(request) {
     are_commands_for(reference, request.payload, result)
   }
@@ -33,17 +58,11 @@ pub fn request_samples(reference: Reference, operation: Operation) -> List<Sampl
   address = reference.service.address
   var required = List<Argument>(), all = List<Argument>()
   for location in Location.all {
-    // Each has an example of its own, since an example only fills in a named type once.
     for field in fields_to_send(reference.service, operation, location) {
-      if not field.is_optional {
-        required += arguments_from(
-          location,
-          field,
-          smallest_example(reference.requests, field.shape),
-        )
+      for recipe in parameter_recipes(field) {
+        arguments = arguments_from(location, field, example(reference.requests, recipe))
+        if recipe is :smallest(_) { required += arguments } else { all += arguments }
       }
-
-      all += arguments_from(location, field, fuller_example(reference.requests, field.shape))
     }
   }
 
@@ -52,10 +71,7 @@ pub fn request_samples(reference: Reference, operation: Operation) -> List<Sampl
     Sample { purpose: :fuller, text: command(address, operation, all, none) },
   ]
 
-  bodies = match request.payload {
-    :whole(shape) => json_samples(reference.requests, shape)
-    :patch(name, _) => patch_samples(reference.requests, name)
-  }
+  bodies = samples_from(reference.requests, body_recipes(reference.requests, request.payload))
 
   // allow(slow-guard): a command reads all of its arguments anyway.
   bodies.map(body => Sample {
@@ -67,22 +83,6 @@ pub fn request_samples(reference: Reference, operation: Operation) -> List<Sampl
       body.text,
     ),
   })
-}
-
-// Fails as request_samples would, but makes no command.
-pub fn check_request_examples(reference: Reference, operation: Operation) {
-  for location in Location.all {
-    for field in fields_to_send(reference.service, operation, location) {
-      if not field.is_optional { _ = smallest_example(reference.requests, field.shape) }
-      _ = fuller_example(reference.requests, field.shape)
-    }
-  }
-
-  match operation.request?.payload {
-    some(:whole(shape)) => check_examples(reference.requests, shape)
-    some(:patch(name, _)) => check_patch_examples(reference.requests, name)
-    none => {}
-  }
 }
 
 // There's a command for each example of the body, which is valid in a request.

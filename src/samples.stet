@@ -1,6 +1,6 @@
 // Examples as text that a reader can copy.
 import json
-import ./examples { alternatives_of, examples_of, is_valid, is_valid_alternative }
+import ./examples { Recipe, alternatives_of, example, is_valid, is_valid_alternative, recipes_for }
 import ./json_text { is_json_for }
 import ./limits { is_small_enough }
 import ./sizes { Sizes, least }
@@ -15,22 +15,47 @@ pub data Sample { purpose: Purpose, text: Text }
 pub fn json_samples(sizes: Sizes, shape: Shape) -> List<Sample> {
   claim if succeeds { are_samples_of(sizes, shape, result) }
 
-  examples = examples_of(sizes, shape)
-  var samples: List<Sample> = [
-    Sample { purpose: :smallest, text: indented_json(examples.smallest) },
-    Sample { purpose: :fuller, text: indented_json(examples.fuller) },
-  ]
-  for example in examples.alternatives {
-    samples.push(Sample { purpose: :alternative(example.name), text: indented_json(example.value) })
-  }
-
-  samples
+  samples_from(sizes, recipes_for(sizes.types, shape))
 }
 
-pub fn indented_json(value: Value) -> Text {
+pub fn samples_from(sizes: Sizes, recipes: [Recipe]) -> List<Sample> {
+  claim fails == example failed _
+  claim if succeeds { are_samples_from(sizes, recipes, result) }
+
+  recipes.map(recipe => sample_from(sizes, recipe))
+}
+
+fn sample_from(sizes: Sizes, recipe: Recipe) -> Sample {
+  claim if succeeds { is_sample_from(sizes, recipe, result) }
+
+  Sample { purpose: purpose_of(recipe), text: indented_json(example(sizes, recipe)) }
+}
+
+fn purpose_of(recipe: Recipe) -> Purpose {
+  match recipe {
+    :smallest(_) | :smallest_patch(_) => :smallest
+    :fuller(_) | :fuller_patch(_, _) => :fuller
+    :alternative(_, alternative) => :alternative(alternative.name)
+  }
+}
+
+fn indented_json(value: Value) -> Text {
   claim is_json_for(result, value)
 
   json.pretty(value.json())
+}
+
+pub spec fn are_samples_from(sizes: Sizes, recipes: [Recipe], samples: [Sample]) -> Bool {
+  samples.size == recipes.size
+    and every at, recipe in recipes { is_sample_from(sizes, recipe, samples[at]) }
+}
+
+pub spec fn is_sample_from(sizes: Sizes, recipe: Recipe, sample: Sample) -> Bool {
+  match recipe {
+    :smallest(_) | :smallest_patch(_) => is_smallest_sample(sizes, recipe.shape(), sample)
+    :fuller(_) | :fuller_patch(_, _) => is_fuller_sample(sizes, recipe.shape(), sample)
+    :alternative(_, alternative) => is_alternative_sample(sizes, alternative, sample)
+  }
 }
 
 // The samples are the JSON of a smallest valid value, of another valid one, and then of one for
