@@ -125,6 +125,22 @@ test "the large examples that come before a mistake don't fill memory" {
   expect problems_in("{frame.replace("@", lines)} {types}").ends_with("for Z {over_text}")
 }
 
+test "each kind of example on a page is checked before the page is made" {
+  place = each(
+    `operation a PUT "/" { query q: @ }`,
+    `operation a PUT "/" { query q?: @ }`,
+    `operation a PUT "/" { request: { p?: @ } }`,
+    `operation a PUT "/" { request: V } variant V { small: { a: int, b: int }, large: @ }`,
+    `operation a PUT "/" { request: patch of R } type R = { n: int, p?: @ }`,
+    `operation a PUT "/" { response 200: int, response 201: { p?: @ } }`,
+    `type a = { client p?: @ }`,
+    `type a = { server p?: @ }`,
+    `variant a { small: { a: int, b: int }, large: @ }`,
+  )
+  expect problems_in(place.replace("@", "list(100000..) of int"))
+    .ends_with("an example for a {over_values}")
+}
+
 test "a patch may reach either limit, and one that's over it is reported at its operation" {
   start = `operation a PUT "/" { request: patch of A } type A = { n: int, p?:`
   expect problems_in("{start} {each("list(99997..) of int", "text(999998..)")} }") == ""

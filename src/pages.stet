@@ -51,7 +51,12 @@ pub fn pages_of(reference: Reference) -> List<Page> {
     }
   }
 
+  // The check comes first, since the pages before one that's refused could fill memory.
   check_all_examples(reference)
+  all_pages(reference) catch _ { panic("a page has an example that wasn't checked") }
+}
+
+fn all_pages(reference: Reference) -> List<Page> {
   service = reference.service
   var pages: List<Page> = [
     Page { name: "index.html", html: document(service.title, index(service)) },
@@ -66,7 +71,6 @@ pub fn pages_of(reference: Reference) -> List<Page> {
   pages
 }
 
-// This comes first, since the pages before one that's refused could fill memory.
 fn check_all_examples(reference: Reference) {
   types = reference.service.types
   for operation in reference.service.operations {
@@ -97,10 +101,7 @@ fn check_all_examples(reference: Reference) {
 fn operation_page(reference: Reference, operation: Operation) -> Page {
   claim if succeeds { is_operation_page(reference, operation, result) }
 
-  content = operation_content(reference, operation) catch reason {
-    fail unwritable(operation.name, operation.offset, reason)
-  }
-
+  content = operation_content(reference, operation)
   Page {
     name: file_name(:operation(operation.name)),
     html: inner_document(reference.service, operation.name, content),
@@ -110,10 +111,7 @@ fn operation_page(reference: Reference, operation: Operation) -> Page {
 fn type_page(reference: Reference, name: Str, definition: Definition, uses: [Use]) -> Page {
   claim if succeeds { is_type_page(reference, name, result) }
 
-  content = type_content(reference, name, definition, uses) catch reason {
-    fail unwritable(name, definition.offset, reason)
-  }
-
+  content = type_content(reference, name, definition, uses)
   Page { name: file_name(:data_type(name)), html: inner_document(reference.service, name, content) }
 }
 
