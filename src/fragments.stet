@@ -1,18 +1,12 @@
 // The pieces of HTML that pages share.
 import json
 import markup
+import ./own_pages { file_name }
 import ./page_contents { caption_text, captioned, figure_markup, figures_markup }
 import ./samples { Purpose, Sample }
 import ./scalars { Kind, Length }
 import ./types { Field, Mark, Shape, Side }
 import ./usage { Subject }
-
-pub fn file_name(subject: Subject) -> Text {
-  match subject {
-    :operation(name) => "operation-{name}.html"
-    :data_type(name) => "type-{name}.html"
-  }
-}
 
 pub fn link(subject: Subject) -> Html {
   match subject {

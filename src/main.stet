@@ -2,7 +2,8 @@
 import cli
 import io
 import ./output { NameTaken, save_pages }
-import ./pages { Page, pages_of }
+import ./own_pages { Page }
+import ./pages { pages_of }
 import ./reference { Reference }
 
 // Writes a linked page for each operation and type in a description of a web service, with

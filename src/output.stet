@@ -1,7 +1,6 @@
 // Brings a folder up to date with the pages, and leaves other people's files in it alone.
 import io
-import ./checksum { has_checksum }
-import ./pages { Page, could_name_a_page, opening, original_name }
+import ./own_pages { Page, could_name_a_page, has_checksum, opening, original_name }
 
 // A page's name is taken by something that this program didn't write.
 pub data NameTaken { path: Text }

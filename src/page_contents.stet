@@ -1,6 +1,6 @@
 // What a page has to show, down to the bytes of its HTML. Only claims use this.
 import ./examples { alternatives_of }
-import ./pages { Page }
+import ./own_pages { Page }
 import ./reference { Reference }
 import ./requests { are_commands_for }
 import ./samples { Purpose, Sample, are_samples_of, is_alternative_sample }

@@ -1,8 +1,8 @@
 // The index, and a page for each operation and each type.
 import markup
-import ./checksum { with_checksum }
 import ./examples { check_examples, example, recipes_for }
-import ./fragments { describe, field_table, figures, file_name, link, paragraphs, row }
+import ./fragments { describe, field_table, figures, link, paragraphs, row }
+import ./own_pages { Page, framed_index, framed_operation, framed_type, route }
 import ./page_contents {
   is_examples_section, is_operation_page, is_request_section, is_response_section, is_type_page,
   shows_operation, shows_request, shows_response, shows_type,
@@ -16,25 +16,6 @@ import ./service { Location, Operation, Payload, Response, Service }
 import ./types { Body, Definition, Shape, Types }
 import ./usage { Usage, Use }
 import ./writable { Unwritable }
-
-// `name` is the page's file name. All the pages go in one folder.
-pub data Page { name: Text, html: Text }
-
-// Every page begins with this, which tells it from a file that someone else wrote.
-pub const opening: Html =
-  "<!doctype html>\n<!-- Written by refpages, whose next run replaces or removes this file. -->\n"
-
-// A later run knows a page by this, its title and the markup around its heading (original_name).
-// A change to any of those disowns the old pages.
-const up_to_title: Html = """
-  {opening}<html lang="en">
-  <head>
-  <meta charset="utf-8">
-  <meta name="viewport" content="width=device-width, initial-scale=1">
-
-  """
-
-const style: Html = embed "style.html"
 
 pub fn pages_of(reference: Reference) -> List<Page> {
   // Nothing is refused here but an example that's beyond the limits.
@@ -54,21 +35,6 @@ pub fn pages_of(reference: Reference) -> List<Page> {
   // The check comes first, since the pages before one that's refused could fill memory.
   check_all_examples(reference)
   all_pages(reference) catch _ { panic("a page has an example that wasn't checked") }
-}
-
-fn all_pages(reference: Reference) -> List<Page> {
-  service = reference.service
-  var pages: List<Page> = [
-    Page { name: "index.html", html: document(service.title, index(service)) },
-  ]
-  for operation in service.operations { pages.push(operation_page(reference, operation)) }
-
-  usage = Usage(service)
-  for name, definition in service.types {
-    pages.push(type_page(reference, name, definition, usage.of(name)))
-  }
-
-  pages
 }
 
 fn check_all_examples(reference: Reference) {
@@ -98,70 +64,37 @@ fn check_all_examples(reference: Reference) {
   }
 }
 
+fn unwritable(name: Str, offset: Size, reason: Unwritable) -> Invalid {
+  Invalid { problems: [Problem { offset, message: "an example for {name} {reason.message}" }] }
+}
+
+fn all_pages(reference: Reference) -> List<Page> {
+  service = reference.service
+  var pages: List<Page> = [framed_index(service, index(service))]
+  for operation in service.operations { pages.push(operation_page(reference, operation)) }
+
+  usage = Usage(service)
+  for name, definition in service.types {
+    pages.push(type_page(reference, name, definition, usage.of(name)))
+  }
+
+  pages
+}
+
 fn operation_page(reference: Reference, operation: Operation) -> Page {
   claim if succeeds { is_operation_page(reference, operation, result) }
 
-  content = operation_content(reference, operation)
-  Page {
-    name: file_name(:operation(operation.name)),
-    html: inner_document(reference.service, operation.name, content),
-  }
+  framed_operation(reference.service, operation, operation_content(reference, operation))
 }
 
 fn type_page(reference: Reference, name: Str, definition: Definition, uses: [Use]) -> Page {
   claim if succeeds { is_type_page(reference, name, result) }
 
-  content = type_content(reference, name, definition, uses)
-  Page { name: file_name(:data_type(name)), html: inner_document(reference.service, name, content) }
-}
-
-pub fn could_name_a_page(name: Str) -> Bool {
-  stem = name.strip_suffix(".html") else return false
-  stem == "index" or stem.starts_with("operation-") or stem.starts_with("type-")
-}
-
-// Returns the file name that this page was saved under, which tells it from someone's copy of it,
-// or none if it isn't a page. An author's text is escaped, so it can't pass for any of this markup.
-pub fn original_name(html: [u8]) -> Text? {
-  from_title = try html.strip_prefix("{up_to_title.text()}<title>")
-  (above, some(from_heading)) = from_title.cut_bytes("<h1>") else return none
-  if above.ends_with("<body>\n") { return "index.html" }
-
-  name = try from_title.cut_bytes(" - ").0.utf8()
-  content = try from_heading.cut_bytes("</h1>\n").1
-  file_name(if content.starts_with("<p><code><b>") { :operation(name) } else { :data_type(name) })
-}
-
-fn unwritable(name: Str, offset: Size, reason: Unwritable) -> Invalid {
-  Invalid { problems: [Problem { offset, message: "an example for {name} {reason.message}" }] }
-}
-
-fn document(title: Str, body: Html) -> Text {
-  claim result.contains(body.text()) and result.starts_with(opening.text())
-
-  html: Html = """
-    {up_to_title}<title>{title}</title>
-    {style}</head>
-    <body>
-    {body}</body>
-    </html>
-
-    """
-  with_checksum(html.into_text())
-}
-
-fn inner_document(service: Service, name: Str, content: Html) -> Text {
-  claim result.contains(content.text())
-
-  heading: Html = "<nav><a href='index.html'>{service.title}</a></nav>\n<h1>{name}</h1>\n"
-  body: Html = "{heading}{content}"
-  prove body.text().contains(content.text())
-  document("{name} - {service.title}", body)
+  framed_type(reference.service, name, type_content(reference, name, definition, uses))
 }
 
 fn index(service: Service) -> Html {
-  var html: Html =
-    "<h1>{service.title}</h1>\n<p><code>{service.address}</code></p>\n{paragraphs(service.doc)}"
+  var html: Html = "<p><code>{service.address}</code></p>\n{paragraphs(service.doc)}"
   html.add(table_section("Operations", service.operations.map(operation => {
     row(link(:operation(operation.name)), "{route(operation)}{summary(operation.doc)}")
   })))
@@ -173,10 +106,6 @@ fn index(service: Service) -> Html {
     )
   )
   html
-}
-
-fn route(operation: Operation) -> Html {
-  "<code><b>{operation.method.word}</b> {operation.path}</code>"
 }
 
 fn summary(doc: Str) -> Html { paragraphs(doc.cut_text("\n\n").0) }
@@ -194,7 +123,7 @@ table parameters_title(location: Location) -> Str {
 fn operation_content(reference: Reference, operation: Operation) -> Html {
   claim if succeeds { shows_operation(reference, operation, result.text()) }
 
-  var html: Html = "<p>{route(operation)}</p>\n{paragraphs(operation.doc)}"
+  var html = paragraphs(operation.doc)
   html.add(request_section(reference, operation))
   for at, response in operation.responses {
     invariant shows_request(reference, operation, html.text())

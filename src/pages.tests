@@ -1,3 +1,5 @@
+import ./own_pages { could_name_a_page, original_name }
+
 const source = `
   operation add POST "/notes" { request: Note, response 201: Note, response 400 }
   type Note = { server id: int, color?: Color }
