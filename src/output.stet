@@ -35,40 +35,70 @@ pub fn save_pages(path: Path, pages: [Page]) -> List<Text> {
 
   entries = folder.list()
   listed = Set.of(entries.map(entry => entry.name))
+  check_names_are_free(folder, listed, pages)
 
-  // This asks for each name, since a disk that ignores case may list the file under another.
+  // A new page replaces one of its own name in another case, edited or not. That one is removed
+  // first, or the file would keep its old spelling.
+  old_pages = old_pages_in(folder, entries, listed, pages)
+  for name in old_pages.respelled { folder.remove(name) }
+  for page in pages { folder.save(page.name, page.html) }
+
+  // These go last, since the pages that have just been replaced may link to them.
+  remove_unedited(folder, old_pages.gone)
+}
+
+// This asks for each name, since a disk that ignores case may list the file under another.
+fn check_names_are_free(folder: io.Folder, listed: Set<Text>, pages: [Page]) {
   for at, page in pages {
     invariant every earlier in pages[..at] { is_taken(name: earlier.name) returned false }
 
     if is_taken(folder, listed, page.name) { fail NameTaken { path: folder.name_of(page.name) } }
   }
+}
 
+// Our pages in the folder that have no new page's exact name. The disk takes a respelled one for a
+// new page all the same.
+type OldPages { respelled: List<Text> = [], gone: List<Text> = [] }
+
+fn old_pages_in(
+  folder: io.Folder,
+  entries: [io.Entry],
+  listed: Set<Text>,
+  pages: [Page],
+) -> OldPages {
   wanted = Set.of(pages.map(page => page.name))
   wanted_in_any_case = Map.of(pages, page => (page.name.lower_ascii(), page.name))
-  var stale = List<Text>()
+  var found = OldPages {}
   for entry in entries {
-    invariant every name in stale {
+    invariant every name in found.gone {
       not wanted.has(name) and is_our_page(name: name) returned true
+    }
+
+    invariant every name in found.respelled {
+      not wanted.has(name)
+        and is_our_page(name: name) returned true
+        and is_wanted_respelled(name: name) returned true
     }
 
     if wanted.has(entry.name) or not is_our_page(folder, listed, entry.name, entry.stat) {
       continue
     }
 
-    // A new page replaces this one, edited or not, and would otherwise keep the old spelling.
     if is_wanted_respelled(folder, listed, wanted_in_any_case, entry.name) {
-      folder.remove(entry.name)
+      found.respelled.push(entry.name)
     } else {
-      stale.push(entry.name)
+      found.gone.push(entry.name)
     }
   }
 
-  for page in pages { folder.save(page.name, page.html) }
+  found
+}
 
-  // These go last, since the old pages may link to them. Each is read afresh, in case of an edit
-  // while the others were saved.
+// Returns the paths of those that it kept. Each is read afresh, in case of an edit while the new
+// pages were saved.
+fn remove_unedited(folder: io.Folder, names: [Text]) -> List<Text> {
   var kept = List<Text>()
-  for name in stale {
+  for name in names {
     if has_checksum(folder.read(name)) {
       folder.remove(name)
     } else {
