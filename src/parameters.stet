@@ -1,4 +1,6 @@
-// Which types a parameter may have. It's sent as plain text, so it has no room for a record.
+// Which types a parameter may have, and what's sent for it. That's plain text, which has no room
+// for a record.
+import ./headers { Role, is_json_label, role_of }
 import ./problems { Problem }
 import ./scalars { Scalar }
 import ./service { Location, Operation, Parameter, Service }
@@ -15,14 +17,21 @@ pub fn parameter_problems(service: Service) -> List<Problem> {
   }))
 }
 
+// Returns the operation's parameters in one location, as its commands have them.
+pub fn fields_to_send(service: Service, operation: Operation, location: Location) -> List<Field> {
+  operation.fields_in(location).map(field => {
+    role = role_of(operation, location, field.name)
+    Field {
+      ..field,
+      shape: shape_to_send(service, role, field),
+      is_optional: field.is_optional and not role.has_default(service),
+    }
+  })
+}
+
 // Returns the shape that the parameter's examples are made from.
-pub fn shape_to_send(
-  service: Service,
-  operation: Operation,
-  location: Location,
-  field: Field,
-) -> Shape {
-  if real_value(service, operation, location, field) is some(text)
+fn shape_to_send(service: Service, role: Role, field: Field) -> Shape {
+  if role.real_value(service) is some(text)
       and resolved(service.types, field.shape) is :plain(:scalar(scalar))
       and scalar.is_any_text {
     return :scalar(Scalar(:exactly(text), field.name))
@@ -31,25 +40,9 @@ pub fn shape_to_send(
   field.shape
 }
 
-// A server would refuse an invented text in these headers.
-fn real_value(service: Service, operation: Operation, location: Location, field: Field) -> Text? {
-  if location != :header { return none }
-  match field.name.lower_ascii() {
-    "content-type" if labels_body(operation, location, field) => "application/json"
-    "accept" => "application/json"
-    "host" => service.host()
-    else => none
-  }
-}
-
-fn labels_body(operation: Operation, location: Location, field: Field) -> Bool {
-  operation.request is not none
-    and location == :header
-    and field.name.equals_no_case_ascii("Content-Type")
-}
-
 fn mistake(service: Service, operation: Operation, parameter: Parameter) -> Text? {
-  shape = shape_to_send(service, operation, parameter.location, parameter.field)
+  role = role_of(operation, parameter.location, parameter.field.name)
+  shape = shape_to_send(service, role, parameter.field)
   var body = resolved(service.types, shape)
   if parameter.location == :query and body is :plain(:list(length, item)) {
     if length.low == 0 and not parameter.field.is_optional {
@@ -75,8 +68,7 @@ fn mistake(service: Service, operation: Operation, parameter: Parameter) -> Text
   }
 
   // Of a variant of bare names, a header only ever has the first.
-  if labels_body(operation, parameter.location, parameter.field)
-      and not (samples[0] is :text(label) and is_json_label(label)) {
+  if role == :body_label and not (samples[0] is :text(label) and is_json_label(label)) {
     return "needs a sample that's a JSON Content-Type: application/json, or one that ends in +json"
   }
 
@@ -107,10 +99,4 @@ fn plain_samples(body: Body) -> List<Atom>? {
   }
 
   samples
-}
-
-// Whether this value of Content-Type says that the body is JSON.
-pub fn is_json_label(label: Str) -> Bool {
-  media_type = label.cut(';').0.trim_end_chars(" ").lower_ascii()
-  media_type == "application/json" or media_type.ends_with("+json")
 }

@@ -47,11 +47,3 @@ test "a header's sample can't have a space that HTTP would drop" {
     == "p needs a sample with no space at either end, since HTTP drops those from a header"
   expect problems_with("/", "query p: {shape}") == ""
 }
-
-test "a label is JSON by its media type alone, in any case" {
-  rest = each("", ";", "; charset=utf-8", "  ;a=b;c", ";a=b+json")
-  expect is_json_label("{each("application/json", "Application/JSON", "image/a+Json")}{rest}")
-  expect not is_json_label(
-    "{each("", "json", "text/json", "application/jsonl", "a/b+json-seq", "xapplication/json")}{rest}"
-  )
-}

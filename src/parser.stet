@@ -3,6 +3,7 @@ part parser/tokens, parser/shapes, parser/operations
 
 import scan
 import ./formats { Format }
+import ./headers { header_name_mistake }
 import ./problems { Invalid, Problem, fail_if_any }
 import ./scalars { Finite, IntRange, Kind, Length, NumberRange, Scalar }
 import ./service {

@@ -1,13 +1,13 @@
 // An operation's example requests, as curl commands.
 import shlex
-import url
 import ./examples { Recipe, check_examples, example, recipes_for }
-import ./parameters { is_json_label, shape_to_send }
+import ./headers { is_json_label, json_label, role_of }
+import ./parameters { fields_to_send }
 import ./patch_validity { are_patch_samples }
 import ./patches { patch_recipes }
 import ./reference { Reference }
 import ./samples { Sample, are_samples_of, samples_from }
-import ./service { Location, Operation, Payload, Service, placeholder }
+import ./service { Location, Operation, Payload, placeholder }
 import ./sizes { Sizes }
 import ./types { Field }
 import ./values { Value }
@@ -18,8 +18,8 @@ const max_body_argument_bytes = 100_000
 // A parameter with one value. A list in a query is an argument for each of its items.
 type Argument { location: Location, name: Text, text: Text }
 
-fn Argument.is_content_type(self) -> Bool {
-  @location == :header and @name.equals_no_case_ascii("Content-Type")
+fn Argument.labels_body(self, operation: Operation) -> Bool {
+  role_of(operation, @location, @name) == :body_label
 }
 
 // Each parameter has examples of its own, since an example only fills in a named type once. Only
@@ -109,25 +109,6 @@ pub spec fn sends(command: Str, body: Str) -> Bool {
       and command.bytes.ends_with("--data " + shlex.quote(body)))
 }
 
-// Some headers can't be left out, since another value would be sent, which their type may not
-// allow.
-fn fields_to_send(service: Service, operation: Operation, location: Location) -> List<Field> {
-  operation.fields_in(location).map(field => {
-    has_default = location == :header and match field.name.lower_ascii() {
-      "accept" | "host" | "user-agent" => true
-      "authorization" => url.parse(service.address) is some(parts) and parts.userinfo is not none
-      "content-type" => operation.request is not none
-      else => false
-    }
-
-    Field {
-      ..field,
-      shape: shape_to_send(service, operation, location, field),
-      is_optional: field.is_optional and not has_default,
-    }
-  })
-}
-
 fn arguments_from(location: Location, field: Field, value: Value) -> List<Argument> {
   plain_texts(value).map(text => Argument { location, name: field.name, text })
 }
@@ -142,7 +123,9 @@ fn plain_texts(value: Value) -> List<Text> {
 
 fn command(address: Str, operation: Operation, arguments: [Argument], body: Str?) -> Text {
   require body is none
-    or arguments.all(argument => not argument.is_content_type() or is_json_label(argument.text))
+    or arguments.all(
+      argument => not argument.labels_body(operation) or is_json_label(argument.text)
+    )
   claim if body is some(text) { sends(result, text) }
 
   // With -X HEAD, curl would wait for a body that never comes.
@@ -159,8 +142,8 @@ fn command(address: Str, operation: Operation, arguments: [Argument], body: Str?
   headers = arguments.filter(argument => argument.location == :header)
   for header in headers { lines.push(header_option(header.name, header.text)) }
   if body is some(text) {
-    if not headers.any(header => header.is_content_type()) {
-      lines.push(header_option("Content-Type", "application/json"))
+    if not headers.any(header => header.labels_body(operation)) {
+      lines.push(header_option("Content-Type", json_label))
     }
 
     lines.push(body_option(text))

@@ -1,11 +1,9 @@
 // The service's heading, and its operations.
 part of parser
 
-// What RFC 3986 allows in a path, and RFC 9110 in a header's name.
+// What RFC 3986 allows in a path.
 const path_bytes =
   ascii_set_where(c => c.is_letter() or c.is_digit() or "-._~!$&'()*+,;=:@%/".has(c))
-
-const header_bytes = ascii_set_where(c => c.is_letter() or c.is_digit() or "!#$%&'*+-.^_`|~".has(c))
 
 fn Parser.heading(edit self, take doc: Text) {
   if @has_heading { @report(@next_offset(), "the service is given twice") }
@@ -53,43 +51,52 @@ fn Parser.operation_line(edit self, edit operation: Operation, edit taken: Set<T
   offset = @next_offset()
   keyword: Text = @input.eat_word(name_bytes)
   subject: Text = if keyword == "request" {
-    @expect_token(":")
-    if operation.method == :head {
-      note = if @is_at_patch() { ", not even a patch" } else { "" }
-      @report(offset, "a HEAD request can't have a body{note}")
-    }
-
-    operation.request = RequestBody { payload: @payload(), doc }
+    operation.request = @request(operation.method, doc, offset)
     "request"
   } else if keyword == "response" {
-    status = Status.of(@integer())
-      else fail Problem { offset, message: "expected a status from 100 to 599" }
-    body: Shape? = if @input.eat_token(":") { @shape("text") } else { none }
-    if body is not none and response_without_body(operation.method, status) is some(response) {
-      @report(offset, "{response} can't have a body")
-    }
-
-    operation.responses.push(Response { status, body, doc })
+    response = @response(operation.method, doc, offset)
+    status = response.status
+    operation.responses.push(response)
     "response {status}"
   } else if Location.from_name(keyword) is some(location) {
-    @refuse_deprecated("a parameter can't be deprecated")
-    name = @member_name().text
-    if location == :header and name.skip(0, header_bytes) < name.size {
-      @report(offset, "{name} can't be the name of a header")
-    }
-
-    // An invented value would cut the body short, or leave the server waiting for more.
-    if location == :header and name.lower_ascii() is "content-length" | "transfer-encoding" {
-      @report(offset, "{name} can't be a parameter, since it depends on the body")
-    }
-
-    operation.parameters.push(Parameter { location, field: @rest_of_field(name, doc), offset })
+    parameter = @parameter(location, doc, offset)
+    name = copy parameter.field.name
+    operation.parameters.push(parameter)
     if location == :header { "header {name.lower_ascii()}" } else { "{keyword} {name}" }
   } else {
     fail Problem { offset, message: "expected path, query, header, request or response" }
   }
 
   if not taken.add(subject) { @report(offset, "{subject} is given twice") }
+}
+
+// This and the next two read the rest of a line whose keyword was at `offset`.
+fn Parser.request(edit self, method: Method, doc: Str, offset: Size) -> RequestBody {
+  @expect_token(":")
+  if method == :head {
+    note = if @is_at_patch() { ", not even a patch" } else { "" }
+    @report(offset, "a HEAD request can't have a body{note}")
+  }
+
+  RequestBody { payload: @payload(), doc }
+}
+
+fn Parser.response(edit self, method: Method, doc: Str, offset: Size) -> Response {
+  status = Status.of(@integer())
+    else fail Problem { offset, message: "expected a status from 100 to 599" }
+  body: Shape? = if @input.eat_token(":") { @shape("text") } else { none }
+  if body is not none and response_without_body(method, status) is some(response) {
+    @report(offset, "{response} can't have a body")
+  }
+
+  Response { status, body, doc }
+}
+
+fn Parser.parameter(edit self, location: Location, doc: Str, offset: Size) -> Parameter {
+  @refuse_deprecated("a parameter can't be deprecated")
+  name = @member_name().text
+  if location == :header and header_name_mistake(name) is some(message) { @report(offset, message) }
+  Parameter { location, field: @rest_of_field(name, doc), offset }
 }
 
 fn Parser.is_at_patch(self) -> Bool {
