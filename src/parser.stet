@@ -1,5 +1,5 @@
 // Reads a description. README.md gives its language.
-part parser/tokens, parser/shapes, parser/operations
+part parser/tokens, parser/shapes, parser/modifiers, parser/operations
 
 import scan
 import ./formats { Format }
@@ -120,12 +120,7 @@ fn Parser.alternatives(edit self) -> List<Alternative> {
   var alternatives = List<Alternative>(), names = Set<Text>(), lacks_comma = false
   while not @input.eat_token("}") {
     doc = @doc()
-    if @mark_on_alternative() is some(word) {
-      fail @problem_here(
-        "{word} only marks a field, so put a comma after it if it's a name, and {quotes_hint}"
-      )
-    }
-
+    @refuse_modified_alternative()
     name = @new_member_name(edit names)
     if lacks_comma and not @begins_line(name.offset) {
       fail Problem {
@@ -146,17 +141,6 @@ fn Parser.alternatives(edit self) -> List<Alternative> {
   }
 
   alternatives
-}
-
-// The author of `server archived` more likely meant a mark than two alternatives. The same goes for
-// `deprecated`.
-fn Parser.mark_on_alternative(self) -> Text? {
-  var ahead = copy @input
-  word: Text = ahead.eat_word(name_bytes)
-  if word != "deprecated" and Mark.from_name(word) is none { return none }
-
-  ahead.skip_while(blanks)
-  if begins_name(try ahead.peek_byte()) { word } else { none }
 }
 
 // An alternative that's sent as "name", or as {"name": content}.

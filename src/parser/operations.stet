@@ -93,7 +93,7 @@ fn Parser.response(edit self, method: Method, doc: Str, offset: Size) -> Respons
 }
 
 fn Parser.parameter(edit self, location: Location, doc: Str, offset: Size) -> Parameter {
-  @refuse_deprecated("a parameter can't be deprecated")
+  @refuse_deprecated_parameter()
   name = @member_name().text
   if location == :header and header_name_mistake(name) is some(message) { @report(offset, message) }
   Parameter { location, field: @rest_of_field(name, doc), offset }

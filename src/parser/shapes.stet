@@ -114,10 +114,9 @@ fn Parser.fields(edit self) -> List<Field> {
   var fields = List<Field>(), names = Set<Text>()
   while not @input.eat_token("}") {
     doc = @doc()
-    if not fields.is_empty() { @refuse_trailing_mark() }
-    is_deprecated = @eat_deprecated()
-    mark = @only_mark()
-    @refuse_deprecated("deprecated goes before a field's mark, and only once")
+    modifiers = @modifiers()
+    if not fields.is_empty() { @refuse_trailing(modifiers) }
+    (is_deprecated, mark) = @marking(modifiers)
     name = @new_member_name(edit names).text
     fields.push(Field { ..@rest_of_field(name, doc), is_deprecated, mark })
     _ = @input.eat_token(",")
@@ -131,57 +130,4 @@ fn Parser.rest_of_field(edit self, name: Str, doc: Str) -> Field {
   is_optional = @input.eat_token("?")
   @expect_token(":")
   Field { name, shape: @shape(name), is_optional, doc }
-}
-
-// At the end of a field's line, a mark or `deprecated` would silently go to the next field.
-fn Parser.refuse_trailing_mark(edit self) {
-  offset = @next_offset()
-  var start = copy @input
-  while @eat_deprecated() or @eat_mark() is not none {}
-  name_offset = @next_offset()
-  has_name = @input.peek_byte() is some(next)
-    and begins_name(next)
-    and not @input.text[offset..name_offset].has('\n')
-
-  // A comma that begins a line isn't part of the field before it.
-  if name_offset > offset and not has_name and @line_before(offset).trim() is not "" | "," {
-    word = start.eat_word(name_bytes)
-    fail Problem { offset, message: "{word} goes before its field, and not after it" }
-  }
-
-  @input = start
-}
-
-fn Parser.only_mark(edit self) -> Mark? {
-  mark = try @eat_mark()
-  offset = @next_offset()
-  var has_more = false
-  while @eat_mark() is not none { has_more = true }
-  if has_more { @report(offset, "a field can only have one mark") }
-  mark
-}
-
-// A field may itself have a mark's name.
-fn Parser.eat_mark(edit self) -> Mark? {
-  var ahead = copy @input
-  mark = try Mark.from_name(ahead.eat_word(name_bytes))
-  if ahead.skip_to_token() is some(':' | '?') { return none }
-
-  @input = ahead
-  mark
-}
-
-// A field or a parameter may itself be named deprecated.
-fn Parser.eat_deprecated(edit self) -> Bool {
-  var ahead = copy @input
-  if not ahead.eat_keyword("deprecated", name_bytes) { return false }
-  if ahead.skip_to_token() is some(':' | '?') { return false }
-
-  @input = ahead
-  true
-}
-
-fn Parser.refuse_deprecated(edit self, message: Str) {
-  offset = @next_offset()
-  if @eat_deprecated() { fail Problem { offset, message } }
 }
