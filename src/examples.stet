@@ -1,7 +1,7 @@
 // The examples that a page shows for a shape.
 import ./deprecation { exemplifies }
 import ./fuller { filled, fuller }
-import ./limits { is_small_enough, is_within_limits, is_writable, parts_are_writable }
+import ./limits { depth_limit, is_small_enough, is_within_limits, is_writable, parts_are_writable }
 import ./nesting { Nesting }
 import ./sizes { Sizes, least, nothing_is_smaller }
 import ./smallest { smallest }
@@ -62,7 +62,7 @@ fn built(sizes: Sizes, recipe: Recipe) -> Value {
   claim if succeeds { follows(sizes, recipe, result) }
   claim if can_be_built(sizes, recipe) { succeeds }
   claim if recipe is :smallest(_) | :smallest_patch(_) {
-    succeeds == is_writable(sizes, recipe.shape(), 4096)
+    succeeds == is_writable(sizes, recipe.shape(), depth_limit)
   }
 
   claim terminates
@@ -110,7 +110,7 @@ pub spec fn follows(sizes: Sizes, recipe: Recipe, value: Value) -> Bool {
 // Only its measured size can then refuse the example.
 pub spec fn can_be_built(sizes: Sizes, recipe: Recipe) -> Bool {
   if recipe is :alternative(_, alternative) {
-    parts_are_writable(sizes, alternative.shape, 5, 4095)
+    parts_are_writable(sizes, alternative.shape, 5, depth_limit - 1)
   } else {
     is_within_limits(sizes, recipe.shape())
   }

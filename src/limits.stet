@@ -5,6 +5,9 @@ import ./types { Alternative, Field, Shape }
 import ./validity { can_be_left_out, code_point_count, is_kept_from_examples, value_count }
 import ./values { Value }
 
+// The most levels that an example may have, where each name on the way counts as one.
+pub const depth_limit = 4096
+
 pub spec fn is_small_enough(value: Value) -> Bool {
   value_count(value) <= 100_000 and code_point_count(value) <= 1_000_000
 }
@@ -12,7 +15,7 @@ pub spec fn is_small_enough(value: Value) -> Bool {
 // Whether all of the shape's examples are sure to be built, so that only their measured size can
 // refuse them. A fuller one fills in five levels of JSON, and has smallest values below those.
 pub spec fn is_within_limits(sizes: Sizes, shape: Shape) -> Bool {
-  parts_are_writable(sizes, shape, 5, 4096)
+  parts_are_writable(sizes, shape, 5, depth_limit)
 }
 
 // Whether the shape is writable, and so is each part that it may have in `levels` levels of JSON,

@@ -1,12 +1,15 @@
 // What it means for a text to be a patch's example. Only claims use this.
 import ./deprecation { exemplifies, members_exemplify }
 import ./json_text { is_json_for }
-import ./limits { is_small_enough }
+import ./limits { depth_limit, is_small_enough }
 import ./samples { Sample }
 import ./sizes { Sizes, least }
 import ./types { Field, Shape, Types }
 import ./validity { value_count }
 import ./values { Member, Value }
+
+// The levels that are left for a field's value, since the patch's own object takes one.
+pub const field_depth = depth_limit - 1
 
 // The name that's reached by following `steps` names that each only stand for another.
 pub spec fn followed(types: Types, name: Text, steps: Int) -> Text? {
@@ -44,8 +47,11 @@ pub spec fn is_patch(types: Types, fields: [Field], members: [Member], depth: In
 
 pub spec fn is_current(field: Field) -> Bool { may_be_patched(field) and not field.is_deprecated }
 
-pub spec fn sets_current_field(types: Types, fields: [Field], member: Member) -> Bool {
-  any field in fields { is_current(field) and sets(types, member, field, 4095) }
+// The member sets some field that a patch allows and that isn't deprecated.
+pub spec fn is_current_member(types: Types, fields: [Field], member: Member) -> Bool {
+  any field in fields {
+    is_current(field) and sets(types, member, field, field_depth)
+  }
 }
 
 pub spec fn are_patch_samples(requests: Sizes, name: Text, samples: [Sample]) -> Bool {
@@ -63,7 +69,7 @@ pub spec fn are_patches_of(requests: Sizes, fields: [Field], samples: [Sample]) 
 // It sets none of the record's deprecated fields while it may set another.
 pub spec fn avoids_deprecated(types: Types, fields: [Field], members: [Member]) -> Bool {
   if any field in fields { is_current(field) } {
-    every member in members { sets_current_field(types, fields, member) }
+    every member in members { is_current_member(types, fields, member) }
   }
 }
 
@@ -75,7 +81,7 @@ pub spec fn is_smallest_patch(requests: Sizes, fields: [Field], sample: Sample) 
       and is_small_enough(value)
       and value is :object(members)
       and members.size == 1
-      and is_patch(requests.types, fields, members, 4095)
+      and is_patch(requests.types, fields, members, field_depth)
       and avoids_deprecated(requests.types, fields, members)
       and every field in fields {
         if may_be_patched(field) and least(requests.by_name, :request, field.shape) is some(size) {
@@ -91,19 +97,19 @@ pub spec fn is_fuller_patch(types: Types, fields: [Field], sample: Sample) -> Bo
     is_json_for(sample.text, value)
       and is_small_enough(value)
       and value is :object(members)
-      and is_patch(types, fields, members, 4095)
-      and sets_current_fields(types, fields, members)
+      and is_patch(types, fields, members, field_depth)
+      and covers_current_fields(types, fields, members)
   }
 }
 
 // Each field that a patch allows and that isn't deprecated is set, and no other. If there's no such
 // field, just one is set.
-pub spec fn sets_current_fields(types: Types, fields: [Field], members: [Member]) -> Bool {
+pub spec fn covers_current_fields(types: Types, fields: [Field], members: [Member]) -> Bool {
   if not (any field in fields { is_current(field) }) { return members.size == 1 }
 
   avoids_deprecated(types, fields, members) and every field in fields {
     if is_current(field) {
-      any member in members { sets(types, member, field, 4095) }
+      any member in members { sets(types, member, field, field_depth) }
     }
   }
 }
@@ -122,15 +128,15 @@ pub proof fn each_field_is_set(types: Types, fields: [Field], members: [Member],
 
 // The same for a whole example.
 pub proof fn record_is_set(types: Types, shape: Shape, value: Value) {
-  require exemplifies(types, :request, shape, value, 4096)
+  require exemplifies(types, :request, shape, value, depth_limit)
   require shape is :record(fields)
     and every field in fields { may_be_patched(field) and not field.is_optional }
   claim shape is :record(fields)
     and value is :object(members)
     and members.size == fields.size
-    and every at, field in fields { sets(types, members[at], field, 4095) }
+    and every at, field in fields { sets(types, members[at], field, field_depth) }
 
   if shape is :record(fields) and value is :object(members) {
-    each_field_is_set(types, fields, members, 4095)
+    each_field_is_set(types, fields, members, field_depth)
   }
 }

@@ -1,8 +1,8 @@
 // Requests that change some of a record's fields.
 import ./examples { Recipe, is_valid }
 import ./patch_validity {
-  Steps, are_patch_samples, followed, is_fuller_patch, is_patch, is_smallest_patch, record_is_set,
-  sets, sets_current_fields, stands_for,
+  Steps, are_patch_samples, covers_current_fields, field_depth, followed, is_fuller_patch, is_patch,
+  is_smallest_patch, record_is_set, sets, stands_for,
 }
 import ./problems { Problem }
 import ./samples { Sample, are_samples_from, is_sample_from }
@@ -77,8 +77,8 @@ fn smallest_recipe(requests: Sizes, fields: [Field]) -> Recipe {
       shape is :record(shown)
         and value is :object(members)
         and members.size == 1
-        and sets(requests.types, members[0], shown[0], 4095)
-        and is_patch(requests.types, fields, members, 4095)
+        and sets(requests.types, members[0], shown[0], field_depth)
+        and is_patch(requests.types, fields, members, field_depth)
     }
   } by {
     record_is_set(requests.types, shape, value)
@@ -99,8 +99,8 @@ fn fuller_recipe(requests: Sizes, record: Record) -> Recipe {
   prove every value: Value {
     if is_valid(requests, shape, value) {
       value is :object(members)
-        and is_patch(requests.types, record.fields, members, 4095)
-        and sets_current_fields(requests.types, record.fields, members)
+        and is_patch(requests.types, record.fields, members, field_depth)
+        and covers_current_fields(requests.types, record.fields, members)
     }
   } by {
     record_is_set(requests.types, shape, value)
