@@ -1,17 +1,17 @@
 // What it means for an example to leave deprecated fields out. Only claims use this.
 import ./types { Field, Shape, Side, Types }
-import ./validity { fits, is_kept_from_examples, members_fit }
+import ./validity { is_valid, is_kept_from_examples, members_are_valid }
 import ./values { Member, Value }
 
-// Whether the value fits, and at no depth has a deprecated field that's optional. `fits` itself
-// allows those, so that the smallest example is measured against all that a service accepts.
+// Whether the value is valid, and at no depth has a deprecated field that's optional. `is_valid`
+// itself allows those, so that the smallest example is measured against all that a service accepts.
 pub spec fn exemplifies(types: Types, side: Side, shape: Shape, value: Value, depth: Int) -> Bool {
-  claim if result { fits(types, side, shape, value, depth) }
+  claim if result { is_valid(types, side, shape, value, depth) }
   decreases (max(depth, 0), 0)
 
   if depth <= 0 { return false }
   match shape {
-    :scalar(_) => fits(types, side, shape, value, depth)
+    :scalar(_) => is_valid(types, side, shape, value, depth)
     :list(length, item_shape) => value is :list(items)
       and length.low <= items.size <= (length.high else items.size)
       and every item in items { exemplifies(types, side, item_shape, item, depth - 1) }
@@ -34,7 +34,7 @@ pub spec fn members_exemplify(
   members: [Member],
   depth: Int,
 ) -> Bool {
-  claim if result { members_fit(types, side, fields, members, depth) }
+  claim if result { members_are_valid(types, side, fields, members, depth) }
   decreases (max(depth, 0), fields.size + 1)
 
   field = fields.last() else return members.is_empty()

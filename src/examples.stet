@@ -6,7 +6,7 @@ import ./nesting { Nesting }
 import ./sizes { Sizes, least, nothing_is_smaller }
 import ./smallest { smallest }
 import ./types { Alternative, Shape, Types }
-import ./validity { fits, value_count }
+import ./validity { is_valid, value_count }
 import ./values { Value }
 import ./writable { size_checked }
 
@@ -99,11 +99,11 @@ pub spec fn are_recipes_for(types: Types, shape: Shape, recipes: [Recipe]) -> Bo
 // The value is what the recipe asks for.
 pub spec fn follows(sizes: Sizes, recipe: Recipe, value: Value) -> Bool {
   match recipe {
-    :smallest(_) | :smallest_patch(_) => is_valid(sizes, recipe.shape(), value)
+    :smallest(_) | :smallest_patch(_) => is_example(sizes, recipe.shape(), value)
       and least(sizes.by_name, sizes.side, recipe.shape()) is some(size)
       and size == value_count(value)
-    :fuller(_) | :fuller_patch(_, _) => is_valid(sizes, recipe.shape(), value)
-    :alternative(_, alternative) => is_valid_alternative(sizes, alternative, value)
+    :fuller(_) | :fuller_patch(_, _) => is_example(sizes, recipe.shape(), value)
+    :alternative(_, alternative) => is_alternative_example(sizes, alternative, value)
   }
 }
 
@@ -119,7 +119,7 @@ pub spec fn can_be_built(sizes: Sizes, recipe: Recipe) -> Bool {
 // An alternative's example is one of its variant too.
 pub proof fn each_is_for_the_shape(sizes: Sizes, shape: Shape, recipes: [Recipe], at: Int) {
   require are_recipes_for(sizes.types, shape, recipes) and 0 <= at < recipes.size
-  claim if example(sizes, recipes[at]) returns value { is_valid(sizes, shape, value) }
+  claim if example(sizes, recipes[at]) returns value { is_example(sizes, shape, value) }
 }
 
 pub proof fn none_is_needlessly_refused(sizes: Sizes, shape: Shape, recipes: [Recipe]) {
@@ -128,7 +128,7 @@ pub proof fn none_is_needlessly_refused(sizes: Sizes, shape: Shape, recipes: [Re
 }
 
 pub proof fn no_valid_value_is_smaller(sizes: Sizes, shape: Shape, value: Value, depth: Int) {
-  require fits(sizes.types, sizes.side, shape, value, depth)
+  require is_valid(sizes.types, sizes.side, shape, value, depth)
   claim if example(sizes, :smallest(shape)) returns shown {
     value_count(shown) <= value_count(value)
   }
@@ -136,12 +136,12 @@ pub proof fn no_valid_value_is_smaller(sizes: Sizes, shape: Shape, value: Value,
   nothing_is_smaller(sizes, shape, value, depth)
 }
 
-// Valid as an example, which is more than valid to send.
-pub spec fn is_valid(sizes: Sizes, shape: Shape, value: Value) -> Bool {
+// The value is valid, isn't too deep, and leaves out the deprecated fields that it can.
+pub spec fn is_example(sizes: Sizes, shape: Shape, value: Value) -> Bool {
   exemplifies(sizes.types, sizes.side, shape, value, max_depth_of_example)
 }
 
-pub spec fn is_valid_alternative(sizes: Sizes, alternative: Alternative, value: Value) -> Bool {
+pub spec fn is_alternative_example(sizes: Sizes, alternative: Alternative, value: Value) -> Bool {
   exemplifies(sizes.types, sizes.side, alternative.shape, value, max_depth_of_example - 1)
 }
 

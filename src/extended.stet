@@ -132,7 +132,7 @@ fn Search.extend_members(
   // The other fields aren't built until it's known that they're needed.
   var found = List<Value?>()
   for at, field in fields {
-    invariant found.size == at and are_valid_from(0, sizes, fields, found, depth)
+    invariant found.size == at and are_examples_from(0, sizes, fields, found, depth)
 
     found.push(
       if not field.is_shown(sizes.side) {
@@ -159,8 +159,8 @@ fn Search.extend_members(
   members
 }
 
-// From `start` on, each value that was found is valid for the field at its position.
-spec fn are_valid_from(
+// From `start` on, each value that was found is an example for the field at its position.
+spec fn are_examples_from(
   start: Size,
   sizes: Sizes,
   fields: [Field],

@@ -1,5 +1,5 @@
 // Requests that change some of a record's fields.
-import ./examples { Recipe, is_valid }
+import ./examples { Recipe, is_example }
 import ./patch_validity {
   Steps, are_patch_samples, covers_current_fields, field_depth, followed, is_fuller_patch, is_patch,
   is_smallest_patch, record_is_set, sets, stands_for,
@@ -73,7 +73,7 @@ fn smallest_recipe(requests: Sizes, fields: [Field]) -> Recipe {
 
   shape = smallest_shape(requests, fields)
   prove every value: Value {
-    if is_valid(requests, shape, value) {
+    if is_example(requests, shape, value) {
       shape is :record(shown)
         and value is :object(members)
         and members.size == 1
@@ -97,7 +97,7 @@ fn fuller_recipe(requests: Sizes, record: Record) -> Recipe {
 
   shape = fuller_shape(requests, record.fields)
   prove every value: Value {
-    if is_valid(requests, shape, value) {
+    if is_example(requests, shape, value) {
       value is :object(members)
         and is_patch(requests.types, record.fields, members, field_depth)
         and covers_current_fields(requests.types, record.fields, members)

@@ -1,6 +1,8 @@
 // Examples as text that a reader can copy.
 import json
-import ./examples { Recipe, alternatives_of, example, is_valid, is_valid_alternative, recipes_for }
+import ./examples {
+  Recipe, alternatives_of, example, is_example, is_alternative_example, recipes_for,
+}
 import ./json_text { is_json_for }
 import ./limits { is_small_enough }
 import ./sizes { Sizes, least }
@@ -74,7 +76,7 @@ pub spec fn is_smallest_sample(sizes: Sizes, shape: Shape, sample: Sample) -> Bo
   sample.purpose == :smallest and any value: Value {
     is_json_for(sample.text, value)
       and is_small_enough(value)
-      and is_valid(sizes, shape, value)
+      and is_example(sizes, shape, value)
       and least(sizes.by_name, sizes.side, shape) is some(size)
       and size == value_count(value)
   }
@@ -82,7 +84,7 @@ pub spec fn is_smallest_sample(sizes: Sizes, shape: Shape, sample: Sample) -> Bo
 
 pub spec fn is_fuller_sample(sizes: Sizes, shape: Shape, sample: Sample) -> Bool {
   sample.purpose == :fuller and any value: Value {
-    is_json_for(sample.text, value) and is_small_enough(value) and is_valid(sizes, shape, value)
+    is_json_for(sample.text, value) and is_small_enough(value) and is_example(sizes, shape, value)
   }
 }
 
@@ -90,6 +92,6 @@ pub spec fn is_alternative_sample(sizes: Sizes, alternative: Alternative, sample
   sample.purpose is :alternative(name) and name == alternative.name and any value: Value {
     is_json_for(sample.text, value)
       and is_small_enough(value)
-      and is_valid_alternative(sizes, alternative, value)
+      and is_alternative_example(sizes, alternative, value)
   }
 }

@@ -2,7 +2,7 @@
 part proofs/sizes, proofs/ending, proofs/improving
 
 import ./types { Alternative, Body, Field, Shape, Side, Types }
-import ./validity { can_end, fits, is_finite, members_fit, value_count, written_size }
+import ./validity { can_end, is_valid, is_finite, members_are_valid, value_count, written_size }
 import ./values { Member, Value }
 import ./writable { max_values }
 
@@ -78,7 +78,7 @@ pub fn Sizes.of(self, shape: Shape) -> Count? {
 
 // No valid value is smaller than the size that was found, and a shape with no size has no value.
 pub proof fn nothing_is_smaller(sizes: Sizes, shape: Shape, value: Value, depth: Int) {
-  require fits(sizes.types, sizes.side, shape, value, depth)
+  require is_valid(sizes.types, sizes.side, shape, value, depth)
   claim sizes.of(shape) is some(size) and size <= value_count(value)
 
   value_is_no_smaller(sizes, shape, value, depth)

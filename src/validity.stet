@@ -5,8 +5,8 @@ import ./types { Field, Shape, Side, Types }
 import ./values { Member, Value }
 
 // Whether `side` may send `value` as a `shape`. `depth` only makes the recursion end: a value is
-// valid if it fits at some depth.
-pub spec fn fits(types: Types, side: Side, shape: Shape, value: Value, depth: Int) -> Bool {
+// valid if this holds at some depth.
+pub spec fn is_valid(types: Types, side: Side, shape: Shape, value: Value, depth: Int) -> Bool {
   decreases (max(depth, 0), 0)
 
   if depth <= 0 { return false }
@@ -15,14 +15,14 @@ pub spec fn fits(types: Types, side: Side, shape: Shape, value: Value, depth: In
       and if own.sample() returns atom { is_value_of(scalar.kind, atom) }
     :list(length, item_shape) => value is :list(items)
       and length.low <= items.size <= (length.high else items.size)
-      and every item in items { fits(types, side, item_shape, item, depth - 1) }
+      and every item in items { is_valid(types, side, item_shape, item, depth - 1) }
     :record(fields) =>
-      value is :object(members) and members_fit(types, side, fields, members, depth - 1)
-    :nullable(inner) => value is :null or fits(types, side, inner, value, depth - 1)
+      value is :object(members) and members_are_valid(types, side, fields, members, depth - 1)
+    :nullable(inner) => value is :null or is_valid(types, side, inner, value, depth - 1)
     :named(name) => types.get(name) is some(definition) and match definition.body {
-      :plain(inner) => fits(types, side, inner, value, depth - 1)
+      :plain(inner) => is_valid(types, side, inner, value, depth - 1)
       :variant(alternatives) => any alternative in alternatives {
-        fits(types, side, alternative.shape, value, depth - 1)
+        is_valid(types, side, alternative.shape, value, depth - 1)
       }
     }
   }
@@ -30,7 +30,7 @@ pub spec fn fits(types: Types, side: Side, shape: Shape, value: Value, depth: In
 
 // The members are the fields, in order, with nothing extra. An optional field may be missing. One
 // that only the other side sends has to be.
-pub spec fn members_fit(
+pub spec fn members_are_valid(
   types: Types,
   side: Side,
   fields: [Field],
@@ -41,14 +41,16 @@ pub spec fn members_fit(
 
   field = fields.last() else return members.is_empty()
   earlier = fields[..fields.size - 1]
-  if is_withheld(field, side) { return members_fit(types, side, earlier, members, depth) }
+  if is_withheld(field, side) {
+    return members_are_valid(types, side, earlier, members, depth)
+  }
 
-  if field.is_optional and members_fit(types, side, earlier, members, depth) { return true }
+  if field.is_optional and members_are_valid(types, side, earlier, members, depth) { return true }
 
   member = members.last() else return false
   member.name == field.name
-    and fits(types, side, field.shape, member.value, depth)
-    and members_fit(types, side, earlier, members[..members.size - 1], depth)
+    and is_valid(types, side, field.shape, member.value, depth)
+    and members_are_valid(types, side, earlier, members[..members.size - 1], depth)
 }
 
 // Whether the type has a finite value that `side` may send.
@@ -61,7 +63,7 @@ pub spec fn is_finite_on_both_sides(types: Types, name: Text) -> Bool {
 }
 
 // Whether `shape` has a finite value, in which named types nest at most `names` deep. Unlike
-// `fits`, this also covers values that are too large for any machine to hold.
+// `is_valid`, this also covers values that are too large for any machine to hold.
 pub spec fn can_end(types: Types, side: Side, shape: Shape, names: Int) -> Bool {
   decreases (max(names, 0), written_size(shape))
 
@@ -141,7 +143,7 @@ pub proof fn no_field_is_wrong_or_missing(
   members: [Member],
   depth: Int,
 ) {
-  require members_fit(types, side, fields, members, depth)
+  require members_are_valid(types, side, fields, members, depth)
   claim every member in members {
     any field in fields {
       field.name == member.name
@@ -158,12 +160,12 @@ pub proof fn no_field_is_wrong_or_missing(
 
   if not fields.is_empty() {
     earlier = fields[..fields.size - 1]
-    if members_fit(types, side, earlier, members, depth) {
+    if members_are_valid(types, side, earlier, members, depth) {
       no_field_is_wrong_or_missing(types, side, earlier, members, depth)
     }
 
     if not members.is_empty()
-        and members_fit(types, side, earlier, members[..members.size - 1], depth) {
+        and members_are_valid(types, side, earlier, members[..members.size - 1], depth) {
       no_field_is_wrong_or_missing(types, side, earlier, members[..members.size - 1], depth)
     }
   }

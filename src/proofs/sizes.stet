@@ -2,7 +2,7 @@
 part of sizes
 
 proof fn value_is_no_smaller(sizes: Sizes, shape: Shape, value: Value, depth: Int) {
-  require fits(sizes.types, sizes.side, shape, value, depth)
+  require is_valid(sizes.types, sizes.side, shape, value, depth)
   claim least(sizes.by_name, sizes.side, shape) is some(size) and size <= value_count(value)
   decreases (max(depth, 0), 0)
 
@@ -27,7 +27,7 @@ proof fn value_is_no_smaller(sizes: Sizes, shape: Shape, value: Value, depth: In
         :plain(inner) => value_is_no_smaller(sizes, inner, value, depth - 1)
         :variant(alternatives) => {
           found = alternatives.find_where(
-            alternative => fits(sizes.types, sizes.side, alternative.shape, value, depth - 1)
+            alternative => is_valid(sizes.types, sizes.side, alternative.shape, value, depth - 1)
           )
           if found is some(at) {
             value_is_no_smaller(sizes, alternatives[at].shape, value, depth - 1)
@@ -39,7 +39,7 @@ proof fn value_is_no_smaller(sizes: Sizes, shape: Shape, value: Value, depth: In
 }
 
 proof fn members_are_no_smaller(sizes: Sizes, fields: [Field], members: [Member], depth: Int) {
-  require members_fit(sizes.types, sizes.side, fields, members, depth)
+  require members_are_valid(sizes.types, sizes.side, fields, members, depth)
   claim least_record(sizes.by_name, sizes.side, fields) is some(size)
     and size <= 1 + members.sum(member => value_count(member.value))
   decreases (max(depth, 0), fields.size + 1)
@@ -47,7 +47,7 @@ proof fn members_are_no_smaller(sizes: Sizes, fields: [Field], members: [Member]
   if fields.last() is some(field) {
     earlier = fields[..fields.size - 1]
     if not field.is_required(sizes.side)
-        and members_fit(sizes.types, sizes.side, earlier, members, depth) {
+        and members_are_valid(sizes.types, sizes.side, earlier, members, depth) {
       members_are_no_smaller(sizes, earlier, members, depth)
     } else if members.last() is some(member) {
       value_is_no_smaller(sizes, field.shape, member.value, depth)
