@@ -18,10 +18,6 @@ const max_body_argument_bytes = 100_000
 // A parameter with one value. A list in a query is an argument for each of its items.
 type Argument { location: Location, name: Text, text: Text }
 
-fn Argument.labels_body(self, operation: Operation) -> Bool {
-  role_of(operation, @location, @name) == :body_label
-}
-
 // Each parameter has examples of its own, since an example only fills in a named type once. Only
 // the fuller request has those that can be left out.
 fn parameter_recipes(field: Field) -> List<Recipe> {
@@ -122,10 +118,13 @@ fn plain_texts(value: Value) -> List<Text> {
 }
 
 fn command(address: Str, operation: Operation, arguments: [Argument], body: Str?) -> Text {
-  require body is none
-    or arguments.all(
-      argument => not argument.labels_body(operation) or is_json_label(argument.text)
-    )
+  // This is a check on role_of too, so it doesn't use that.
+  require body is none or every argument in arguments {
+    if argument.location == :header and argument.name.equals_no_case_ascii("Content-Type") {
+      is_json_label(argument.text)
+    }
+  }
+
   claim if body is some(text) { sends(result, text) }
 
   // With -X HEAD, curl would wait for a body that never comes.
@@ -142,7 +141,7 @@ fn command(address: Str, operation: Operation, arguments: [Argument], body: Str?
   headers = arguments.filter(argument => argument.location == :header)
   for header in headers { lines.push(header_option(header.name, header.text)) }
   if body is some(text) {
-    if not headers.any(header => header.labels_body(operation)) {
+    if not headers.any(header => role_of(operation, :header, header.name) == :body_label) {
       lines.push(header_option("Content-Type", json_label))
     }
 
