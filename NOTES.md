@@ -24,7 +24,8 @@
 
 ### Descriptions
 - Only a field can have a mark, which may be on a line above it, even that of its record's `{`. The
-  same mark twice counts as two. A field or an alternative may be named `deprecated`, or after a mark.
+  same mark twice counts as two. A field or an alternative may be named `deprecated`, or after a
+  mark.
 - A number is written in plain digits, so `1e5`, `1_000` and `1,000` are refused, as is `0...5`. The
   ends of a `number`'s range are rounded to the nearest double.
 - An `email` has RFC 5321's usual form and limits on length, with no quotes and no `[address]`. A
@@ -34,27 +35,28 @@
 - Two types, or two operations, can't have names that differ only in case, since files are named
   after them.
 - With no `service` line, the title is "API" and the address is https://api.example.com.
-- So that the stack can't overflow, a type that's written over 1,000 levels deep is refused, as is an
-  example over 4,096 deep, where each name on the way counts as a level.
+- So that the stack can't overflow, a type that's written over 1,000 levels deep is refused, as is
+  an example over 4,096 deep, where each name on the way counts as a level.
 
 ### Examples
-- "Smallest" counts JSON values, so texts and numbers are plausible ones, and not the shortest. A tie
-  between alternatives goes to the first.
+- "Smallest" counts JSON values, so texts and numbers are plausible ones, and not the shortest. A
+  tie between alternatives goes to the first.
 - A fuller example fills in five levels of JSON and two nested named records or variants.
   - A `type A = nullable { … }` counts as a named record, and so does a patch's record. A named
     list, or a name for one, doesn't, so it's filled in inside the second.
-  - Each named type is filled in once, or a variant once for each alternative. A use inside the second
-    that gains nothing, such as a name for a third record, doesn't count as that time.
-  - Elsewhere it has smallest values. But within that depth it only has `null` where a type is inside
-    itself or has no other value. That goes for a type's second use and the items that pad a list
-    too, so a long list of a large nullable type can be "too large".
+  - Each named type is filled in once, or a variant once for each alternative. A use inside the
+    second that gains nothing, such as a name for a third record, doesn't count as that time.
+  - Elsewhere it has smallest values. But within that depth it only has `null` where a type is
+    inside itself or has no other value. That goes for a type's second use and the items that pad a
+    list too, so a long list of a large nullable type can be "too large".
   - If the result is no larger than the smallest, then optional fields, an item for an empty list, a
-    larger alternative or a larger value for a `null` are added to the smallest, at any depth. If that
-    would break a limit, they're left out, and nothing is refused.
+    larger alternative or a larger value for a `null` are added to the smallest, at any depth. If
+    that would break a limit, they're left out, and nothing is refused.
 - An example is built as if its records' optional deprecated fields weren't there. Nothing else is
   left out, or chosen differently, to avoid a required one.
 - A parameter's example is its value alone, so its name doesn't count toward a limit. Of the types
-  and operations whose examples are too large, a run reports the first, with operations before types.
+  and operations whose examples are too large, a run reports the first, with operations before
+  types.
 
 ### Types with no finite value
 - A field that the server sets is required in a response unless it has `?`, so a loop through one
@@ -63,8 +65,8 @@
   name, are only checked once there's none.
 - Each loop is spelled out once, and the other types that lead into it refer to it. Types that all
   need each other may have further loops, which show once the first is mended.
-- A type that's endless on both sides is shown its loop in a response. If others lead into a different
-  loop of its in a request, that one is spelled out for the first of them.
+- A type that's endless on both sides is shown its loop in a response. If others lead into a
+  different loop of its in a request, that one is spelled out for the first of them.
 
 ### Parameters and commands
 - A parameter is a scalar or a variant of bare names. In a query it may be a list of those, which
@@ -82,14 +84,14 @@
 - A body of over 100,000 bytes is in a here-document, since it may not fit in curl's arguments.
 
 ### Pages
-- Where the fuller example equals the smallest, a page shows it once, as "Example". A type's page has
-  separate examples for requests and responses only where they differ.
+- Where the fuller example equals the smallest, a page shows it once, as "Example". A type's page
+  has separate examples for requests and responses only where they differ.
 - "Used by" lists the places that name a type, and not those that reach it through another type. It
   doesn't say which of them are deprecated.
 - The command knows its pages by their opening comment, and by their being the page that the file's
-  name says: the index, or that very type's or operation's. So a copy that's kept under any other name
-  stays, and case only makes no difference on a disk that ignores it. If something else has a page's
-  name, it saves nothing. Such other files are otherwise left alone, and aren't named.
+  name says: the index, or that very type's or operation's. So a copy that's kept under any other
+  name stays, and case only makes no difference on a disk that ignores it. If something else has a
+  page's name, it saves nothing. Such other files are otherwise left alone, and aren't named.
 - If only the case of a type's or an operation's name changes, then on a disk that ignores case its
   page still exists, and is replaced even if it's edited. On any other disk, the old one is gone.
 - A run doesn't say which pages it replaced or removed, even if they came from another description.

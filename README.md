@@ -1,25 +1,58 @@
 # refpages
 
-Writes a web service's reference as linked HTML pages, one for each operation and type, with
-examples that a reader can copy: a smallest one, a fuller one, and one for each alternative of a
-variant. Requests are curl commands. A type's page shows where the type is used.
+refpages writes a web service's reference pages, with examples that a reader can copy. You describe
+the service's operations and types in a text file. It writes a linked HTML page for each, and
+invents valid requests and responses to show there.
 
-    stet build                                      # writes tmp/main
-    tmp/main examples/bookshop.api --out tmp/site   # then open tmp/site/index.html
-    tmp/main examples/bookshop.api                  # only checks the description
+## A first run
 
-It exits with 1 for mistakes in the description, with 2 for a wrong option or a file that it can't
-read, and with 3 if the pages couldn't be saved. It replaces or removes only its own earlier pages.
+The file examples/notes.api describes a service with one operation and one type:
 
-A page whose type or operation is gone is only removed if it's exactly as a run wrote it, under that
-name. The checksum on its last line shows that. A page that has been edited stays, and each run
-names it on standard error and still succeeds. There are two limits:
+    service "Notes" at "https://api.notes.example"
 
-- Pages from before there were checksums can't be told from edited ones. So if their type or
-  operation is gone, they stay and are named too, until you remove them.
-- The index, and a page whose type or operation exists, are replaced whether or not you've edited
-  them. (If an edit to its opening or its title means that it's no longer known as that page, the
-  run saves nothing.)
+    /// Adds a note.
+    operation addNote POST "/notes" {
+      request: Note
+      response 201: Note
+    }
+
+    type Note = {
+      server id: int(1..)   # only the server sets it
+      title: text(1..80)
+      tags?: list of text   # optional
+    }
+
+From the top of this project, build the program and run it on that file:
+
+    stet build
+    tmp/main examples/notes.api --out tmp/site
+
+It prints `Wrote 3 pages to tmp/site`, and you can then open tmp/site/index.html. The page for
+addNote begins with the smallest example of a request, which is one with the fewest JSON values:
+
+    curl -X POST https://api.notes.example/notes \
+      -H 'Content-Type: application/json' \
+      --data '{
+      "title": "example title"
+    }'
+
+A fuller example follows, which has `tags` too. The response has two examples as well, and only
+those have the `id` that the server sets. This is its fuller one:
+
+    {
+      "id": 1,
+      "title": "example title",
+      "tags": [
+        "example tags"
+      ]
+    }
+
+A type's page has its own examples, and shows where the type is used. For a larger description, with
+recursive types and variants, try examples/bookshop.api.
+
+Without `--out`, the program only checks the description. It exits with 1 for mistakes in the
+description, with 2 for a wrong option or a file that it can't read, and with 3 if the pages
+couldn't be saved.
 
 ## Describing a service
 
@@ -55,13 +88,16 @@ names it on standard error and still succeeds. There are two limits:
 | `nullable T` | Those of T, and `null`. A parameter can't be null or hold a null |
 | `Note` | Those of a `type` or a `variant`, declared before or after |
 
-`e.g. VALUE`, after a type from the first three rows, replaces the invented value. It has to be valid.
+`e.g. VALUE`, after a type from the first three rows, replaces the invented value. It has to be
+valid.
 
 Alternatives on one line need commas between them, and a name with a space needs quotes. A type's or
 an operation's name may have at most 200 characters. No type may be named `nullable` or `patch`.
 
 A Content is sent as `{"words": "…"}` or as `"blank"`. To put the alternative's name in a field, as
-in `{"kind": "circle", "radius": 1.5}`, write `variant Shape by kind { circle: { radius: number }, dot }`.
+in `{"kind": "circle", "radius": 1.5}`, write
+`variant Shape by kind { circle: { radius: number }, dot }`. Each alternative has an example on its
+variant's page, and wherever a body is declared as just that variant.
 
 A body is JSON. If an operation has a `request`, a `header Content-Type` that's `text` with no range
 or sample is sent as `application/json`. Any other has to be sent as that, or as a value that ends
@@ -72,16 +108,11 @@ In any operation, a `header Accept` that's `text` with no range or sample is sen
 `application/json`. Such a `header Host` is sent as the host and any port of the service's address,
 without any user. A header's name may be in any case, and its type may be a name for `text`.
 
-A type that has no finite value in a request, or none in a response, is a mistake. It's reported with
-the loop responsible:
+A type that has no finite value in a request, or none in a response, is a mistake. It's reported
+with the loop responsible:
 
     farm.api:1:6: Egg has no finite value, because of the loop Egg.hen -> Hen.egg -> Egg
     farm.api:2:6: Hen has no finite value, because Hen.egg leads into the loop that's shown for Egg
-
-An example of a type, a body or a parameter may have at most 100,000 JSON values, and at most
-1,000,000 code points in its texts and field names together. If a page would show a larger one, that's
-a mistake, and so is a `text` whose range begins above 1,000,000, wherever it stands. `null` counts
-as one value. There's no limit on all the examples together, so many large ones can fill memory.
 
 ### One record for creating, reading and changing
 
@@ -119,92 +150,128 @@ sets them all. Both pass over deprecated fields:
 
 `deprecated` goes before a field of any record, and before its mark if it has one. A parameter or an
 alternative can't be deprecated. Tables still list the field, as in "optional, deprecated", and its
-type is checked like any other. Examples leave it out, at any depth, and it then doesn't count toward
-their limits. So a request for this User, or a patch of it, is just:
+type is checked like any other. Examples leave it out, at any depth, and it then doesn't count
+toward their limits. So a request for this User, or a patch of it, is just:
 
     {"name": "example name"}
 
 An example only has a deprecated field where it would be wrong without it:
 
 - The field has no `?`, so it's still required. A patch doesn't require its own fields.
-- All that a patch may set is deprecated. Both its examples then set the field with the smallest value.
+- All that a patch may set is deprecated. Both its examples then set the field with the smallest
+  value.
+
+## Running it again
+
+A run brings the folder up to date, and it replaces or removes only its own earlier pages.
+
+A page whose type or operation is gone is only removed if it's exactly as a run wrote it, under that
+name. A checksum on its last line shows that. A page that has been edited stays, and each run names
+it on standard error and still succeeds. There are two limits:
+
+- Pages from before there were checksums can't be told from edited ones. So if their type or
+  operation is gone, they stay and are named too, until you remove them.
+- The index, and a page whose type or operation exists, are replaced whether or not you've edited
+  them. (If an edit to its opening or its title means that it's no longer known as that page, the
+  run saves nothing.)
 
 ## Limits
 
-- A line ends with LF or CR LF. A lone CR is just white space, so it doesn't end a comment.
-- A `timestamp` can't be after the year 9999 in UTC.
-- A query of thousands of items can make a command too long for the shell to run.
+An example of a type, a body or a parameter may have at most 100,000 JSON values, and at most
+1,000,000 code points in its texts and field names together. If a page would show a larger one,
+that's a mistake, and so is a `text` whose range begins above 1,000,000, wherever it stands. `null`
+counts as one value. There's no limit on all the examples together, so many large ones can fill
+memory.
+
+A line of a description ends with LF or CR LF. A lone CR is just white space, so it doesn't end a
+comment.
+
+A `timestamp` can't be after the year 9999 in UTC.
+
+A query with thousands of items can make a curl command too long to run, even within the limits
+above.
 
 ## What's proved, and what's tested
 
-The proofs start from the description as it was parsed. src/validity.stet and
-src/scalar_validity.stet say what "valid" means, src/deprecation.stet what an example leaves out,
-src/patch_validity.stet what a patch is, and src/page_contents.stet what a page has to show.
+Stet proves some rules for every possible description, and `stet prove` checks those proofs. The
+rest is tested on examples and on random descriptions, by `stet test --scripts`.
+
+The proofs start from the description as the program has read it, and reading it is only tested.
+They say what holds if a run doesn't crash or run out of memory.
 
 ### Proved
 
-- **Samples.** The check of an `e.g.` sample passes exactly if it's in its range and has its format.
-  Each invented sample is valid too. The definitions of a date, a timestamp, a UUID and a URL's
-  outline are those of Stet's libraries.
-- **Examples.** Every example is valid for its type, and has every required field. One that's built
-  for a request has no `server` field, and one for a response no `client` field, at any depth. No
-  valid value of a type has fewer JSON values in it than the smallest example.
-- **Deprecated fields.** Examples leave out every deprecated field that has `?`, at any depth. One
-  with no `?` is still required, so it stays. A patch's own fields follow the next rule instead.
-- **Patches.** A patch's example sets at least one field of the record that it names, and no `server`
-  or `fixed` one. Each value is valid in a request. While it may set a field that isn't deprecated,
-  it sets none that is: the smallest example sets just the one of those with the smallest value, and
-  the fuller one sets them all. Otherwise each sets one field, and the smallest example's is the one
-  with the smallest value.
-- **Finite values.** If a description parses, the types that are reported as having no finite value
-  are exactly those that have none in a request or none in a response. Finding those types always
-  ends, and doesn't panic unless the stack runs out. Finding the loop to show is only tested.
-- **Limits.** Each example is measured against both limits on every run. It's proved that the measure
-  is exact, and that each JSON example below under "Pages" has passed it.
-- **No needless refusal.** A smallest example is refused exactly if it's over a limit or over 4,096
-  levels deep. Any other is only refused if it's over a limit, or if a generous estimate of its size
-  or depth is (src/limits.stet). The estimate skips fields that are left out. Making the pages only
-  fails if some example is refused, but it's only tested that a page would have shown that example.
-  Building an example always ends, though that doesn't rule out a panic, or running out of memory.
-- **Pages.** Each type and operation has a page, which shows its examples as JSON.
+- **Every example is valid.** It has every required field, and each number, text and list is in its
+  range. A request has no `server` field, and a response no `client` field, at any depth.
+- **The smallest example is the smallest.** No valid value of its type has fewer JSON values.
+- **Samples are judged correctly.** An `e.g.` sample passes its check exactly if it's in its range
+  and has its format. What counts as a date, a timestamp, a UUID or a URL's outline is taken from
+  Stet's libraries.
+- **Deprecated fields are left out** of examples, at any depth, if they have `?`. A patch's own
+  fields follow the next rule instead.
+- **A patch's examples are valid patches.** Each sets at least one field of its record, to a value
+  that's valid in a request, and sets no `server` or `fixed` field. If some fields that it may set
+  aren't deprecated, the smallest example sets just the one of those with the smallest value, and
+  the fuller one sets just those. If all are deprecated, each example sets one field, and in the
+  smallest example that's the one with the smallest value.
+- **The right types are reported as having no finite value.** They're exactly those that have none
+  in a request or none in a response. The search for them always ends, and can only crash by running
+  out of stack.
+- **No JSON example is over the limits.** Each is measured on every run, and it's proved that the
+  measure is exact and that those on the pages have passed it.
+- **Examples aren't refused needlessly.** Building one always ends. A smallest example is refused
+  exactly if it's over a limit or over 4,096 levels deep. Any other is only refused if it's over a
+  limit, or if a generous estimate of its size or depth is. That estimate skips the fields that are
+  left out. Making the pages only fails if some example is refused.
+- **Each type and operation has a page that shows its examples.**
   - On a type's page, those under "In a request" or "In a response" are valid there, and those under
     "Examples" are valid in both.
-  - On an operation's page, each response's body has its examples. A request's body has a command for
-    each of its examples, which ends with that JSON: in a here-document or, if it's under 128 KiB,
-    after `--data`.
+  - On an operation's page, each response's body has its examples. Each example of the request's
+    body has a command that ends with that JSON, in a here-document or, if it's under 128 KiB, after
+    `--data`.
   - Each alternative has an example under its own caption, on its variant's page and wherever a body
     is declared as just that variant.
-- **Files.** A run with `--out` that succeeds has saved every page. A name is only saved to if it was
-  seen to be free, or to hold a file that begins with the command's opening comment. A file is only
-  removed if it was seen to begin so, and has just been seen to end with the checksum of the rest of
-  it. The one exception to the checksum is a page that's taken to be replaced, since the disk ignores
-  case, and telling that is only tested. Another program could still write there after the look.
+- **A run that succeeds has saved every page,** if it was given `--out`.
+- **A run looks at a file before it replaces or removes it.** The file has to begin with the comment
+  that opens every page. To be removed, it also has to end with the checksum of the rest of it,
+  unless it's taken for a page that's being replaced on a disk that ignores case. Another program
+  could still write to the file after that look.
 
 ### Only tested
 
-- Reading the description. That includes which fields are marked or deprecated, that a mark after
-  its field is refused, that each `e.g.` sample is checked and used, and that no two fields or pages
-  have the same name.
-- That a report is printed once, with its line and column, and that the loop in it is real.
-- Which patches are refused, that following a patch's name to its record ends, and that a tie for
-  the smallest patch goes to the first field.
-- Which field the fuller patch sets if all are deprecated, and that a type's examples are just what
-  they'd be if the fields that they leave out were deleted.
-- That a smallest example has `null` wherever it can, and a fuller one a value in its place.
-- That no description makes the program panic.
-- That a fuller example is accepted right up to the limits, that a parameter in a command is within
-  them, and that a refusal takes little time and memory.
-- Which optional fields and items a fuller example has, and that it's larger than the smallest
+- The description is read correctly. That includes which fields are marked or deprecated, that a
+  mark after its field is refused, that each `e.g.` sample is checked and used, and that no two
+  fields or pages have the same name.
+- Each mistake is reported once, with its line and column, and a loop that's shown is real.
+- No description makes the program crash. That includes that every example on a page is among those
+  that were checked before any page was made.
+- A smallest example has `null` wherever it can, and a fuller one has a value in its place.
+- A fuller example has the right optional fields and items, and it's larger than the smallest
   whenever there's something to add.
-- That the text which src/json_text.stet defines for a value is well-formed JSON, and that a number
-  with a fraction reads back the same. The proof about a page's JSON takes both as given.
-- A command's method, path, query and headers, its shell quoting, and which parameters are refused.
-  That a body's declared Content-Type is JSON is also checked on every command that's made.
-- The rest of each page: the descriptions, the tables of fields and what they call deprecated, the
-  links, the lists of uses, and that it has no other examples than those above.
-- That old pages are removed and people's copies of them aren't, that an edit changes a page's 64-bit
-  checksum, and that a page which is kept is named.
-- That a disk which ignores case is handled, and that two runs at once take turns.
+- A type's examples are just what they'd be if the fields that they leave out were deleted.
+- The right patches are refused, and looking up a patch's record always ends. A tie for the smallest
+  patch goes to the first field, and the fuller patch sets that same field if all are deprecated.
+- An example that stops a run as too large is one that a page would have shown, and the refusal
+  takes little time and memory. A fuller example is accepted right up to the limits, and a parameter
+  in a command is within them.
+- An example's text is well-formed JSON, and a number with a fraction reads back the same. The
+  proofs about pages take both as given.
+- A command has the right method, path, query, headers and shell quoting, and the right parameters
+  are refused. That a body's declared Content-Type is JSON is also checked on every command that's
+  made.
+- The rest of each page is right: the descriptions, the tables of fields and what they call
+  deprecated, the links and the lists of uses. It has no other examples than those above.
+- Old pages are removed, and people's copies of them aren't. An edit changes a page's 64-bit
+  checksum, and a page that's kept is named.
+- A disk that ignores case is recognized and handled, and two runs at once take turns.
+
+### Where to look
+
+The proofs' own definitions are apart from the code that they check. src/validity.stet and
+src/scalar_validity.stet say what "valid" means, and src/deprecation.stet says what an example
+leaves out. src/patch_validity.stet defines a patch, src/json_text.stet a value's JSON,
+src/limits.stet the estimate of an example's size, and src/page_contents.stet what a page has to
+show.
 
 The scripts in test/ need Python 3.10, and compare the built program with a model of their own.
 pages.py checks the pages and the loops of random descriptions, patches.py their patches, and

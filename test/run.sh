@@ -18,6 +18,12 @@ expect_text() {
   grep -qF -- "$2" "$1" || { echo "expected '$2' in $1, but got: $(cat "$1")"; exit 1; }
 }
 
+# README.md's first run.
+expect_exit 0 "$PROGRAM" "$(dirname "$0")/../examples/notes.api" --out tmp/site
+expect_text out 'Wrote 3 pages to tmp/site'
+expect_text tmp/site/operation-addNote.html 'curl -X POST https://api.notes.example/notes'
+expect_text tmp/site/operation-addNote.html '&quot;example tags&quot;'
+
 expect_exit 0 "$PROGRAM" "$(dirname "$0")/../examples/bookshop.api" --out docs/site
 expect_text out 'Wrote 13 pages to docs/site'
 expect_text docs/site/operation-listBooks.html 'books?genre=fiction&amp;genre=science&amp;limit=20'
