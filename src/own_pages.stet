@@ -42,6 +42,7 @@ const up_to_title: Html = """
   """
 
 const style: Html = embed "style.html"
+const index_link_start: Html = "<a href='{index_name}'>"
 
 // Only an operation's page has a route straight under its heading.
 const route_start: Html = "<code><b>"
@@ -69,9 +70,9 @@ pub fn framed_type(service: Service, name: Str, content: Html) -> Page {
 fn inner_document(service: Service, name: Str, subheading: Html, content: Html) -> Text {
   claim result.contains(content.text())
 
-  heading: Html =
-    "<nav><a href='{index_name}'>{service.title}</a></nav>\n<h1>{name}</h1>\n{subheading}"
-  body: Html = "{heading}{content}"
+  var body: Html = "<nav>{index_link_start}{service.title}</a></nav>\n<h1>{name}</h1>\n"
+  body.add(subheading)
+  body.add(content)
   prove body.text().contains(content.text())
   document("{name} - {service.title}", body)
 }

@@ -15,6 +15,8 @@ import ./values { Value }
 // Linux allows an argument 128 KiB.
 const max_body_argument_bytes = 100_000
 
+const json_label_option = header_option("Content-Type", json_label)
+
 // A parameter with one value. A list in a query is an argument for each of its items.
 type Argument { location: Location, name: Text, text: Text }
 
@@ -142,7 +144,7 @@ fn command(address: Str, operation: Operation, arguments: [Argument], body: Str?
   for header in headers { lines.push(header_option(header.name, header.text)) }
   if body is some(text) {
     if not headers.any(header => role_of(operation, :header, header.name) == :body_label) {
-      lines.push(header_option("Content-Type", json_label))
+      lines.push(json_label_option)
     }
 
     lines.push(body_option(text))

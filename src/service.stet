@@ -50,7 +50,9 @@ pub type Status = Int where 100 <= it <= 599
 pub data Response { status: Status, body: Shape?, doc: Text }
 
 pub fn Operation.fields_in(self, location: Location) -> List<Field> {
-  @parameters.filter(parameter => parameter.location == location).map(parameter => parameter.field)
+  @parameters.filter_map(parameter => {
+    if parameter.location == location { parameter.field } else { none }
+  })
 }
 
 // How a parameter is written in a path.
